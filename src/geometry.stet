@@ -1,0 +1,107 @@
+// Exact geometry on a grid of whole numbers. x runs to the right and y runs down, as on the screen.
+
+pub const max_coordinate = 60
+
+pub type Coordinate = Int where 0 <= it <= max_coordinate
+pub data Point { x: Coordinate, y: Coordinate }
+pub data Edge { from: Point, to: Point }
+
+// This is positive for a point to the right of someone who walks along the edge, negative for one
+// to their left, and 0 for one that's in line with it.
+pub fn Edge.side(self, point: Point) -> Int {
+  (@to.x - @from.x) * (point.y - @from.y) - (@to.y - @from.y) * (point.x - @from.x)
+}
+
+pub fn Edge.length_squared(self) -> Int {
+  (@to.x - @from.x) * (@to.x - @from.x) + (@to.y - @from.y) * (@to.y - @from.y)
+}
+
+pub fn is_right_angle(before: Point, corner: Point, after: Point) -> Bool {
+  (before.x - corner.x) * (after.x - corner.x) + (before.y - corner.y) * (after.y - corner.y) == 0
+}
+
+// A convex polygon. Its corners run clockwise from the leftmost of the top ones, and no three are
+// in line, so two polygons that cover the same area are equal.
+pub type Polygon { pub readonly corners: List<Point> } where corners.size >= 3
+
+pub Polygon is Equal
+
+// Returns the smallest polygon that holds all of the points, or none if they're in one line.
+pub fn Polygon.around(points: [Point]) -> Polygon? {
+  downward = points.sorted_by(point => (point.y, point.x))
+  corners = clockwise_chain(downward) + clockwise_chain(downward.reversed())
+  if corners.size < 3 { none } else { Polygon { corners } }
+}
+
+// Returns one side of a convex hull, without its last point, which begins the other side.
+fn clockwise_chain(sorted: [Point]) -> List<Point> {
+  var chain = List<Point>()
+  for point in sorted {
+    while chain.size >= 2 {
+      last_edge = Edge { from: chain[chain.size - 2], to: chain[chain.size - 1] }
+      if last_edge.side(point) > 0 { break }
+      _ = chain.pop()
+    }
+
+    chain.push(point)
+  }
+
+  _ = chain.pop()
+  chain
+}
+
+// For corners that are known not to be in one line.
+pub fn polygon(corners: [(Coordinate, Coordinate)]) -> Polygon {
+  Polygon.around(corners.map(((x, y)) => Point { x, y })) else panic("the corners are in one line")
+}
+
+pub fn box(left: Coordinate, top: Coordinate, right: Coordinate, bottom: Coordinate) -> Polygon {
+  polygon([(left, top), (right, top), (right, bottom), (left, bottom)])
+}
+
+// The edge that starts at this corner. The polygon is on its right.
+pub fn Polygon.edge(self, corner: Size) -> Edge {
+  require corner < @corners.size
+
+  Edge {
+    from: @corners[corner],
+    to: @corners[if corner + 1 < @corners.size { corner + 1 } else { 0 }],
+  }
+}
+
+pub fn Polygon.edges(self) -> List<Edge> { List.filled_by(@corners.size, corner => @edge(corner)) }
+
+// Twice the area is always a whole number.
+pub fn Polygon.double_area(self) -> Int { @edges().sum(edge => edge.side(@corners[0])) }
+
+pub fn Polygon.is_triangle(self) -> Bool {
+  [a, b, c] = @corners else return false
+  Edge { from: a, to: b }.side(c) > 0
+}
+
+// A rectangle may stand at any angle, as a square on point does.
+pub fn Polygon.is_rectangle(self) -> Bool {
+  [a, b, c, d] = @corners else return false
+  is_parallelogram = a.x + c.x == b.x + d.x and a.y + c.y == b.y + d.y
+  is_parallelogram and is_right_angle(a, b, c) and Edge { from: a, to: b }.side(c) > 0
+}
+
+// It may touch the edge's line.
+pub fn Polygon.is_left_of(self, edge: Edge) -> Bool {
+  @corners.all(corner => edge.side(corner) <= 0)
+}
+
+// Two convex polygons don't overlap exactly if one of them is wholly outside an edge of the other.
+pub fn Polygon.is_apart_from(self, other: Polygon) -> Bool {
+  @shuts_out(other) or other.shuts_out(self)
+}
+
+fn Polygon.shuts_out(self, other: Polygon) -> Bool {
+  any corner in 0..@corners.size { other.is_left_of(@edge(corner)) }
+}
+
+// Returns the outline of polygons that don't overlap, or none if together they aren't convex.
+pub fn union(parts: [Polygon]) -> Polygon? {
+  whole = try Polygon.around(parts.flat_map(part => part.corners))
+  if whole.double_area() == parts.sum(part => part.double_area()) { whole } else { none }
+}
