@@ -74,6 +74,12 @@ pub fn Polygon.edges(self) -> List<Edge> { List.filled_by(@corners.size, corner 
 // Twice the area is always a whole number.
 pub fn Polygon.double_area(self) -> Int { @edges().sum(edge => edge.side(@corners[0])) }
 
+// The mean of the corners, which is always inside.
+pub fn Polygon.center(self) -> (F64, F64) {
+  count = F64(@corners.size)
+  (F64(@corners.sum(corner => corner.x)) / count, F64(@corners.sum(corner => corner.y)) / count)
+}
+
 pub fn Polygon.is_triangle(self) -> Bool {
   [a, b, c] = @corners else return false
   Edge { from: a, to: b }.side(c) > 0
@@ -96,7 +102,7 @@ pub fn Polygon.is_apart_from(self, other: Polygon) -> Bool {
   @shuts_out(other) or other.shuts_out(self)
 }
 
-fn Polygon.shuts_out(self, other: Polygon) -> Bool {
+pub fn Polygon.shuts_out(self, other: Polygon) -> Bool {
   any corner in 0..@corners.size { other.is_left_of(@edge(corner)) }
 }
 
