@@ -1,0 +1,21 @@
+import ./geometry { box, polygon }
+
+test "seams and letters can be read without color" {
+  outlines = [box(0, 0, 1, 2), polygon([(1, 0), (2, 0), (2, 2)]), polygon([(1, 0), (2, 2), (1, 2)])]
+  drafted = Block.of(2, outlines.map(outline => Patch { outline, fabric: 0 }))
+  var frame = Frame.new((17, 9))
+  var drawing = draw(drafted, frame, (_, _) => rgb(0xffffff))
+  add_letters(edit drawing, drafted)
+  drawing.show(edit frame)
+  expect frame.text().lines() == [
+    "█▀▀▀▀▀▀▀██▀▀▀▀▀▀█",
+    "█       █▀▄     █",
+    "█       █ ▀▄ C  █",
+    "█       █  ▀▄   █",
+    "█   A   █   ▀▄  █",
+    "█       █  B ▀▄ █",
+    "█       █     ▀▄█",
+    "█       █      ▀█",
+    "▀▀▀▀▀▀▀▀▀▀▀▀▀▀▀▀▀",
+  ]
+}

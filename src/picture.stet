@@ -1,0 +1,142 @@
+// Pictures for the terminal. Each cell shows two pixels, one above the other, so they're square.
+import extra/tui { Frame, Style }
+import ./fabric { Color }
+import ./geometry { Edge, Point, Polygon }
+
+type Pixel = blank | cloth(Color) | thread(Color)
+type Label { column: Int, row: Int, text: Text, style: Style }
+
+// `scale` is the number of pixels to a grid square.
+pub type Picture {
+  pub readonly width: Size,
+  pub readonly height: Size,
+  scale: F64,
+  pixels: List<Pixel>,
+  labels: List<Label> = [],
+}
+
+pub fn Picture.new(width: Size, height: Size, scale: F64) -> Picture {
+  Picture { width, height, scale, pixels: List.filled(width * height, Pixel.blank) }
+}
+
+// Anything outside the picture is clipped.
+fn Picture.set(edit self, x: Int, y: Int, pixel: Pixel) {
+  if 0 <= x < @width and 0 <= y < @height { @pixels[y * @width + x] = pixel }
+}
+
+fn Picture.at(self, x: Int, y: Int) -> Pixel {
+  if 0 <= x < @width and 0 <= y < @height { @pixels[y * @width + x] } else { :blank }
+}
+
+fn nearest(position: F64) -> Int { position.round().to_int() else panic("a position is finite") }
+
+fn Picture.locate(self, point: Point) -> (Int, Int) {
+  (nearest(F64(point.x) * @scale), nearest(F64(point.y) * @scale))
+}
+
+pub fn Picture.fill(edit self, outline: Polygon, color: Color) {
+  corners = outline.corners.map(corner => @locate(corner))
+  var (left, top) = corners[0]
+  var (right, bottom) = corners[0]
+  for (x, y) in corners {
+    (left, top, right, bottom) = (min(left, x), min(top, y), max(right, x), max(bottom, y))
+  }
+
+  for y in top..=bottom {
+    for x in left..=right {
+      if is_enclosed(corners, x, y) { @set(x, y, :cloth(color)) }
+    }
+  }
+}
+
+fn is_enclosed(corners: [(Int, Int)], x: Int, y: Int) -> Bool {
+  for i, (from_x, from_y) in corners {
+    (to_x, to_y) = corners[(i + 1) % corners.size]
+    if (to_x - from_x) * (y - from_y) < (to_y - from_y) * (x - from_x) { return false }
+  }
+
+  true
+}
+
+pub fn Picture.stitch(edit self, edge: Edge, color: Color) {
+  // A seam is drawn for the patches on both sides, and has to get the same pixels each time.
+  (a, b) = (@locate(edge.from), @locate(edge.to))
+  ((from_x, from_y), (to_x, to_y)) = if a < b { (a, b) } else { (b, a) }
+  steps = max(max(to_x - from_x, (to_y - from_y).abs()), 1)
+  for step in 0..=steps {
+    along = F64(step) / F64(steps)
+    x = from_x + nearest(F64(to_x - from_x) * along)
+    y = from_y + nearest(F64(to_y - from_y) * along)
+    @set(x, y, :thread(color))
+  }
+}
+
+pub fn Picture.stitch_around(edit self, outline: Polygon, color: Color) {
+  for edge in outline.edges() { @stitch(edge, color) }
+}
+
+// Writes on the cloth at this position, in grid squares, unless that would hide a seam.
+pub fn Picture.label(edit self, position: (F64, F64), text: Str) {
+  (column, row) = @cell_for(position, text)
+  :cloth(color) = @at(column, 2 * row) else return
+  for x in column..column + text.char_count() {
+    if @at(x, 2 * row) != :cloth(color) or @at(x, 2 * row + 1) != :cloth(color) { return }
+  }
+
+  ink = fabric.rgb(if color.is_light() { 0x000000 } else { 0xffffff })
+  style = Style { color: on_terminal(ink), background: on_terminal(color) }
+  @labels.push(Label { column, row, text, style })
+}
+
+// Writes at this position whatever is there, in a way that shows even without color.
+pub fn Picture.flag(edit self, position: (F64, F64), text: Str, color: Color) {
+  (column, row) = @cell_for(position, text)
+  style = Style { color: on_terminal(color), background: :black, bold: true, reverse: true }
+  @labels.push(Label { column, row, text, style })
+}
+
+fn Picture.cell_for(self, position: (F64, F64), text: Str) -> (Int, Int) {
+  (nearest(position.0 * @scale) - text.char_count() / 2, nearest((position.1 * @scale - 0.5) / 2.0))
+}
+
+pub fn on_terminal(color: Color) -> tui.Color { :rgb(color.red, color.green, color.blue) }
+
+fn Pixel.shade(self) -> tui.Color {
+  match self {
+    :blank => :usual
+    :cloth(color) | :thread(color) => on_terminal(color)
+  }
+}
+
+// Thread is always the glyph and never its background, so seams show on a terminal without color.
+fn cell(upper: Pixel, lower: Pixel) -> (Str, Style) {
+  if upper == lower {
+    return if upper is :thread(_) {
+      ("█", Style { color: upper.shade() })
+    } else {
+      (" ", Style { background: upper.shade() })
+    }
+  }
+
+  if upper is :blank or (lower is :thread(_) and upper is not :thread(_)) {
+    return ("▄", Style { color: lower.shade(), background: upper.shade() })
+  }
+
+  ("▀", Style { color: upper.shade(), background: lower.shade() })
+}
+
+// Draws the picture in the middle of the frame.
+pub fn Picture.show(self, edit frame: Frame) {
+  rows = @height.ceil_div(2)
+  (left, top) = ((frame.columns - @width) / 2, (frame.rows - rows) / 2)
+  for row in 0..rows {
+    for column in 0..@width {
+      (glyph, style) = cell(@at(column, 2 * row), @at(column, 2 * row + 1))
+      frame.put(left + column, top + row, glyph, style)
+    }
+  }
+
+  for label in @labels {
+    frame.put(left + label.column, top + label.row, label.text, label.style)
+  }
+}
