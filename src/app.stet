@@ -1,6 +1,62 @@
-// The design on the table. This module knows nothing about the screen.
+// The design on the table, its history, and what the quilter can do to it. This module knows
+// nothing about keys or the screen.
+import ./block { Block, FabricId }
 import ./design { Design }
+import ./direction { Direction }
 
-pub type App { pub readonly design: Frozen<Design> }
+pub type App {
+  pub readonly design: Frozen<Design>,
+  past: List<Frozen<Design>> = [],
+  future: List<Frozen<Design>> = [],
+  pub readonly selected_patch: Size = 0,
+  // Says why the last key did nothing.
+  pub notice: Text = "",
+}
 
 pub fn App.new(take opened: Design) -> App { App { design: Frozen.of(opened) } }
+
+// Every change to the design comes through here, so every change can be undone.
+fn App.change(edit self, take changed: Design) {
+  if changed == @design.value { return }
+  @past.push(@design)
+  @future.clear()
+  @put_on_table(Frozen.of(changed))
+}
+
+fn App.change_block(edit self, take changed: Block) {
+  @change(Design { ..@design.value, block: changed })
+}
+
+fn App.put_on_table(edit self, take next: Frozen<Design>) {
+  @design = next
+  if @selected_patch >= @design.block.patches.size { @selected_patch = 0 }
+}
+
+pub fn App.undo(edit self) {
+  earlier = @past.pop() else return @refuse("There's nothing to undo.")
+  @future.push(@design)
+  @put_on_table(earlier)
+}
+
+pub fn App.redo(edit self) {
+  later = @future.pop() else return @refuse("There's nothing to redo.")
+  @past.push(@design)
+  @put_on_table(later)
+}
+
+fn App.refuse(edit self, reason: Str) { @notice = reason }
+
+pub fn App.select_neighbor(edit self, toward: Direction) {
+  if direction.neighbor(@design.block, @selected_patch, toward) is some(next) {
+    @selected_patch = next
+  }
+}
+
+// Goes through the patches by letter, which reaches even a sliver that the arrows miss.
+pub fn App.select_by_letter(edit self, step: Int) {
+  @selected_patch = (@selected_patch + step).floor_mod(@design.block.patches.size)
+}
+
+pub fn App.paint(edit self, id: FabricId) {
+  @change_block(@design.block.painted(@selected_patch, id))
+}

@@ -1,8 +1,11 @@
-// A Session runs the view with no terminal.
-import ./design { Design }
+import ./helpers { desk_with }
 
-test "the screen shows the starting block" {
-  var app = App.new(Design.starter()), session = ui.Session.new((80, 24))
-  frame = session.render((edit provider) => with ui.View = edit provider { show(edit app) })
-  expect frame.text().contains("10 patches") and frame.text().contains("█ ")
+test "changes are undone and redone in order, and a new one drops what was undone" {
+  var desk = desk_with(:blank)
+  expect desk.press("233u").contains("Patch A: Indigo")
+  expect desk.press("u").contains("Patch A: Cream")
+  expect desk.press("u").contains("There's nothing to undo.")
+  expect desk.press("U").contains("Patch A: Indigo")
+  expect not desk.press("").contains("nothing to")
+  expect desk.press("5U").contains("There's nothing to redo.")
 }

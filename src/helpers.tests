@@ -1,0 +1,30 @@
+// Runs the whole view with no terminal.
+import extra/term_ui as ui
+import extra/tui { Frame }
+import ./app { App }
+import ./design { Design }
+import ./samples { Sample }
+import ./view
+
+pub const up = "\x1b[A"
+pub const down = "\x1b[B"
+pub const right = "\x1b[C"
+pub const left = "\x1b[D"
+pub const escape = "\x1b"
+
+pub type Desk { pub app: App, pub session: ui.Session }
+
+pub fn desk_with(sample: Sample) -> Desk {
+  opened = Design { ..Design.starter(), block: sample.drafted() }
+  Desk { app: App.new(opened), session: ui.Session.new((80, 24)) }
+}
+
+pub fn Desk.render(edit self) -> Frame {
+  @session.render((edit provider) => with ui.View = edit provider { view.show(edit @app) })
+}
+
+// Returns the text on the screen after the keys.
+pub fn Desk.press(edit self, keys: Str) -> Text {
+  @session.send_keys(keys, uses_alt: false)
+  @render().text()
+}
