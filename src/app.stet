@@ -3,6 +3,7 @@
 import ./block { Block, FabricId }
 import ./design { Design }
 import ./direction { Direction }
+import ./drafting { Choice, Edit }
 
 pub type App {
   pub readonly design: Frozen<Design>,
@@ -59,4 +60,30 @@ pub fn App.select_by_letter(edit self, step: Int) {
 
 pub fn App.paint(edit self, id: FabricId) {
   @change_block(@design.block.painted(@selected_patch, id))
+}
+
+// Returns the ways to cut the selected patch, and says why if there are none.
+pub fn App.offer_cuts(edit self) -> List<Choice> {
+  choices = drafting.cuts(@design.block, @selected_patch)
+  if choices.is_empty() { @refuse("This patch is too small to cut on this grid.") }
+  choices
+}
+
+pub fn App.offer_joins(edit self) -> List<Choice> {
+  choices = drafting.joins(@design.block, @selected_patch)
+  if choices.is_empty() {
+    @refuse("No neighbor makes a rectangle or a triangle with this patch.")
+  }
+
+  choices
+}
+
+pub fn App.apply(edit self, chosen: Edit) {
+  edited = @design.block.replaced(chosen.removed, chosen.added) catch flaw {
+    panic("after an edit that was offered, {flaw.message}")
+  }
+
+  @change_block(edited)
+  @selected_patch =
+    edited.patches.find_where(patch => chosen.added.has(patch)) else panic("an edit adds a patch")
 }

@@ -1,4 +1,5 @@
-import ./helpers { desk_with, down, right }
+import ./geometry { Polygon, box }
+import ./helpers { Desk, desk_with, down, escape, right }
 
 test "a patch is chosen with the arrows or by letter, and colored with a digit" {
   var desk = desk_with(:bright_hopes)
@@ -8,4 +9,29 @@ test "a patch is chosen with the arrows or by letter, and colored with a digit" 
   expect desk.press(right + right).contains("Patch B: Teal")
   expect desk.press("[[").contains("Patch E: Teal")
   expect desk.press("]").contains("Patch A: Teal")
+}
+
+fn outlines(desk: Desk) -> List<Polygon> {
+  desk.view.app.design.block.patches.map(patch => patch.outline)
+}
+
+test "a cut starts in the middle, slides, and is made by Enter" {
+  var desk = desk_with(:blank)
+  expect desk.press("c").contains("Side by side 6/11")
+  expect desk.press(down + right + right).contains("One above the other 8/11")
+  expect desk.press("\r").contains("2 patches")
+  expect outlines(desk) == [box(0, 0, 12, 8), box(0, 8, 12, 12)]
+}
+
+test "Esc leaves the block as it was, and undo waits until the menu is closed" {
+  var desk = desk_with(:blank)
+  _ = desk.press("c\rcu" + escape)
+  expect outlines(desk) == [box(0, 0, 6, 12), box(6, 0, 12, 12)]
+}
+
+test "a joined patch has the fabric of the one that was selected" {
+  var desk = desk_with(:blank)
+  expect desk.press("c\r" + right + "3j").contains("With patch A")
+  expect desk.press("\r").contains("Patch A: Turkey red")
+  expect desk.press("j").contains("No neighbor makes a rectangle or a triangle")
 }

@@ -1,10 +1,9 @@
 // Runs the whole view with no terminal.
 import extra/term_ui as ui
 import extra/tui { Frame }
-import ./app { App }
 import ./design { Design }
 import ./samples { Sample }
-import ./view
+import ./view { View }
 
 pub const up = "\x1b[A"
 pub const down = "\x1b[B"
@@ -12,15 +11,15 @@ pub const right = "\x1b[C"
 pub const left = "\x1b[D"
 pub const escape = "\x1b"
 
-pub type Desk { pub app: App, pub session: ui.Session }
+pub type Desk { pub view: View, pub session: ui.Session }
 
 pub fn desk_with(sample: Sample) -> Desk {
   opened = Design { ..Design.starter(), block: sample.drafted() }
-  Desk { app: App.new(opened), session: ui.Session.new((80, 24)) }
+  Desk { view: View.new(opened), session: ui.Session.new((80, 24)) }
 }
 
 pub fn Desk.render(edit self) -> Frame {
-  @session.render((edit provider) => with ui.View = edit provider { view.show(edit @app) })
+  @session.render((edit provider) => with ui.View = edit provider { @view.show() })
 }
 
 // Returns the text on the screen after the keys.

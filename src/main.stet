@@ -6,9 +6,8 @@ import io
 import screen_io { ScreenIo }
 import terminal
 import extra/term_ui as ui
-import ./app { App }
 import ./design { Design }
-import ./view
+import ./view { View }
 
 // Drafts a quilt block.
 data Options is cli.Cli {}
@@ -17,11 +16,9 @@ data Options is cli.Cli {}
 const time_to_stop = 5s
 
 // Takes over the terminal, runs the view until it ends, and then puts the terminal back.
-fn run_on_screen(edit app: App) -> ui.Ending {
+fn run_on_screen(edit state: View) -> ui.Ending {
   (ending, received) = terminal.full_screen(time_to_stop, screen => with ScreenIo = screen.io() {
-    ui.run(edit app, (edit draft, edit provider) => with ui.View = edit provider {
-      view.show(edit draft)
-    })
+    ui.run(edit state, (edit draft, edit provider) => with ui.View = edit provider { draft.show() })
   })
 
   // If a signal stopped the program, it exits by that signal once main has returned.
@@ -31,8 +28,8 @@ fn run_on_screen(edit app: App) -> ui.Ending {
 
 fn main() -> u8 {
   _ = cli.read<Options>("quilt") catch e { return cli.report(e) }
-  var app = App.new(Design.starter())
-  ending = run_on_screen(edit app) catch e {
+  var state = View.new(Design.starter())
+  ending = run_on_screen(edit state) catch e {
     return io.report(1, "quilt: can't use the terminal: {e}")
   }
 
