@@ -1,9 +1,11 @@
 // The design on the table, its history, and what the quilter can do to it. This module knows
 // nothing about keys or the screen.
-import ./block { Block, FabricId }
-import ./design { Design }
+import ./block { Block, FabricId, Grid }
+import ./design { BlockSize, Design }
 import ./direction { Direction }
 import ./drafting { Choice, Edit }
+import ./inches
+import ./samples { Sample }
 
 pub type App {
   pub readonly design: Frozen<Design>,
@@ -86,4 +88,29 @@ pub fn App.apply(edit self, chosen: Edit) {
   @change_block(edited)
   @selected_patch =
     edited.patches.find_where(patch => chosen.added.has(patch)) else panic("an edit adds a patch")
+}
+
+pub fn App.start_from(edit self, sample: Sample) {
+  @change_block(sample.drafted())
+  @selected_patch = 0
+}
+
+// Makes the finished block half an inch larger or smaller.
+pub fn App.resize_block(edit self, step: Int) {
+  block_size = BlockSize.of(@design.block_size + step * inches.per_inch / 2)
+    else return @refuse("A block is from 2\" to 36\" square.")
+  @change(Design { ..@design.value, block_size })
+}
+
+// Moves to the next finer or coarser grid that has a point for every corner of every patch.
+pub fn App.change_grid(edit self, step: Int) {
+  var candidate = @design.block.grid + step
+  while Grid.of(candidate) is some(grid) {
+    if @design.block.on_grid(grid) is some(moved) { return @change_block(moved) }
+    candidate += step
+  }
+
+  @refuse(
+    "No {if step > 0 { "finer" } else { "coarser" }} grid, from 1 to {block.max_grid}, fits these patches."
+  )
 }

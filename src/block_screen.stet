@@ -2,12 +2,15 @@
 import extra/term_ui as ui
 import extra/tui { Frame, Style }
 import ./app { App }
-import ./block { patch_name }
+import ./block { Block, patch_name }
 import ./block_picture
 import ./drafting { Choice, Edit }
+import ./inches
+import ./picture { Picture }
+import ./samples { Sample }
 import ./widgets { heading_style, highlight, hints }
 
-pub type BlockScreen { menu: Menu? = none }
+pub type BlockScreen { menu: Menu? = none, browsed_sample: Size? = none }
 
 // The cuts or joins on offer. The one that's highlighted is shown on the block until it's made.
 type Menu { title: Text, choices: List<Choice>, choice: Size = 0, place: Size = 0 }
@@ -15,9 +18,10 @@ type Menu { title: Text, choices: List<Choice>, choice: Size = 0, place: Size = 
 pub fn BlockScreen.new() -> BlockScreen { BlockScreen {} }
 
 // While it's busy, nothing else may change the design.
-pub fn BlockScreen.is_busy(self) -> Bool { @menu is not none }
+pub fn BlockScreen.is_busy(self) -> Bool { @menu is not none or @browsed_sample is not none }
 
 pub fn BlockScreen.show(edit self, edit state: App) {
+  if @browsed_sample is some(position) { return @browse_samples(edit state, position) }
   if edit @menu is some(menu) {
     widgets.picture_with_sidebar(
       (edit frame) => draw_preview(edit frame, state, menu.chosen()),
@@ -29,6 +33,10 @@ pub fn BlockScreen.show(edit self, edit state: App) {
 
   widgets.picture_with_sidebar((edit frame) => draw(edit frame, state), () => sidebar(state))
   @handle_keys(edit state)
+}
+
+fn draw_plain(drafted: Block, frame: Frame, state: App) -> Picture {
+  block_picture.draw(drafted, frame, (_, patch) => state.design.value.color(patch.fabric))
 }
 
 fn draw_preview(edit frame: Frame, state: App, pending: Edit) {
@@ -58,7 +66,9 @@ fn draw(edit frame: Frame, state: App) {
 fn sidebar(state: App) {
   drafted = state.design.block
   patch = drafted.patches[state.selected_patch]
-  ui.label(drafted.patches.size.with_noun("patch", "patches"), style: heading_style)
+  patch_count = drafted.patches.size.with_noun("patch", "patches")
+  ui.label("{inches.text(state.design.block_size)} block, {patch_count}", style: heading_style)
+  ui.label("on a grid of {drafted.grid} × {drafted.grid} squares")
   ui.label("")
   ui.label(
     "Patch {patch_name(state.selected_patch)}: {state.design.fabrics[patch.fabric].name}",
@@ -69,6 +79,8 @@ fn sidebar(state: App) {
   ui.spacer()
   hints([("←↑↓→", "or"), ("[ ]", "choose a patch")])
   hints([("1-8", "color"), ("c", "cut"), ("j", "join")])
+  hints([("+ -", "size"), ("g G", "finer, coarser grid")])
+  hints([("n", "new block")])
 }
 
 fn BlockScreen.handle_keys(edit self, edit state: App) {
@@ -78,6 +90,37 @@ fn BlockScreen.handle_keys(edit self, edit state: App) {
   if widgets.pressed_fabric() is some(id) { state.paint(id) }
   if ui.is_pressed(:char('c')) { @menu = Menu.of("Cut", state.offer_cuts()) }
   if ui.is_pressed(:char('j')) { @menu = Menu.of("Join", state.offer_joins()) }
+  if ui.is_pressed(:char('+')) or ui.is_pressed(:char('=')) { state.resize_block(1) }
+  if ui.is_pressed(:char('-')) { state.resize_block(-1) }
+  if ui.is_pressed(:char('g')) { state.change_grid(1) }
+  if ui.is_pressed(:char('G')) { state.change_grid(-1) }
+  if ui.is_pressed(:char('n')) { @browsed_sample = 0 }
+}
+
+fn BlockScreen.browse_samples(edit self, edit state: App, position: Size) {
+  browsed = Sample.all[position]
+  widgets.picture_with_sidebar(
+    (edit frame) => draw_plain(browsed.drafted(), frame, state).show(edit frame),
+    () => {
+      ui.label("New block", style: heading_style)
+      for sample in Sample.all {
+        ui.label(" {sample.title}", style: Style { reverse: sample == browsed })
+      }
+
+      ui.spacer()
+      hints([("↑↓", "choose"), ("Enter", "use"), ("Esc", "cancel")])
+    },
+  )
+
+  if widgets.pressed_arrow() is some(toward) {
+    @browsed_sample = (position + toward.y).floor_mod(Sample.all.size)
+  }
+
+  if ui.is_pressed(:escape) { @browsed_sample = none }
+  if ui.is_pressed(:enter) {
+    state.start_from(browsed)
+    @browsed_sample = none
+  }
 }
 
 fn Menu.of(title: Str, take choices: List<Choice>) -> Menu? {

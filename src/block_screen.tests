@@ -35,3 +35,24 @@ test "a joined patch has the fabric of the one that was selected" {
   expect desk.press("\r").contains("Patch A: Turkey red")
   expect desk.press("j").contains("No neighbor makes a rectangle or a triangle")
 }
+
+test "a new block is chosen from the samples, and that can be undone" {
+  var desk = desk_with(:blank)
+  expect desk.press("n" + down + escape).contains("1 patch")
+  expect desk.press("n" + down.repeat(3) + "\r").contains("21 patches")
+  expect desk.press("u").contains("block, 1 patch")
+}
+
+test "the size goes by half inches, within its limits" {
+  var desk = desk_with(:blank)
+  expect desk.press("+").contains(`12½" block`)
+  smallest = desk.press("-".repeat(22))
+  expect smallest.contains(` 2" block`) and smallest.contains(`A block is from 2" to 36" square.`)
+}
+
+test "the grid skips to the next one that fits the patches" {
+  var desk = desk_with(:bright_hopes)
+  expect desk.press("g").contains("16 × 16")
+  expect desk.press("GGG").contains("4 × 4")
+  expect desk.press("G").contains("No coarser grid")
+}

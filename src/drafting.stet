@@ -38,7 +38,7 @@ pub fn joins(drafted: Block, index: Size) -> List<Choice> {
   var choices = List<Choice>()
   for other, neighbor in drafted.patches {
     if other == index { continue }
-    outline = geometry.union([patch.outline, neighbor.outline]) else continue
+    outline = geometry.union([copy patch.outline, neighbor.outline]) else continue
     joined = Patch { outline, fabric: patch.fabric }
     if block.has_allowed_shape(joined) {
       edits: List<Edit> = [Edit { removed: [index, other], added: [joined] }]
