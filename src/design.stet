@@ -1,7 +1,9 @@
 // Everything that the quilter decides.
 import ./block { Block, FabricId, fabric_count }
 import ./fabric { Color, Fabric }
+import ./inches
 import ./samples { Sample }
+import ./top { Bed, Span, Top }
 
 pub type Fabrics = List<Fabric> where it.size == fabric_count
 
@@ -9,14 +11,45 @@ pub type Fabrics = List<Fabric> where it.size == fabric_count
 // bolt.
 pub type BlockSize = Int where 2 * 8 <= it <= 36 * 8
 
-pub data Design { block: Block, block_size: BlockSize, fabrics: Fabrics }
+pub data Design { block: Block, block_size: BlockSize, fabrics: Fabrics, top: Top }
 
 pub fn Design.starter() -> Design {
   Design {
     block: Sample.birds.drafted(),
-    block_size: 12 * 8,
+    block_size: 12 * inches.per_inch,
     fabrics: copy fabric.swatches[..fabric_count],
+    top: Top.laid_out(:barn_raising, 6, 8, plain_fabric: 0),
   }
 }
 
 pub fn Design.color(self, id: FabricId) -> Color { @fabrics[id].color }
+
+pub fn Design.finished_size(self) -> Text {
+  inches.dimensions(@top.columns * @block_size, @top.rows * @block_size)
+}
+
+// Returns the fewest columns and rows that cover the bed.
+pub fn Design.blocks_for(self, bed: Bed) -> (Span, Span) {
+  (
+    (bed.width * inches.per_inch).ceil_div(@block_size),
+    (bed.length * inches.per_inch).ceil_div(@block_size),
+  )
+}
+
+pub fn Design.largest_bed(self) -> Bed? {
+  Bed.all.last_where(bed => {
+    (columns, rows) = @blocks_for(bed)
+    columns <= @top.columns and rows <= @top.rows
+  })
+}
+
+test "a top is sized to cover its bed, with no row or column to spare" (
+  block_size: BlockSize,
+  bed: Bed,
+) {
+  (columns, rows) = Design { ..Design.starter(), block_size }.blocks_for(bed)
+  expect (columns - 1) * block_size < 8 * bed.width <= columns * block_size
+  expect (rows - 1) * block_size < 8 * bed.length <= rows * block_size
+}
+
+expect Design.starter().finished_size() == `72" × 96"` and Design.starter().largest_bed() == :twin

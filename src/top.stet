@@ -1,0 +1,111 @@
+// The quilt top: rows of squares, each of which is a stamped block or plain fabric.
+import ./block { FabricId }
+import ./geometry { max_coordinate }
+import ./stamp { Stamp }
+
+// The number of blocks along a side.
+pub type Span = Int where 1 <= it <= max_coordinate
+
+// `cells` goes row by row, and has none for a plain square.
+pub type Top {
+  pub readonly columns: Span,
+  pub readonly rows: Span,
+  pub readonly cells: List<Stamp?>,
+  pub plain_fabric: FabricId,
+} where cells.size == columns * rows
+
+pub Top is Equal
+
+pub table Layout | title: Str {
+  straight       | "Straight set"
+  barn_raising   | "Barn raising"
+  furrows        | "Furrows"
+  zigzag         | "Zigzag"
+  pinwheels      | "Pinwheels"
+  kaleidoscope   | "Kaleidoscope"
+  alternating    | "With plain squares"
+  empty          | "All plain"
+}
+
+fn Layout.stamp_at(self, column: Size, row: Size, columns: Span, rows: Span) -> Stamp? {
+  (is_odd_column, is_odd_row) = (column % 2 == 1, row % 2 == 1)
+  match self {
+    :straight => Stamp {}
+    :barn_raising => turned_for_quarter(column >= columns / 2, row >= rows / 2)
+    :furrows => Stamp { turns: if is_odd_column == is_odd_row { 0 } else { 2 } }
+    :zigzag => turned_for_quarter(is_odd_column, false)
+    :pinwheels => turned_for_quarter(is_odd_column, is_odd_row).turned()
+    :kaleidoscope => Stamp {
+      turns: if is_odd_row { 2 } else { 0 },
+      is_mirrored: is_odd_column != is_odd_row,
+    }
+    :alternating => if is_odd_column == is_odd_row { Stamp {} } else { none }
+    :empty => none
+  }
+}
+
+// Turns a block as if the top left quarter were swung around the center.
+table turned_for_quarter(is_right: Bool, is_lower: Bool) -> Stamp {
+  false | false => Stamp { turns: 0 }
+  true  | false => Stamp { turns: 1 }
+  true  | true  => Stamp { turns: 2 }
+  false | true  => Stamp { turns: 3 }
+}
+
+pub fn Top.filled(
+  columns: Span,
+  rows: Span,
+  plain_fabric: FabricId,
+  cell: fn(Size, Size) -> Stamp?,
+) -> Top {
+  cells = List.filled_by(columns * rows, index => cell(index % columns, index / columns))
+  Top { columns, rows, cells, plain_fabric }
+}
+
+pub fn Top.laid_out(layout: Layout, columns: Span, rows: Span, plain_fabric: FabricId) -> Top {
+  Top.filled(
+    columns,
+    rows,
+    plain_fabric,
+    (column, row) => layout.stamp_at(column, row, columns, rows),
+  )
+}
+
+pub fn Top.with_layout(self, layout: Layout) -> Top {
+  Top.laid_out(layout, @columns, @rows, @plain_fabric)
+}
+
+// Returns none once the quilter has stamped something of her own.
+pub fn Top.layout(self) -> Layout? {
+  Layout.all.first_where(layout => @with_layout(layout) == self)
+}
+
+pub fn Top.at(self, column: Size, row: Size) -> Stamp? {
+  require column < @columns, row < @rows
+
+  @cells[row * @columns + column]
+}
+
+pub fn Top.put(edit self, column: Size, row: Size, cell: Stamp?) {
+  require column < @columns, row < @rows
+
+  @cells[row * @columns + column] = cell
+}
+
+// A ready-made layout is laid out afresh. Her own keeps its stamps, and grows by plain squares.
+pub fn Top.resized(self, columns: Span, rows: Span) -> Top {
+  if @layout() is some(layout) { return Top.laid_out(layout, columns, rows, @plain_fabric) }
+  Top.filled(columns, rows, @plain_fabric, (column, row) => {
+    if column < @columns and row < @rows { @at(column, row) } else { none }
+  })
+}
+
+// Usual sizes for a finished quilt, in inches.
+pub table Bed | title: Str | width: Int | length: Int {
+  crib        | "crib"     | 36         | 48
+  throw       | "throw"    | 54         | 66
+  twin        | "twin"     | 68         | 88
+  full        | "full"     | 82         | 88
+  queen       | "queen"    | 90         | 96
+  king        | "king"     | 108        | 96
+}
