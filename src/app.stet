@@ -4,14 +4,20 @@ import ./block { Block, FabricId, Grid }
 import ./design { BlockSize, Design }
 import ./direction { Direction }
 import ./drafting { Choice, Edit }
+import ./geometry
 import ./inches
 import ./samples { Sample }
+import ./stamp { Stamp }
+import ./top { Bed, Layout, Span, Top }
 
 pub type App {
   pub readonly design: Frozen<Design>,
   past: List<Frozen<Design>> = [],
   future: List<Frozen<Design>> = [],
   pub readonly selected_patch: Size = 0,
+  // A column and a row of the top.
+  pub readonly selected_square: (Size, Size) = (0, 0),
+  pub readonly stamp_in_hand: Stamp = Stamp {},
   // Says why the last key did nothing.
   pub notice: Text = "",
 }
@@ -30,9 +36,14 @@ fn App.change_block(edit self, take changed: Block) {
   @change(Design { ..@design.value, block: changed })
 }
 
+fn App.change_top(edit self, take changed: Top) {
+  @change(Design { ..@design.value, top: changed })
+}
+
 fn App.put_on_table(edit self, take next: Frozen<Design>) {
   @design = next
   if @selected_patch >= @design.block.patches.size { @selected_patch = 0 }
+  @select_square(@selected_square.0, @selected_square.1)
 }
 
 pub fn App.undo(edit self) {
@@ -113,4 +124,62 @@ pub fn App.change_grid(edit self, step: Int) {
   @refuse(
     "No {if step > 0 { "finer" } else { "coarser" }} grid, from 1 to {block.max_grid}, fits these patches."
   )
+}
+
+// The cursor stops at the edges of the top.
+fn App.select_square(edit self, column: Int, row: Int) {
+  @selected_square = (column.clamp(0, @design.top.columns - 1), row.clamp(0, @design.top.rows - 1))
+}
+
+pub fn App.move_on_top(edit self, toward: Direction) {
+  @select_square(@selected_square.0 + toward.x, @selected_square.1 + toward.y)
+}
+
+// Turning and mirroring act on the block under the cursor, or on the stamp in hand if there's none.
+pub fn App.stamp_to_alter(self) -> Stamp {
+  @design.top.at(@selected_square.0, @selected_square.1) else @stamp_in_hand
+}
+
+// None makes the square plain. A stamp stays in hand, to be used again.
+pub fn App.stamp_square(edit self, cell: Stamp?) {
+  if cell is some(used) { @stamp_in_hand = used }
+  var stamped = @design.top
+  stamped.put(@selected_square.0, @selected_square.1, cell)
+  @change_top(stamped)
+}
+
+pub fn App.choose_plain_fabric(edit self, id: FabricId) {
+  var recolored = @design.top
+  recolored.plain_fabric = id
+  @change_top(recolored)
+}
+
+pub fn App.next_layout(edit self) {
+  current = @design.top
+  later = if current.layout() is some(layout) {
+    Layout.all[Int(layout) + 1..]
+  } else {
+    Layout.all[..]
+  }
+
+  // On a small top, two layouts can be the same, and `layout()` only knows the earlier one.
+  next =
+    later.first_where(layout => current.with_layout(layout).layout() == layout) else Layout.all[0]
+  @change_top(current.with_layout(next))
+}
+
+// Goes to the next larger bed if the top is just the size for one, and otherwise to the smallest.
+pub fn App.next_bed(edit self) {
+  sizes = Bed.all.map(bed => @design.value.blocks_for(bed))
+  current = sizes.find_last_where(size => size == (@design.top.columns, @design.top.rows))
+  (columns, rows) = sizes[if current is some(position) { (position + 1) % sizes.size } else { 0 }]
+  @change_top(@design.top.resized(columns, rows))
+}
+
+pub fn App.grow_top(edit self, more_columns: Int, more_rows: Int) {
+  (some(columns), some(rows)) = (
+    Span.of(@design.top.columns + more_columns),
+    Span.of(@design.top.rows + more_rows),
+  ) else return @refuse("Each side of a top has from 1 to {geometry.max_coordinate} blocks.")
+  @change_top(@design.top.resized(columns, rows))
 }

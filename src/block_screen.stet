@@ -41,8 +41,7 @@ fn draw_plain(drafted: Block, frame: Frame, state: App) -> Picture {
 
 fn draw_preview(edit frame: Frame, state: App, pending: Edit) {
   drafted = state.design.block
-  var drawing =
-    block_picture.draw(drafted, frame, (_, patch) => state.design.value.color(patch.fabric))
+  var drawing = draw_plain(drafted, frame, state)
   for patch in pending.added {
     drawing.fill(patch.outline, state.design.value.color(patch.fabric))
   }
@@ -54,8 +53,7 @@ fn draw_preview(edit frame: Frame, state: App, pending: Edit) {
 
 fn draw(edit frame: Frame, state: App) {
   drafted = state.design.block
-  var drawing =
-    block_picture.draw(drafted, frame, (_, patch) => state.design.value.color(patch.fabric))
+  var drawing = draw_plain(drafted, frame, state)
   selected = drafted.patches[state.selected_patch].outline
   drawing.stitch_around(selected, highlight)
   block_picture.add_letters(edit drawing, drafted)

@@ -9,6 +9,10 @@ pub fn rgb(code: u32) -> Color {
 
 pub fn Color.is_light(self) -> Bool { 3 * Int(@red) + 6 * Int(@green) + Int(@blue) > 1300 }
 
+pub fn Color.dimmed(self) -> Color {
+  Color { red: @red / 4 + 30, green: @green / 4 + 30, blue: @blue / 4 + 30 }
+}
+
 // A new design starts with the first few of these.
 pub const swatches: List<Fabric> = [
   Fabric { name: "Cream", color: rgb(0xf3e9d2) },

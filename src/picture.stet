@@ -6,17 +6,18 @@ import ./geometry { Edge, Point, Polygon }
 type Pixel = blank | cloth(Color) | thread(Color)
 type Label { column: Int, row: Int, text: Text, style: Style }
 
-// `scale` is the number of pixels to a grid square.
+// `scale` is the number of pixels to a grid square, and `origin` is how far it's scrolled.
 pub type Picture {
   pub readonly width: Size,
   pub readonly height: Size,
   scale: F64,
+  origin: (Int, Int),
   pixels: List<Pixel>,
   labels: List<Label> = [],
 }
 
-pub fn Picture.new(width: Size, height: Size, scale: F64) -> Picture {
-  Picture { width, height, scale, pixels: List.filled(width * height, Pixel.blank) }
+pub fn Picture.new(width: Size, height: Size, scale: F64, origin: (Int, Int) = (0, 0)) -> Picture {
+  Picture { width, height, scale, origin, pixels: List.filled(width * height, Pixel.blank) }
 }
 
 // Anything outside the picture is clipped.
@@ -31,7 +32,23 @@ fn Picture.at(self, x: Int, y: Int) -> Pixel {
 fn nearest(position: F64) -> Int { position.round().to_int() else panic("a position is finite") }
 
 fn Picture.locate(self, point: Point) -> (Int, Int) {
-  (nearest(F64(point.x) * @scale), nearest(F64(point.y) * @scale))
+  (nearest(F64(point.x) * @scale) - @origin.0, nearest(F64(point.y) * @scale) - @origin.1)
+}
+
+pub fn Picture.dye(edit self, x: Int, y: Int, color: Color) { @set(x, y, :cloth(color)) }
+
+// Blends the cloth in a square of pixels. Every second pixel is enough, and misses its edges.
+pub fn Picture.mean_color(self, left: Int, top: Int, side: Int) -> Color {
+  var red = 0, green = 0, blue = 0, count = 0
+  for y in top + 1..top + side by 2 {
+    for x in left + 1..left + side by 2 {
+      :cloth(color) = @at(x, y) else continue
+      (red, green, blue) = (red + Int(color.red), green + Int(color.green), blue + Int(color.blue))
+      count += 1
+    }
+  }
+
+  Color { red: u8(red / count), green: u8(green / count), blue: u8(blue / count) }
 }
 
 pub fn Picture.fill(edit self, outline: Polygon, color: Color) {
@@ -44,7 +61,7 @@ pub fn Picture.fill(edit self, outline: Polygon, color: Color) {
 
   for y in top..=bottom {
     for x in left..=right {
-      if is_enclosed(corners, x, y) { @set(x, y, :cloth(color)) }
+      if is_enclosed(corners, x, y) { @dye(x, y, color) }
     }
   }
 }
@@ -96,7 +113,8 @@ pub fn Picture.flag(edit self, position: (F64, F64), text: Str, color: Color) {
 }
 
 fn Picture.cell_for(self, position: (F64, F64), text: Str) -> (Int, Int) {
-  (nearest(position.0 * @scale) - text.char_count() / 2, nearest((position.1 * @scale - 0.5) / 2.0))
+  (x, y) = (position.0 * @scale - F64(@origin.0), position.1 * @scale - F64(@origin.1))
+  (nearest(x) - text.char_count() / 2, nearest((y - 0.5) / 2.0))
 }
 
 pub fn on_terminal(color: Color) -> tui.Color { :rgb(color.red, color.green, color.blue) }

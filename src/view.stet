@@ -1,24 +1,45 @@
 // The frame around the screens, and the keys that work on all of them.
 import extra/term_ui as ui
+import extra/tui { Run, Style }
 import ./app { App }
 import ./block_screen { BlockScreen }
 import ./design { Design }
+import ./top_screen { TopScreen }
 import ./widgets
 
-pub type View { pub app: App, block: BlockScreen }
-
-pub fn View.new(take opened: Design) -> View {
-  View { app: App.new(opened), block: BlockScreen.new() }
+table Screen | title: Str {
+  block      | "Block"
+  top        | "Quilt top"
 }
+
+pub type View {
+  pub app: App,
+  screen: Screen = :block,
+  block: BlockScreen = BlockScreen.new(),
+  top: TopScreen = TopScreen.new(),
+}
+
+pub fn View.new(take opened: Design) -> View { View { app: App.new(opened) } }
 
 // This runs again after every key or timer, so change the state only inside a handler.
 pub fn View.show(edit self) {
-  ui.intercept_keys(_ => {
+  // Tab is taken here, since it would otherwise move the focus.
+  ui.intercept_keys(event => {
     @app.notice.clear()
-    false
+    :key(:tab, mods) = event else return false
+    if not @is_busy() {
+      @turn_page(if mods == :shift { -1 } else { 1 })
+    }
+
+    true
   })
 
-  @block.show(edit @app)
+  @screen_titles()
+  match @screen {
+    :block => @block.show(edit @app)
+    :top => @top.show(edit @app)
+  }
+
   @status_line()
   if @is_busy() { return }
 
@@ -29,8 +50,21 @@ pub fn View.show(edit self) {
 
 fn View.is_busy(self) -> Bool { @block.is_busy() }
 
+fn View.turn_page(edit self, step: Int) {
+  @screen = Screen.all[(Int(@screen) + step).floor_mod(Screen.all.size)]
+}
+
+fn View.screen_titles(self) {
+  runs = Screen.all.map(screen => Run {
+    text: " {screen.title} ",
+    style: Style { bold: screen == @screen, reverse: screen == @screen },
+  })
+
+  ui.styled_text(runs, wraps: false)
+}
+
 fn View.status_line(self) {
   if not @app.notice.is_empty() { return ui.label(@app.notice, style: widgets.warning_style) }
   if @is_busy() { return ui.label("") }
-  widgets.hints([("u", "undo"), ("U", "redo"), ("q", "quit")])
+  widgets.hints([("Tab", "next screen"), ("u", "undo"), ("U", "redo"), ("q", "quit")])
 }

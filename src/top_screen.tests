@@ -1,0 +1,34 @@
+import ./helpers { desk_with, down, right }
+
+test "a square is turned and mirrored, and that stamp can be used again" {
+  var desk = desk_with(:birds)
+  expect desk.press("\t").contains("Barn raising")
+  expect desk.press("r").contains("Here:  turned right")
+  expect desk.press("m").contains("Here:  mirrored, turned left")
+  expect desk.press(down + " " + right + "x").contains("Your own layout")
+
+  top = desk.view.app.design.top
+  expect top.at(0, 1) == Stamp { turns: 3, is_mirrored: true } and top.at(1, 1) is none
+}
+
+test "l goes through the layouts, and b through the beds" {
+  var desk = desk_with(:birds)
+  expect desk.press("\tl").contains("Furrows")
+  expect desk.press("b").contains(`84" × 96", full size`)
+  expect desk.press("b").contains(`96" × 96", queen size`)
+  expect desk.press("b").contains(`108" × 96", king size`)
+  expect desk.press("b").contains(`36" × 48", crib size`)
+}
+
+test "the cursor stays on the top as that shrinks" {
+  var desk = desk_with(:birds)
+  expect desk.press("\t" + right.repeat(9) + down.repeat(9)).contains("Row 8, square 6")
+  expect desk.press("<--").contains("Row 6, square 5")
+  expect desk.press("<<<<<").contains("from 1 to 60 blocks")
+}
+
+test "the cursor is in view on a top that's larger than the screen" {
+  var desk = desk_with(:blank)
+  _ = desk.press("\t" + ">".repeat(30) + "+".repeat(30) + each("", "z"))
+  expect desk.press(right.repeat(35) + down.repeat(37)).contains("█")
+}
