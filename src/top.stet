@@ -33,7 +33,7 @@ fn Layout.stamp_at(self, column: Size, row: Size, columns: Span, rows: Span) -> 
     :straight => Stamp {}
     :barn_raising => turned_for_quarter(column >= columns / 2, row >= rows / 2)
     :furrows => Stamp { turns: if is_odd_column == is_odd_row { 0 } else { 2 } }
-    :zigzag => turned_for_quarter(is_odd_column, false)
+    :zigzag => Stamp { turns: column % 2 + 2 * (row % 2) }
     :pinwheels => turned_for_quarter(is_odd_column, is_odd_row).turned()
     :kaleidoscope => Stamp {
       turns: if is_odd_row { 2 } else { 0 },

@@ -4,6 +4,10 @@ test "barn raising turns each quarter around the center" {
   expect turns(Top.laid_out(:barn_raising, 4, 2, 0)) == [0, 0, 1, 1, 3, 3, 2, 2]
 }
 
+test "a zigzag carries on from one row into the next" {
+  expect turns(Top.laid_out(:zigzag, 4, 2, 0)) == [0, 1, 0, 1, 2, 3, 2, 3]
+}
+
 test "in a kaleidoscope, each block is the mirror image of the one beside it" {
   top = Top.laid_out(:kaleidoscope, 2, 2, 0)
   row = each(0..2)
