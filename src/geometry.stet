@@ -16,6 +16,8 @@ pub fn Edge.length_squared(self) -> Int {
   (@to.x - @from.x) * (@to.x - @from.x) + (@to.y - @from.y) * (@to.y - @from.y)
 }
 
+pub fn Edge.reversed(self) -> Edge { Edge { from: @to, to: @from } }
+
 pub fn is_right_angle(before: Point, corner: Point, after: Point) -> Bool {
   (before.x - corner.x) * (after.x - corner.x) + (before.y - corner.y) * (after.y - corner.y) == 0
 }
@@ -70,6 +72,11 @@ pub fn Polygon.edge(self, corner: Size) -> Edge {
 }
 
 pub fn Polygon.edges(self) -> List<Edge> { List.filled_by(@corners.size, corner => @edge(corner)) }
+
+// It has to be a whole side, from one corner to the next.
+pub fn Polygon.has_edge(self, edge: Edge) -> Bool {
+  any corner in 0..@corners.size { @edge(corner) == edge }
+}
 
 // Twice the area is always a whole number.
 pub fn Polygon.double_area(self) -> Int { @edges().sum(edge => edge.side(@corners[0])) }
