@@ -168,8 +168,7 @@ fn piece(corners: [Point]) -> Polygon {
   Polygon.around(corners) else panic("a cut leaves no empty piece")
 }
 
-// The number of equal steps from one grid point to the next that lead from a to b.
-fn grid_steps(a: Point, b: Point) -> Int { (b.x - a.x).abs().gcd((b.y - a.y).abs()) }
+fn grid_steps(a: Point, b: Point) -> Int { Edge { from: a, to: b }.grid_step_count() }
 
 fn part_way(a: Point, b: Point, step: Int, steps: Int) -> Point {
   Point { x: a.x + (b.x - a.x) * step / steps, y: a.y + (b.y - a.y) * step / steps }

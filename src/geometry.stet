@@ -6,6 +6,10 @@ pub type Coordinate = Int where 0 <= it <= max_coordinate
 pub data Point { x: Coordinate, y: Coordinate }
 pub data Edge { from: Point, to: Point }
 
+pub fn Point.moved(self, x: Int, y: Int) -> Point? {
+  Point { x: try Coordinate.of(@x + x), y: try Coordinate.of(@y + y) }
+}
+
 // This is positive for a point to the right of someone who walks along the edge, negative for one
 // to their left, and 0 for one that's in line with it.
 pub fn Edge.side(self, point: Point) -> Int {
@@ -17,6 +21,21 @@ pub fn Edge.length_squared(self) -> Int {
 }
 
 pub fn Edge.reversed(self) -> Edge { Edge { from: @to, to: @from } }
+
+// The number of equal steps from one grid point to the next that lead along the edge.
+pub fn Edge.grid_step_count(self) -> Int { (@to.x - @from.x).abs().gcd((@to.y - @from.y).abs()) }
+
+pub fn Edge.grid_step(self) -> (Int, Int) {
+  ((@to.x - @from.x) / @grid_step_count(), (@to.y - @from.y) / @grid_step_count())
+}
+
+pub fn Edge.in_grid_steps(self) -> List<Edge> {
+  (x, y) = @grid_step()
+  List.filled_by(@grid_step_count(), i => Edge {
+    from: Point { x: @from.x + i * x, y: @from.y + i * y },
+    to: Point { x: @from.x + (i + 1) * x, y: @from.y + (i + 1) * y },
+  })
+}
 
 pub fn is_right_angle(before: Point, corner: Point, after: Point) -> Bool {
   (before.x - corner.x) * (after.x - corner.x) + (before.y - corner.y) * (after.y - corner.y) == 0

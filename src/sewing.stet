@@ -1,0 +1,111 @@
+// Finds an order for sewing, by looking for seams that run all the way across a section.
+import ./assembly { Assembly }
+import ./block { Block }
+import ./geometry { Edge, Polygon }
+import ./stuck
+import ./top { Top }
+
+// The assembly's pieces are the block's patches, in the same order.
+pub fn plan_block(drafted: Block) -> Assembly {
+  claim result.is_finished()
+
+  var work = Assembly.of(drafted.patches.map(patch => patch.outline))
+  _ = sew_together(edit work, List.filled_by(drafted.patches.size, index => index)) catch refusal {
+    panic("a planned step was refused: {refusal}")
+  }
+
+  if not work.is_finished() { panic("a patch was left out") }
+  work
+}
+
+// The pieces are the top's squares, row by row. They're sewn into rows, and then the rows are
+// joined.
+pub fn plan_top(stamped: Top) -> Assembly {
+  claim result.is_finished()
+
+  var work = Assembly.of(List.filled_by(stamped.cells.size, index => {
+    (column, row) = (index % stamped.columns, index / stamped.columns)
+    geometry.box(column, row, column + 1, row + 1)
+  }))
+
+  var rows = List<Size>()
+  for row in 0..stamped.rows {
+    rows.push(
+      sew_in_line(
+        edit work,
+        List.filled_by(stamped.columns, column => row * stamped.columns + column),
+      )
+    )
+  }
+
+  _ = sew_in_line(edit work, rows)
+  if not work.is_finished() { panic("a square was left out") }
+  work
+}
+
+fn sew_in_line(edit work: Assembly, parts: [Size]) -> Size {
+  var whole = parts[0]
+  for part in parts[1..] {
+    whole = work.sew(whole, part) catch refusal { panic("a planned step was refused: {refusal}") }
+  }
+
+  whole
+}
+
+// Sews pieces that fill a convex area into one section, and returns that.
+//
+// There's no need to go back and try another seam. If there's any order with only straight seams,
+// then its seams also split whatever is on each side of this one.
+fn sew_together(edit work: Assembly, pieces: [Size]) -> Size {
+  if pieces.size == 1 { return pieces[0] }
+  split = best_split(work, pieces) else return stuck.sew_with_inset(edit work, pieces)
+  first = sew_together(edit work, split.first)
+  second = sew_together(edit work, split.second)
+  work.sew(first, second)
+}
+
+type Split { seam: Edge, first: List<Size>, second: List<Size> }
+
+// Quilters would rather finish on the grain than on the bias, work in halves, and sew in rows.
+fn Split.awkwardness(self) -> (Bool, Int, Bool) {
+  (is_level, is_upright) = (@seam.from.y == @seam.to.y, @seam.from.x == @seam.to.x)
+  (not is_level and not is_upright, (@first.size - @second.size).abs(), is_upright)
+}
+
+fn best_split(work: Assembly, pieces: [Size]) -> Split? {
+  var tried = Set<(Int, Int, Int)>(), splits = List<Split>()
+  for piece in pieces {
+    for edge in work.sections[piece].outline.edges() {
+      if tried.has(line_of(edge)) { continue }
+      tried.add(line_of(edge))
+      if split_along(work, pieces, edge) is some(split) { splits.push(split) }
+    }
+  }
+
+  splits.min_by(split => split.awkwardness())
+}
+
+// This is the same for all of the edges that run the same way along one line.
+fn line_of(edge: Edge) -> (Int, Int, Int) {
+  (x, y) = edge.grid_step()
+  (x, y, x * edge.from.y - y * edge.from.x)
+}
+
+// Returns none if the seam's line runs through a piece, or has them all on one side.
+fn split_along(work: Assembly, pieces: [Size], seam: Edge) -> Split? {
+  var first = List<Size>(), second = List<Size>()
+  for piece in pieces {
+    outline = work.sections[piece].outline
+    if outline.is_left_of(seam) {
+      second.push(piece)
+    } else if outline.is_left_of(seam.reversed()) {
+      first.push(piece)
+    } else {
+      return none
+    }
+  }
+
+  if first.is_empty() or second.is_empty() { return none }
+  if second[0] < first[0] { swap(edit first, edit second) }
+  Split { seam, first, second }
+}

@@ -1,0 +1,133 @@
+import random
+import ./block { Patch }
+import ./drafting
+import ./geometry { box, polygon }
+import ./random_blocks { Moves, drafted_by }
+import ./samples { Sample }
+
+fn block_of(grid: block.Grid, outlines: [Polygon]) -> Block {
+  Block.of(grid, outlines.map(outline => Patch { outline, fabric: 0 }))
+}
+
+fn inset_sizes(work: Assembly) -> List<Size> {
+  work.sections.filter_map(section => if section.origin is :inset(parts) {
+    parts.size
+  } else {
+    none
+  })
+}
+
+test "a nine-patch is sewn in rows" {
+  nine_patch = block_of(3, List.filled_by(9, i => box(i % 3, i / 3, i % 3 + 1, i / 3 + 1)))
+  made = plan_block(nine_patch).sections[9..].map(section => section.outline)
+  expect made.size == 8 and every row in 0..3 { made.has(box(0, row, 3, row + 1)) }
+}
+
+test "a block of one patch needs no sewing" {
+  expect plan_block(Block.plain(1, 0)).sections.size == 1
+}
+
+test "of the samples, only Bright Hopes needs an inset" {
+  sample = each(Sample.all)
+  expect inset_sizes(plan_block(sample.drafted())).is_empty() == (sample != :bright_hopes)
+}
+
+test "the highlighted seams are the ones around the center of Bright Hopes" {
+  seams = stuck.inset_seams(plan_block(Sample.bright_hopes.drafted()))
+  expect seams.size == 4 * 9
+  expect seams.all(
+    seam => (seam.from.x == seam.to.x and seam.to.x is 3 | 9)
+      or (seam.from.y == seam.to.y and seam.to.y is 3 | 9)
+  )
+}
+
+test "pieced parts of an inset are sewn first, and aren't highlighted" {
+  var hopes = Sample.bright_hopes.drafted()
+  title = each("Checkerboard", "Square in a square", "Four triangles")
+  center = drafting.cuts(hopes, 3).first_where(cut => cut.title == title) else panic("it's offered")
+  for pieced in center.edits {
+    work = plan_block(hopes.replaced(pieced.removed, pieced.added))
+    expect inset_sizes(work) == [5]
+    expect Set.of(stuck.inset_seams(work)) == Set.of(stuck.inset_seams(plan_block(hopes)))
+  }
+}
+
+test "an inset in one corner leaves the rest of the block to straight seams" {
+  pinwheel = [box(0, 0, 2, 1), box(2, 0, 3, 2), box(1, 2, 3, 3), box(0, 1, 1, 3), box(1, 1, 2, 2)]
+  work = plan_block(block_of(4, pinwheel + [box(3, 0, 4, 3), box(0, 3, 4, 4)]))
+  expect inset_sizes(work) == [5] and work.sections.size == 7 + 1 + 2
+  expect stuck.inset_seams(work).size == 8
+}
+
+test "triangles that meet in a Y need an inset" {
+  y_seam = [
+    polygon([(0, 0), (4, 0), (1, 1)]),
+    polygon([(4, 0), (0, 4), (1, 1)]),
+    polygon([(0, 4), (0, 0), (1, 1)]),
+  ]
+  expect inset_sizes(plan_block(block_of(4, y_seam + [polygon([(4, 0), (4, 4), (0, 4)])]))) == [3]
+}
+
+test "a top is sewn into rows, and then the rows are joined" {
+  made = plan_top(Top.laid_out(:straight, 3, 2, 0)).sections[6..].map(section => section.outline)
+  expect made
+    == [box(0, 0, 2, 1), box(0, 0, 3, 1), box(0, 1, 2, 2), box(0, 1, 3, 2), box(0, 0, 3, 2)]
+  expect plan_top(Top.laid_out(:straight, each(1, 60), each(1, 60), 0)).is_finished()
+}
+
+// A slow model that works from the other end. It makes every section that can be made by sewing two
+// others along a side that they share, and sees if the whole block is among them.
+fn can_be_sewn_straight(drafted: Block) -> Bool {
+  var made = drafted.patches.map(patch => patch.outline), done = 0
+  while done < made.size {
+    for earlier in 0..done {
+      (a, b) = (copy made[earlier], copy made[done])
+      if a.edges().any(edge => b.edges().has(edge.reversed()))
+          and geometry.union([a, b]) is some(both) {
+        made.push_unique(both)
+      }
+    }
+
+    done += 1
+  }
+
+  made.has(box(0, 0, drafted.grid, drafted.grid))
+}
+
+test "an inset is reported only if no order of straight seams exists" (
+  start: Sample,
+  moves: Moves,
+) {
+  drafted = drafted_by(start, moves.first_items(8))
+  expect inset_sizes(plan_block(drafted)).is_empty() == can_be_sewn_straight(drafted)
+}
+
+test "the same holds for blocks that are joined at random, which often get stuck" {
+  var rng = random.new(1), stuck_count = 0
+  for _ in 0..200 {
+    var drafted = block_of(5, List.filled_by(25, i => box(i % 5, i / 5, i % 5 + 1, i / 5 + 1)))
+    for _ in 0..30 {
+      index = rng.below(drafted.patches.size)
+      choices = if rng.below(5) == 0 {
+        drafting.cuts(drafted, index)
+      } else {
+        drafting.joins(drafted, index)
+      }
+
+      if choices.is_empty() { continue }
+      chosen = choices[rng.below(choices.size)].edits[0]
+      drafted = drafted.replaced(chosen.removed, chosen.added)
+    }
+
+    is_straight = can_be_sewn_straight(drafted)
+    expect stuck.inset_seams(plan_block(drafted)).is_empty() == is_straight
+    if not is_straight { stuck_count += 1 }
+  }
+
+  expect 20 <= stuck_count <= 180
+}
+
+test "any block's steps end with the whole square" (start: Sample, moves: Moves) {
+  drafted = drafted_by(start, moves)
+  expect plan_block(drafted).sections.last()?.outline == box(0, 0, drafted.grid, drafted.grid)
+}
