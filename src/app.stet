@@ -6,12 +6,14 @@ import ./direction { Direction }
 import ./drafting { Choice, Edit }
 import ./geometry
 import ./inches
+import ./pattern { Pattern }
 import ./samples { Sample }
 import ./stamp { Stamp }
 import ./top { Bed, Layout, Span, Top }
 
 pub type App {
   pub readonly design: Frozen<Design>,
+  pub readonly pattern: Frozen<Pattern>,
   past: List<Frozen<Design>> = [],
   future: List<Frozen<Design>> = [],
   pub readonly selected_patch: Size = 0,
@@ -22,7 +24,9 @@ pub type App {
   pub notice: Text = "",
 }
 
-pub fn App.new(take opened: Design) -> App { App { design: Frozen.of(opened) } }
+pub fn App.new(take opened: Design) -> App {
+  App { pattern: Frozen.of(Pattern.of(opened)), design: Frozen.of(opened) }
+}
 
 // Every change to the design comes through here, so every change can be undone.
 fn App.change(edit self, take changed: Design) {
@@ -42,6 +46,7 @@ fn App.change_top(edit self, take changed: Top) {
 
 fn App.put_on_table(edit self, take next: Frozen<Design>) {
   @design = next
+  @pattern = Frozen.of(Pattern.of(@design.value))
   if @selected_patch >= @design.block.patches.size { @selected_patch = 0 }
   @select_square(@selected_square.0, @selected_square.1)
 }

@@ -2,9 +2,11 @@
 import extra/tui { Frame }
 import ./block { Block, Patch, patch_name }
 import ./fabric { Color, rgb }
+import ./geometry { Edge, Point }
 import ./picture { Picture }
 
 const seam_color = rgb(0x26221f)
+const inset_color = rgb(0xff2d87)
 
 // Returns the largest picture of the block that fits the frame, with no letters yet.
 pub fn draw(drafted: Block, frame: Frame, color_of: fn(Size, Patch) -> Color) -> Picture {
@@ -20,4 +22,17 @@ pub fn draw(drafted: Block, frame: Frame, color_of: fn(Size, Patch) -> Color) ->
 
 pub fn add_letters(edit drawing: Picture, drafted: Block) {
   for index, patch in drafted.patches { drawing.label(patch.outline.center(), patch_name(index)) }
+}
+
+// Colors the seams, and flags each inside corner, where seams from different directions meet.
+pub fn mark_insets(edit drawing: Picture, seams: [Edge]) {
+  var directions = Map<Point, Set<(Int, Int)>>()
+  for seam in seams {
+    drawing.stitch(seam, inset_color)
+    for end in [seam.from, seam.to] { directions.get_or_insert(end, Set()).add(seam.grid_step()) }
+  }
+
+  for point, meeting in directions {
+    if meeting.size > 1 { drawing.flag((F64(point.x), F64(point.y)), "!", inset_color) }
+  }
 }

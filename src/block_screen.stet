@@ -56,6 +56,7 @@ fn draw(edit frame: Frame, state: App) {
   var drawing = draw_plain(drafted, frame, state)
   selected = drafted.patches[state.selected_patch].outline
   drawing.stitch_around(selected, highlight)
+  block_picture.mark_insets(edit drawing, state.pattern.inset_seams)
   block_picture.add_letters(edit drawing, drafted)
   drawing.flag(selected.center(), patch_name(state.selected_patch), highlight)
   drawing.show(edit frame)
@@ -67,6 +68,7 @@ fn sidebar(state: App) {
   patch_count = drafted.patches.size.with_noun("patch", "patches")
   ui.label("{inches.text(state.design.block_size)} block, {patch_count}", style: heading_style)
   ui.label("on a grid of {drafted.grid} × {drafted.grid} squares")
+  widgets.verdict(state.pattern.value)
   ui.label("")
   ui.label(
     "Patch {patch_name(state.selected_patch)}: {state.design.fabrics[patch.fabric].name}",

@@ -24,6 +24,11 @@ pub fn Design.starter() -> Design {
 
 pub fn Design.color(self, id: FabricId) -> Color { @fabrics[id].color }
 
+// Converts a squared length on the block's grid to a length in eighths of an inch.
+pub fn Design.length_of(self, length_squared: Int) -> F64 {
+  F64(length_squared).sqrt() * F64(@block_size) / F64(@block.grid)
+}
+
 pub fn Design.finished_size(self) -> Text {
   inches.dimensions(@top.columns * @block_size, @top.rows * @block_size)
 }

@@ -11,6 +11,9 @@ pub const right = "\x1b[C"
 pub const left = "\x1b[D"
 pub const escape = "\x1b"
 
+// These start from the first screen.
+pub const open_sewing = "\t\t"
+
 pub type Desk { pub view: View, pub session: ui.Session }
 
 pub fn desk_with(sample: Sample) -> Desk {

@@ -5,6 +5,8 @@ pub type Eighths = Int where it >= 0
 
 pub const per_inch = 8
 
+pub fn nearest(length: F64) -> Eighths { length.round().to_int() else panic("a length is finite") }
+
 // Writes a number of eighths as a mixed number, such as 3⅞.
 pub fn fraction(eighths: Eighths) -> Text {
   part = ["", "⅛", "¼", "⅜", "½", "⅝", "¾", "⅞"][eighths % 8]

@@ -92,6 +92,16 @@ pub fn Top.put(edit self, column: Size, row: Size, cell: Stamp?) {
   @cells[row * @columns + column] = cell
 }
 
+pub fn Top.block_count(self, is_mirrored: Bool) -> Size {
+  @cells.count(cell => cell is some(stamp) and stamp.is_mirrored == is_mirrored)
+}
+
+pub fn Top.blocks_to_make(self) -> Text {
+  blocks = @block_count(is_mirrored: false).with_noun("block", "blocks")
+  mirrored = @block_count(is_mirrored: true)
+  if mirrored == 0 { blocks } else { "{blocks} and {mirrored} mirrored" }
+}
+
 // A ready-made layout is laid out afresh. Her own keeps its stamps, and grows by plain squares.
 pub fn Top.resized(self, columns: Span, rows: Span) -> Top {
   if @layout() is some(layout) { return Top.laid_out(layout, columns, rows, @plain_fabric) }

@@ -4,12 +4,14 @@ import extra/tui { Run, Style }
 import ./app { App }
 import ./block_screen { BlockScreen }
 import ./design { Design }
+import ./sewing_screen { SewingScreen }
 import ./top_screen { TopScreen }
 import ./widgets
 
 table Screen | title: Str {
   block      | "Block"
   top        | "Quilt top"
+  sewing     | "Sewing order"
 }
 
 pub type View {
@@ -17,6 +19,7 @@ pub type View {
   screen: Screen = :block,
   block: BlockScreen = BlockScreen.new(),
   top: TopScreen = TopScreen.new(),
+  sewing: SewingScreen = SewingScreen.new(),
 }
 
 pub fn View.new(take opened: Design) -> View { View { app: App.new(opened) } }
@@ -38,6 +41,7 @@ pub fn View.show(edit self) {
   match @screen {
     :block => @block.show(edit @app)
     :top => @top.show(edit @app)
+    :sewing => @sewing.show(@app)
   }
 
   @status_line()

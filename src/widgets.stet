@@ -5,6 +5,7 @@ import ./block { FabricId, fabric_count }
 import ./design { Design }
 import ./direction { Direction }
 import ./fabric { Fabric, rgb }
+import ./pattern { Pattern }
 import ./picture
 
 pub const highlight = rgb(0x00e5ff)
@@ -34,6 +35,13 @@ pub fn hints(keys: [(Str, Str)]) {
   }
 
   ui.styled_text(runs, wraps: false)
+}
+
+pub fn verdict(worked_out: Pattern) {
+  ui.label(
+    worked_out.verdict(),
+    style: if worked_out.needs_inset() { warning_style } else { Style { color: :green } },
+  )
 }
 
 pub fn fabric_runs(id: FabricId, cloth: Fabric) -> List<Run> {

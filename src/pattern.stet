@@ -1,0 +1,30 @@
+// Everything that's worked out from a design.
+import ./assembly { Assembly }
+import ./design { Design }
+import ./geometry { Edge }
+import ./sewing
+import ./steps { Step }
+import ./stuck
+
+pub data Pattern {
+  block_work: Assembly,
+  top_work: Assembly,
+  inset_seams: List<Edge>,
+  steps: List<Step>,
+}
+
+pub fn Pattern.of(planned: Design) -> Pattern {
+  (block_work, top_work) = (sewing.plan_block(planned.block), sewing.plan_top(planned.top))
+  Pattern {
+    inset_seams: stuck.inset_seams(block_work),
+    steps: steps.for_block(planned, block_work) + steps.for_top(top_work),
+    block_work,
+    top_work,
+  }
+}
+
+pub fn Pattern.needs_inset(self) -> Bool { not @inset_seams.is_empty() }
+
+pub fn Pattern.verdict(self) -> Str {
+  if @needs_inset() { "Needs inset seams, marked with !" } else { "Straight seams all the way" }
+}

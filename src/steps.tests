@@ -1,0 +1,35 @@
+import ./samples { Sample }
+import ./sewing
+import ./top { Top }
+
+fn block_steps(sample: Sample) -> List<Text> {
+  planned = Design { ..Design.starter(), block: sample.drafted() }
+  for_block(planned, sewing.plan_block(planned.block)).map(step => step.text)
+}
+
+test "a log cabin is sewn from its center outward" {
+  expect block_steps(:log_cabin) == [
+    `Sew E to G (4")`,
+    `Sew D to [1] (6")`,
+    `Sew [2] to H (6")`,
+    `Sew [3] to F (8")`,
+    `Sew B to [4] (8")`,
+    `Sew A to [5] (10")`,
+    `Sew [6] to I (10")`,
+    `Sew [7] to C (12")`,
+  ]
+}
+
+test "an inset names its parts" {
+  expect block_steps(:bright_hopes) == ["Inset seams: set in A, B, C, D, E"]
+}
+
+test "a top's steps name its rows and squares" {
+  expect for_top(sewing.plan_top(Top.laid_out(:straight, 3, 2, 0))).map(step => step.text) == [
+    "Row 1: sew square 1 to square 2",
+    "Row 1: sew squares 1-2 to square 3",
+    "Row 2: sew square 1 to square 2",
+    "Row 2: sew squares 1-2 to square 3",
+    "Sew row 1 to row 2",
+  ]
+}
