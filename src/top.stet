@@ -96,6 +96,8 @@ pub fn Top.block_count(self, is_mirrored: Bool) -> Size {
   @cells.count(cell => cell is some(stamp) and stamp.is_mirrored == is_mirrored)
 }
 
+pub fn Top.plain_count(self) -> Size { @cells.count(cell => cell is none) }
+
 pub fn Top.blocks_to_make(self) -> Text {
   blocks = @block_count(is_mirrored: false).with_noun("block", "blocks")
   mirrored = @block_count(is_mirrored: true)

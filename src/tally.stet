@@ -1,0 +1,55 @@
+// Counts the pieces of a whole top, by fabric and shape.
+import ./block { FabricId, Patch }
+import ./design { Design }
+import ./shape { Shape }
+
+// Pieces of one kind can take each other's place.
+pub data Kind { fabric: FabricId, shape: Shape }
+
+pub fn Kind.of(patch: Patch) -> Kind {
+  Kind { fabric: patch.fabric, shape: Shape.of(patch.outline) }
+}
+
+pub fn Kind.mirrored(self) -> Kind { Kind { ..self, shape: @shape.mirrored() } }
+
+pub fn plain_square(planned: Design) -> Kind {
+  side = planned.block.grid * planned.block.grid
+  Kind { fabric: planned.top.plain_fabric, shape: shape.rectangle(side, side) }
+}
+
+pub fn count_pieces(planned: Design) -> Map<Kind, Int> {
+  claim every kind: Kind {
+    (result.get(kind) else 0) == needed(planned, planned.block.patches, kind)
+  }
+
+  (upright, mirrored) =
+    (planned.top.block_count(is_mirrored: false), planned.top.block_count(is_mirrored: true))
+  var counts = Map<Kind, Int>()
+  add(edit counts, plain_square(planned), planned.top.plain_count())
+  for done, patch in planned.block.patches {
+    invariant every kind: Kind {
+      (counts.get(kind) else 0) == needed(planned, planned.block.patches[..done], kind)
+    }
+
+    add(edit counts, Kind.of(patch), upright)
+    add(edit counts, Kind.of(patch).mirrored(), mirrored)
+  }
+
+  counts
+}
+
+fn add(edit counts: Map<Kind, Int>, kind: Kind, more: Size) {
+  if more > 0 { counts.get_or_insert(kind, 0) += more }
+}
+
+// One piece for each patch in each stamped block, and one for each plain square.
+spec fn needed(planned: Design, patches: [Patch], kind: Kind) -> Int {
+  cells = planned.top.cells
+  in_upright_blocks =
+    patches.count(patch => Kind.of(patch) == kind) * planned.top.block_count(is_mirrored: false)
+  in_mirrored_blocks = patches.count(patch => Kind.of(patch).mirrored() == kind)
+    * planned.top.block_count(is_mirrored: true)
+  in_upright_blocks
+    + in_mirrored_blocks
+    + if kind == plain_square(planned) { cells.count(cell => cell is none) } else { 0 }
+}
