@@ -1,0 +1,96 @@
+import arrays
+import ./block { Grid }
+import ./design { BlockSize }
+import ./geometry { Point, Polygon, box, polygon }
+
+// On a grid of one-inch squares.
+fn cut(outline: Polygon) -> (Text, Method) {
+  found = Blank.for_shape(Shape.of(outline), 8.0)
+  (inches.dimensions(found.long, found.short), found.method)
+}
+
+test "the sizes are the ones that quilters know: add ½, ⅞ or 1¼" {
+  expect cut(box(0, 0, 2, 6)).0 == `6½" × 2½"`
+  expect cut(polygon([(0, 0), (3, 0), (0, 3)])) == (`3⅞" × 3⅞"`, :halved)
+  expect cut(polygon([(0, 0), (4, 0), (2, 2)])) == (`5¼" × 5¼"`, :quartered)
+  expect cut(polygon([(3, 0), (6, 3), (3, 6), (0, 3)])).0 == `4¾" × 4¾"`
+  expect cut(polygon([(0, 0), (4, 0), (2, 4)])) == (`4½" × 4½"`, :template(32.0, 32.0, 16.0))
+}
+
+test "half rectangles are cut on the diagonal that they have in the block" {
+  falling = each(polygon([(0, 0), (6, 0), (6, 3)]), polygon([(0, 0), (6, 3), (0, 3)]))
+  expect cut(falling) == (`7⅜" × 3¾"`, :falling_diagonal)
+  expect cut(polygon([(0, 0), (6, 0), (0, 3)])) == (`7⅜" × 3¾"`, :rising_diagonal)
+}
+
+test "a template leans the way that its patch does" {
+  expect cut(polygon([(0, 2), (1, 0), (6, 2)])).1 is :template(_, _, peak) and peak.round() == 8.0
+}
+
+test "a size that's on a mark isn't rounded up by an error in the arithmetic" {
+  // A 10" block on a grid of 30 has squares of a third of an inch.
+  squares = each(1..=10)
+  expect Blank.for_shape(shape.rectangle(9 * squares * squares, 9), 80.0 / 30.0).long
+    == 8 * squares + 4
+}
+
+// Returns the sides, clockwise from the longest, of what shows of a right triangle once a quarter
+// of an inch is sewn into each seam. Its inscribed circle is that much smaller.
+fn after_sewing(first_leg: F64, second_leg: F64) -> [F64; 3] {
+  slope = (first_leg * first_leg + second_leg * second_leg).sqrt()
+  radius = (first_leg + second_leg - slope) / 2.0
+  arrays.map([slope, first_leg, second_leg], side => side * (radius - 2.0) / radius)
+}
+
+// Returns the sides, clockwise, of the largest patch that can be sewn from one piece of the blank.
+fn finishes_at(found: Blank) -> List<F64> {
+  (long, short) = (F64(found.long), F64(found.short))
+  match found.method {
+    :whole(_, _) => [long - 4.0, short - 4.0, long - 4.0, short - 4.0]
+    :halved | :falling_diagonal => copy after_sewing(long, short)[..]
+    :rising_diagonal => copy after_sewing(short, long)[..]
+    :quartered => copy after_sewing(long / F64(2).sqrt(), short / F64(2).sqrt())[..]
+    :template(base, height, peak) => {
+      expect 0.0 < peak < base
+      expect max(base, height) + 4.0 <= long + 1e-6 and min(base, height) + 4.0 <= short + 1e-6
+      [base, peak.hypot(height), (base - peak).hypot(height)]
+    }
+  }
+}
+
+fn expect_room_for_seams(outline: Polygon, unit: F64) {
+  found = Blank.for_shape(Shape.of(outline), unit)
+  wanted = outline.edges().map(edge => F64(edge.length_squared()).sqrt() * unit)
+  sewn = finishes_at(found)
+  expect any start in 0..wanted.size {
+    every i in 0..wanted.size { sewn[i] >= wanted[(start + i) % wanted.size] - 1e-6 }
+  }
+
+  // The blank fits across 40" of fabric.
+  expect found.short <= 40 * 8
+}
+
+test "every piece has room for its seams" (
+  size: BlockSize,
+  grid: Grid,
+  points: [Point; 3],
+  is_right: Bool,
+) {
+  var corners = points.map(point => Point { x: point.x % (grid + 1), y: point.y % (grid + 1) })
+  if is_right { corners[2] = Point { x: corners[0].x, y: corners[1].y } }
+  unit = F64(size) / F64(grid)
+  if Polygon.around(corners) is some(triangle) { expect_room_for_seams(triangle, unit) }
+  expect_room_for_seams(box(0, 0, max(corners[0].x, 1), max(corners[0].y, 1)), unit)
+}
+
+test "so have the largest and the thinnest" {
+  outline = each(
+    box(0, 0, 32, 32),
+    polygon([(0, 0), (32, 0), (0, 32)]),
+    polygon([(0, 0), (32, 0), (16, 16)]),
+    polygon([(0, 0), (32, 0), (0, 1)]),
+    polygon([(0, 0), (32, 31), (31, 30)]),
+    polygon([(0, 0), (32, 9), (9, 32)]),
+  )
+  expect_room_for_seams(outline, each(2.0, 36.0) * 8.0 / 32.0)
+}
