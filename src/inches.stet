@@ -12,6 +12,8 @@ const tolerance = 1e-9
 
 pub fn at_least(length: F64) -> Eighths { nearest((length - tolerance).ceil()) }
 
+pub fn is_on_a_mark(length: F64) -> Bool { (length - length.round()).abs() < tolerance }
+
 // Writes a number of eighths as a mixed number, such as 3⅞.
 pub fn fraction(eighths: Eighths) -> Text {
   part = ["", "⅛", "¼", "⅜", "½", "⅝", "¾", "⅞"][eighths % 8]
@@ -19,6 +21,8 @@ pub fn fraction(eighths: Eighths) -> Text {
 }
 
 pub fn text(length: Eighths) -> Text { "{fraction(length)}\"" }
+
+pub fn decimal(length: F64) -> Text { "{(length / F64(per_inch)).to_fixed(2)}\"" }
 
 pub fn dimensions(width: Eighths, height: Eighths) -> Text { "{text(width)} × {text(height)}" }
 
