@@ -9,10 +9,12 @@ pub const up = "\x1b[A"
 pub const down = "\x1b[B"
 pub const right = "\x1b[C"
 pub const left = "\x1b[D"
+pub const back_tab = "\x1b[Z"
 pub const escape = "\x1b"
 
 // These start from the first screen.
-pub const open_sewing = "\t\t"
+pub const open_cutting = "\t\t"
+pub const open_sewing = "\t\t\t"
 
 pub type Desk { pub view: View, pub session: ui.Session }
 

@@ -1,5 +1,6 @@
 // Everything that's worked out from a design.
 import ./assembly { Assembly }
+import ./cutting { FabricCuts }
 import ./design { Design }
 import ./geometry { Edge }
 import ./sewing
@@ -11,6 +12,7 @@ pub data Pattern {
   top_work: Assembly,
   inset_seams: List<Edge>,
   steps: List<Step>,
+  cutting_list: List<FabricCuts>,
 }
 
 pub fn Pattern.of(planned: Design) -> Pattern {
@@ -18,6 +20,7 @@ pub fn Pattern.of(planned: Design) -> Pattern {
   Pattern {
     inset_seams: stuck.inset_seams(block_work),
     steps: steps.for_block(planned, block_work) + steps.for_top(top_work),
+    cutting_list: cutting.list_for(planned),
     block_work,
     top_work,
   }

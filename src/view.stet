@@ -3,6 +3,7 @@ import extra/term_ui as ui
 import extra/tui { Run, Style }
 import ./app { App }
 import ./block_screen { BlockScreen }
+import ./cutting_screen
 import ./design { Design }
 import ./sewing_screen { SewingScreen }
 import ./top_screen { TopScreen }
@@ -11,6 +12,7 @@ import ./widgets
 table Screen | title: Str {
   block      | "Block"
   top        | "Quilt top"
+  cutting    | "Cutting list"
   sewing     | "Sewing order"
 }
 
@@ -41,6 +43,7 @@ pub fn View.show(edit self) {
   match @screen {
     :block => @block.show(edit @app)
     :top => @top.show(edit @app)
+    :cutting => cutting_screen.show(@app)
     :sewing => @sewing.show(@app)
   }
 

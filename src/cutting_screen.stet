@@ -1,0 +1,30 @@
+// The screen with the cutting list and the yardage.
+import extra/term_ui as ui
+import extra/tui { Run }
+import ./app { App }
+import ./cutting { FabricCuts }
+import ./widgets { heading_style, muted_style }
+import ./yardage
+
+pub fn show(state: App) {
+  ui.label(
+    "For a {state.design.value.finished_size()} top of {state.design.top.blocks_to_make()}",
+    style: heading_style,
+  )
+  ui.scroll("cutting list", () => {
+    for line in cutting.legend { ui.text(line, style: muted_style) }
+    for entry in state.pattern.cutting_list { show_fabric(entry, state) }
+  })
+
+  widgets.hints([("↑↓ PgUp PgDn", "scroll")])
+}
+
+fn show_fabric(entry: FabricCuts, state: App) {
+  ui.label("")
+  amount = Run { text: ": {yardage.text(entry.to_buy)}", style: heading_style }
+  ui.styled_text(widgets.fabric_runs(entry.fabric, state.design.fabrics[entry.fabric]) + [amount])
+  for cut in entry.cuts {
+    ui.column(padding: (5, 0), () => ui.text(cut.heading(), style: heading_style))
+    ui.column(padding: (7, 0), () => ui.text(cut.directions().join(" ")))
+  }
+}
