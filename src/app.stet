@@ -4,6 +4,7 @@ import ./block { Block, FabricId, Grid }
 import ./design { BlockSize, Design }
 import ./direction { Direction }
 import ./drafting { Choice, Edit }
+import ./fabric { Fabric }
 import ./geometry
 import ./inches
 import ./pattern { Pattern }
@@ -187,4 +188,10 @@ pub fn App.grow_top(edit self, more_columns: Int, more_rows: Int) {
     Span.of(@design.top.rows + more_rows),
   ) else return @refuse("Each side of a top has from 1 to {geometry.max_coordinate} blocks.")
   @change_top(@design.top.resized(columns, rows))
+}
+
+pub fn App.set_fabric(edit self, id: FabricId, take cloth: Fabric) {
+  var changed = @design.value
+  changed.fabrics[id] = cloth
+  @change(changed)
 }

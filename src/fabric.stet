@@ -7,6 +7,13 @@ pub fn rgb(code: u32) -> Color {
   Color { red: u8.wrap(code >> 16), green: u8.wrap(code >> 8), blue: u8.wrap(code) }
 }
 
+pub fn Color.code(self) -> Text { "#{Int(@red).hex(2)}{Int(@green).hex(2)}{Int(@blue).hex(2)}" }
+
+pub fn Color.from_code(code: Str) -> Color? {
+  digits = try code.strip_prefix("#")
+  if digits.size == 6 { rgb(u32(try digits.parse_digits(16))) } else { none }
+}
+
 pub fn Color.is_light(self) -> Bool { 3 * Int(@red) + 6 * Int(@green) + Int(@blue) > 1300 }
 
 pub fn Color.dimmed(self) -> Color {
@@ -23,4 +30,33 @@ pub const swatches: List<Fabric> = [
   Fabric { name: "Chambray", color: rgb(0x9dbbdb) },
   Fabric { name: "Sage", color: rgb(0x93ab78) },
   Fabric { name: "Plum", color: rgb(0x70406e) },
+  Fabric { name: "Lavender", color: rgb(0xb7a3d4) },
+  Fabric { name: "Double pink", color: rgb(0xe9a0ac) },
+  Fabric { name: "Coral", color: rgb(0xe3705a) },
+  Fabric { name: "Rust", color: rgb(0xa85a28) },
+  Fabric { name: "Chocolate", color: rgb(0x5c3d2a) },
+  Fabric { name: "Tan", color: rgb(0xc9a97a) },
+  Fabric { name: "Butter", color: rgb(0xf4dc82) },
+  Fabric { name: "Poison green", color: rgb(0x6aa338) },
+  Fabric { name: "Forest", color: rgb(0x2c5a3a) },
+  Fabric { name: "Aqua", color: rgb(0x8fd3c7) },
+  Fabric { name: "Cadet", color: rgb(0x5f7f9e) },
+  Fabric { name: "Charcoal", color: rgb(0x44464c) },
+  Fabric { name: "Dove", color: rgb(0xb9b9b6) },
+  Fabric { name: "White", color: rgb(0xfbfbf8) },
 ]
+
+// Steps through the swatches. A name that the quilter gave is kept.
+pub fn Fabric.next_swatch(self, step: Int) -> Fabric {
+  current = swatches.find_where(swatch => swatch.color == @color)
+  next = swatches[if current is some(index) { (index + step).floor_mod(swatches.size) } else { 0 }]
+  if swatches.any(swatch => swatch.name == @name) {
+    next
+  } else {
+    Fabric { ..self, color: next.color }
+  }
+}
+
+test "a color's code reads back" (color: Color) { expect Color.from_code(color.code()) == color }
+
+expect ["2f4b8a", "#2f4b8", "#+f4b8a", "#2f4b8g"].all(code => Color.from_code(code) is none)

@@ -15,6 +15,7 @@ pub const escape = "\x1b"
 // These start from the first screen.
 pub const open_cutting = "\t\t"
 pub const open_sewing = "\t\t\t"
+pub const open_fabrics = back_tab
 
 pub type Desk { pub view: View, pub session: ui.Session }
 

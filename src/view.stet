@@ -5,6 +5,7 @@ import ./app { App }
 import ./block_screen { BlockScreen }
 import ./cutting_screen
 import ./design { Design }
+import ./fabric_screen { FabricScreen }
 import ./sewing_screen { SewingScreen }
 import ./top_screen { TopScreen }
 import ./widgets
@@ -14,6 +15,7 @@ table Screen | title: Str {
   top        | "Quilt top"
   cutting    | "Cutting list"
   sewing     | "Sewing order"
+  fabrics    | "Fabrics"
 }
 
 pub type View {
@@ -22,6 +24,7 @@ pub type View {
   block: BlockScreen = BlockScreen.new(),
   top: TopScreen = TopScreen.new(),
   sewing: SewingScreen = SewingScreen.new(),
+  fabrics: FabricScreen = FabricScreen.new(),
 }
 
 pub fn View.new(take opened: Design) -> View { View { app: App.new(opened) } }
@@ -45,6 +48,7 @@ pub fn View.show(edit self) {
     :top => @top.show(edit @app)
     :cutting => cutting_screen.show(@app)
     :sewing => @sewing.show(@app)
+    :fabrics => @fabrics.show(edit @app)
   }
 
   @status_line()
@@ -55,7 +59,7 @@ pub fn View.show(edit self) {
   if ui.is_pressed(:char('q')) { ui.quit() }
 }
 
-fn View.is_busy(self) -> Bool { @block.is_busy() }
+fn View.is_busy(self) -> Bool { @block.is_busy() or @fabrics.is_busy() }
 
 fn View.turn_page(edit self, step: Int) {
   @screen = Screen.all[(Int(@screen) + step).floor_mod(Screen.all.size)]
