@@ -1,0 +1,50 @@
+import ./random_blocks { Moves, drafted_by }
+import ./samples { Sample }
+
+test "a design reads back as it was" (
+  start: Sample,
+  moves: Moves,
+  block_size: BlockSize,
+  cloth: Fabric,
+  cells: [Stamp?; 6],
+  plain_fabric: FabricId,
+) {
+  var kept = Design {
+    ..Design.starter(),
+    block: drafted_by(start, moves),
+    block_size,
+    top: Top.filled(2, 3, plain_fabric, (column, row) => cells[2 * row + column]),
+  }
+
+  kept.fabrics[3] = cloth
+  expect decode(encode(kept)) == kept
+}
+
+// Returns why a small design is refused once `from` is changed to `to` in its file.
+fn complaint(from: Str, to: Str) -> Text {
+  small = Design {
+    ..Design.starter(),
+    block: Block.plain(2, 0),
+    top: Top.laid_out(:empty, 2, 2, 0),
+  }
+
+  expect encode(small).contains(from)
+  _ = decode(encode(small).replace(from, to)) catch e { return "{e.reason}" }
+  "nothing"
+}
+
+test "a damaged design is refused, with the reason" {
+  expect complaint(`"grid":2`, `"grid":3`) == "the patches leave a gap"
+  expect complaint(`"grid":2`, `"grid":1`) == "a patch reaches outside the block"
+  expect complaint(`"grid":2`, `"grid":0`).contains("grid")
+  expect complaint(`"patches":[`, `"patches":[{"fabric":0,"corners":[[0,0],[1,0],[0,1]]},`)
+    == "two patches overlap"
+  expect complaint("[2,2],", each("[1,1],", "[2,1],", "[2,2],[1,1],"))
+    == "a patch isn't a rectangle or a triangle"
+  expect complaint(`"fabric":0`, `"fabric":8`).contains("fabric")
+  expect complaint(`{"name":"Cream","color":"#f3e9d2"},`, "") == "it needs 8 fabrics"
+  expect complaint("#f3e9d2", "beige") == `"beige" isn't a color`
+  expect complaint("[[null,null],", "[[null],") == "the top's rows differ in length"
+  expect complaint("[[null,null],[null,null]]", each("[]", "[[]]")).contains("from 1 to 60 blocks")
+  expect complaint(`"grid":2`, `"grid":2,"border":4`).contains("a newer one may have saved it")
+}
