@@ -1,14 +1,17 @@
 // These tests run the real main on a fake terminal. Time is simulated, so waiting takes no time.
 import sockets { FakeSignals }
-import system { FakeEnv, FakeLog, FakeStdin, FakeStdout }
+import system { FakeDisk, FakeEnv, FakeLog, FakeStdin, FakeStdout }
 import unix { FakeTerminal }
 
 with Env = FakeEnv.new(),
+  Fs, Disk, FileInfo, FileControl = FakeDisk.new(),
   Log = FakeLog.new(),
   Signals = FakeSignals.new(),
   Stdin = FakeStdin { input: [], stays_open: true },
   Stdout, Console = FakeStdout.new(),
   Terminal = FakeTerminal.new()
+
+fn first_fabric(file: [u8]) -> Int { saved.decode(file).block.patches[0].fabric }
 
 test "q quits, and the terminal is put back" {
   // If the q were lost, the program would rightly keep running.
@@ -18,20 +21,38 @@ test "q quits, and the terminal is put back" {
   expect Stdout.out.contains("patches")
 }
 
-test "Ctrl-C isn't a success" {
+test "Ctrl-C isn't a success, but the work is saved" {
   run_as_written()
-  Stdin.after(1s, "\x03")
-  expect main() == 130
+  Stdin.after(1s, "5\x03")
+  expect main() == 130 and first_fabric(Fs.files["quilt.json"]) == 4
 }
 
-test "the terminal is put back after SIGTERM" {
+test "the terminal is put back and the work is saved after SIGTERM" {
   run_as_written()  // If the signal were lost, the program would rightly keep running.
+  Stdin.after(900ms, "5")
   Signals.after(1s, :term)
   _ = main()
   expect Terminal.mode is :normal and Signals.exit_signal == :term
+  expect first_fabric(Fs.files["quilt.json"]) == 4
 }
 
 test "it says so if there's no terminal" {
   Terminal.attached = false
   expect main() == 1 and Log.lines.any(line => line.contains("can't use the terminal"))
+}
+
+test "a file that isn't a design is left alone" {
+  run_as_written()
+  Fs.files["quilt.json"] = copy "shopping list".bytes
+  expect main() == 1 and Fs.files["quilt.json"] == "shopping list"
+  expect Log.lines.any(line => line.contains("isn't a quilt design"))
+}
+
+test "a design that can't be saved is reported at once, and printed at the end" {
+  run_as_written()
+  Fs.free_bytes = 0
+  Stdin.after(1s, "5")
+  Stdin.after(3s, "q")
+  expect main() == 1 and Stdout.out.contains("Not saved")
+  expect Stdout.out.contains(`"patches":[{"fabric":4,`)
 }

@@ -20,6 +20,8 @@ table Screen | title: Str {
 
 pub type View {
   pub app: App,
+  // This is shown for as long as the design can't be saved.
+  pub save_problem: Text = "",
   screen: Screen = :block,
   block: BlockScreen = BlockScreen.new(),
   top: TopScreen = TopScreen.new(),
@@ -51,6 +53,7 @@ pub fn View.show(edit self) {
     :fabrics => @fabrics.show(edit @app)
   }
 
+  if not @save_problem.is_empty() { ui.label(@save_problem, style: widgets.warning_style) }
   @status_line()
   if @is_busy() { return }
 

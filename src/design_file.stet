@@ -1,0 +1,46 @@
+// The file that a design is kept in.
+import io
+import ./design { Design }
+import ./saved
+
+// How long to wait for another copy of the program that's saving the same file.
+const patience = 1s
+
+pub data FileError { message: LogLine }
+
+// `kept` is the design that the file is known to hold. `ours` is what the file may hold if nobody
+// else has changed it. There can be several of those, since a save that failed may have landed.
+pub type DesignFile { pub readonly kept: Frozen<Design>?, ours: List<Frozen<List<u8>>> }
+
+// A missing file isn't an error, and has no design yet.
+pub fn DesignFile.open(path: Path) -> DesignFile {
+  bytes = io.read(path) catch e {
+    if e.reason is :missing { return DesignFile { kept: none, ours: [] } }
+    fail FileError { message: "{e}" }
+  }
+
+  found = saved.decode(bytes) catch e {
+    fail FileError { message: "{path.display()} isn't a quilt design: {e.reason}" }
+  }
+
+  DesignFile { kept: Frozen.of(found), ours: [Frozen.of(bytes)] }
+}
+
+pub fn DesignFile.holds(self, current: Frozen<Design>) -> Bool { @kept == current }
+
+pub fn DesignFile.save(edit self, path: Path, current: Frozen<Design>) {
+  bytes = Frozen.of(saved.encode(current.value).into_bytes())
+  @ours.push_unique(bytes)
+  @kept = none
+  io.update(path, wait: patience, had => {
+    if had is some(found) and not @ours.any(own => own.value == found) {
+      fail FileError { message: "something else has changed {path.display()}" }
+    }
+
+    copy bytes.value
+  }) catch io.Error(e) {
+    fail FileError { message: "{e}" }
+  }
+
+  (@kept, @ours) = (current, [bytes])
+}
