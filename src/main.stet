@@ -1,4 +1,4 @@
-// quilt [FILE]
+// quilt [FILE] [--print]
 //
 // A drafting table for patchwork blocks. The design is saved in FILE as it changes.
 import cli
@@ -8,12 +8,14 @@ import terminal
 import extra/term_ui as ui
 import ./design { Design }
 import ./design_file { DesignFile }
+import ./printout
 import ./saved
 import ./view { View }
 
 // Drafts a patchwork quilt, and works out how to cut and sew it.
 data Options {
   file: cli.File?,  // where the design is kept, which is quilt.json unless you name another
+  print: Bool,      // write the cutting list and the sewing order as text, and exit
 }
 
 Options is cli.Cli { file as "FILE" }
@@ -74,5 +76,9 @@ pub fn main() -> u8 {
   options = cli.read<Options>("quilt") catch e { return cli.report(e) }
   path: Path = options.file?.path() else "quilt.json"
   file = DesignFile.open(path) catch e { return io.report(1, "quilt: {e.message}") }
-  draft_quilt(path, file)
+  if not options.print { return draft_quilt(path, file) }
+
+  kept = file.kept else return io.report(1, "quilt: there's no design in {path.display()} yet")
+  Console.print(printout.text(kept.value))
+  0
 }

@@ -29,5 +29,5 @@ pub fn Pattern.of(planned: Design) -> Pattern {
 pub fn Pattern.needs_inset(self) -> Bool { not @inset_seams.is_empty() }
 
 pub fn Pattern.verdict(self) -> Str {
-  if @needs_inset() { "Needs inset seams, marked with !" } else { "Straight seams all the way" }
+  if @needs_inset() { "Needs inset seams, at each ! mark" } else { "Straight seams all the way" }
 }

@@ -43,3 +43,15 @@ test "of two copies that change one file at once, one is saved and the other say
     expect outcome is (some(0), some(1), some(4)) | (some(1), some(0), some(5))
   })
 }
+
+test "--print writes out a saved design, and makes no file of its own" with scenarios {
+  scenarios.run(program.main, autostart: false, () => {
+    missing = scenarios.run_command("star.json --print")
+    expect missing.exit_code == 1 and missing.stderr.contains("there's no design")
+    expect read_file("star.json") is none
+
+    expect scenarios.run_command("star.json", input: "5q", has_terminal: true).exit_code == 0
+    printed = scenarios.run_command("star.json --print")
+    expect printed.exit_code == 0 and printed.stdout.contains("48 half-square triangles for A\n")
+  })
+}

@@ -13,7 +13,7 @@ test "the steps go from the block's first seam to the top's last" {
 test "an inset is marked at its four inside corners, on both screens" {
   var desk = desk_with(:bright_hopes)
   screen = desk.press(each("", open_sewing))
-  expect screen.contains("Needs inset seams, marked with !") and screen.count("!") == 1 + 4
+  expect screen.contains("Needs inset seams, at each ! mark") and screen.count("!") == 1 + 4
 }
 
 test "the warning goes when a cut lets a seam run across, and comes back with undo" {

@@ -1,0 +1,105 @@
+// The whole pattern as plain text, to take to the cutting table.
+import printf
+import extra/tui { Frame }
+import ./block { FabricId, patch_name }
+import ./block_picture
+import ./cutting
+import ./design { Design }
+import ./fabric
+import ./inches
+import ./pattern { Pattern }
+import ./stamp { Stamp }
+import ./steps { Stage }
+import ./yardage
+
+const diagram_size = (73, 37)
+
+pub fn text(planned: Design) -> Text {
+  worked_out = Pattern.of(planned)
+  sections = [
+    block_section(planned, worked_out),
+    top_section(planned),
+    cutting_section(planned, worked_out),
+    ["SEWING THE BLOCK", "Make {planned.top.blocks_to_make()}. [3] is what step 3 made."]
+      + mirror_note(planned)
+      + numbered_steps(worked_out, :block),
+    ["SEWING THE TOP"] + numbered_steps(worked_out, :top),
+  ]
+  sections.map(lines => lines.join("\n")).join("\n\n")
+}
+
+fn block_section(planned: Design, worked_out: Pattern) -> List<Text> {
+  var frame = Frame.new(diagram_size)
+  var drawing = block_picture.draw(planned.block, frame, (_, _) => fabric.rgb(0xffffff))
+  block_picture.add_letters(edit drawing, planned.block)
+  block_picture.mark_insets(edit drawing, worked_out.inset_seams)
+  drawing.show(edit frame)
+
+  var lines: List<Text> = [
+    "THE BLOCK",
+    "{inches.text(planned.block_size)} square. {worked_out.verdict()}.",
+  ]
+  for line in frame.text().lines() {
+    if not line.is_blank() { lines.push(line) }
+  }
+
+  lines.push(
+    "Corners are (across, down), on a grid of {planned.block.grid} × {planned.block.grid} squares."
+  )
+  for index, patch in planned.block.patches {
+    corners = patch.outline.corners.map(corner => "({corner.x}, {corner.y})").join(" ")
+    lines.push("  {patch_name(index).pad_end(3)} {fabric_name(planned, patch.fabric)}: {corners}")
+  }
+
+  lines
+}
+
+fn top_section(planned: Design) -> List<Text> {
+  var lines: List<Text> = [
+    "THE TOP",
+    "{planned.finished_size()}. Arrows point to each block's top. ′ is a mirrored block, and · is plain.",
+  ]
+  for row in planned.top.cells.chunks(planned.top.columns) {
+    lines.push("  {row.map(cell => symbol(cell)).join(" ").trim_end()}")
+  }
+
+  lines
+}
+
+fn symbol(cell: Stamp?) -> Text {
+  used = cell else return "· "
+  "{["↑", "→", "↓", "←"][used.turns]}{if used.is_mirrored { "′" } else { " " }}"
+}
+
+fn cutting_section(planned: Design, worked_out: Pattern) -> List<Text> {
+  var lines: List<Text> = ["CUTTING LIST"]
+  for line in cutting.legend { lines.push(line) }
+  for entry in worked_out.cutting_list {
+    lines.push("\n{fabric_name(planned, entry.fabric)}: {yardage.text(entry.to_buy)}")
+    for cut in entry.cuts {
+      lines.push("  {cut.heading()}")
+      for direction in cut.directions() { lines.push("    {direction}") }
+    }
+  }
+
+  lines
+}
+
+fn mirror_note(planned: Design) -> List<Text> {
+  if planned.top.block_count(is_mirrored: true) == 0 { return [] }
+  ["For a mirrored block, lay the patches out from right to left, and follow the same steps."]
+}
+
+fn numbered_steps(worked_out: Pattern, stage: Stage) -> List<Text> {
+  var lines = List<Text>()
+  for index, step in worked_out.steps {
+    if step.stage == stage { lines.push("  {index + 1}. {step.text}") }
+  }
+
+  if lines.is_empty() { ["  There's nothing to sew."] } else { lines }
+}
+
+// A file that came from someone else could have escape codes in a name.
+fn fabric_name(planned: Design, id: FabricId) -> Text {
+  printf.replace_control_chars(planned.fabrics[id].name)
+}

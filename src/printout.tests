@@ -1,0 +1,31 @@
+import ./samples { Sample }
+import ./top { Top }
+
+test "the printout has the block, the top, the cuts and the steps" {
+  planned = Design {
+    ..Design.starter(),
+    block: Sample.bright_hopes.drafted(),
+    top: Top.laid_out(:kaleidoscope, 2, 2, 0),
+  }
+
+  lines = text(planned).lines()
+  expect lines.has(
+    each(
+      `12" square. Needs inset seams, at each ! mark.`,
+      "  D   Cheddar: (3, 3) (9, 3) (9, 9) (3, 9)",
+      "  ↑  ↑′",
+      "  ↓′ ↓",
+      "Cheddar: ¼ yd",
+      "  16 rectangles for A, B, C, E",
+      "Make 2 blocks and 2 mirrored. [3] is what step 3 made.",
+      "  1. Inset seams: set in A, B, C, D, E",
+      "  4. Sew row 1 to row 2",
+    )
+  )
+}
+
+test "a fabric's name can't send codes to the terminal" {
+  var planned = Design.starter()
+  planned.fabrics[0].name = "\x1b[2J"
+  expect not text(planned).contains("\x1b")
+}
