@@ -87,7 +87,7 @@ fn cutting_section(planned: Design, worked_out: Pattern) -> List<Text> {
 
 fn mirror_note(planned: Design) -> List<Text> {
   if planned.top.block_count(is_mirrored: true) == 0 { return [] }
-  ["For a mirrored block, lay the patches out from right to left, and follow the same steps."]
+  ["For a mirrored block, lay out the mirror image of the diagram, and follow the same steps."]
 }
 
 fn numbered_steps(worked_out: Pattern, stage: Stage) -> List<Text> {
@@ -99,7 +99,8 @@ fn numbered_steps(worked_out: Pattern, stage: Stage) -> List<Text> {
   if lines.is_empty() { ["  There's nothing to sew."] } else { lines }
 }
 
-// A file that came from someone else could have escape codes in a name.
+// Two fabrics may have one name. A file that came from someone else could have escape codes in a
+// name.
 fn fabric_name(planned: Design, id: FabricId) -> Text {
-  printf.replace_control_chars(planned.fabrics[id].name)
+  "{printf.replace_control_chars(planned.fabrics[id].name)} (fabric {id + 1})"
 }

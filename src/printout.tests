@@ -12,10 +12,10 @@ test "the printout has the block, the top, the cuts and the steps" {
   expect lines.has(
     each(
       `12" square. Needs inset seams, at each ! mark.`,
-      "  D   Cheddar: (3, 3) (9, 3) (9, 9) (3, 9)",
+      "  D   Cheddar (fabric 4): (3, 3) (9, 3) (9, 9) (3, 9)",
       "  ↑  ↑′",
       "  ↓′ ↓",
-      "Cheddar: ¼ yd",
+      "Cheddar (fabric 4): ¼ yd",
       "  16 rectangles for A, B, C, E",
       "Make 2 blocks and 2 mirrored. [3] is what step 3 made.",
       "  1. Inset seams: set in A, B, C, D, E",

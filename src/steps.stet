@@ -49,7 +49,7 @@ pub fn for_top(work: Assembly) -> List<Step> {
     text = if seam.from.y == seam.to.y {
       "Sew {rows_in(a)} to {rows_in(b)}"
     } else {
-      "Row {a.corners[0].y + 1}: sew {squares_in(a)} to {squares_in(b)}"
+      "Row {a.corners[0].y + 1}: sew {columns_in(a)} to square {columns_in(b)}"
     }
 
     steps.push(Step { stage: :top, section, text })
@@ -58,10 +58,13 @@ pub fn for_top(work: Assembly) -> List<Step> {
   steps
 }
 
-fn rows_in(box: Polygon) -> Text { range("row", box.corners[0].y + 1, box.corners[2].y) }
+fn rows_in(box: Polygon) -> Text {
+  (first, last) = (box.corners[0].y + 1, box.corners[2].y)
+  "{if first == last { "row" } else { "rows" }} {range(first, last)}"
+}
 
-fn squares_in(box: Polygon) -> Text { range("square", box.corners[0].x + 1, box.corners[2].x) }
+fn columns_in(box: Polygon) -> Text { range(box.corners[0].x + 1, box.corners[2].x) }
 
-fn range(noun: Str, first: Int, last: Int) -> Text {
-  if first == last { "{noun} {first}" } else { "{noun}s {first}-{last}" }
+fn range(first: Int, last: Int) -> Text {
+  if first == last { "{first}" } else { "{first}-{last}" }
 }

@@ -26,10 +26,10 @@ test "an inset names its parts" {
 
 test "a top's steps name its rows and squares" {
   expect for_top(sewing.plan_top(Top.laid_out(:straight, 3, 2, 0))).map(step => step.text) == [
-    "Row 1: sew square 1 to square 2",
-    "Row 1: sew squares 1-2 to square 3",
-    "Row 2: sew square 1 to square 2",
-    "Row 2: sew squares 1-2 to square 3",
+    "Row 1: sew 1 to square 2",
+    "Row 1: sew 1-2 to square 3",
+    "Row 2: sew 1 to square 2",
+    "Row 2: sew 1-2 to square 3",
     "Sew row 1 to row 2",
   ]
 }
