@@ -1,4 +1,6 @@
-import ./helpers { desk_with }
+import ./helpers { back_tab, desk_with, down, escape, left, right, up }
+import ./pattern { Pattern }
+import ./samples { Sample }
 
 test "changes are undone and redone in order, and a new one drops what was undone" {
   var desk = desk_with(:blank)
@@ -8,4 +10,32 @@ test "changes are undone and redone in order, and a new one drops what was undon
   expect desk.press("U").contains("Patch A: Indigo")
   expect not desk.press("").contains("nothing to")
   expect desk.press("5U").contains("There's nothing to redo.")
+}
+
+const special_keys = [back_tab, up, down, left, right, escape, "\x1b[F", "c\r", "j\r"]
+const plain_keys = "\t\t\r\rcjngG+-<>[]28 rmxlbz#uU"
+
+fn key_for(choice: Size) -> Text {
+  index = choice % (special_keys.size + plain_keys.size)
+  special_keys.get(index) else "{Char(plain_keys[index - special_keys.size])}"
+}
+
+type Presses = List<u8> where it.size <= 30
+
+test "no keys break the program on any screen size, and undo leads back to the start" (
+  start: Sample,
+  presses: Presses,
+  columns: u8,
+  rows: u8,
+) {
+  var desk = desk_with(start)
+  opened = copy desk.view.app.design
+  desk.session.resize((Int(columns) / 2, Int(rows) / 6))
+  for press in presses {
+    _ = desk.press(key_for(press))
+    expect desk.view.app.pattern.value == Pattern.of(desk.view.app.design.value)
+  }
+
+  _ = desk.press(escape + "u".repeat(presses.size))
+  expect desk.view.app.design == opened
 }
