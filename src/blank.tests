@@ -1,4 +1,3 @@
-import arrays
 import ./block { Grid }
 import ./design { BlockSize }
 import ./geometry { Point, Polygon, box, polygon }
@@ -36,10 +35,10 @@ test "a size that's on a mark isn't rounded up by an error in the arithmetic" {
 
 // Returns the sides, clockwise from the longest, of what shows of a right triangle once a quarter
 // of an inch is sewn into each seam. Its inscribed circle is that much smaller.
-fn after_sewing(first_leg: F64, second_leg: F64) -> [F64; 3] {
+fn after_sewing(first_leg: F64, second_leg: F64) -> List<F64> {
   slope = (first_leg * first_leg + second_leg * second_leg).sqrt()
   radius = (first_leg + second_leg - slope) / 2.0
-  arrays.map([slope, first_leg, second_leg], side => side * (radius - 2.0) / radius)
+  [slope, first_leg, second_leg].map(side => side * (radius - 2.0) / radius)
 }
 
 // Returns the sides, clockwise, of the largest patch that can be sewn from one piece of the blank.
@@ -47,9 +46,9 @@ fn finishes_at(found: Blank) -> List<F64> {
   (long, short) = (F64(found.long), F64(found.short))
   match found.method {
     :whole(_, _) => [long - 4.0, short - 4.0, long - 4.0, short - 4.0]
-    :halved | :falling_diagonal => copy after_sewing(long, short)[..]
-    :rising_diagonal => copy after_sewing(short, long)[..]
-    :quartered => copy after_sewing(long / F64(2).sqrt(), short / F64(2).sqrt())[..]
+    :halved | :falling_diagonal => after_sewing(long, short)
+    :rising_diagonal => after_sewing(short, long)
+    :quartered => after_sewing(long / F64(2).sqrt(), short / F64(2).sqrt())
     :template(base, height, peak) => {
       expect 0.0 < peak < base
       expect max(base, height) + 4.0 <= long + 1e-6 and min(base, height) + 4.0 <= short + 1e-6
