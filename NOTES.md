@@ -13,3 +13,17 @@
 5. No piece is cut too small to leave a ¼" seam allowance all around it.
 6. The yardage is enough to cut everything on the list.
 7. My design is never lost without my being told, and a file that isn't a design is never overwritten.
+
+## Other rules
+- Corners lie on the block's grid, which has 1 to 32 squares a side. A block is 2" to 36", so that every patch fits across a bolt. A top has 1 to 60 blocks a side, which is enough for a king bed in 2" blocks. There are eight fabrics.
+- Patches are lettered in reading order, so a cut or a join can change their letters.
+- A joined patch takes the fabric of the one that was selected.
+- Where several seams run across a section, the one that's sewn last is on the grain if possible, then nearest to halving the patches, and then level. The top is always sewn in rows.
+- Inside a stuck section, whatever can be sewn straight is sewn first. That keeps the inset small, but not always the smallest possible. A partial seam, as in Bright Hopes, counts as an inset.
+- Cutting sizes are rounded up to the next ⅛", and the list says so for a rectangle that's rounded. The seam lengths in the steps are finished lengths, to the nearest ⅛".
+- A right triangle is cut from a square or a rectangle. Any other gets a template, and a rectangle of fabric to itself.
+- Each cut has its own strips, and leftovers aren't reused. Yardage is rounded up to ⅛ yard, and leaves out backing, batting and binding. Prints are taken to have no direction.
+- Resizing a top lays a ready-made layout out again. A layout of her own keeps its stamps, and grows by plain squares.
+- Changing the block's size changes the top's size, and not its number of blocks.
+- Undo goes back to when the program started.
+- If something else changes the file while it's open, the program doesn't save over it. Whenever it can't save, it says so on the screen, and on quitting it prints the design as JSON and exits with 1.
