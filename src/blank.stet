@@ -2,6 +2,7 @@
 // if the pieces are triangles.
 import ./inches { Eighths }
 import ./shape { Shape }
+import ./yardage
 
 // A quarter of an inch. Like every length here, it's in eighths.
 const seam_allowance = 2.0
@@ -56,11 +57,15 @@ fn for_right_triangle(hypotenuse: Int, b: Int, c: Int, unit: F64) -> Blank {
     return rounded(across, down, if b > c { :falling_diagonal } else { :rising_diagonal })
   }
 
-  // A hypotenuse that's a whole number of grid squares runs along the grid, so it's put on the
-  // grain.
-  if hypotenuse.isqrt() * hypotenuse.isqrt() != hypotenuse { return rounded(across, down, :halved) }
+  // A hypotenuse that's a whole number of grid squares nearly always runs along the grid, so it's
+  // put on the grain. But one that goes 6 across and 8 down can be longer than a bolt is wide.
   side = across * F64(2).sqrt()
-  rounded(side, side, :quartered)
+  is_whole = hypotenuse.isqrt() * hypotenuse.isqrt() == hypotenuse
+  if is_whole and inches.at_least(side) <= yardage.usable_width {
+    rounded(side, side, :quartered)
+  } else {
+    rounded(across, down, :halved)
+  }
 }
 
 // The sides are squared. The blank has no room for the tips of the seam allowance, which are

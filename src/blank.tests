@@ -90,6 +90,21 @@ test "so have the largest and the thinnest" {
     polygon([(0, 0), (32, 0), (0, 1)]),
     polygon([(0, 0), (32, 31), (31, 30)]),
     polygon([(0, 0), (32, 9), (9, 32)]),
+    polygon([(0, 0), (28, 4), (24, 32)]),
   )
   expect_room_for_seams(outline, each(2.0, 36.0) * 8.0 / 32.0)
+}
+
+test "so has every triangle on a small grid, in the largest block" {
+  grid = each(1..=10)
+  points =
+    List.filled_by((grid + 1) * (grid + 1), i => Point { x: i % (grid + 1), y: i / (grid + 1) })
+
+  // Any triangle can be moved and mirrored so that it has a corner at the top left.
+  for done, b in points {
+    for c in points[..done] {
+      triangle = Polygon.around([points[0], b, c]) else continue
+      expect_room_for_seams(triangle, 36.0 * 8.0 / F64(grid))
+    }
+  }
 }

@@ -1,5 +1,7 @@
 import ./random_blocks { Moves, drafted_by }
+import ./block { Block, Patch }
 import ./design { BlockSize }
+import ./geometry { polygon }
 import ./samples { Sample }
 import ./top { Layout, Top }
 
@@ -36,6 +38,26 @@ test "a size that isn't on the ruler says so" {
   cabin = Design { ..design_of(:log_cabin, :straight), block_size: 10 * 8 }
   expect lines(cabin, 2)[1..3]
     == [`Cut 6 at 3⅞" × 3⅞", from 1 strip 3⅞" wide.`, `That's rounded up from 3.83" × 3.83".`]
+}
+
+test "a triangle is cut from half of a square, if one to quarter would be wider than the bolt" {
+  outlines = [
+    polygon([(0, 0), (7, 1), (6, 8)]),
+    polygon([(0, 0), (6, 8), (0, 8)]),
+    polygon([(0, 0), (8, 0), (7, 1)]),
+    polygon([(8, 0), (8, 8), (7, 1)]),
+    polygon([(7, 1), (8, 8), (6, 8)]),
+  ]
+  var patches = outlines.map(outline => Patch { outline, fabric: 0 })
+  patches[0].fabric = 1
+  tilted = Design {
+    ..design_of(:blank, :straight),
+    block: Block.of(8, patches),
+    block_size: 36 * 8,
+  }
+
+  expect lines(tilted, 1)[..2]
+    == ["6 half-square triangles for B", `Cut 3 at 32¾" × 32¾", from 3 strips 32¾" wide.`]
 }
 
 test "the list has every piece, and the fabric has room for them" (
