@@ -34,6 +34,12 @@ test "mirror images get a line each" {
     == ["12 half-rectangles ◢ for B, F, M, O", "12 half-rectangles ◣ for B′, F′, M′, O′"]
 }
 
+test "a half-rectangle's picture has the diagonal that she's told to cut" {
+  listed = lines(design_of(:windmill, :kaleidoscope), 1)
+  expect listed[0].contains("◢") and listed[2].ends_with("from bottom left to top right.")
+  expect listed[3].contains("◣") and listed[5].ends_with("from top left to bottom right.")
+}
+
 test "a size that isn't on the ruler says so" {
   cabin = Design { ..design_of(:log_cabin, :straight), block_size: 10 * 8 }
   expect lines(cabin, 2)[1..3]

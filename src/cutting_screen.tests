@@ -1,4 +1,7 @@
 import ./helpers { desk_with, open_cutting }
+import ./printout
+import ./reading
+import ./samples { Sample }
 
 test "the list follows the design" {
   var desk = desk_with(:blank)
@@ -16,4 +19,19 @@ test "a long list scrolls" {
   var desk = desk_with(:log_cabin)
   expect not desk.press(open_cutting).contains("Teal")
   expect desk.press("\x1b[6~\x1b[6~").contains("Teal")
+}
+
+test "the screen says all that the printed list does, in the same order" {
+  var desk = desk_with(each(Sample.all))
+  desk.session.resize((200, 100))
+
+  // The top gets a mirrored block and a plain square.
+  screen = desk.press("\tm" + helpers.right + "x\t").words().list().join(" ")
+  printed = printout.text(desk.view.app.design.value)
+  var list = copy reading.between(printed, "CUTTING LIST\n", "SEWING THE BLOCK")
+  for id, cloth in desk.view.app.design.fabrics {
+    list = list.replace("{cloth.name} (fabric {id + 1})", "{id + 1} {cloth.name}")
+  }
+
+  expect screen.contains(list.words().list().join(" "))
 }

@@ -1,0 +1,178 @@
+// Follows the printed cutting list to the letter, and sees if the pieces make the printed top.
+import ./block { Block, FabricId, Patch }
+import ./design { BlockSize, Design }
+import ./geometry { polygon }
+import ./printout
+import ./random_blocks { Moves, drafted_by }
+import ./reading { ListedCut, ListedFabric, Sheet, after, between, measure, number }
+import ./samples { Sample }
+import ./stamp { Stamp }
+import ./top { Layout, Top }
+
+// The lengths of a piece's sides, clockwise, with the right side of the fabric up.
+type Sides = List<F64>
+
+// A template's lengths are printed to a hundredth of an inch.
+const leeway = 0.01
+
+fn blank_size(cut: ListedCut) -> (F64, F64) {
+  (measure(between(cut.directions[0], " at ", `"`)), measure(between(cut.directions[0], "× ", `"`)))
+}
+
+fn blank_count(cut: ListedCut) -> Int { number(between(cut.directions[0], "Cut ", " at")) }
+
+// Taking ¼" off each side of a triangle takes that much off the radius of its inscribed circle.
+fn after_sewing(a: F64, b: F64, c: F64) -> Sides {
+  half = (a + b + c) / 2.0
+  radius = ((half - a) * (half - b) * (half - c) / half).sqrt()
+  [a, b, c].map(side => side * (radius - 0.25) / radius)
+}
+
+// Returns how many pieces she gets from one blank, and what shows of each once it's sewn in.
+fn follow(cut: ListedCut) -> (Int, Sides) {
+  (long, short) = blank_size(cut)
+  diagonal = long.hypot(short)
+  rest = cut.directions[1..].filter(line => not line.starts_with("That's rounded up")).join(" ")
+  match rest {
+    "" => (1, [long - 0.5, short - 0.5, long - 0.5, short - 0.5])
+    "With a long side at the top, cut each from top left to bottom right." => {
+      (2, after_sewing(long, short, diagonal))
+    }
+    "With a long side at the top, cut each from bottom left to top right." => {
+      (2, after_sewing(long, diagonal, short))
+    }
+    "Cut each in half diagonally." if long == short => (2, after_sewing(long, short, diagonal))
+    "Cut each on both diagonals." if long == short => {
+      (4, after_sewing(long, diagonal / 2.0, diagonal / 2.0))
+    }
+    else => (1, follow_template(rest, long, short))
+  }
+}
+
+fn follow_template(words: Str, long: F64, short: F64) -> Sides {
+  expect words.ends_with(`" from the left. Add ¼" all around, and blunt the tips.`)
+  base = measure(between(words, "Template: base ", `"`))
+  height = measure(between(words, "height ", `"`))
+  peak = measure(between(words, "peak ", `"`))
+  expect 0.0 <= peak <= base
+  expect max(base, height) + 0.5 <= long + leeway and min(base, height) + 0.5 <= short + leeway
+  [base, peak.hypot(height), (base - peak).hypot(height)]
+}
+
+// She may turn the piece and trim it, but not flip it over.
+fn can_be(sewn: Sides, wanted: Sides) -> Bool {
+  sewn.size == wanted.size and any start in 0..wanted.size {
+    every i in 0..wanted.size { sewn[i] >= wanted[(start + i) % wanted.size] - 2.0 * leeway }
+  }
+}
+
+// A place in the top. It takes a piece that's listed under the first of its names that's listed.
+data Place { names: List<Text>, fabric: Int, sides: Sides }
+
+fn places(sheet: Sheet, plain_fabric: FabricId) -> List<Place> {
+  var found = List<Place>()
+  for square in sheet.rows.flat_map(row => copy row) {
+    if square.arrow == "·" {
+      sides = List.filled(4, sheet.block_size)
+      found.push(Place { names: ["the plain squares"], fabric: plain_fabric + 1, sides })
+      continue
+    }
+
+    for patch in sheet.patches {
+      (name, fabric, sides) = (patch.name, patch.fabric, sheet.sides(patch))
+      found.push(
+        if square.is_mirrored {
+          Place { names: ["{name}′", name], fabric, sides: sides.reversed() }
+        } else {
+          Place { names: [name], fabric, sides }
+        }
+      )
+    }
+  }
+
+  found
+}
+
+// The pieces of one line of the list that haven't been used yet.
+data Pile { fabric: Int, count: Int, sewn: Sides }
+
+fn expect_enough_fabric(bought: ListedFabric) {
+  var used = 0.0
+  for cut in bought.cuts {
+    (long, short) = blank_size(cut)
+    strips = after(cut.directions[0], ", from ")
+    (count, width) = (number(strips.cut(' ').0), measure(strips.words().list()[2].trim_suffix(`"`)))
+    expect width == long or width == short
+    expect F64(count) * (40.0 / (long + short - width)).floor() >= F64(blank_count(cut))
+    used += F64(count) * width
+  }
+
+  expect used <= 36.0 * bought.yards
+}
+
+fn expect_the_pieces_make_the_top(planned: Design) {
+  sheet = Sheet.read(printout.text(planned))
+  var piles = List<Pile>(), pile_for = Map<Text, Size>()
+  for bought in sheet.fabrics {
+    expect_enough_fabric(bought)
+    for cut in bought.cuts {
+      (from_each, sewn) = follow(cut)
+      count = number(cut.heading.cut(' ').0)
+      expect blank_count(cut) == count.ceil_div(from_each)
+      for name in after(cut.heading, " for ").split_text(", ") {
+        expect not pile_for.has(name)
+        pile_for[name] = piles.size
+      }
+
+      piles.push(Pile { fabric: bought.number, count, sewn })
+    }
+  }
+
+  var unused_names = Set.of(pile_for.keys())
+  for place in places(sheet, planned.top.plain_fabric) {
+    name = place.names.first_where(name => pile_for.has(name)) else panic("no cut for {place}")
+    edit pile = piles[pile_for[name]]
+    expect pile.fabric == place.fabric and can_be(pile.sewn, place.sides)
+    pile.count -= 1
+    _ = unused_names.swap_remove(name)
+  }
+
+  expect piles.all(pile => pile.count == 0) and unused_names.is_empty()
+}
+
+test "the pieces of each sample make its top, in every layout" {
+  (drafted, layout) = (each(Sample.all).drafted(), each(Layout.all))
+  expect_the_pieces_make_the_top(Design {
+    ..Design.starter(),
+    block: drafted,
+    top: Top.laid_out(layout, 3, 2, 0),
+  })
+}
+
+test "so do templates that lean, in upright blocks, mirrored ones or both" {
+  outlines = [
+    polygon([(0, 0), (6, 0), (1, 2)]),
+    polygon([(6, 0), (6, 6), (1, 2)]),
+    polygon([(6, 6), (0, 6), (1, 2)]),
+    polygon([(0, 6), (0, 0), (1, 2)]),
+  ]
+  leaning = Block.of(6, outlines.map(outline => Patch { outline, fabric: 2 }))
+  is_mirrored = each([false, false], [true, true], [false, true])
+  stamped = Top.filled(2, 1, 0, (column, _) => Stamp { is_mirrored: is_mirrored[column] })
+  expect_the_pieces_make_the_top(Design { ..Design.starter(), block: leaning, top: stamped })
+}
+
+test "so do the pieces of any design" (
+  start: Sample,
+  moves: Moves,
+  block_size: BlockSize,
+  cells: [Stamp?; 6],
+  plain_fabric: FabricId,
+) {
+  expect_the_pieces_make_the_top(Design {
+    ..Design.starter(),
+    block: drafted_by(start, moves),
+    block_size,
+    top: Top.filled(3, 2, plain_fabric, (column, row) => cells[3 * row + column]),
+  })
+}

@@ -1,0 +1,86 @@
+// Reads a printout as a quilter would. It knows only the words, and shares no code with what wrote
+// them. Lengths are in inches.
+
+pub data DrawnPatch { name: Text, fabric: Int, corners: List<(Int, Int)> }
+
+// `arrow` is "·" for a plain square.
+pub data Square { arrow: Text, is_mirrored: Bool }
+
+pub data ListedCut { heading: Text, directions: List<Text> }
+pub data ListedFabric { number: Int, yards: F64, cuts: List<ListedCut> }
+
+pub data Sheet {
+  block_size: F64,
+  grid: Int,
+  patches: List<DrawnPatch>,
+  rows: List<List<Square>>,
+  fabrics: List<ListedFabric>,
+}
+
+pub fn Sheet.read(printed: Str) -> Sheet {
+  patch_lines = between(printed, "squares.\n", "\n\nTHE TOP").lines()
+  map_lines = between(printed, "is plain.\n", "\n\nCUTTING LIST").lines()
+  list = between(printed, "patch A.\n\n", "\n\nSEWING THE BLOCK")
+  Sheet {
+    block_size: measure(between(printed, "THE BLOCK\n", `" square`)),
+    grid: number(between(printed, "on a grid of ", " ")),
+    patches: patch_lines.map(line => read_patch(line)),
+    rows: map_lines.map(line => line.words()
+      .map(word => Square { arrow: word.trim_suffix("′"), is_mirrored: word.ends_with("′") })),
+    fabrics: list.split_text("\n\n").map(paragraph => read_fabric(paragraph.lines())),
+  }
+}
+
+fn read_patch(line: Str) -> DrawnPatch {
+  corners = after(line, "): ").split(')').filter(part => not part.is_empty())
+  DrawnPatch {
+    name: between(line, "  ", " "),
+    fabric: number(between(line, "(fabric ", ")")),
+    corners: corners.map(part => (number(between(part, "(", ",")), number(after(part, ", ")))),
+  }
+}
+
+fn read_fabric(lines: [Str]) -> ListedFabric {
+  var cuts = List<ListedCut>()
+  for line in lines[1..] {
+    if line.starts_with("    ") {
+      cuts[cuts.size - 1].directions.push(line.trim())
+    } else {
+      cuts.push(ListedCut { heading: line.trim(), directions: [] })
+    }
+  }
+
+  ListedFabric {
+    number: number(between(lines[0], "(fabric ", ")")),
+    yards: measure(between(lines[0], "): ", " yd")),
+    cuts,
+  }
+}
+
+pub fn after(text: Str, start: Str) -> Str {
+  text.cut_text(start).1 else panic("there's no {start} in {text}")
+}
+
+pub fn between(text: Str, start: Str, end: Str) -> Str { after(text, start).cut_text(end).0 }
+
+pub fn number(digits: Str) -> Int {
+  digits.replace(",", "").to_int() else panic("{digits} isn't a number")
+}
+
+// Reads 3, ⅞, 3⅞ or 3.83.
+pub fn measure(text: Str) -> F64 {
+  for index, fraction in ["⅛", "¼", "⅜", "½", "⅝", "¾", "⅞"] {
+    whole = text.strip_suffix(fraction) else continue
+    return F64(number("0{whole}")) + F64(index + 1) / 8.0
+  }
+
+  text.to_float() else panic("{text} isn't a length")
+}
+
+// The lengths of a patch's sides, in the order of its corners.
+pub fn Sheet.sides(self, patch: DrawnPatch) -> List<F64> {
+  List.filled_by(patch.corners.size, i => {
+    (from, to) = (patch.corners[i], patch.corners[(i + 1) % patch.corners.size])
+    F64(to.0 - from.0).hypot(F64(to.1 - from.1)) * @block_size / F64(@grid)
+  })
+}
