@@ -1,7 +1,8 @@
 // Reads a printout as a quilter would. It knows only the words, and shares no code with what wrote
 // them. Lengths are in inches.
+import ./geometry { Coordinate }
 
-pub data DrawnPatch { name: Text, fabric: Int, corners: List<(Int, Int)> }
+pub data DrawnPatch { name: Text, fabric: Int, corners: List<(Coordinate, Coordinate)> }
 
 // `arrow` is "·" for a plain square.
 pub data Square { arrow: Text, is_mirrored: Bool }
