@@ -1,5 +1,5 @@
 // The rules of sewing. A planner says what to join, and this module refuses what can't be sewn.
-import ./geometry { Edge, Polygon }
+import ./geometry { Edge, Polygon, is_made_of }
 
 // The numbers are positions in the list of sections.
 pub type Origin =
@@ -24,6 +24,13 @@ pub type Assembly { pub readonly sections: List<Section> }
         and @sections[second].outline.has_edge(seam.reversed())
     }
   }
+  // The section that a seam makes is its two parts together, and they lie on opposite sides of it.
+  claim every section in @sections {
+    if section.origin is :sewn(first, second, _) {
+      is_made_of(section.outline, [@sections[first].outline, @sections[second].outline])
+        and @sections[first].outline.is_apart_from(@sections[second].outline)
+    }
+  }
   // A section is used only after it's finished, and by just the one step that `used_in` names.
   claim every index, section in @sections {
     every part in 0..@sections.size {
@@ -36,6 +43,12 @@ pub type Assembly { pub readonly sections: List<Section> }
   claim every index, section in @sections {
     if section.origin is :inset(parts) {
       every part in parts { part < index }
+    }
+  }
+  // So is a section that's set in.
+  claim every section in @sections {
+    if section.origin is :inset(parts) {
+      is_made_of(section.outline, parts.map(part => @sections[part].outline))
     }
   }
 
@@ -59,13 +72,28 @@ fn Assembly.is_free(self, section: Size) -> Bool {
 // Returns the side of `first` that is also a whole side of `second`.
 pub fn shared_edge(first: Polygon, second: Polygon) -> Edge? {
   claim if result is some(seam) { first.has_edge(seam) and second.has_edge(seam.reversed()) }
+  claim if result is not none { first.is_apart_from(second) }
+  claim if result is none {
+    every corner in 0..first.corners.size { not second.has_edge(first.edge(corner).reversed()) }
+  }
 
   for corner in 0..first.corners.size {
     seam = first.edge(corner)
-    if second.has_edge(seam.reversed()) { return seam }
+    if second.has_edge(seam.reversed()) {
+      proof is_left_of_its_reversed_edge(second, seam)
+      return seam
+    }
   }
 
   none
+}
+
+proof fn is_left_of_its_reversed_edge(outline: Polygon, seam: Edge) {
+  require outline.has_edge(seam.reversed())
+  claim outline.is_left_of(seam)
+
+  prove every corner in outline.corners { seam.reversed().side(corner) >= 0 }
+  prove every corner in outline.corners { seam.side(corner) == -seam.reversed().side(corner) }
 }
 
 // Returns the position of the new section.
@@ -92,7 +120,18 @@ pub fn Assembly.set_in(edit self, parts: [Size]) -> Size {
   outline = geometry.union(parts.map(part => @sections[part].outline)) else fail Refusal.not_convex
 
   made = @sections.size
-  for part in parts { @sections[part].used_in = made }
+  for done, part in parts {
+    invariant @sections.size == made
+    invariant every index, section in @sections {
+      before = (old @sections)[index]
+      section.outline == before.outline
+        and section.origin == before.origin
+        and section.used_in == if parts[..done].has(index) { made } else { before.used_in }
+    }
+
+    @sections[part].used_in = made
+  }
+
   @sections.push(Section { outline, origin: :inset(parts) })
   made
 }

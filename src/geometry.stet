@@ -44,18 +44,42 @@ pub fn is_right_angle(before: Point, corner: Point, after: Point) -> Bool {
 // A convex polygon. Its corners run clockwise from the leftmost of the top ones, and no three are
 // in line, so two polygons that cover the same area are equal.
 pub type Polygon { pub readonly corners: List<Point> } where corners.size >= 3
+  // It's convex, since none of its corners is outside any of its edges.
+  claim are_within(@corners, @corners)
 
 pub Polygon is Equal
 
 // Returns the smallest polygon that holds all of the points, or none if they're in one line.
 pub fn Polygon.around(points: [Point]) -> Polygon? {
+  claim if result is some(hull) {
+    are_within(points, hull.corners) and every corner in hull.corners { points.has(corner) }
+  }
+
   downward = points.sorted_by(point => (point.y, point.x))
   corners = clockwise_chain(downward) + clockwise_chain(downward.reversed())
-  if corners.size < 3 { none } else { Polygon { corners } }
+  if corners.size < 3 { return none }
+  if not are_within(points, corners) { panic("a hull holds all of its points") }
+  Polygon { corners }
+}
+
+// Whether each point is inside the outline that runs clockwise through the corners, or on it.
+pub fn are_within(points: [Point], corners: [Point]) -> Bool {
+  every i in 0..corners.size { points.all(point => edge_after(corners, i).side(point) >= 0) }
+}
+
+fn edge_after(corners: [Point], corner: Size) -> Edge {
+  require corner < corners.size
+
+  Edge {
+    from: corners[corner],
+    to: corners[if corner + 1 < corners.size { corner + 1 } else { 0 }],
+  }
 }
 
 // Returns one side of a convex hull, without its last point, which begins the other side.
 fn clockwise_chain(sorted: [Point]) -> List<Point> {
+  claim every corner in result { sorted.has(corner) }
+
   var chain = List<Point>()
   for point in sorted {
     while chain.size >= 2 {
@@ -84,10 +108,7 @@ pub fn box(left: Coordinate, top: Coordinate, right: Coordinate, bottom: Coordin
 pub fn Polygon.edge(self, corner: Size) -> Edge {
   require corner < @corners.size
 
-  Edge {
-    from: @corners[corner],
-    to: @corners[if corner + 1 < @corners.size { corner + 1 } else { 0 }],
-  }
+  edge_after(@corners, corner)
 }
 
 pub fn Polygon.edges(self) -> List<Edge> { List.filled_by(@corners.size, corner => @edge(corner)) }
@@ -98,7 +119,30 @@ pub fn Polygon.has_edge(self, edge: Edge) -> Bool {
 }
 
 // Twice the area is always a whole number.
-pub fn Polygon.double_area(self) -> Int { @edges().sum(edge => edge.side(@corners[0])) }
+pub fn Polygon.double_area(self) -> Int {
+  claim never panics
+  claim terminates
+
+  var total = 0
+  for corner in 0..@corners.size {
+    invariant -7200 * corner <= total <= 7200 * corner
+
+    total += @edge(corner).side(@corners[0])
+  }
+
+  total
+}
+
+// The areas of patches are the ones that everyone knows.
+pub proof fn area_is_width_by_height(outline: Polygon) {
+  claim if outline.corners is [a, b, c] {
+    outline.double_area() == (b.x - a.x) * (c.y - a.y) - (b.y - a.y) * (c.x - a.x)
+  }
+
+  claim if outline.is_rectangle() and outline.corners is [a, b, c, _] {
+    outline.double_area() == 2 * ((b.x - a.x) * (c.y - a.y) - (b.y - a.y) * (c.x - a.x))
+  }
+}
 
 // The mean of the corners, which is always inside.
 pub fn Polygon.center(self) -> (F64, F64) {
@@ -132,8 +176,19 @@ pub fn Polygon.shuts_out(self, other: Polygon) -> Bool {
   any corner in 0..@corners.size { other.is_left_of(@edge(corner)) }
 }
 
+// If the parts don't overlap, this says that they cover the whole, and nothing else.
+pub spec fn is_made_of(whole: Polygon, parts: [Polygon]) -> Bool {
+  every part in parts { are_within(part.corners, whole.corners) }
+    and every corner in whole.corners {
+      any part in parts { part.corners.has(corner) }
+    }
+    and whole.double_area() == parts.sum(part => part.double_area())
+}
+
 // Returns the outline of polygons that don't overlap, or none if together they aren't convex.
 pub fn union(parts: [Polygon]) -> Polygon? {
+  claim if result is some(whole) { is_made_of(whole, parts) }
+
   whole = try Polygon.around(parts.flat_map(part => part.corners))
   if whole.double_area() == parts.sum(part => part.double_area()) { whole } else { none }
 }
