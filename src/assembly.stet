@@ -52,6 +52,29 @@ pub type Assembly { pub readonly sections: List<Section> }
     }
   }
 
+// Whether the assembly has just these pieces, in this order.
+pub spec fn Assembly.starts_from(self, pieces: [Polygon]) -> Bool {
+  pieces.size <= @sections.size and every index, section in @sections {
+    if index < pieces.size {
+      section.origin is :piece and section.outline == pieces[index]
+    } else {
+      section.origin is not :piece
+    }
+  }
+}
+
+// Whether the assembly is an earlier one with more steps: no piece is lost, changed or added.
+pub spec fn Assembly.continues(self, earlier: Assembly) -> Bool {
+  earlier.sections.size <= @sections.size and every index, section in @sections {
+    if index < earlier.sections.size {
+      section.origin == earlier.sections[index].origin
+        and section.outline == earlier.sections[index].outline
+    } else {
+      section.origin is not :piece
+    }
+  }
+}
+
 spec fn is_made_from(origin: Origin, part: Int) -> Bool {
   match origin {
     :piece => false
@@ -62,6 +85,8 @@ spec fn is_made_from(origin: Origin, part: Int) -> Bool {
 
 // The pieces mustn't overlap.
 pub fn Assembly.of(pieces: [Polygon]) -> Assembly {
+  claim result.starts_from(pieces)
+
   Assembly { sections: pieces.map(outline => Section { outline, origin: :piece }) }
 }
 
@@ -98,6 +123,11 @@ proof fn is_left_of_its_reversed_edge(outline: Polygon, seam: Edge) {
 
 // Returns the position of the new section.
 pub fn Assembly.sew(edit self, first: Size, second: Size) -> Size {
+  claim @continues(old self)
+  claim if succeeds {
+    @sections[result].origin is :sewn(a, b, _) and a == first and b == second
+  }
+
   if first == second or not @is_free(first) or not @is_free(second) { fail Refusal.not_free }
   seam =
     shared_edge(@sections[first].outline, @sections[second].outline) else fail Refusal.edges_differ
@@ -113,6 +143,8 @@ pub fn Assembly.sew(edit self, first: Size, second: Size) -> Size {
 
 // Returns the position of the new section.
 pub fn Assembly.set_in(edit self, parts: [Size]) -> Size {
+  claim @continues(old self)
+
   if not parts.all(part => @is_free(part)) or Set.of(parts).size < parts.size {
     fail Refusal.not_free
   }

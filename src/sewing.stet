@@ -5,8 +5,9 @@ import ./geometry { Edge, Polygon }
 import ./stuck
 import ./top { Top }
 
-// The assembly's pieces are the block's patches, in the same order.
 pub fn plan_block(drafted: Block) -> Assembly {
+  // It starts from the block's patches, in the same order, and sews all of them in.
+  claim result.starts_from(drafted.patches.map(patch => patch.outline))
   claim result.is_finished()
 
   var work = Assembly.of(drafted.patches.map(patch => patch.outline))
@@ -18,16 +19,13 @@ pub fn plan_block(drafted: Block) -> Assembly {
   work
 }
 
-// The pieces are the top's squares, row by row. They're sewn into rows, and then the rows are
-// joined.
+// The squares are sewn into rows, and then the rows are joined.
 pub fn plan_top(stamped: Top) -> Assembly {
+  // It starts from the top's squares, row by row, and sews all of them in.
+  claim result.starts_from(squares_of(stamped))
   claim result.is_finished()
 
-  var work = Assembly.of(List.filled_by(stamped.cells.size, index => {
-    (column, row) = (index % stamped.columns, index / stamped.columns)
-    geometry.box(column, row, column + 1, row + 1)
-  }))
-
+  var work = Assembly.of(squares_of(stamped))
   var rows = List<Size>()
   for row in 0..stamped.rows {
     rows.push(
@@ -43,7 +41,18 @@ pub fn plan_top(stamped: Top) -> Assembly {
   work
 }
 
+fn squares_of(stamped: Top) -> List<Polygon> {
+  claim result.size == stamped.columns * stamped.rows
+
+  List.filled_by(stamped.cells.size, index => {
+    (column, row) = (index % stamped.columns, index / stamped.columns)
+    geometry.box(column, row, column + 1, row + 1)
+  })
+}
+
 fn sew_in_line(edit work: Assembly, parts: [Size]) -> Size {
+  claim work.continues(old work)
+
   var whole = parts[0]
   for part in parts[1..] {
     whole = work.sew(whole, part) catch refusal { panic("a planned step was refused: {refusal}") }
@@ -57,6 +66,8 @@ fn sew_in_line(edit work: Assembly, parts: [Size]) -> Size {
 // There's no need to go back and try another seam. If there's any order with only straight seams,
 // then its seams also split whatever is on each side of this one.
 fn sew_together(edit work: Assembly, pieces: [Size]) -> Size {
+  claim work.continues(old work)
+
   if pieces.size == 1 { return pieces[0] }
   split = best_split(work, pieces) else return stuck.sew_with_inset(edit work, pieces)
   first = sew_together(edit work, split.first)

@@ -4,6 +4,8 @@ import ./geometry { Edge, Point }
 
 // Sews all that can be sewn straight, so that the inset has few parts, and then sets those in.
 pub fn sew_with_inset(edit work: Assembly, pieces: [Size]) -> Size {
+  claim work.continues(old work)
+
   var parts = copy pieces
   loop {
     joins = possible_joins(work, parts)
