@@ -1,13 +1,12 @@
 // What to cut for a shape. A blank is the rectangle that's cut from the fabric, and then cut again
 // if the pieces are triangles.
+import ./allowance { Scale }
 import ./inches { Eighths }
 import ./shape { Shape }
 import ./yardage
 
-// A quarter of an inch. Like every length here, it's in eighths.
-const seam_allowance = 2.0
-
-// Diagonals are named for a blank that lies right side up, with its long side across.
+// Lengths are in eighths of an inch. Diagonals are named for a blank that lies right side up, with
+// its long side across.
 pub type Method =
   // The size is what it would be if rulers had finer marks.
   | whole(long: F64, short: F64)
@@ -29,61 +28,89 @@ pub fn Blank.pieces_each(self) -> Int {
   }
 }
 
-// `unit` is the side of a grid square.
-pub fn Blank.for_shape(finished: Shape, unit: F64) -> Blank {
+// Whether each piece of the blank holds the shape, right side up, with ¼" to spare all around it.
+pub spec fn Blank.has_room_for(self, finished: Shape, scale: Scale) -> Bool {
+  match finished {
+    :rectangle(a, b) => @method is :whole(_, _) and @has_room_for_box(a, b, 1, scale)
+
+    // The sides go clockwise from the longest, so the leg that follows it tells the two hands
+    // apart.
+    :triangle(a, b, c) => match @method {
+      :whole(_, _) => false
+      :halved => a == b + c and @long == @short and scale.has_room_in_half(@long, @short, b, c)
+      :falling_diagonal => a == b + c and scale.has_room_in_half(@long, @short, b, c)
+      :rising_diagonal => a == b + c and scale.has_room_in_half(@short, @long, b, c)
+      :quartered =>
+        a == b + c and b == c and @long == @short and scale.has_room_in_quarter(@long, a)
+      :template(_, _, _) => @has_room_on_base(a, b, c, scale) or @has_room_on_base(c, a, b, scale)
+    }
+  }
+}
+
+// The squares of the box's sides are `across` and `down / divisor`.
+spec fn Blank.has_room_for_box(self, across: Int, down: Int, divisor: Int, scale: Scale) -> Bool {
+  (scale.has_room_across(@long, across, 1) and scale.has_room_across(@short, down, divisor))
+    or (scale.has_room_across(@short, across, 1) and scale.has_room_across(@long, down, divisor))
+}
+
+// The peak has to be above the base. The height comes from the area.
+spec fn Blank.has_room_on_base(self, base: Int, left: Int, right: Int, scale: Scale) -> Bool {
+  -base <= left - right <= base
+    and @has_room_for_box(base, heron(base, left, right), 4 * base, scale)
+}
+
+// Heron's formula gives 16 times the square of a triangle's area, from the squares of its sides.
+spec fn heron(a: Int, b: Int, c: Int) -> Int { 2 * (a * b + b * c + c * a) - a * a - b * b - c * c }
+
+pub fn Blank.for_shape(finished: Shape, scale: Scale) -> Blank {
+  claim result.has_room_for(finished, scale) and result.short <= result.long
+
   match finished {
     :rectangle(long, short) => {
-      (across, down) =
-        (length(long, unit) + 2.0 * seam_allowance, length(short, unit) + 2.0 * seam_allowance)
-      rounded(across, down, :whole(across, down))
+      seams = F64(2 * allowance.seam)
+      exact: Method = :whole(scale.length(long) + seams, scale.length(short) + seams)
+      lying_down(scale.across(long), scale.across(short), exact)
     }
-    :triangle(a, b, c) if a == b + c => for_right_triangle(a, b, c, unit)
+    :triangle(a, b, c) if a == b + c => for_right_triangle(a, b, c, scale)
 
     // An isosceles triangle stands on its odd side, and any other on its longest.
-    :triangle(a, b, c) if a == b => for_template(c, a, b, unit)
-    :triangle(a, b, c) => for_template(a, b, c, unit)
+    :triangle(a, b, c) if a == b => for_template(c, a, b, scale)
+    :triangle(a, b, c) => for_template(a, b, c, scale)
   }
 }
 
 // The sides are squared, and go clockwise from the hypotenuse.
-fn for_right_triangle(hypotenuse: Int, b: Int, c: Int, unit: F64) -> Blank {
-  (slope, long, short) =
-    (length(hypotenuse, unit), length(max(b, c), unit), length(min(b, c), unit))
-
-  // A side gets one seam allowance at the right angle, and more at a tip, the sharper that is.
-  across = long + seam_allowance * (1.0 + (slope + long) / short)
-  down = short + seam_allowance * (1.0 + (slope + short) / long)
+fn for_right_triangle(hypotenuse: Size, b: Size, c: Size, scale: Scale) -> Blank {
+  (for_b, for_c) = scale.for_halves(b, c)
   if b != c {
-    return rounded(across, down, if b > c { :falling_diagonal } else { :rising_diagonal })
+    return lying_down(for_b, for_c, if b > c { :falling_diagonal } else { :rising_diagonal })
   }
 
   // A hypotenuse that's a whole number of grid squares nearly always runs along the grid, so it's
   // put on the grain. But one that goes 6 across and 8 down can be longer than a bolt is wide.
-  side = across * F64(2).sqrt()
+  side = scale.for_quarters(hypotenuse)
   is_whole = hypotenuse.isqrt() * hypotenuse.isqrt() == hypotenuse
-  if is_whole and inches.at_least(side) <= yardage.usable_width {
-    rounded(side, side, :quartered)
+  if is_whole and side <= yardage.usable_width {
+    lying_down(side, side, :quartered)
   } else {
-    rounded(across, down, :halved)
+    lying_down(for_b, for_c, :halved)
   }
 }
 
 // The sides are squared. The blank has no room for the tips of the seam allowance, which are
 // blunted.
-fn for_template(base: Int, left: Int, right: Int, unit: F64) -> Blank {
-  peak = F64(base + left - right) / (2.0 * F64(base).sqrt()) * unit
-  height = (F64(left) * unit * unit - peak * peak).sqrt()
-  width = length(base, unit)
-  rounded(
-    width + 2.0 * seam_allowance,
-    height + 2.0 * seam_allowance,
-    :template(width, height, peak),
-  )
+fn for_template(base: Size, left: Size, right: Size, scale: Scale) -> Blank {
+  require (left - right).abs() <= base
+
+  // Divided by 4 * base, these are the squares of the way along to the peak, and of the height.
+  along = (base + left - right) * (base + left - right)
+  up = 4 * base * left - along
+  divisor = 2.0 * F64(base).sqrt()
+  template: Method =
+    :template(scale.length(base), scale.length(up) / divisor, scale.length(along) / divisor)
+  lying_down(scale.across(base), scale.across(up, divisor: 4 * base), template)
 }
 
-fn length(squared: Int, unit: F64) -> F64 { F64(squared).sqrt() * unit }
-
-// Too much fabric can be trimmed, so sizes are rounded up.
-fn rounded(a: F64, b: F64, method: Method) -> Blank {
-  Blank { long: inches.at_least(max(a, b)), short: inches.at_least(min(a, b)), method }
+fn lying_down(a: Eighths, b: Eighths, method: Method) -> Blank {
+  Blank { long: max(a, b), short: min(a, b), method }
 }

@@ -4,7 +4,7 @@ import ./geometry { Point, Polygon, box, polygon }
 
 // On a grid of one-inch squares.
 fn cut(outline: Polygon) -> (Text, Method) {
-  found = Blank.for_shape(Shape.of(outline), 8.0)
+  found = Blank.for_shape(Shape.of(outline), Scale { block_size: 12 * 8, grid: 12 })
   (inches.dimensions(found.long, found.short), found.method)
 }
 
@@ -29,8 +29,10 @@ test "a template leans the way that its patch does" {
 test "a size that's on a mark isn't rounded up by an error in the arithmetic" {
   // A 10" block on a grid of 30 has squares of a third of an inch.
   squares = each(1..=10)
-  expect Blank.for_shape(shape.rectangle(9 * squares * squares, 9), 80.0 / 30.0).long
-    == 8 * squares + 4
+  expect Blank.for_shape(shape.rectangle(9 * squares * squares, 9), Scale {
+    block_size: 80,
+    grid: 30,
+  }).long == 8 * squares + 4
 }
 
 // Returns the sides, clockwise from the longest, of what shows of a right triangle once a quarter
@@ -57,8 +59,9 @@ fn finishes_at(found: Blank) -> List<F64> {
   }
 }
 
-fn expect_room_for_seams(outline: Polygon, unit: F64) {
-  found = Blank.for_shape(Shape.of(outline), unit)
+fn expect_room_for_seams(outline: Polygon, scale: Scale) {
+  found = Blank.for_shape(Shape.of(outline), scale)
+  unit = F64(scale.block_size) / F64(scale.grid)
   wanted = outline.edges().map(edge => F64(edge.length_squared()).sqrt() * unit)
   sewn = finishes_at(found)
   expect any start in 0..wanted.size {
@@ -77,9 +80,9 @@ test "every piece has room for its seams" (
 ) {
   var corners = points.map(point => Point { x: point.x % (grid + 1), y: point.y % (grid + 1) })
   if is_right { corners[2] = Point { x: corners[0].x, y: corners[1].y } }
-  unit = F64(size) / F64(grid)
-  if Polygon.around(corners) is some(triangle) { expect_room_for_seams(triangle, unit) }
-  expect_room_for_seams(box(0, 0, max(corners[0].x, 1), max(corners[0].y, 1)), unit)
+  scale = Scale { block_size: size, grid }
+  if Polygon.around(corners) is some(triangle) { expect_room_for_seams(triangle, scale) }
+  expect_room_for_seams(box(0, 0, max(corners[0].x, 1), max(corners[0].y, 1)), scale)
 }
 
 test "so have the largest and the thinnest" {
@@ -92,7 +95,7 @@ test "so have the largest and the thinnest" {
     polygon([(0, 0), (32, 9), (9, 32)]),
     polygon([(0, 0), (28, 4), (24, 32)]),
   )
-  expect_room_for_seams(outline, each(2.0, 36.0) * 8.0 / 32.0)
+  expect_room_for_seams(outline, Scale { block_size: each(2, 36) * 8, grid: 32 })
 }
 
 test "so has every triangle on a small grid, in the largest block" {
@@ -104,7 +107,7 @@ test "so has every triangle on a small grid, in the largest block" {
   for done, b in points {
     for c in points[..done] {
       triangle = Polygon.around([points[0], b, c]) else continue
-      expect_room_for_seams(triangle, 36.0 * 8.0 / F64(grid))
+      expect_room_for_seams(triangle, Scale { block_size: 36 * 8, grid })
     }
   }
 }

@@ -22,7 +22,7 @@ pub fn list_for(planned: Design) -> List<FabricCuts> {
   purposes = purposes_by_kind(planned)
   var cuts = List.filled(fabric_count, List<Cut>())
   for kind, pieces in tally.count_pieces(planned) {
-    blank = Blank.for_shape(kind.shape, unit: planned.length_of(1))
+    blank = Blank.for_shape(kind.shape, planned.scale())
     blanks = pieces.ceil_div(blank.pieces_each())
     cuts[kind.fabric].push(Cut {
       purposes: purposes.get(kind) else panic("a piece is for something"),

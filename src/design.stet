@@ -1,4 +1,5 @@
 // Everything that the quilter decides.
+import ./allowance { Scale }
 import ./block { Block, FabricId, fabric_count }
 import ./fabric { Color, Fabric }
 import ./inches
@@ -24,10 +25,7 @@ pub fn Design.starter() -> Design {
 
 pub fn Design.color(self, id: FabricId) -> Color { @fabrics[id].color }
 
-// Converts a squared length on the block's grid to a length in eighths of an inch.
-pub fn Design.length_of(self, length_squared: Int) -> F64 {
-  F64(length_squared).sqrt() * F64(@block_size) / F64(@block.grid)
-}
+pub fn Design.scale(self) -> Scale { Scale { block_size: @block_size, grid: @block.grid } }
 
 pub fn Design.finished_size(self) -> Text {
   inches.dimensions(@top.columns * @block_size, @top.rows * @block_size)

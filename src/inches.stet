@@ -10,8 +10,6 @@ pub fn nearest(length: F64) -> Eighths { length.round().to_int() else panic("a l
 // A length that's this close to a mark on the ruler is on it, but for errors in the arithmetic.
 const tolerance = 1e-9
 
-pub fn at_least(length: F64) -> Eighths { nearest((length - tolerance).ceil()) }
-
 pub fn is_on_a_mark(length: F64) -> Bool { (length - length.round()).abs() < tolerance }
 
 // Writes a number of eighths as a mixed number, such as 3⅞.

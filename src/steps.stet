@@ -18,7 +18,7 @@ pub fn for_block(planned: Design, work: Assembly) -> List<Step> {
     match made.origin {
       :piece => {}
       :sewn(first, second, seam) => {
-        length = inches.text(inches.nearest(planned.length_of(seam.length_squared())))
+        length = inches.text(inches.nearest(planned.scale().length(seam.length_squared())))
         text = "Sew {name(first, patch_count)} to {name(second, patch_count)} ({length})"
         steps.push(Step { stage: :block, section, text })
       }

@@ -1,0 +1,211 @@
+// Cutting sizes that leave room for seams. The arithmetic is in whole numbers, and always rounds
+// up, so that can be proved. Lengths on the grid are squared, as they are in a Shape.
+import ./block { Grid }
+import ./design { BlockSize }
+import ./inches { Eighths }
+
+// A quarter of an inch.
+pub const seam: Eighths = 2
+
+// A grid square is `block_size / grid` eighths of an inch across.
+pub data Scale { block_size: BlockSize, grid: Grid }
+
+// Triangles are worked out in ticks. There are `grid` times this many to an eighth of an inch, so
+// that a grid square is a whole number of them. With fewer, a few sizes that are just under a mark
+// on the ruler would be rounded up past it, and with many more the largest block would overflow.
+const fineness = 131_072
+
+// This is for showing, and isn't rounded up.
+pub fn Scale.length(self, squared: Int) -> F64 {
+  F64(squared).sqrt() * F64(@block_size) / F64(@grid)
+}
+
+// Whether `cut` is at least ½" more than a length whose square is `squared / divisor`.
+pub spec fn Scale.has_room_across(self, cut: Int, squared: Int, divisor: Int) -> Bool {
+  shows = (cut - 4) * @grid
+  shows >= 0 and shows * shows * divisor >= squared * @block_size * @block_size
+}
+
+// The patch lies in the piece's right angle, ¼" from both legs. This says that its tips are at
+// least ¼" from the diagonal, even if its legs were a little longer than they are.
+pub spec fn Scale.has_room_in_half(
+  self,
+  first_cut: Int,
+  second_cut: Int,
+  first: Int,
+  second: Int,
+) -> Bool {
+  eighth = @grid * fineness
+  (across, down, quarter) = (first_cut * eighth, second_cut * eighth, 2 * eighth)
+  any x: Int {
+    any y: Int {
+      @is_at_least(x, first)
+        and @is_at_least(y, second)
+        and clears_diagonal(across, down, quarter + x, quarter, quarter)
+        and clears_diagonal(across, down, quarter, quarter + y, quarter)
+    }
+  }
+}
+
+// The patch's long side is centered on the square's, and ¼" inside it. This says that its corners
+// are at least ¼" from the diagonals, which takes √2 times that at each end.
+pub spec fn Scale.has_room_in_quarter(self, cut: Int, hypotenuse: Int) -> Bool {
+  eighth = @grid * fineness
+  any length: Int {
+    spare = cut * eighth - length - 4 * eighth
+    @is_at_least(length, hypotenuse)
+      and spare >= 0
+      and spare * spare >= 2 * (4 * eighth) * (4 * eighth)
+  }
+}
+
+spec fn Scale.is_at_least(self, ticks: Int, squared: Int) -> Bool {
+  ticks >= 0 and ticks * ticks >= squared * @block_size * @block_size * fineness * fineness
+}
+
+// Whether (x, y) is at least `distance` inside the line from (across, 0) to (0, down).
+spec fn clears_diagonal(across: Int, down: Int, x: Int, y: Int, distance: Int) -> Bool {
+  inside = across * down - down * x - across * y
+  across > 0
+    and down > 0
+    and inside >= 0
+    and inside * inside >= distance * distance * (across * across + down * down)
+}
+
+// Returns the size to cut for a straight side, whose length is the root of `squared / divisor`.
+pub fn Scale.across(self, squared: Size, divisor: Size = 1) -> Eighths {
+  require divisor > 0
+  claim @has_room_across(result, squared, divisor)
+  claim not @has_room_across(result - 1, squared, divisor)
+
+  least = (squared * @block_size * @block_size).ceil_div(divisor)
+  root = root_up(least)
+  shows = root.ceil_div(@grid)
+  proof squares_keep_order(root, shows * @grid)
+  proof squares_keep_order((shows - 1) * @grid, root - 1)
+  spec less = (shows - 1) * @grid
+  proof scaling_keeps_order(divisor, less * less, least - 1)
+  shows + 2 * seam
+}
+
+// Returns the sides of a rectangle that's cut in two for right triangles with these legs.
+pub fn Scale.for_halves(self, first: Size, second: Size) -> (Eighths, Eighths) {
+  require first > 0, second > 0
+  claim @has_room_in_half(result.0, result.1, first, second)
+  claim if first >= second { result.0 >= result.1 }
+  claim if first <= second { result.0 <= result.1 }
+
+  eighth = @grid * fineness
+  (x, y) = (@ticks(first), @ticks(second))
+  slope = root_up(x * x + y * y)
+
+  // A leg gets one seam allowance at the right angle, and more at its tip, the sharper that is.
+  reach = x * y + seam * eighth * (x + y + slope)
+  (across, down) = (reach.ceil_div(y * eighth), reach.ceil_div(x * eighth))
+  proof tips_clear_the_diagonal(across * eighth, down * eighth, x, y, slope, 2 * eighth)
+  proof squares_keep_order(x, y - 1)
+  proof squares_keep_order(y, x - 1)
+  proof scaling_keeps_order(@block_size * @block_size, first, second)
+  proof scaling_keeps_order(@block_size * @block_size, second, first)
+  prove if first >= second { x >= y }
+  prove if first <= second { x <= y }
+  proof dividing_turns_order(reach, x * eighth, y * eighth)
+  proof dividing_turns_order(reach, y * eighth, x * eighth)
+  (across, down)
+}
+
+// Returns the side of a square that's cut in four for triangles with this hypotenuse.
+pub fn Scale.for_quarters(self, hypotenuse: Size) -> Eighths {
+  claim @has_room_in_quarter(result, hypotenuse)
+
+  eighth = @grid * fineness
+  both_ends = 2 * seam * eighth
+  length = @ticks(hypotenuse)
+  tips = root_up(2 * both_ends * both_ends)
+  side = (length + both_ends + tips).ceil_div(eighth)
+  proof squares_keep_order(tips, side * eighth - length - 4 * eighth)
+  side
+}
+
+fn Scale.ticks(self, squared: Size) -> Int {
+  claim @is_at_least(result, squared)
+  claim not @is_at_least(result - 1, squared)
+
+  root_up(squared * @block_size * @block_size * fineness * fineness)
+}
+
+fn root_up(squared: Int) -> Int {
+  require squared >= 0
+  claim result >= 0 and result * result >= squared
+  claim result == 0 or (result - 1) * (result - 1) < squared
+
+  root = squared.isqrt()
+  if root * root == squared { root } else { root + 1 }
+}
+
+proof fn squares_keep_order(a: Int, b: Int) {
+  claim if 0 <= a <= b { a * a <= b * b }
+}
+
+proof fn scaling_keeps_order(factor: Int, a: Int, b: Int) {
+  claim if factor >= 0 and a <= b { factor * a <= factor * b }
+}
+
+proof fn dividing_turns_order(total: Int, a: Int, b: Int) {
+  require total >= 0, a > 0, b > 0
+  claim if a <= b { total.ceil_div(a) >= total.ceil_div(b) }
+
+  scaling_keeps_order(total.ceil_div(a), a, b)
+}
+
+// Rounding up changes the diagonal's slope, but only moves it away from the patch.
+proof fn tips_clear_the_diagonal(across: Int, down: Int, x: Int, y: Int, slope: Int, quarter: Int) {
+  spec reach = x * y + quarter * (x + y + slope)
+
+  require x > 0, y > 0, quarter > 0, slope >= 0, slope * slope >= x * x + y * y
+  require across * y >= reach, down * x >= reach
+
+  claim clears_diagonal(across, down, quarter + x, quarter, quarter)
+  claim clears_diagonal(across, down, quarter, quarter + y, quarter)
+
+  point_clears(across, down, x, y, slope, quarter, reach, quarter + x, quarter)
+  point_clears(across, down, x, y, slope, quarter, reach, quarter, quarter + y)
+}
+
+proof fn point_clears(
+  across: Int,
+  down: Int,
+  x: Int,
+  y: Int,
+  slope: Int,
+  quarter: Int,
+  reach: Int,
+  u: Int,
+  v: Int,
+) {
+  require x > 0, y > 0, quarter > 0, slope >= 0, slope * slope >= x * x + y * y
+  require reach > 0, across * y >= reach, down * x >= reach
+  require u >= 0, v >= 0, y * u + x * v + quarter * slope == reach
+  claim clears_diagonal(across, down, u, v, quarter)
+
+  prove across > 0 and down > 0
+
+  area = across * down
+  inside = area - down * u - across * v
+  prove reach * down <= area * y
+  prove reach * across <= area * x
+  prove reach * down * u <= area * y * u
+  prove reach * across * v <= area * x * v
+  prove area * reach == area * y * u + area * x * v + area * quarter * slope
+  prove reach * inside >= area * quarter * slope
+  prove area * quarter * slope >= 0
+  prove inside >= 0
+  squares_keep_order(area * quarter * slope, reach * inside)
+  squares_keep_order(reach * down, area * y)
+  squares_keep_order(reach * across, area * x)
+  diagonal = across * across + down * down
+  prove area * area * (x * x + y * y) <= area * area * (slope * slope)
+  prove reach * reach * diagonal <= area * area * slope * slope
+  scaling_keeps_order(quarter * quarter, reach * reach * diagonal, area * area * slope * slope)
+  prove reach * reach * (quarter * quarter * diagonal) <= reach * reach * (inside * inside)
+}
