@@ -77,6 +77,7 @@ pub fn Scale.across(self, squared: Size, divisor: Size = 1) -> Eighths {
   require divisor > 0
   claim @has_room_across(result, squared, divisor)
   claim not @has_room_across(result - 1, squared, divisor)
+  claim if squared <= @grid * @grid * divisor { result <= @block_size + 4 }
 
   least = (squared * @block_size * @block_size).ceil_div(divisor)
   root = root_up(least)
@@ -85,6 +86,10 @@ pub fn Scale.across(self, squared: Size, divisor: Size = 1) -> Eighths {
   proof squares_keep_order((shows - 1) * @grid, root - 1)
   spec less = (shows - 1) * @grid
   proof scaling_keeps_order(divisor, less * less, least - 1)
+  spec whole = @block_size * @grid
+  proof scaling_keeps_order(@block_size * @block_size, squared, @grid * @grid * divisor)
+  proof squares_keep_order(whole, less)
+  proof scaling_keeps_order(divisor, whole * whole, less * less)
   shows + 2 * seam
 }
 
@@ -94,6 +99,7 @@ pub fn Scale.for_halves(self, first: Size, second: Size) -> (Eighths, Eighths) {
   claim @has_room_in_half(result.0, result.1, first, second)
   claim if first >= second { result.0 >= result.1 }
   claim if first <= second { result.0 <= result.1 }
+  claim if min(first, second) <= @grid * @grid { min(result.0, result.1) <= @block_size + 8 }
 
   eighth = @grid * fineness
   (x, y) = (@ticks(first), @ticks(second))
@@ -111,6 +117,10 @@ pub fn Scale.for_halves(self, first: Size, second: Size) -> (Eighths, Eighths) {
   prove if first <= second { x <= y }
   proof dividing_turns_order(reach, x * eighth, y * eighth)
   proof dividing_turns_order(reach, y * eighth, x * eighth)
+  proof squares_keep_order(x + y, slope - 1)
+  prove slope <= x + y
+  proof short_leg_gains_an_inch_at_most(x, y, slope, eighth, @block_size, reach)
+  proof short_leg_gains_an_inch_at_most(y, x, slope, eighth, @block_size, reach)
   (across, down)
 }
 
@@ -130,8 +140,12 @@ pub fn Scale.for_quarters(self, hypotenuse: Size) -> Eighths {
 fn Scale.ticks(self, squared: Size) -> Int {
   claim @is_at_least(result, squared)
   claim not @is_at_least(result - 1, squared)
+  claim if squared <= @grid * @grid { result <= @block_size * @grid * fineness }
 
-  root_up(squared * @block_size * @block_size * fineness * fineness)
+  length = root_up(squared * @block_size * @block_size * fineness * fineness)
+  proof scaling_keeps_order(@block_size * @block_size, squared, @grid * @grid)
+  proof squares_keep_order(@block_size * @grid * fineness, length - 1)
+  length
 }
 
 fn root_up(squared: Int) -> Int {
@@ -143,11 +157,11 @@ fn root_up(squared: Int) -> Int {
   if root * root == squared { root } else { root + 1 }
 }
 
-proof fn squares_keep_order(a: Int, b: Int) {
+pub proof fn squares_keep_order(a: Int, b: Int) {
   claim if 0 <= a <= b { a * a <= b * b }
 }
 
-proof fn scaling_keeps_order(factor: Int, a: Int, b: Int) {
+pub proof fn scaling_keeps_order(factor: Int, a: Int, b: Int) {
   claim if factor >= 0 and a <= b { factor * a <= factor * b }
 }
 
@@ -156,6 +170,22 @@ proof fn dividing_turns_order(total: Int, a: Int, b: Int) {
   claim if a <= b { total.ceil_div(a) >= total.ceil_div(b) }
 
   scaling_keeps_order(total.ceil_div(a), a, b)
+}
+
+proof fn short_leg_gains_an_inch_at_most(
+  x: Int,
+  y: Int,
+  slope: Int,
+  eighth: Int,
+  limit: Int,
+  reach: Int,
+) {
+  require x > 0, eighth > 0, slope <= x + y, reach == x * y + 2 * eighth * (x + y + slope)
+  claim if y <= x and y <= limit * eighth { reach.ceil_div(x * eighth) <= limit + 8 }
+
+  scaling_keeps_order(x, y, limit * eighth)
+  scaling_keeps_order(eighth, x + y + slope, 4 * x)
+  scaling_keeps_order(x * eighth, limit + 8, reach.ceil_div(x * eighth) - 1)
 }
 
 // Rounding up changes the diagonal's slope, but only moves it away from the patch.

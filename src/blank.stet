@@ -60,11 +60,32 @@ spec fn Blank.has_room_on_base(self, base: Int, left: Int, right: Int, scale: Sc
 }
 
 // Heron's formula gives 16 times the square of a triangle's area, from the squares of its sides.
-spec fn heron(a: Int, b: Int, c: Int) -> Int { 2 * (a * b + b * c + c * a) - a * a - b * b - c * c }
+pub spec fn heron(a: Int, b: Int, c: Int) -> Int {
+  2 * (a * b + b * c + c * a) - a * a - b * b - c * c
+}
+
+// A rectangle has no more area than the block, and a triangle no more than half.
+pub spec fn fits_in_a_block(finished: Shape, grid: Int) -> Bool {
+  area = grid * grid
+  match finished {
+    :rectangle(a, b) => a * b <= area * area
+    :triangle(a, b, c) => heron(a, b, c) <= 4 * area * area
+  }
+}
+
+proof fn one_side_is_short(across: Int, down: Int, divisor: Int, grid: Int) {
+  claim if divisor > 0 and across * down <= grid * grid * grid * grid * divisor {
+    across <= grid * grid or down <= grid * grid * divisor
+  }
+}
 
 pub fn Blank.for_shape(finished: Shape, scale: Scale) -> Blank {
   claim result.has_room_for(finished, scale) and result.short <= result.long
 
+  // It can be cut from 40" of fabric.
+  claim if fits_in_a_block(finished, scale.grid) { result.short <= 40 * 8 }
+
+  proof if finished is :rectangle(long, short) { one_side_is_short(long, short, 1, scale.grid) }
   match finished {
     :rectangle(long, short) => {
       seams = F64(2 * allowance.seam)
@@ -81,6 +102,7 @@ pub fn Blank.for_shape(finished: Shape, scale: Scale) -> Blank {
 
 // The sides are squared, and go clockwise from the hypotenuse.
 fn for_right_triangle(hypotenuse: Size, b: Size, c: Size, scale: Scale) -> Blank {
+  proof one_side_is_short(b, c, 1, scale.grid)
   (for_b, for_c) = scale.for_halves(b, c)
   if b != c {
     return lying_down(for_b, for_c, if b > c { :falling_diagonal } else { :rising_diagonal })
@@ -105,6 +127,13 @@ fn for_template(base: Size, left: Size, right: Size, scale: Scale) -> Blank {
   // Divided by 4 * base, these are the squares of the way along to the peak, and of the height.
   along = (base + left - right) * (base + left - right)
   up = 4 * base * left - along
+  prove up == heron(base, left, right)
+  proof one_side_is_short(base, up, 4 * base, scale.grid)
+  proof allowance.scaling_keeps_order(
+    base,
+    up,
+    4 * scale.grid * scale.grid * scale.grid * scale.grid,
+  )
   divisor = 2.0 * F64(base).sqrt()
   template: Method =
     :template(scale.length(base), scale.length(up) / divisor, scale.length(along) / divisor)
