@@ -1,12 +1,15 @@
 // The cutting list: for each fabric, what to cut and how much to buy.
+import ./allowance { Scale }
 import ./blank { Blank }
 import ./block { FabricId, fabric_count, patch_name }
 import ./design { Design }
 import ./inches
+import ./shape { Shape }
 import ./tally { Kind }
 import ./yardage { Strips }
 
 pub data Cut {
+  shape: Shape,
   // The letters of the patches that these pieces are for. A′ is the mirror image of A.
   purposes: List<Text>,
   pieces: Int,
@@ -18,35 +21,118 @@ pub data Cut {
 // `to_buy` is in eighths of a yard.
 pub data FabricCuts { fabric: FabricId, cuts: List<Cut>, to_buy: Int }
 
-pub fn list_for(planned: Design) -> List<FabricCuts> {
-  purposes = purposes_by_kind(planned)
-  var cuts = List.filled(fabric_count, List<Cut>())
-  for kind, pieces in tally.count_pieces(planned) {
-    blank = Blank.for_shape(kind.shape, planned.scale())
-    blanks = pieces.ceil_div(blank.pieces_each())
-    cuts[kind.fabric].push(Cut {
-      purposes: purposes.get(kind) else panic("a piece is for something"),
-      pieces,
-      blank,
-      blanks,
-      strips: yardage.strips_for(blanks, blank.long, blank.short),
-    })
+// What the quilter relies on when she takes the list to the shop and the cutting table.
+pub spec fn is_list_for(list: [FabricCuts], planned: Design) -> Bool {
+  every kind: Kind {
+    listed(list, kind) == tally.needed(planned, planned.block.patches, kind)
+  }
+    and every entry in list {
+      entry.is_enough(planned.scale()) and entry.has_each_shape_once()
+    }
+    and every j in 0..list.size {
+      every i in 0..j { list[i].fabric < list[j].fabric }
+    }
+}
+
+spec fn listed(list: [FabricCuts], kind: Kind) -> Int {
+  list.sum(entry => if entry.fabric == kind.fabric { pieces_of(entry.cuts, kind.shape) } else { 0 })
+}
+
+spec fn pieces_of(cuts: [Cut], wanted: Shape) -> Int {
+  cuts.sum(cut => if cut.shape == wanted { cut.pieces } else { 0 })
+}
+
+spec fn FabricCuts.has_each_shape_once(self) -> Bool {
+  every wanted: Shape { @cuts.count(cut => cut.shape == wanted) <= 1 }
+}
+
+// An eighth of a yard is 36 eighths of an inch. She buys the fewest that leave 5% to spare.
+spec fn FabricCuts.is_enough(self, scale: Scale) -> Bool {
+  in_strips = @cuts.sum(cut => cut.strips.count * cut.strips.width)
+  every cut in @cuts { cut.is_enough(scale) }
+    and (@to_buy - 1) * 36 * 100 < in_strips * 105 <= @to_buy * 36 * 100
+}
+
+// The strips hold the blanks within 40", and the blanks make the pieces, with room for their seams.
+spec fn Cut.is_enough(self, scale: Scale) -> Bool {
+  from_each = match @blank.method {
+    :whole(_, _) | :template(_, _, _) => 1
+    :halved | :falling_diagonal | :rising_diagonal => 2
+    :quartered => 4
   }
 
-  var list = List<FabricCuts>()
-  for fabric, unordered in cuts {
-    if unordered.is_empty() { continue }
+  along = if @strips.width == @blank.long { @blank.short } else { @blank.long }
+  (@strips.width == @blank.long or @strips.width == @blank.short)
+    and @strips.blanks_each * along <= 40 * 8
+    and (@strips.count - 1) * @strips.blanks_each < @blanks <= @strips.count * @strips.blanks_each
+    and (@blanks - 1) * from_each < @pieces <= @blanks * from_each
+    and @blank.has_room_for(@shape, scale)
+}
 
-    // Large pieces are cut first, so that small ones can come from what's left of their strips.
-    largest_first = unordered.sorted_by(cut => -cut.blank.long * cut.blank.short)
-    list.push(FabricCuts {
-      fabric,
-      cuts: largest_first,
-      to_buy: yardage.to_buy(unordered.map(cut => cut.strips)),
-    })
+pub fn list_for(planned: Design) -> List<FabricCuts> {
+  claim is_list_for(result, planned)
+
+  (counts, purposes) = (tally.count_pieces(planned), purposes_by_kind(planned))
+  var list = List<FabricCuts>()
+  for fabric in 0..fabric_count {
+    invariant every kind: Kind {
+      listed(list, kind) == if kind.fabric < fabric { counts.get(kind) else 0 } else { 0 }
+    }
+
+    invariant every entry in list {
+      entry.fabric < fabric and entry.is_enough(planned.scale()) and entry.has_each_shape_once()
+    }
+
+    invariant every j in 0..list.size {
+      every i in 0..j { list[i].fabric < list[j].fabric }
+    }
+
+    entry = FabricCuts.of(fabric, counts, purposes, planned.scale())
+    if not entry.cuts.is_empty() { list.push(entry) }
   }
 
   list
+}
+
+fn FabricCuts.of(
+  fabric: FabricId,
+  counts: Map<Kind, Int>,
+  purposes: Map<Kind, List<Text>>,
+  scale: Scale,
+) -> FabricCuts {
+  claim result.fabric == fabric and result.is_enough(scale) and result.has_each_shape_once()
+  claim every kind: Kind {
+    if kind.fabric == fabric {
+      pieces_of(result.cuts, kind.shape) == (counts.get(kind) else 0)
+    }
+  }
+
+  var cuts = List<Cut>()
+  for kind, pieces in counts {
+    invariant every cut in cuts { cut.is_enough(scale) }
+    invariant every wanted: Shape {
+      key = Kind { fabric, shape: wanted }
+      pieces_of(cuts, wanted) == (if _rest.has(key) { 0 } else { counts.get(key) else 0 })
+        and cuts.count(cut => cut.shape == wanted) <= if _rest.has(key) { 0 } else { 1 }
+    }
+
+    if kind.fabric != fabric { continue }
+    names = purposes.get(kind) else panic("a piece is for something")
+    cuts.push(Cut.of(kind.shape, pieces, names, scale))
+  }
+
+  // Large pieces are cut first, so that small ones can come from what's left of their strips.
+  cuts.sort_by(cut => -cut.blank.long * cut.blank.short)
+  FabricCuts { fabric, to_buy: yardage.to_buy(cuts.map(cut => cut.strips)), cuts }
+}
+
+fn Cut.of(finished: Shape, pieces: Size, purposes: [Text], scale: Scale) -> Cut {
+  claim result.shape == finished and result.pieces == pieces and result.is_enough(scale)
+
+  blank = Blank.for_shape(finished, scale)
+  blanks = pieces.ceil_div(blank.pieces_each())
+  strips = yardage.strips_for(blanks, blank.long, blank.short)
+  Cut { shape: finished, purposes, pieces, blank, blanks, strips }
 }
 
 fn purposes_by_kind(planned: Design) -> Map<Kind, List<Text>> {

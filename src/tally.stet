@@ -43,13 +43,17 @@ fn add(edit counts: Map<Kind, Int>, kind: Kind, more: Size) {
 }
 
 // One piece for each patch in each stamped block, and one for each plain square.
-spec fn needed(planned: Design, patches: [Patch], kind: Kind) -> Int {
+pub spec fn needed(planned: Design, patches: [Patch], kind: Kind) -> Int {
   cells = planned.top.cells
-  in_upright_blocks =
-    patches.count(patch => Kind.of(patch) == kind) * planned.top.block_count(is_mirrored: false)
-  in_mirrored_blocks = patches.count(patch => Kind.of(patch).mirrored() == kind)
-    * planned.top.block_count(is_mirrored: true)
+  in_upright_blocks = patches.count(
+    patch => patch.fabric == kind.fabric and Shape.of(patch.outline) == kind.shape
+  ) * cells.count(cell => cell is some(stamp) and not stamp.is_mirrored)
+  in_mirrored_blocks = patches.count(
+    patch => patch.fabric == kind.fabric and Shape.of(patch.outline).mirrored() == kind.shape
+  ) * cells.count(cell => cell is some(stamp) and stamp.is_mirrored)
+  side = planned.block.grid * planned.block.grid
+  is_plain = kind.fabric == planned.top.plain_fabric and kind.shape == :rectangle(side, side)
   in_upright_blocks
     + in_mirrored_blocks
-    + if kind == plain_square(planned) { cells.count(cell => cell is none) } else { 0 }
+    + if is_plain { cells.count(cell => cell is none) } else { 0 }
 }
