@@ -24,6 +24,8 @@ pub type App {
   // Says why the last key did nothing.
   pub notice: Text = "",
 }
+  // The screens show this pattern, and no change, undo or redo leaves it behind the design.
+  claim @pattern.value.is_for(@design.value)
 
 pub fn App.new(take opened: Design) -> App {
   App { pattern: Frozen.of(Pattern.of(opened)), design: Frozen.of(opened) }

@@ -15,7 +15,17 @@ pub data Pattern {
   cutting_list: List<FabricCuts>,
 }
 
+// Whether the cutting list and the sewing order are right for this design.
+pub spec fn Pattern.is_for(self, planned: Design) -> Bool {
+  cutting.is_list_for(@cutting_list, planned)
+    and @block_work.starts_from(planned.block.patches.map(patch => patch.outline))
+    and @block_work.is_finished()
+    and @top_work.is_finished()
+}
+
 pub fn Pattern.of(planned: Design) -> Pattern {
+  claim result.is_for(planned)
+
   (block_work, top_work) = (sewing.plan_block(planned.block), sewing.plan_top(planned.top))
   Pattern {
     inset_seams: stuck.inset_seams(block_work),

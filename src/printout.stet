@@ -72,6 +72,8 @@ fn symbol(cell: Stamp?) -> Text {
 }
 
 fn cutting_section(planned: Design, worked_out: Pattern) -> List<Text> {
+  proved require cutting.is_list_for(worked_out.cutting_list, planned)
+
   var lines: List<Text> = ["CUTTING LIST"]
   for line in cutting.legend { lines.push(line) }
   for entry in worked_out.cutting_list {
