@@ -29,6 +29,10 @@ pub fn DesignFile.open(path: Path) -> DesignFile {
 pub fn DesignFile.holds(self, current: Frozen<Design>) -> Bool { @kept == current }
 
 pub fn DesignFile.save(edit self, path: Path, current: Frozen<Design>) {
+  // A design counts as saved exactly if its write succeeded.
+  claim @holds(current) == succeeds
+  claim if succeeds { io.update returned _ }
+
   bytes = Frozen.of(saved.encode(current.value).into_bytes())
   @ours.push_unique(bytes)
   @kept = none

@@ -20,6 +20,9 @@ data Options {
 
 Options is cli.Cli { file as "FILE" }
 
+// The only way to change a file is the one that first looks at what's there.
+claim never uses files except [files.read, DesignFile.save]
+
 // How long the program has to finish after a signal such as SIGTERM.
 const time_to_stop = 5s
 const save_interval = 500ms

@@ -56,3 +56,11 @@ test "a design that can't be saved is reported at once, and printed at the end" 
   expect main() == 1 and Stdout.out.contains("Not saved")
   expect Stdout.out.contains(`"patches":[{"fabric":4,`)
 }
+
+test "the work is saved even if the terminal can't be put back" {
+  run_as_written()
+  Terminal.set_input_mode.answer_next(:done(:normal))
+  Terminal.set_input_mode.answer_next(:failed(:other))
+  Stdin.after(1s, "5q")
+  expect main() == 0 and first_fabric(Fs.files["quilt.json"]) == 4
+}

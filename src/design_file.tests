@@ -1,0 +1,50 @@
+import system { FakeDisk, FakeLog }
+
+with Fs, Disk, FileInfo, FileControl = FakeDisk.new(), Log = FakeLog.new()
+
+// Designs are told apart by their size.
+fn sized(block_size: design.BlockSize) -> Frozen<Design> {
+  Frozen.of(Design { ..Design.starter(), block_size })
+}
+
+fn size_on_disk() -> Int? { DesignFile.open("q.json").kept?.block_size }
+
+test "what something else puts in the file's place isn't overwritten" {
+  var file = DesignFile.open("q.json")
+  if each(false, true) { file.save("q.json", sized(80)) }
+  theirs = each("shopping list", "", saved.encode(sized(99).value))
+  io.save("q.json", theirs)
+  for _ in 0..2 { expect file.save("q.json", sized(88)) fails FileError { .. } }
+  expect io.read_text("q.json") == theirs and not file.holds(sized(88))
+}
+
+test "a file that can't be read isn't taken to be missing" {
+  io.save("q.json", saved.encode(sized(80).value))
+  Fs.denied.push("q.json")
+  expect DesignFile.open("q.json") fails FileError { .. }
+}
+
+test "whenever the disk fails, a design that's said to be saved outlives a power cut" {
+  var file = DesignFile.open("q.json")
+  file.save("q.json", sized(80))
+  Fs.failing_changes.push(each(0..12))
+  _ = file.save("q.json", sized(88)) catch _ {}
+  expect held_sizes(file).all(size => size_on_disk() == size)
+
+  Disk.restart(each(0..4))
+  expect size_on_disk() is some(80) | some(88)
+  expect held_sizes(file).all(size => size_on_disk() == size)
+}
+
+fn held_sizes(file: DesignFile) -> List<Int> { [80, 88].filter(size => file.holds(sized(size))) }
+
+test "a failed save isn't mistaken for someone else's change, even if it landed" {
+  var file = DesignFile.open("q.json")
+  file.save("q.json", sized(80))
+  Fs.failing_changes.push(each(0..12))
+  _ = file.save("q.json", sized(88)) catch _ {}
+
+  Fs.failing_changes.clear()
+  file.save("q.json", sized(96))
+  expect file.holds(sized(96)) and size_on_disk() == 96
+}
