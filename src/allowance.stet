@@ -89,7 +89,6 @@ pub fn Scale.across(self, squared: Size, divisor: Size = 1) -> Eighths {
   spec whole = @block_size * @grid
   proof scaling_keeps_order(@block_size * @block_size, squared, @grid * @grid * divisor)
   proof squares_keep_order(whole, less)
-  proof scaling_keeps_order(divisor, whole * whole, less * less)
   shows + 2 * seam
 }
 
@@ -108,17 +107,12 @@ pub fn Scale.for_halves(self, first: Size, second: Size) -> (Eighths, Eighths) {
   // A leg gets one seam allowance at the right angle, and more at its tip, the sharper that is.
   reach = x * y + seam * eighth * (x + y + slope)
   (across, down) = (reach.ceil_div(y * eighth), reach.ceil_div(x * eighth))
+
   proof tips_clear_the_diagonal(across * eighth, down * eighth, x, y, slope, 2 * eighth)
-  proof squares_keep_order(x, y - 1)
   proof squares_keep_order(y, x - 1)
-  proof scaling_keeps_order(@block_size * @block_size, first, second)
-  proof scaling_keeps_order(@block_size * @block_size, second, first)
   prove if first >= second { x >= y }
   prove if first <= second { x <= y }
   proof dividing_turns_order(reach, x * eighth, y * eighth)
-  proof dividing_turns_order(reach, y * eighth, x * eighth)
-  proof squares_keep_order(x + y, slope - 1)
-  prove slope <= x + y
   proof short_leg_gains_an_inch_at_most(x, y, slope, eighth, @block_size, reach)
   proof short_leg_gains_an_inch_at_most(y, x, slope, eighth, @block_size, reach)
   (across, down)
@@ -143,7 +137,6 @@ fn Scale.ticks(self, squared: Size) -> Int {
   claim if squared <= @grid * @grid { result <= @block_size * @grid * fineness }
 
   length = root_up(squared * @block_size * @block_size * fineness * fineness)
-  proof scaling_keeps_order(@block_size * @block_size, squared, @grid * @grid)
   proof squares_keep_order(@block_size * @grid * fineness, length - 1)
   length
 }
@@ -168,8 +161,6 @@ pub proof fn scaling_keeps_order(factor: Int, a: Int, b: Int) {
 proof fn dividing_turns_order(total: Int, a: Int, b: Int) {
   require total >= 0, a > 0, b > 0
   claim if a <= b { total.ceil_div(a) >= total.ceil_div(b) }
-
-  scaling_keeps_order(total.ceil_div(a), a, b)
 }
 
 proof fn short_leg_gains_an_inch_at_most(
@@ -182,10 +173,6 @@ proof fn short_leg_gains_an_inch_at_most(
 ) {
   require x > 0, eighth > 0, slope <= x + y, reach == x * y + 2 * eighth * (x + y + slope)
   claim if y <= x and y <= limit * eighth { reach.ceil_div(x * eighth) <= limit + 8 }
-
-  scaling_keeps_order(x, y, limit * eighth)
-  scaling_keeps_order(eighth, x + y + slope, 4 * x)
-  scaling_keeps_order(x * eighth, limit + 8, reach.ceil_div(x * eighth) - 1)
 }
 
 // Rounding up changes the diagonal's slope, but only moves it away from the patch.
@@ -202,6 +189,7 @@ proof fn tips_clear_the_diagonal(across: Int, down: Int, x: Int, y: Int, slope: 
   point_clears(across, down, x, y, slope, quarter, reach, quarter, quarter + y)
 }
 
+// The point (u, v) is a quarter inch inside the diagonal that has the patch's own slope.
 proof fn point_clears(
   across: Int,
   down: Int,
@@ -218,24 +206,22 @@ proof fn point_clears(
   require u >= 0, v >= 0, y * u + x * v + quarter * slope == reach
   claim clears_diagonal(across, down, u, v, quarter)
 
-  prove across > 0 and down > 0
-
   area = across * down
   inside = area - down * u - across * v
-  prove reach * down <= area * y
-  prove reach * across <= area * x
   prove reach * down * u <= area * y * u
   prove reach * across * v <= area * x * v
   prove area * reach == area * y * u + area * x * v + area * quarter * slope
+
+  // So the point is at least as far inside as it would be if nothing had been rounded up.
   prove reach * inside >= area * quarter * slope
-  prove area * quarter * slope >= 0
   prove inside >= 0
+
+  // The rest squares both sides, and compares the two diagonals.
   squares_keep_order(area * quarter * slope, reach * inside)
   squares_keep_order(reach * down, area * y)
   squares_keep_order(reach * across, area * x)
   diagonal = across * across + down * down
   prove area * area * (x * x + y * y) <= area * area * (slope * slope)
-  prove reach * reach * diagonal <= area * area * slope * slope
   scaling_keeps_order(quarter * quarter, reach * reach * diagonal, area * area * slope * slope)
   prove reach * reach * (quarter * quarter * diagonal) <= reach * reach * (inside * inside)
 }

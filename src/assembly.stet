@@ -116,9 +116,6 @@ pub fn shared_edge(first: Polygon, second: Polygon) -> Edge? {
 proof fn is_left_of_its_reversed_edge(outline: Polygon, seam: Edge) {
   require outline.has_edge(seam.reversed())
   claim outline.is_left_of(seam)
-
-  prove every corner in outline.corners { seam.reversed().side(corner) >= 0 }
-  prove every corner in outline.corners { seam.side(corner) == -seam.reversed().side(corner) }
 }
 
 // Returns the position of the new section.

@@ -127,13 +127,6 @@ fn for_template(base: Size, left: Size, right: Size, scale: Scale) -> Blank {
   // Divided by 4 * base, these are the squares of the way along to the peak, and of the height.
   along = (base + left - right) * (base + left - right)
   up = 4 * base * left - along
-  prove up == heron(base, left, right)
-  proof one_side_is_short(base, up, 4 * base, scale.grid)
-  proof allowance.scaling_keeps_order(
-    base,
-    up,
-    4 * scale.grid * scale.grid * scale.grid * scale.grid,
-  )
   divisor = 2.0 * F64(base).sqrt()
   template: Method =
     :template(scale.length(base), scale.length(up) / divisor, scale.length(along) / divisor)

@@ -83,10 +83,6 @@ pub fn list_for(planned: Design) -> List<FabricCuts> {
       entry.fabric < fabric and entry.is_enough(planned.scale()) and entry.has_each_shape_once()
     }
 
-    invariant every j in 0..list.size {
-      every i in 0..j { list[i].fabric < list[j].fabric }
-    }
-
     entry = FabricCuts.of(fabric, counts, purposes, planned.scale())
     if not entry.cuts.is_empty() { list.push(entry) }
   }

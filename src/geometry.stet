@@ -125,6 +125,7 @@ pub fn Polygon.double_area(self) -> Int {
 
   var total = 0
   for corner in 0..@corners.size {
+    // No edge's share is more than twice the area of the largest grid.
     invariant -7200 * corner <= total <= 7200 * corner
 
     total += @edge(corner).side(@corners[0])

@@ -53,7 +53,6 @@ pub proof fn every_patch_can_be_cut_from_the_bolt(
   claim if Blank.for_shape(finished.mirrored(), scale) returns found { found.short <= 40 * 8 }
 
   corners = drafted.patches[index].outline.corners
-  a_patch_is_measured_clockwise(drafted, index)
   a_triangle_is_at_most_half_a_block(corners[0], corners[1], corners[2], drafted.grid)
   prove blank.fits_in_a_block(finished, drafted.grid)
   prove blank.fits_in_a_block(finished.mirrored(), drafted.grid)
@@ -82,7 +81,6 @@ proof fn a_triangle_is_at_most_half_a_block(a: Point, b: Point, c: Point, grid: 
     max(c.x - b.x, 0) + max(a.x - c.x, 0) + max(b.x - a.x, 0),
     grid,
   )
-  prove double_area <= grid * grid
   allowance.squares_keep_order(double_area, grid * grid)
   prove blank.heron(apart(a, b), apart(b, c), apart(c, a)) == 4 * double_area * double_area
   dot = (a.x - b.x) * (c.x - b.x) + (a.y - b.y) * (c.y - b.y)
