@@ -22,6 +22,7 @@
 - Inside a stuck section, whatever can be sewn straight is sewn first. That keeps the inset small, but not always the smallest possible. A partial seam, as in Bright Hopes, counts as an inset.
 - Cutting sizes are rounded up to the next ⅛", and the list says so for a rectangle that's rounded. The seam lengths in the steps are finished lengths, to the nearest ⅛".
 - A right triangle is cut from a square or a rectangle. One with equal legs is a quarter of a square if its long side is a whole number of grid squares and that square fits across the bolt, and otherwise a half. Any other gets a template, and a rectangle of fabric to itself.
+- A template's lengths are given to the nearest hundredth of an inch.
 - Each cut has its own strips, and leftovers aren't reused. Yardage is rounded up to ⅛ yard, and leaves out backing, batting and binding. Prints are taken to have no direction.
 - Resizing a top lays a ready-made layout out again. A layout of her own keeps its stamps, and grows by plain squares.
 - Changing the block's size changes the top's size, and not its number of blocks.
