@@ -55,3 +55,15 @@ test "--print writes out a saved design, and makes no file of its own" with scen
     expect printed.exit_code == 0 and printed.stdout.contains("48 half-square triangles for A\n")
   })
 }
+
+test "she's told on quitting if her file was overwritten after her last change" with scenarios {
+  scenarios.run(program.main, autostart: false, () => {
+    quilt = open_star("Patch A")
+    quilt.type_text("5")
+    scenarios.wait(1s)
+    scenarios.write_file("star.json", "shopping list")
+    quilt.type_text("q")
+    expect quilt.wait_for_exit(5s) == 1 and read_file("star.json") == "shopping list"
+    expect quilt.terminal_output().contains(`"patches":[{"fabric":4,`)
+  })
+}
