@@ -1,6 +1,7 @@
 // These run the real main on a simulated machine, under the limits in package.stet.
 import extra/tui
 import server/scenarios { HostProcess, becomes_true, power_loss, read_file, start_command }
+import ./design { Design }
 import ./main as program
 import ./saved
 
@@ -65,5 +66,61 @@ test "she's told on quitting if her file was overwritten after her last change" 
     quilt.type_text("q")
     expect quilt.wait_for_exit(5s) == 1 and read_file("star.json") == "shopping list"
     expect quilt.terminal_output().contains(`"patches":[{"fabric":4,`)
+  })
+}
+
+type Happening = paint_teal | paint_plum | pause | overwrite | empty | remove
+type Happenings = List<Happening> where it.size <= 8
+
+test "whatever happens to the file, her design ends up in it or is handed to her" (
+  happenings: Happenings,
+  is_interrupted: Bool,
+) with scenarios {
+  scenarios.run(program.main, autostart: false, () => {
+    quilt = open_star("Patch A")
+    scenarios.wait(1s)
+    var hers = Design.starter(), theirs: Str? = none
+    for happening in happenings {
+      match happening {
+        :paint_teal | :paint_plum => {
+          fabric = if happening is :paint_teal { 4 } else { 7 }
+          quilt.type_text("{fabric + 1}")
+          hers.block = hers.block.painted(0, fabric)
+        }
+        :pause => scenarios.wait(1s)
+        :overwrite | :empty => {
+          contents = if happening is :empty { "" } else { "shopping list" }
+          scenarios.write_file("star.json", contents)
+          theirs = contents
+        }
+        :remove => {
+          if read_file("star.json") is not none { scenarios.remove_file("star.json") }
+          theirs = none
+        }
+      }
+    }
+
+    quilt.type_text(if is_interrupted { "\x03" } else { "q" })
+    exit_code = quilt.wait_for_exit(5s)
+    if theirs is some(contents) {
+      expect exit_code == 1 and read_file("star.json") == contents
+      expect quilt.terminal_output().contains(saved.encode(hers).trim_end())
+    } else {
+      expect exit_code == if is_interrupted { 130 } else { 0 }
+      expect read_file("star.json") == saved.encode(hers)
+    }
+  })
+}
+
+test "a file that she only looks at isn't written, even if it's laid out afresh meanwhile"
+    with scenarios {
+  scenarios.run(program.main, autostart: false, () => {
+    plain = saved.encode(Design.starter())
+    scenarios.write_file("star.json", " {plain}")
+    quilt = open_star("Patch A")
+    spaced = each(" {plain}", "\n\n{plain}")
+    scenarios.write_file("star.json", spaced)
+    quilt.type_text("q")
+    expect quilt.wait_for_exit(5s) == 0 and read_file("star.json") == spaced
   })
 }
