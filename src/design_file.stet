@@ -28,6 +28,16 @@ pub fn DesignFile.open(path: Path) -> DesignFile {
 
 pub fn DesignFile.holds(self, current: Frozen<Design>) -> Bool { @kept == current }
 
+// Looks again, since something else may have changed or removed the file. One that can't be read
+// isn't known to hold anything.
+pub fn DesignFile.recheck(edit self, path: Path) {
+  // What a failed save wrote may be readable, and still not outlive a power cut.
+  claim @kept is none or @kept == old @kept
+
+  found = (DesignFile.open(path).kept) catch _ { none }
+  if found != @kept { @kept = none }
+}
+
 pub fn DesignFile.save(edit self, path: Path, current: Frozen<Design>) {
   // A design counts as saved exactly if its write succeeded.
   claim @holds(current) == succeeds

@@ -62,6 +62,7 @@ fn draft_quilt(path: Path, take file: DesignFile) -> u8 {
     return io.report(1, "quilt: can't use the terminal: {e}")
   }
 
+  state.file.recheck(path)
   if not state.is_saved() {
     state.file.save(path, state.view.app.design) catch e {
       Console.print(saved.encode(state.view.app.design.value).trim_end())
