@@ -48,3 +48,12 @@ test "a failed save isn't mistaken for someone else's change, even if it landed"
   file.save("q.json", sized(96))
   expect file.holds(sized(96)) and size_on_disk() == 96
 }
+
+test "another copy's design isn't overwritten just because this one once tried to save the same" {
+  var file = DesignFile.open("q.json"), other = DesignFile.open("q.json")
+  other.save("q.json", sized(80))
+  expect file.save("q.json", sized(88)) fails FileError { .. }
+  other.save("q.json", sized(88))
+  expect file.save("q.json", sized(96)) fails FileError { .. }
+  expect size_on_disk() == 88
+}
