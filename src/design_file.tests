@@ -57,3 +57,26 @@ test "another copy's design isn't overwritten just because this one once tried t
   expect file.save("q.json", sized(96)) fails FileError { .. }
   expect size_on_disk() == 88
 }
+
+// With few designs, two copies often try the same one.
+type FewSizes = Int where 80 <= it <= 82
+data Attempt { is_second_copy: Bool, size: FewSizes, is_denied: Bool }
+
+test "a copy only ever replaces the design that it last saved" (attempts: List<Attempt>) {
+  var copies = [DesignFile.open("q.json"), DesignFile.open("q.json")]
+  var last_saved: List<Int?> = [none, none]
+  for attempt in attempts {
+    (who, before) = (if attempt.is_second_copy { 1 } else { 0 }, size_on_disk())
+    is_harmless = before is none or before == last_saved[who] or before == attempt.size
+    if attempt.is_denied { Fs.denied.push("q.json") }
+    if is_harmless and not attempt.is_denied {
+      copies[who].save("q.json", sized(attempt.size))
+      last_saved[who] = attempt.size
+      expect size_on_disk() == attempt.size
+    } else {
+      expect copies[who].save("q.json", sized(attempt.size)) fails FileError { .. }
+      Fs.denied.clear()
+      expect size_on_disk() == before
+    }
+  }
+}
