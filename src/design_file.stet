@@ -44,13 +44,14 @@ pub fn DesignFile.save(edit self, path: Path, current: Frozen<Design>) {
   claim if succeeds { io.update returned _ }
 
   bytes = Frozen.of(saved.encode(current.value).into_bytes())
-  @ours.push_unique(bytes)
   @kept = none
   io.update(path, wait: patience, had => {
-    if had is some(found) and not @ours.any(own => own.value == found) {
+    if had is some(found) and found != bytes.value and not @ours.any(own => own.value == found) {
       fail FileError { message: "something else has changed {path.display()}" }
     }
 
+    // Only a save that gets this far can land.
+    @ours.push_unique(bytes)
     copy bytes.value
   }) catch io.Error(e) {
     fail FileError { message: "{e}" }
