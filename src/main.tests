@@ -64,3 +64,11 @@ test "the work is saved even if the terminal can't be put back" {
   Stdin.after(1s, "5q")
   expect main() == 0 and first_fabric(Fs.files["quilt.json"]) == 4
 }
+
+test "a fabric's name can't send codes to the terminal when the design is printed at the end" {
+  run_as_written()
+  Fs.files["quilt.json"] = saved.encode(Design.starter()).replace("Cream", `\u009b2J`).into_bytes()
+  Fs.free_bytes = 0
+  Stdin.after(1s, "5q")
+  expect main() == 1 and not Stdout.out.contains("\u{9b}")
+}
