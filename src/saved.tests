@@ -1,3 +1,4 @@
+import ./printout
 import ./random_blocks { Moves, drafted_by }
 import ./samples { Sample }
 
@@ -47,4 +48,17 @@ test "a damaged design is refused, with the reason" {
   expect complaint("[[null,null],", "[[null],") == "the top's rows differ in length"
   expect complaint("[[null,null],[null,null]]", each("[]", "[[]]")).contains("from 1 to 60 blocks")
   expect complaint(`"grid":2`, `"grid":2,"border":4`).contains("a newer one may have saved it")
+}
+
+test "no character that's unsafe to print gets into the JSON or the printout, and none is lost" {
+  var kept = Design.starter()
+  for code in 0..=0x10ffff {
+    if Char.of(u32(code)) is some(letter) and letter.is_unsafe_to_print() {
+      kept.fabrics[0].name.push_char(letter)
+    }
+  }
+
+  written = each(encode(kept), printout.text(kept))
+  expect written.char_list().all(letter => letter == '\n' or not letter.is_unsafe_to_print())
+  expect decode(encode(kept)) == kept
 }
