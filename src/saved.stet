@@ -38,7 +38,21 @@ pub fn encode(kept: Design) -> Text {
     rows: kept.top.cells.chunks(kept.top.columns).map(row => copy row),
   }
 
-  "{json.encode(written)}\n"
+  "{escape_for_terminal(json.encode(written))}\n"
+}
+
+// A design that can't be saved is printed, and JSON lets some control characters through.
+fn escape_for_terminal(compact_json: Str) -> Text {
+  var escaped = ""
+  for letter in compact_json.chars {
+    if letter.is_unsafe_to_print() {
+      for unit in "{letter}".to_utf16() { escaped.add("\\u{Int(unit).hex(4)}") }
+    } else {
+      escaped.push_char(letter)
+    }
+  }
+
+  escaped
 }
 
 pub fn decode(bytes: [u8]) -> Design {
