@@ -52,6 +52,38 @@ test "pieced parts of an inset are sewn first, and aren't highlighted" {
   }
 }
 
+// The four strips of a Bright Hopes, which chase each other around the inside of a square.
+fn chasing_strips(start: Int, end: Int, width: Int) -> List<Polygon> {
+  (near, far) = (start + width, end - width)
+  [
+    box(start, start, far, near),
+    box(far, start, end, far),
+    box(near, far, end, end),
+    box(start, near, near, end),
+  ]
+}
+
+test "a nine-patch with a goose in its middle is sewn straight, even inside Bright Hopes" {
+  var center =
+    List.filled_by(9, i => box(3 + i % 3 * 2, 3 + i / 3 * 2, 5 + i % 3 * 2, 5 + i / 3 * 2))
+  center[4] = polygon([(7, 5), (7, 7), (5, 6)])
+  center.push(polygon([(5, 5), (7, 5), (5, 6)]))
+  center.push(polygon([(5, 6), (7, 7), (5, 7)]))
+  expect inset_sizes(plan_block(block_of(12, chasing_strips(0, 12, 3) + center))) == [5]
+}
+
+test "a pieced strip of Bright Hopes doesn't lose its end to the next strip" {
+  strips = [box(0, 0, 9, 2), box(0, 2, 2, 3), box(2, 2, 9, 3), box(0, 3, 2, 12), box(2, 3, 3, 12)]
+  rest = [box(9, 0, 12, 9), box(3, 9, 12, 12), box(3, 3, 9, 9)]
+  expect inset_sizes(plan_block(block_of(12, strips[..] + rest))) == [5]
+}
+
+test "a border between one inset and another is sewn straight" {
+  inner = chasing_strips(2, 5, 1) + [box(3, 3, 4, 4)]
+  border = [box(1, 1, 6, 2), box(1, 2, 2, 5), box(5, 2, 6, 5), box(1, 5, 6, 6)]
+  expect inset_sizes(plan_block(block_of(7, chasing_strips(0, 7, 1) + border + inner))) == [5, 5]
+}
+
 test "an inset in one corner leaves the rest of the block to straight seams" {
   pinwheel = [box(0, 0, 2, 1), box(2, 0, 3, 2), box(1, 2, 3, 3), box(0, 1, 1, 3), box(1, 1, 2, 2)]
   work = plan_block(block_of(4, pinwheel + [box(3, 0, 4, 3), box(0, 3, 4, 4)]))
