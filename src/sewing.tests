@@ -2,7 +2,7 @@ import random
 import ./block { Patch }
 import ./drafting
 import ./geometry { box, polygon }
-import ./random_blocks { Moves, drafted_by }
+import ./random_blocks { Move, Moves, drafted_by }
 import ./samples { Sample }
 
 fn block_of(grid: block.Grid, outlines: [Polygon]) -> Block {
@@ -157,6 +157,43 @@ test "the same holds for blocks that are joined at random, which often get stuck
   }
 
   expect 20 <= stuck_count <= 180
+}
+
+// About a third of these are still stuck, which few of a generated test's blocks are.
+fn variations_on_bright_hopes() -> List<Block> {
+  var rng = random.new(2)
+  List.filled_by(400, _ => {
+    moves = List.filled_by(30, _ => Move {
+      is_join: rng.below(4) == 0,
+      patch: u16(rng.below(65536)),
+      choice: u8(rng.below(256)),
+      place: u8(rng.below(256)),
+      fabric: 0,
+    })
+
+    drafted_by(:bright_hopes, moves)
+  })
+}
+
+// Tries every choice of two or more parts, short of all of them.
+fn has_smaller_section(parts: [Polygon]) -> Bool {
+  var choices: List<List<Polygon>> = [[]]
+  for part in parts { choices.append(choices.map(chosen => chosen + [copy part])) }
+  choices.any(chosen => 1 < chosen.size < parts.size and geometry.union(chosen) is not none)
+}
+
+test "no parts of an inset could have been finished as a section first" {
+  var inset_count = 0
+  for drafted in variations_on_bright_hopes() {
+    work = plan_block(drafted)
+    for section in work.sections {
+      :inset(parts) = section.origin else continue
+      expect not has_smaller_section(parts.map(part => work.sections[part].outline))
+      inset_count += 1
+    }
+  }
+
+  expect inset_count >= 100
 }
 
 test "any block's steps end with the whole square" (start: Sample, moves: Moves) {
