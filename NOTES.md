@@ -19,7 +19,7 @@
 - Patches are lettered in reading order, so a cut or a join can change their letters.
 - A joined patch takes the fabric of the one that was selected.
 - Where several seams run across a section, the one that's sewn last is on the grain if possible, then nearest to halving the patches, and then level. The top is always sewn in rows.
-- Inside a stuck section, whatever can be sewn straight is sewn first. That keeps the inset small, but not always the smallest possible. A partial seam, as in Bright Hopes, counts as an inset.
+- No parts of an inset could have been finished as a section first, whether straight or with an inset of their own. A different division into parts is sometimes smaller still. A partial seam, as in Bright Hopes, counts as an inset.
 - Cutting sizes are rounded up to the next ⅛", and the list says so for a rectangle that's rounded. The seam lengths in the steps are finished lengths, to the nearest ⅛".
 - A right triangle is cut from a square or a rectangle. One with equal legs is a quarter of a square if its long side is a whole number of grid squares and that square fits across the bolt, and otherwise a half. Any other gets a template, and a rectangle of fabric to itself.
 - A template's lengths are given to the nearest hundredth of an inch.

@@ -69,10 +69,19 @@ fn sew_together(edit work: Assembly, pieces: [Size]) -> Size {
   claim work.continues(old work)
 
   if pieces.size == 1 { return pieces[0] }
-  split = best_split(work, pieces) else return stuck.sew_with_inset(edit work, pieces)
+  split = best_split(work, pieces) else return sew_with_inset(edit work, pieces)
   first = sew_together(edit work, split.first)
   second = sew_together(edit work, split.second)
   work.sew(first, second)
+}
+
+// Finishes each part first, so that only the seams between them are inset.
+fn sew_with_inset(edit work: Assembly, pieces: [Size]) -> Size {
+  claim work.continues(old work)
+
+  var parts = List<Size>()
+  for part in stuck.inset_parts(work, pieces) { parts.push(sew_together(edit work, part)) }
+  work.set_in(parts.sorted())
 }
 
 type Split { seam: Edge, first: List<Size>, second: List<Size> }

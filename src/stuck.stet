@@ -1,15 +1,29 @@
 // Deals with a section that no seam runs all the way across.
 import ./assembly { Assembly }
 import ./geometry { Edge, Point }
+import ./unit { Unit }
 
-// Sews all that can be sewn straight, so that the inset has few parts, and then sets those in.
-pub fn sew_with_inset(edit work: Assembly, pieces: [Size]) -> Size {
-  claim work.continues(old work)
+// Returns the pieces of each part that has to be set in.
+pub fn inset_parts(work: Assembly, pieces: [Size]) -> List<List<Size>> {
+  var trial = copy work
+  parts = sew_in_pairs(edit trial, pieces)
+  units = parts.map(part => {
+    is_in_part = trial.parts_of(part)
+    Unit {
+      pieces: pieces.filter(piece => is_in_part[piece]),
+      outline: trial.sections[part].outline,
+    }
+  })
 
+  unit.merge_all(work, units).map(merged => merged.pieces.sorted()).sorted()
+}
+
+// Sews neighbors together for as long as any match, and returns the sections that are left.
+fn sew_in_pairs(edit work: Assembly, pieces: [Size]) -> List<Size> {
   var parts = copy pieces
   loop {
     joins = possible_joins(work, parts)
-    shortest = joins.map(join => join.run).min() else return work.set_in(parts.sorted())
+    shortest = joins.map(join => join.run).min() else return parts
 
     // A short seam line belongs to a small unit. Sewing on a long one first could cut off a unit
     // that would have gone together straight.

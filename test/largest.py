@@ -21,6 +21,20 @@ def fill(start, end):
     return [half for x in range(start, end) for y in range(start, end) for half in triangles(x, y)]
 
 
+def chasing_strips(start, end):
+    near, far = start + 1, end - 1
+    return [
+        box(start, start, far, near),
+        box(far, start, end, far),
+        box(near, far, end, end),
+        box(start, near, near, end),
+    ]
+
+
+def inset_sizes(text):
+    return [len(parts.split(", ")) for parts in re.findall(r"Inset seams: set in (.*)", text)]
+
+
 def printout(name, outlines):
     stamps = [{"turns": column % 4, "is_mirrored": column % 3 == 0} for column in range(SPAN)]
     design = {
@@ -47,8 +61,18 @@ assert "Straight seams all the way" in text
 assert f" {2 * GRID * GRID - 1 + SPAN * SPAN - 1}. Sew rows 1-59 to row 60" in text
 
 # Four strips chase each other around the edge, so no seam runs across. The middle is still one unit.
-last = GRID - 1
-border = [box(0, 0, last, 1), box(last, 0, GRID, last), box(1, last, GRID, GRID), box(0, 1, 1, GRID)]
-text = printout("stuck.json", border + fill(1, last))
-insets = re.findall(r"Inset seams: set in (.*)", text)
-assert [len(parts.split(", ")) for parts in insets] == [5], insets
+assert inset_sizes(printout("stuck.json", chasing_strips(0, GRID) + fill(1, GRID - 1))) == [5]
+
+# Each ring of such strips is an inset of its own.
+rings = [strip for start in range(15) for strip in chasing_strips(start, GRID - start)]
+assert inset_sizes(printout("rings.json", rings + fill(15, 17))) == [5] * 15
+
+# In a herringbone, hardly anything can be sewn straight, so nearly every merge is tried in vain.
+bricks = []
+for x in range(-1, GRID):
+    for y in range(-1, GRID):
+        width, height = {0: (2, 1), 3: (1, 2)}.get((x - y) % 4, (0, 0))
+        left, top, right, bottom = (min(max(n, 0), GRID) for n in (x, y, x + width, y + height))
+        if left < right and top < bottom:
+            bricks.append(box(left, top, right, bottom))
+assert len(inset_sizes(printout("herringbone.json", bricks))) == 1
