@@ -1,8 +1,11 @@
 import random
 import ./block { Patch }
+import ./design { Design }
 import ./drafting
-import ./geometry { box, polygon }
+import ./geometry { Coordinate, Point, box, polygon }
+import ./printout
 import ./random_blocks { Move, Moves, drafted_by }
+import ./reading
 import ./samples { Sample }
 
 fn block_of(grid: block.Grid, outlines: [Polygon]) -> Block {
@@ -194,6 +197,38 @@ test "no parts of an inset could have been finished as a section first" {
   }
 
   expect inset_count >= 100
+}
+
+// Reads the ! marks off the printed diagram, where a grid square is 6 columns by 3 rows.
+fn marked_points(drafted: Block) -> List<Point> {
+  require drafted.grid == 12
+
+  printed = printout.text(Design { ..Design.starter(), block: drafted })
+  var marks = List<Point>()
+  for row, line in reading.between(printed, ".\n", "Corners are").lines() {
+    for column, glyph in line.char_list() {
+      if glyph == '!' { marks.push(Point { x: column / 6, y: row / 3 }) }
+    }
+  }
+
+  marks
+}
+
+test "seams that meet on the block's raw edge make no inside corner" {
+  a: (Coordinate, Coordinate) = (5, 2)
+  b: (Coordinate, Coordinate) = (5, 5)
+  c: (Coordinate, Coordinate) = (2, 5)
+  triangle_in_a_triangle = [
+    polygon([a, b, c]),
+    polygon([(0, 0), a, c]),
+    polygon([(12, 0), a, b]),
+    polygon([(0, 12), b, c]),
+    polygon([(0, 0), (12, 0), a]),
+    polygon([(12, 0), (0, 12), b]),
+    polygon([(0, 12), (0, 0), c]),
+    polygon([(12, 0), (12, 12), (0, 12)]),
+  ]
+  expect marked_points(block_of(12, triangle_in_a_triangle)).map(at => (at.x, at.y)) == [a, c, b]
 }
 
 test "any block's steps end with the whole square" (start: Sample, moves: Moves) {
