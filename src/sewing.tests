@@ -231,6 +231,23 @@ test "seams that meet on the block's raw edge make no inside corner" {
   expect marked_points(block_of(12, triangle_in_a_triangle)).map(at => (at.x, at.y)) == [a, c, b]
 }
 
+fn is_hemmed_in(point: Point, work: Assembly) -> Bool {
+  work.sections.any(section => {
+    :inset(parts) = section.origin else return false
+    touching =
+      parts.count(part => geometry.are_within([point], work.sections[part].outline.corners))
+    touching >= 3 and section.outline.edges().all(edge => edge.side(point) != 0)
+  })
+}
+
+test "a ! is just where three parts of an inset meet, away from its raw edge" {
+  points = List.filled_by(13 * 13, i => Point { x: i % 13, y: i / 13 })
+  for drafted in variations_on_bright_hopes() {
+    work = plan_block(drafted)
+    expect marked_points(drafted) == points.filter(point => is_hemmed_in(point, work))
+  }
+}
+
 test "any block's steps end with the whole square" (start: Sample, moves: Moves) {
   drafted = drafted_by(start, moves)
   expect plan_block(drafted).sections.last()?.outline == box(0, 0, drafted.grid, drafted.grid)
