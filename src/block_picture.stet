@@ -2,7 +2,7 @@
 import extra/tui { Frame }
 import ./block { Block, Patch, patch_name }
 import ./fabric { Color, rgb }
-import ./geometry { Edge, Point }
+import ./pattern { Pattern }
 import ./picture { Picture }
 
 const seam_color = rgb(0x26221f)
@@ -24,15 +24,10 @@ pub fn add_letters(edit drawing: Picture, drafted: Block) {
   for index, patch in drafted.patches { drawing.label(patch.outline.center(), patch_name(index)) }
 }
 
-// Colors the seams, and flags each inside corner, where seams from different directions meet.
-pub fn mark_insets(edit drawing: Picture, seams: [Edge]) {
-  var directions = Map<Point, Set<(Int, Int)>>()
-  for seam in seams {
-    drawing.stitch(seam, inset_color)
-    for end in [seam.from, seam.to] { directions.get_or_insert(end, Set()).add(seam.grid_step()) }
-  }
-
-  for point, meeting in directions {
-    if meeting.size > 1 { drawing.flag((F64(point.x), F64(point.y)), "!", inset_color) }
+// Colors the seams, and flags each inside corner.
+pub fn mark_insets(edit drawing: Picture, worked_out: Pattern) {
+  for seam in worked_out.inset_seams { drawing.stitch(seam, inset_color) }
+  for corner in worked_out.inset_corners {
+    drawing.flag((F64(corner.x), F64(corner.y)), "!", inset_color)
   }
 }

@@ -56,7 +56,7 @@ fn draw(edit frame: Frame, state: App) {
   var drawing = draw_plain(drafted, frame, state)
   selected = drafted.patches[state.selected_patch].outline
   drawing.stitch_around(selected, highlight)
-  block_picture.mark_insets(edit drawing, state.pattern.inset_seams)
+  block_picture.mark_insets(edit drawing, state.pattern.value)
   block_picture.add_letters(edit drawing, drafted)
   drawing.flag(selected.center(), patch_name(state.selected_patch), highlight)
   drawing.show(edit frame)

@@ -2,7 +2,7 @@
 import ./assembly { Assembly }
 import ./cutting { FabricCuts }
 import ./design { Design }
-import ./geometry { Edge }
+import ./geometry { Edge, Point }
 import ./sewing
 import ./steps { Step }
 import ./stuck
@@ -11,6 +11,7 @@ pub data Pattern {
   block_work: Assembly,
   top_work: Assembly,
   inset_seams: List<Edge>,
+  inset_corners: Set<Point>,
   steps: List<Step>,
   cutting_list: List<FabricCuts>,
 }
@@ -29,6 +30,7 @@ pub fn Pattern.of(planned: Design) -> Pattern {
   (block_work, top_work) = (sewing.plan_block(planned.block), sewing.plan_top(planned.top))
   Pattern {
     inset_seams: stuck.inset_seams(block_work),
+    inset_corners: stuck.inset_corners(block_work),
     steps: steps.for_block(planned, block_work) + steps.for_top(top_work),
     cutting_list: cutting.list_for(planned),
     block_work,

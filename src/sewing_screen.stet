@@ -51,7 +51,7 @@ fn draw_block_step(section: Size, frame: Frame, state: App) -> Picture {
   })
 
   mark_seam(edit drawing, state.pattern.block_work, section)
-  block_picture.mark_insets(edit drawing, state.pattern.inset_seams)
+  block_picture.mark_insets(edit drawing, state.pattern.value)
   block_picture.add_letters(edit drawing, state.design.block)
   drawing
 }

@@ -86,3 +86,17 @@ pub fn inset_seams(work: Assembly) -> List<Edge> {
 
   seams
 }
+
+// Returns the points where an inset's parts meet. Seams that meet on its raw edge just run off it.
+pub fn inset_corners(work: Assembly) -> Set<Point> {
+  var corners = Set<Point>()
+  for section in work.sections {
+    :inset(parts) = section.origin else continue
+    raw_edges = section.outline.edges()
+    for corner in parts.flat_map(part => work.sections[part].outline.corners) {
+      if raw_edges.all(edge => edge.side(corner) > 0) { corners.add(corner) }
+    }
+  }
+
+  corners
+}
