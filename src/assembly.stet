@@ -45,7 +45,15 @@ pub type Assembly { pub readonly sections: List<Section> }
       every part in parts { part < index }
     }
   }
-  // So is a section that's set in.
+  // An inset names no part twice.
+  claim every section in @sections {
+    if section.origin is :inset(parts) {
+      every j in 0..parts.size {
+        every i in 0..j { parts[i] != parts[j] }
+      }
+    }
+  }
+  // A section that's set in is its parts together, too.
   claim every section in @sections {
     if section.origin is :inset(parts) {
       is_made_of(section.outline, parts.map(part => @sections[part].outline))
@@ -142,9 +150,8 @@ pub fn Assembly.sew(edit self, first: Size, second: Size) -> Size {
 pub fn Assembly.set_in(edit self, parts: [Size]) -> Size {
   claim @continues(old self)
 
-  if not parts.all(part => @is_free(part)) or Set.of(parts).size < parts.size {
-    fail Refusal.not_free
-  }
+  has_a_repeat = any index, part in parts { parts[..index].has(part) }
+  if has_a_repeat or not parts.all(part => @is_free(part)) { fail Refusal.not_free }
 
   outline = geometry.union(parts.map(part => @sections[part].outline)) else fail Refusal.not_convex
 

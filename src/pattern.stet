@@ -21,6 +21,7 @@ pub spec fn Pattern.is_for(self, planned: Design) -> Bool {
   cutting.is_list_for(@cutting_list, planned)
     and @block_work.starts_from(planned.block.patches.map(patch => patch.outline))
     and @block_work.is_finished()
+    and @top_work.starts_from(sewing.squares_of(planned.top))
     and @top_work.is_finished()
 }
 

@@ -41,7 +41,7 @@ pub fn plan_top(stamped: Top) -> Assembly {
   work
 }
 
-fn squares_of(stamped: Top) -> List<Polygon> {
+pub fn squares_of(stamped: Top) -> List<Polygon> {
   claim result.size == stamped.columns * stamped.rows
 
   List.filled_by(stamped.cells.size, index => {
