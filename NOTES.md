@@ -1,7 +1,11 @@
 # Notes
 
 ## Open questions about the spec
+- **Must a step's two edges be equal as cut, or only as drawn?** They're equal as drawn. Cutting sizes are rounded up to ⅛", and that adds up unless she trims: in a 12½" block, a row of twelve squares is cut at 1⅝" each and finishes at 13½". The list gives a rounded rectangle's exact size, but not a triangle's, and never says to trim. It could, or it could warn of a block size that doesn't suit the grid.
+- **Is a template exact enough at the nearest 0.01"?** It's taken to be, though a length can then be 0.005" short, which rule 5 doesn't strictly allow. Rounding outward would make some templates a hair too large for their rectangles.
+- **Should a design remember which layout and which fabric names she chose?** It doesn't, and goes by how they look. So a zigzag that's narrowed to one column widens again as furrows, and a fabric that she names after a swatch, such as "White", is renamed when she tries other colors. Undo brings both back. Remembering would add two fields to the file.
 - **What should happen to a block that can't be sewn with straight seams alone?** It's allowed, and still gets a sewing order. The part that's stuck is listed as an inset, apart from the sewing steps, and its seams are highlighted. The steps after it assume that she has set it in by hand.
+- **Must an inset be the smallest possible?** It isn't always. The search is greedy, so that it can keep up with her keys, and another division into parts is sometimes smaller.
 - **Does "turning" a patch include flipping it over?** No, since fabric has a right side. It means turning it on the table, by any angle.
 - **Can a top have more than one kind of block?** It has one, and plain squares wherever that isn't stamped.
 
@@ -19,7 +23,7 @@
 - Patches are lettered in reading order, so a cut or a join can change their letters.
 - A joined patch takes the fabric of the one that was selected.
 - Where several seams run across a section, the one that's sewn last is on the grain if possible, then nearest to halving the patches, and then level. The top is always sewn in rows.
-- No parts of an inset could have been finished as a section first, whether straight or with an inset of their own. A different division into parts is sometimes smaller still. A partial seam, as in Bright Hopes, counts as an inset.
+- No parts of an inset could have been finished as a section first, whether straight or with an inset of their own. A ! marks each point inside an inset where its parts meet. A partial seam, as in Bright Hopes, counts as an inset.
 - Cutting sizes are rounded up to the next ⅛", and the list says so for a rectangle that's rounded. The seam lengths in the steps are finished lengths, to the nearest ⅛".
 - A right triangle is cut from a square or a rectangle. One with equal legs is a quarter of a square if its long side is a whole number of grid squares and that square fits across the bolt, and otherwise a half. Any other gets a template, and a rectangle of fabric to itself.
 - A template's lengths are given to the nearest hundredth of an inch.

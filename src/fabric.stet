@@ -46,7 +46,7 @@ pub const swatches: List<Fabric> = [
   Fabric { name: "White", color: rgb(0xfbfbf8) },
 ]
 
-// Steps through the swatches. A name that the quilter gave is kept.
+// Steps through the swatches. The name is kept, unless it's a swatch's.
 pub fn Fabric.next_swatch(self, step: Int) -> Fabric {
   current = swatches.find_where(swatch => swatch.color == @color)
   next = swatches[if current is some(index) { (index + step).floor_mod(swatches.size) } else { 0 }]
