@@ -1,3 +1,4 @@
+import ./design { BlockSize }
 import ./samples { Sample }
 import ./top { Top }
 
@@ -28,4 +29,21 @@ test "a fabric's name can't send codes to the terminal" {
   var planned = Design.starter()
   planned.fabrics[0].name = "\x1b[2J"
   expect not text(planned).contains("\x1b")
+}
+
+fn printed(sample: Sample, block_size: BlockSize) -> Text {
+  text(Design { ..Design.starter(), block: sample.drafted(), block_size })
+}
+
+const trim_note = `Trim each piece that's rounded up to its true size, with ¼" seam allowances, or its edges won't match.`
+
+test "a 10-inch Log Cabin has rounded strips, and the list says to trim them" {
+  lines = printed(:log_cabin, 10 * 8).lines()
+  expect lines.has(`    That's rounded up from 10.50" × 2.17".`) and lines.has(trim_note)
+}
+
+test "a triangle that's rounded up says so" {
+  expect printed(:birds, 12 * 8 + 4)
+      .count(`That's rounded up. Its finished legs are 4.17" × 4.17".`)
+    == 3
 }
