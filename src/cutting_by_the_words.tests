@@ -1,9 +1,9 @@
 // Follows the printed cutting list to the letter, and sees if the pieces make the printed top.
-import ./block { Block, FabricId, Patch }
+import ./block { Block, FabricId, Grid, Patch }
 import ./design { BlockSize, Design }
-import ./geometry { polygon }
+import ./geometry { Coordinate, Polygon, polygon }
 import ./printout
-import ./random_blocks { Moves, drafted_by }
+import ./random_blocks { Moves, drafted_by, edited_by }
 import ./reading { ListedCut, ListedFabric, Sheet, after, between, measure, number }
 import ./samples { Sample }
 import ./stamp { Stamp }
@@ -66,6 +66,44 @@ fn can_be(sewn: Sides, wanted: Sides) -> Bool {
   }
 }
 
+fn rounding_note(cut: ListedCut) -> Str? {
+  cut.directions[cut.directions.size - 1].strip_prefix("That's rounded up")
+}
+
+// Reads 6.00" × 3.00". or 3.33".
+fn lengths(words: Str) -> List<F64> {
+  words.trim_suffix(`".`).split_text(`" × `).map(length => measure(length))
+}
+
+// A piece with no template is either cut with just the trade's usual allowance, or else says what
+// to trim it to.
+fn expect_a_true_size(cut: ListedCut, wanted: Sides) {
+  if cut.heading.contains("template") { return }
+  sides = wanted.sorted_by(side => -side)
+  (long, short) = blank_size(cut)
+  kind = cut.heading.words().list()[1]
+  (lead, true_size, cut_for): (Str, List<F64>, List<F64>) = if sides.size == 4 {
+    (" from ", [sides[0] + 0.5, sides[3] + 0.5], [long, short])
+  } else if kind == "quarter-square" {
+    (". Its finished long side is ", [sides[0]], [long - 1.25])
+  } else if kind == "half-square" {
+    (". Its finished legs are ", [sides[1], sides[2]], [long - 0.875, short - 0.875])
+  } else {
+    // The trade has no usual allowance for a half-rectangle.
+    (". Its finished legs are ", [sides[1], sides[2]], [])
+  }
+
+  note = rounding_note(cut)
+  expect (note is none) == are_within(1e-9, cut_for, true_size)
+  if note is some(words) {
+    expect are_within(0.005 + 1e-9, lengths(after(words, lead)), true_size)
+  }
+}
+
+fn are_within(error: F64, given: [F64], wanted: [F64]) -> Bool {
+  given.size == wanted.size and every i in 0..wanted.size { (given[i] - wanted[i]).abs() <= error }
+}
+
 // A place in the top. It takes a piece that's listed under the first of its names that's listed.
 data Place { names: List<Text>, fabric: Int, sides: Sides }
 
@@ -94,7 +132,7 @@ fn places(sheet: Sheet, plain_fabric: FabricId) -> List<Place> {
 }
 
 // The pieces of one line of the list that haven't been used yet.
-data Pile { fabric: Int, count: Int, sewn: Sides }
+data Pile { fabric: Int, count: Int, sewn: Sides, cut: ListedCut }
 
 fn expect_enough_fabric(bought: ListedFabric) {
   var used = 0.0
@@ -124,7 +162,7 @@ fn expect_the_pieces_make_the_top(planned: Design) {
         pile_for[name] = piles.size
       }
 
-      piles.push(Pile { fabric: bought.number, count, sewn })
+      piles.push(Pile { fabric: bought.number, count, sewn, cut })
     }
   }
 
@@ -133,11 +171,14 @@ fn expect_the_pieces_make_the_top(planned: Design) {
     name = place.names.first_where(name => pile_for.has(name)) else panic("no cut for {place}")
     edit pile = piles[pile_for[name]]
     expect pile.fabric == place.fabric and can_be(pile.sewn, place.sides)
+    expect_a_true_size(pile.cut, place.sides)
     pile.count -= 1
     _ = unused_names.swap_remove(name)
   }
 
   expect piles.all(pile => pile.count == 0) and unused_names.is_empty()
+  expect sheet.cautions.any(line => line.starts_with("Trim each piece that's rounded up"))
+    == piles.any(pile => rounding_note(pile.cut) is not none)
 }
 
 test "the pieces of each sample make its top, in every layout" {
@@ -174,5 +215,43 @@ test "so do the pieces of any design" (
     block: drafted_by(start, moves),
     block_size,
     top: Top.filled(3, 2, plain_fabric, (column, row) => cells[3 * row + column]),
+  })
+}
+
+test "and on any grid" (grid: Grid, moves: Moves, block_size: BlockSize, layout: Layout) {
+  expect_the_pieces_make_the_top(Design {
+    ..Design.starter(),
+    block: edited_by(Block.plain(grid, 0), moves),
+    block_size,
+    top: Top.laid_out(layout, 3, 2, 0),
+  })
+}
+
+test "and at every size, where sides that slant are a whole number of grid squares" {
+  // The square's sides go 8 one way and 6 the other. It's left whole, halved or quartered.
+  frame = [
+    polygon([(0, 0), (6, 0), (0, 8)]),
+    polygon([(6, 0), (14, 0), (14, 6)]),
+    polygon([(14, 6), (14, 14), (8, 14)]),
+    polygon([(0, 8), (8, 14), (0, 14)]),
+  ]
+  points: [(Coordinate, Coordinate); 5] = [(6, 0), (14, 6), (8, 14), (0, 8), (7, 7)]
+  [a, b, c, d, center] = points
+  middles: List<List<Polygon>> = [
+    [polygon([a, b, c, d])],
+    [polygon([a, b, c]), polygon([a, c, d])],
+    [
+      polygon([a, b, center]),
+      polygon([b, c, center]),
+      polygon([c, d, center]),
+      polygon([d, a, center]),
+    ],
+  ]
+  outlines = frame + middles[each(0..3)]
+  expect_the_pieces_make_the_top(Design {
+    ..Design.starter(),
+    block: Block.of(14, outlines.map(outline => Patch { outline, fabric: 0 })),
+    block_size: 4 * each(4..=72),
+    top: Top.laid_out(:straight, 1, 1, 0),
   })
 }

@@ -7,8 +7,10 @@ pub data Move { is_join: Bool, patch: u16, choice: u8, place: u8, fabric: Fabric
 
 pub type Moves = List<Move> where it.size <= 40
 
-pub fn drafted_by(start: Sample, moves: [Move]) -> Block {
-  var drafted = start.drafted()
+pub fn drafted_by(start: Sample, moves: [Move]) -> Block { edited_by(start.drafted(), moves) }
+
+pub fn edited_by(take start: Block, moves: [Move]) -> Block {
+  var drafted = start
   for move in moves {
     index = Int(move.patch) % drafted.patches.size
     drafted = drafted.painted(index, move.fabric)

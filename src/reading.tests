@@ -15,20 +15,25 @@ pub data Sheet {
   grid: Int,
   patches: List<DrawnPatch>,
   rows: List<List<Square>>,
+  // What the cutting list says between its legend and its first fabric.
+  cautions: List<Text>,
   fabrics: List<ListedFabric>,
 }
 
 pub fn Sheet.read(printed: Str) -> Sheet {
   patch_lines = between(printed, "squares.\n", "\n\nTHE TOP").lines()
   map_lines = between(printed, "is plain.\n", "\n\nCUTTING LIST").lines()
-  list = between(printed, "patch A.\n\n", "\n\nSEWING THE BLOCK")
+  list = between(printed, "patch A.", "\n\nSEWING THE BLOCK")
   Sheet {
     block_size: measure(between(printed, "THE BLOCK\n", `" square`)),
     grid: number(between(printed, "on a grid of ", " ")),
     patches: patch_lines.map(line => read_patch(line)),
     rows: map_lines.map(line => line.words()
       .map(word => Square { arrow: word.trim_suffix("′"), is_mirrored: word.ends_with("′") })),
-    fabrics: list.split_text("\n\n").map(paragraph => read_fabric(paragraph.lines())),
+    cautions: list.cut_text("\n\n").0.trim().lines().map(line => copy line),
+    fabrics: after(list, "\n\n")
+      .split_text("\n\n")
+      .map(paragraph => read_fabric(paragraph.lines())),
   }
 }
 
