@@ -20,6 +20,13 @@ pub fn Scale.length(self, squared: Int) -> F64 {
   F64(squared).sqrt() * F64(@block_size) / F64(@grid)
 }
 
+// Whether the length is a whole number of eighths of an inch.
+pub fn Scale.is_on_a_mark(self, squared: Size) -> Bool {
+  scaled = squared * @block_size * @block_size
+  root = scaled.isqrt()
+  root * root == scaled and root % @grid == 0
+}
+
 // Whether `cut` is at least ½" more than a length whose square is `squared / divisor`.
 pub spec fn Scale.has_room_across(self, cut: Int, squared: Int, divisor: Int) -> Bool {
   shows = (cut - 4) * @grid

@@ -8,8 +8,7 @@ import ./yardage
 // Lengths are in eighths of an inch. Diagonals are named for a blank that lies right side up, with
 // its long side across.
 pub type Method =
-  // The size is what it would be if rulers had finer marks.
-  | whole(long: F64, short: F64)
+  | whole
   | halved
   | quartered
   | falling_diagonal
@@ -18,11 +17,21 @@ pub type Method =
   // end.
   | template(base: F64, height: F64, peak: F64)
 
-pub data Blank { long: Eighths, short: Eighths, method: Method }
+// What a piece has to be trimmed to, in eighths of an inch.
+pub type TrueSize =
+  // A rectangle's, with its seam allowances.
+  | sides(long: F64, short: F64)
+  // A triangle's are finished lengths.
+  | legs(long: F64, short: F64)
+  | long_side(F64)
+
+// `rounded_from` is none if the pieces need no trimming. A template's don't, since it gives their
+// true size.
+pub data Blank { long: Eighths, short: Eighths, method: Method, rounded_from: TrueSize? }
 
 pub fn Blank.pieces_each(self) -> Int {
   match @method {
-    :whole(_, _) | :template(_, _, _) => 1
+    :whole | :template(_, _, _) => 1
     :halved | :falling_diagonal | :rising_diagonal => 2
     :quartered => 4
   }
@@ -31,12 +40,12 @@ pub fn Blank.pieces_each(self) -> Int {
 // Whether each piece of the blank holds the shape, right side up, with ¼" to spare all around it.
 pub spec fn Blank.has_room_for(self, finished: Shape, scale: Scale) -> Bool {
   match finished {
-    :rectangle(a, b) => @method is :whole(_, _) and @has_room_for_box(a, b, 1, scale)
+    :rectangle(a, b) => @method is :whole and @has_room_for_box(a, b, 1, scale)
 
     // The sides go clockwise from the longest, so the leg that follows it tells the two hands
     // apart.
     :triangle(a, b, c) => match @method {
-      :whole(_, _) => false
+      :whole => false
       :halved => a == b + c and @long == @short and scale.has_room_in_half(@long, @short, b, c)
       :falling_diagonal => a == b + c and scale.has_room_in_half(@long, @short, b, c)
       :rising_diagonal => a == b + c and scale.has_room_in_half(@short, @long, b, c)
@@ -89,8 +98,14 @@ pub fn Blank.for_shape(finished: Shape, scale: Scale) -> Blank {
   match finished {
     :rectangle(long, short) => {
       seams = F64(2 * allowance.seam)
-      exact: Method = :whole(scale.length(long) + seams, scale.length(short) + seams)
-      lying_down(scale.across(long), scale.across(short), exact)
+      sides = TrueSize.sides(scale.length(long) + seams, scale.length(short) + seams)
+      is_true = scale.is_on_a_mark(long) and scale.is_on_a_mark(short)
+      lying_down(
+        scale.across(long),
+        scale.across(short),
+        :whole,
+        if is_true { none } else { sides },
+      )
     }
     :triangle(a, b, c) if a == b + c => for_right_triangle(a, b, c, scale)
 
@@ -104,8 +119,9 @@ pub fn Blank.for_shape(finished: Shape, scale: Scale) -> Blank {
 fn for_right_triangle(hypotenuse: Size, b: Size, c: Size, scale: Scale) -> Blank {
   proof one_side_is_short(b, c, 1, scale.grid)
   (for_b, for_c) = scale.for_halves(b, c)
+  legs = TrueSize.legs(scale.length(max(b, c)), scale.length(min(b, c)))
   if b != c {
-    return lying_down(for_b, for_c, if b > c { :falling_diagonal } else { :rising_diagonal })
+    return lying_down(for_b, for_c, if b > c { :falling_diagonal } else { :rising_diagonal }, legs)
   }
 
   // A hypotenuse that's a whole number of grid squares nearly always runs along the grid, so it's
@@ -113,9 +129,15 @@ fn for_right_triangle(hypotenuse: Size, b: Size, c: Size, scale: Scale) -> Blank
   side = scale.for_quarters(hypotenuse)
   is_whole = hypotenuse.isqrt() * hypotenuse.isqrt() == hypotenuse
   if is_whole and side <= yardage.usable_width {
-    lying_down(side, side, :quartered)
+    long_side = TrueSize.long_side(scale.length(hypotenuse))
+    lying_down(
+      side,
+      side,
+      :quartered,
+      if scale.is_on_a_mark(hypotenuse) { none } else { long_side },
+    )
   } else {
-    lying_down(for_b, for_c, :halved)
+    lying_down(for_b, for_c, :halved, if scale.is_on_a_mark(b) { none } else { legs })
   }
 }
 
@@ -130,9 +152,9 @@ fn for_template(base: Size, left: Size, right: Size, scale: Scale) -> Blank {
   divisor = 2.0 * F64(base).sqrt()
   template: Method =
     :template(scale.length(base), scale.length(up) / divisor, scale.length(along) / divisor)
-  lying_down(scale.across(base), scale.across(up, divisor: 4 * base), template)
+  lying_down(scale.across(base), scale.across(up, divisor: 4 * base), template, none)
 }
 
-fn lying_down(a: Eighths, b: Eighths, method: Method) -> Blank {
-  Blank { long: max(a, b), short: min(a, b), method }
+fn lying_down(a: Eighths, b: Eighths, method: Method, rounded_from: TrueSize?) -> Blank {
+  Blank { long: max(a, b), short: min(a, b), method, rounded_from }
 }

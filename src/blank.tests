@@ -47,7 +47,7 @@ fn after_sewing(first_leg: F64, second_leg: F64) -> List<F64> {
 fn finishes_at(found: Blank) -> List<F64> {
   (long, short) = (F64(found.long), F64(found.short))
   match found.method {
-    :whole(_, _) => [long - 4.0, short - 4.0, long - 4.0, short - 4.0]
+    :whole => [long - 4.0, short - 4.0, long - 4.0, short - 4.0]
     :halved | :falling_diagonal => after_sewing(long, short)
     :rising_diagonal => after_sewing(short, long)
     :quartered => after_sewing(long / F64(2).sqrt(), short / F64(2).sqrt())

@@ -1,6 +1,6 @@
 // The cutting list: for each fabric, what to cut and how much to buy.
 import ./allowance { Scale }
-import ./blank { Blank }
+import ./blank { Blank, TrueSize }
 import ./block { FabricId, fabric_count, patch_name }
 import ./design { Design }
 import ./inches
@@ -56,7 +56,7 @@ spec fn FabricCuts.is_enough(self, scale: Scale) -> Bool {
 // The strips hold the blanks within 40", and the blanks make the pieces, with room for their seams.
 spec fn Cut.is_enough(self, scale: Scale) -> Bool {
   from_each = match @blank.method {
-    :whole(_, _) | :template(_, _, _) => 1
+    :whole | :template(_, _, _) => 1
     :halved | :falling_diagonal | :rising_diagonal => 2
     :quartered => 4
   }
@@ -161,9 +161,15 @@ pub const legend = [
   "Cut with the right side up. A′ is the mirror image of patch A.",
 ]
 
+pub const trim_note = `Trim each piece that's rounded up to its true size, with ¼" seam allowances, or its edges won't match.`
+
+pub fn needs_trimming(list: [FabricCuts]) -> Bool {
+  list.any(entry => entry.cuts.any(cut => cut.blank.rounded_from is not none))
+}
+
 pub fn Cut.heading(self) -> Text {
   (one, several) = match @blank.method {
-    :whole(long, short) => if long == short {
+    :whole => if @shape is :rectangle(long, short) and long == short {
       ("square", "squares")
     } else {
       ("rectangle", "rectangles")
@@ -182,12 +188,8 @@ pub fn Cut.directions(self) -> List<Text> {
   strips = "{@strips.count.with_noun("strip", "strips")} {inches.text(@strips.width)} wide"
   size = inches.dimensions(@blank.long, @blank.short)
   first = "Cut {@blanks} at {size}, from {strips}."
-  match @blank.method {
-    :whole(long, short) if inches.is_on_a_mark(long) and inches.is_on_a_mark(short) => [first]
-    :whole(long, short) => [
-      first,
-      "That's rounded up from {inches.decimal(long)} × {inches.decimal(short)}.",
-    ]
+  var lines: List<Text> = match @blank.method {
+    :whole => [first]
     :halved => [first, "Cut each in half diagonally."]
     :quartered => [first, "Cut each on both diagonals."]
     :falling_diagonal => [
@@ -203,5 +205,18 @@ pub fn Cut.directions(self) -> List<Text> {
       "Template: base {inches.decimal(base)}, height {inches.decimal(height)}, peak {inches.decimal(peak)} from the left.",
       `Add ¼" all around, and blunt the tips.`,
     ]
+  }
+
+  if @blank.rounded_from is some(true_size) { lines.push(rounding_note(true_size)) }
+  lines
+}
+
+fn rounding_note(size: TrueSize) -> Text {
+  match size {
+    :sides(long, short) =>
+      "That's rounded up from {inches.decimal(long)} × {inches.decimal(short)}."
+    :legs(long, short) =>
+      "That's rounded up. Its finished legs are {inches.decimal(long)} × {inches.decimal(short)}."
+    :long_side(length) => "That's rounded up. Its finished long side is {inches.decimal(length)}."
   }
 }

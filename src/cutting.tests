@@ -37,7 +37,7 @@ test "mirror images get a line each" {
 test "a half-rectangle's picture has the diagonal that she's told to cut" {
   listed = lines(design_of(:windmill, :kaleidoscope), 1)
   expect listed[0].contains("◢") and listed[2].ends_with("from bottom left to top right.")
-  expect listed[3].contains("◣") and listed[5].ends_with("from top left to bottom right.")
+  expect listed[4].contains("◣") and listed[6].ends_with("from top left to bottom right.")
 }
 
 test "a size that isn't on the ruler says so" {

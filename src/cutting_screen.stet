@@ -3,7 +3,7 @@ import extra/term_ui as ui
 import extra/tui { Run }
 import ./app { App }
 import ./cutting { FabricCuts }
-import ./widgets { heading_style, muted_style }
+import ./widgets { heading_style, muted_style, warning_style }
 import ./yardage
 
 pub fn show(state: App) {
@@ -13,6 +13,7 @@ pub fn show(state: App) {
   )
   ui.scroll("cutting list", () => {
     for line in cutting.legend { ui.text(line, style: muted_style) }
+    for line in state.pattern.value.cautions() { ui.text(line, style: warning_style) }
     for entry in state.pattern.cutting_list { show_fabric(entry, state) }
   })
 

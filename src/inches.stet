@@ -7,11 +7,6 @@ pub const per_inch = 8
 
 pub fn nearest(length: F64) -> Eighths { length.round().to_int() else panic("a length is finite") }
 
-// A length that's this close to a mark on the ruler is on it, but for errors in the arithmetic.
-const tolerance = 1e-9
-
-pub fn is_on_a_mark(length: F64) -> Bool { (length - length.round()).abs() < tolerance }
-
 // Writes a number of eighths as a mixed number, such as 3⅞.
 pub fn fraction(eighths: Eighths) -> Text {
   part = ["", "⅛", "¼", "⅜", "½", "⅝", "¾", "⅞"][eighths % 8]

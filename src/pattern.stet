@@ -44,3 +44,8 @@ pub fn Pattern.needs_inset(self) -> Bool { not @inset_seams.is_empty() }
 pub fn Pattern.verdict(self) -> Str {
   if @needs_inset() { "Needs inset seams, at each ! mark" } else { "Straight seams all the way" }
 }
+
+// What she has to know before she cuts any fabric.
+pub fn Pattern.cautions(self) -> List<Text> {
+  if cutting.needs_trimming(@cutting_list) { [cutting.trim_note] } else { [] }
+}

@@ -76,6 +76,7 @@ fn cutting_section(planned: Design, worked_out: Pattern) -> List<Text> {
 
   var lines: List<Text> = ["CUTTING LIST"]
   for line in cutting.legend { lines.push(line) }
+  lines.append(worked_out.cautions())
   for entry in worked_out.cutting_list {
     lines.push("\n{fabric_name(planned, entry.fabric)}: {yardage.text(entry.to_buy)}")
     for cut in entry.cuts {

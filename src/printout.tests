@@ -1,4 +1,8 @@
+import ./block { Block, Patch }
 import ./design { BlockSize }
+import ./drafting
+import ./geometry { box, polygon }
+import ./reading { Sheet }
 import ./samples { Sample }
 import ./top { Top }
 
@@ -31,19 +35,76 @@ test "a fabric's name can't send codes to the terminal" {
   expect not text(planned).contains("\x1b")
 }
 
-fn printed(sample: Sample, block_size: BlockSize) -> Text {
-  text(Design { ..Design.starter(), block: sample.drafted(), block_size })
-}
-
 const trim_note = `Trim each piece that's rounded up to its true size, with ¼" seam allowances, or its edges won't match.`
 
-test "a 10-inch Log Cabin has rounded strips, and the list says to trim them" {
-  lines = printed(:log_cabin, 10 * 8).lines()
-  expect lines.has(`    That's rounded up from 10.50" × 2.17".`) and lines.has(trim_note)
+fn sheet_for(drafted: Block, block_size: BlockSize) -> Sheet {
+  Sheet.read(text(Design { ..Design.starter(), block: drafted, block_size }))
 }
 
-test "a triangle that's rounded up says so" {
-  expect printed(:birds, 12 * 8 + 4)
-      .count(`That's rounded up. Its finished legs are 4.17" × 4.17".`)
-    == 3
+// The last line of each entry that's cut at this size.
+fn endings(sheet: Sheet, size: Str) -> List<Text> {
+  entries = sheet.fabrics.flat_map(bought => bought.cuts.map(cut => cut.directions))
+  entries.filter(lines => lines[0].contains(" at {size},")).map(lines => lines[lines.size - 1])
+}
+
+test "a 10-inch Log Cabin has rounded strips, and the list says to trim them" {
+  cabin = sheet_for(Sample.log_cabin.drafted(), 10 * 8)
+  expect endings(cabin, `10½" × 2¼"`) == [`That's rounded up from 10.50" × 2.17".`]
+  expect cabin.cautions.has(trim_note)
+}
+
+test "a half-square triangle gives its legs if it's rounded up, and only then" {
+  birds = sheet_for(Sample.birds.drafted(), 12 * 8 + 4)
+  note = `That's rounded up. Its finished legs are 4.17" × 4.17".`
+  expect endings(birds, `5⅛" × 5⅛"`) == [note, note, note]
+  expect endings(birds, `13⅜" × 13⅜"`) == ["Cut each in half diagonally."]
+}
+
+test "a quarter-square triangle gives its long side" {
+  note = `That's rounded up. Its finished long side is 3.33".`
+  expect endings(sheet_for(Sample.ohio_star.drafted(), 10 * 8), `4⅝" × 4⅝"`) == [note, note, note]
+}
+
+test "a half-rectangle is always rounded up, and gives its longer leg first" {
+  windmill = sheet_for(Sample.windmill.drafted(), 12 * 8)
+  note = `That's rounded up. Its finished legs are 6.00" × 3.00".`
+  expect endings(windmill, `7⅜" × 3¾"`) == [note, note, note]
+  expect windmill.cautions == [trim_note]
+}
+
+test "a square on point is rounded up, though the triangles around it aren't" {
+  plain = Sample.blank.drafted()
+  choice = drafting.cuts(plain, 0).first_where(cut => cut.title == "Square in a square")
+    else panic("a square can be framed")
+  framed = sheet_for(plain.replaced([0], choice.edits[0].added), 12 * 8)
+  expect endings(framed, `9" × 9"`) == [`That's rounded up from 8.99" × 8.99".`]
+  expect endings(framed, `6⅞" × 6⅞"`) == ["Cut each in half diagonally."]
+  expect framed.cautions == [trim_note]
+}
+
+test "triangles can be true when a grid square isn't a whole number of eighths" {
+  var patches = List<Patch>()
+  for x in 0..8 by 2 {
+    for y in 0..8 by 2 {
+      for side in box(x, y, x + 2, y + 2).edges() {
+        outline = polygon([(side.from.x, side.from.y), (side.to.x, side.to.y), (x + 1, y + 1)])
+        patches.push(Patch { outline, fabric: 0 })
+      }
+    }
+  }
+
+  hourglasses = sheet_for(Block.of(8, patches), 10 * 8 + 4)
+  expect endings(hourglasses, `3⅞" × 3⅞"`) == ["Cut each on both diagonals."]
+  expect hourglasses.cautions.is_empty()
+}
+
+test "a template needs no trimming, even if its rectangle is a little large" {
+  outlines = [
+    polygon([(0, 0), (3, 0), (1, 1)]),
+    polygon([(3, 0), (3, 3), (1, 1)]),
+    polygon([(3, 3), (0, 3), (1, 1)]),
+    polygon([(0, 3), (0, 0), (1, 1)]),
+  ]
+  leaning = sheet_for(Block.of(3, outlines.map(outline => Patch { outline, fabric: 0 })), 10 * 8)
+  expect endings(leaning, `10½" × 3⅞"`).size == 2 and leaning.cautions.is_empty()
 }
