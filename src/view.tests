@@ -1,5 +1,6 @@
-import ./helpers { back_tab, desk_with, down, escape, left, right, up }
+import ./helpers { back_tab, desk_with, down, escape, left, open_cutting, right, up }
 import ./pattern { Pattern }
+import ./printout
 import ./samples { Sample }
 
 test "changes are undone and redone in order, and a new one drops what was undone" {
@@ -10,6 +11,22 @@ test "changes are undone and redone in order, and a new one drops what was undon
   expect desk.press("U").contains("Patch A: Indigo")
   expect not desk.press("").contains("nothing to")
   expect desk.press("5U").contains("There's nothing to redo.")
+}
+
+test "a size that doesn't suit is warned of in three places, until it's changed" {
+  var desk = desk_with(:log_cabin)
+  for (keys, is_warned) in [("----", true), ("+", false), ("u", true), ("U", false)] {
+    block_screen = desk.press(keys)
+    lists = [desk.press(open_cutting), printout.text(desk.view.app.design.value)]
+    _ = desk.press(back_tab.repeat(open_cutting.size))
+    expect block_screen.contains(`10" doesn't suit this block.`) == is_warned
+    for list in lists {
+      expect list.contains(`10" doesn't suit this block. Try 9" or 10½".`) == is_warned
+      for words in ["suit", "Trim each piece", "rounded up from"] {
+        expect list.contains(words) == is_warned
+      }
+    }
+  }
 }
 
 const special_keys = [back_tab, up, down, left, right, escape, "\x1b[F", "c\r", "j\r"]
