@@ -20,7 +20,10 @@ pub const open_fabrics = back_tab
 pub type Desk { pub view: View, pub session: ui.Session }
 
 pub fn desk_with(sample: Sample) -> Desk {
-  opened = Design { ..Design.starter(), block: sample.drafted() }
+  desk_for(Design { ..Design.starter(), block: sample.drafted() })
+}
+
+pub fn desk_for(take opened: Design) -> Desk {
   Desk { view: View.new(opened), session: ui.Session.new((80, 24)) }
 }
 
