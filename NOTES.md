@@ -17,6 +17,7 @@
 6. The yardage is enough to cut everything on the list.
 7. My design is never lost without my being told, and a file that isn't a design is never overwritten.
 8. No piece is cut larger than its usual seam allowances call for without the list saying so, and giving its true size or a template.
+9. I'm warned exactly when the size doesn't suit my block, and any size that I'm offered does suit it.
 
 ## Other rules
 - Corners lie on the block's grid, which has 1 to 32 squares a side. A block is 2" to 36", so that every patch fits across a bolt. A top has 1 to 60 blocks a side, which is enough for a king bed in 2" blocks. There are eight fabrics.
@@ -27,6 +28,8 @@
 - Cutting sizes are rounded up to the next ⅛". The seam lengths in the steps are finished lengths, to the nearest ⅛".
 - A rectangle is true if its finished sides are whole numbers of eighths of an inch, a half-square triangle if its legs are, and a quarter-square triangle if its long side is. Any other of those, and every half-rectangle, says that it's rounded up and gives its true size to the nearest 0.01". A rectangle's includes its seam allowances, and a triangle's is finished.
 - If any piece on the list is rounded up, the list says to trim, before its first fabric. A piece with a template is cut to that template, so it never counts as rounded up.
+- A size suits a block when every level or upright side of every patch is a whole number of eighths of an inch, whatever the grid or the top. So a size that suits can still have pieces to trim, such as a square on point.
+- The warning of a size that doesn't suit is on the Block screen, except while a menu takes its place, and in the cutting list, ahead of the word on trimming. It offers the nearest smaller and larger sizes that suit, among the whole half inches from 2" to 36", or the only one.
 - A right triangle is cut from a square or a rectangle. One with equal legs is a quarter of a square if its long side is a whole number of grid squares and that square fits across the bolt, and otherwise a half. Any other gets a template, and a rectangle of fabric to itself.
 - A template's lengths are given to the nearest hundredth of an inch.
 - Each cut has its own strips, and leftovers aren't reused. Yardage is rounded up to ⅛ yard, and leaves out backing, batting and binding. Prints are taken to have no direction.

@@ -8,7 +8,7 @@ import ./drafting { Choice, Edit }
 import ./inches
 import ./picture { Picture }
 import ./samples { Sample }
-import ./widgets { heading_style, highlight, hints }
+import ./widgets { heading_style, highlight, hints, warning_style }
 
 pub type BlockScreen { menu: Menu? = none, browsed_sample: Size? = none }
 
@@ -69,6 +69,7 @@ fn sidebar(state: App) {
   ui.label("{inches.text(state.design.block_size)} block, {patch_count}", style: heading_style)
   ui.label("on a grid of {drafted.grid} × {drafted.grid} squares")
   widgets.verdict(state.pattern.value)
+  if state.pattern.misfit is some(misfit) { ui.text(misfit.warning(), style: warning_style) }
   ui.label("")
   ui.label(
     "Patch {patch_name(state.selected_patch)}: {state.design.fabrics[patch.fabric].name}",

@@ -20,6 +20,9 @@ pub fn Edge.length_squared(self) -> Int {
   (@to.x - @from.x) * (@to.x - @from.x) + (@to.y - @from.y) * (@to.y - @from.y)
 }
 
+// Whether it's neither level nor upright.
+pub fn Edge.is_slanted(self) -> Bool { @from.x != @to.x and @from.y != @to.y }
+
 pub fn Edge.reversed(self) -> Edge { Edge { from: @to, to: @from } }
 
 // The number of equal steps from one grid point to the next that lead along the edge.

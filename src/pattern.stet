@@ -4,6 +4,7 @@ import ./cutting { FabricCuts }
 import ./design { Design }
 import ./geometry { Edge, Point }
 import ./sewing
+import ./sizing { Misfit }
 import ./steps { Step }
 import ./stuck
 
@@ -14,6 +15,7 @@ pub data Pattern {
   inset_corners: Set<Point>,
   steps: List<Step>,
   cutting_list: List<FabricCuts>,
+  misfit: Misfit?,
 }
 
 // Whether the cutting list and the sewing order are right for this design.
@@ -34,6 +36,7 @@ pub fn Pattern.of(planned: Design) -> Pattern {
     inset_corners: stuck.inset_corners(block_work),
     steps: steps.for_block(planned, block_work) + steps.for_top(top_work),
     cutting_list: cutting.list_for(planned),
+    misfit: Misfit.of(planned.block, planned.block_size),
     block_work,
     top_work,
   }
@@ -47,5 +50,8 @@ pub fn Pattern.verdict(self) -> Str {
 
 // What she has to know before she cuts any fabric.
 pub fn Pattern.cautions(self) -> List<Text> {
-  if cutting.needs_trimming(@cutting_list) { [cutting.trim_note] } else { [] }
+  var lines = List<Text>()
+  if @misfit is some(misfit) { lines.push(misfit.warning()) }
+  if cutting.needs_trimming(@cutting_list) { lines.push(cutting.trim_note) }
+  lines
 }

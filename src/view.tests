@@ -22,7 +22,7 @@ test "a size that doesn't suit is warned of in three places, until it's changed"
     expect block_screen.contains(`10" doesn't suit this block.`) == is_warned
     for list in lists {
       expect list.contains(`10" doesn't suit this block. Try 9" or 10½".`) == is_warned
-      for words in ["suit", "Trim each piece", "rounded up from"] {
+      for words in ["suit", "Trim each piece", "That's rounded"] {
         expect list.contains(words) == is_warned
       }
     }
