@@ -20,10 +20,31 @@ pub fn Scale.length(self, squared: Int) -> F64 {
   F64(squared).sqrt() * F64(@block_size) / F64(@grid)
 }
 
+// Whether the length is exactly this many eighths of an inch.
+pub spec fn Scale.measures(self, eighths: Int, squared: Int) -> Bool {
+  eighths >= 0 and (eighths * @grid) * (eighths * @grid) == squared * @block_size * @block_size
+}
+
+spec fn Scale.mark_below(self, squared: Size) -> Int {
+  (squared * @block_size * @block_size).isqrt() / @grid
+}
+
 // Whether the length is a whole number of eighths of an inch.
 pub fn Scale.is_on_a_mark(self, squared: Size) -> Bool {
+  claim if result { @measures(@mark_below(squared), squared) }
+  claim every eighths: Int {
+    if @measures(eighths, squared) { result }
+  }
+
   scaled = squared * @block_size * @block_size
   root = scaled.isqrt()
+  prove every eighths: Int {
+    if @measures(eighths, squared) { root == eighths * @grid and root % @grid == 0 }
+  } by {
+    root_of_a_square(root, eighths, @grid)
+  }
+
+  prove if root % @grid == 0 { @mark_below(squared) * @grid == root }
   root * root == scaled and root % @grid == 0
 }
 
@@ -85,6 +106,7 @@ pub fn Scale.across(self, squared: Size, divisor: Size = 1) -> Eighths {
   claim @has_room_across(result, squared, divisor)
   claim not @has_room_across(result - 1, squared, divisor)
   claim if squared <= @grid * @grid * divisor { result <= @block_size + 4 }
+  claim if divisor == 1 and @is_on_a_mark(squared) { @measures(result - 4, squared) }
 
   least = (squared * @block_size * @block_size).ceil_div(divisor)
   root = root_up(least)
@@ -96,6 +118,10 @@ pub fn Scale.across(self, squared: Size, divisor: Size = 1) -> Eighths {
   spec whole = @block_size * @grid
   proof scaling_keeps_order(@block_size * @block_size, squared, @grid * @grid * divisor)
   proof squares_keep_order(whole, less)
+  spec mark = @mark_below(squared)
+  proof root_up_of_a_square(root, mark * @grid)
+  prove if divisor == 1 and @measures(mark, squared) { root == mark * @grid }
+  prove if root == mark * @grid { shows == mark }
   shows + 2 * seam
 }
 
@@ -106,6 +132,7 @@ pub fn Scale.for_halves(self, first: Size, second: Size) -> (Eighths, Eighths) {
   claim if first >= second { result.0 >= result.1 }
   claim if first <= second { result.0 <= result.1 }
   claim if min(first, second) <= @grid * @grid { min(result.0, result.1) <= @block_size + 8 }
+  claim if first == second and @is_on_a_mark(first) { @measures(result.0 - 7, first) }
 
   eighth = @grid * fineness
   (x, y) = (@ticks(first), @ticks(second))
@@ -122,12 +149,24 @@ pub fn Scale.for_halves(self, first: Size, second: Size) -> (Eighths, Eighths) {
   proof dividing_turns_order(reach, x * eighth, y * eighth)
   proof short_leg_gains_an_inch_at_most(x, y, slope, eighth, @block_size, reach)
   proof short_leg_gains_an_inch_at_most(y, x, slope, eighth, @block_size, reach)
+  prove if first <= @grid * @grid { x <= @block_size * eighth }
+  prove if second <= @grid * @grid { y <= @block_size * eighth }
+  prove slope <= x + y
+  prove if y <= x and y <= @block_size * eighth { down <= @block_size + 8 }
+  prove if x <= y and x <= @block_size * eighth { across <= @block_size + 8 }
+  spec mark = @mark_below(first)
+  prove if first == second and @measures(mark, first) { across == mark + 7 } by {
+    a_mark_in_ticks(self, mark, first, x)
+    equal_legs_gain_seven_eighths(mark, x, y, slope, eighth, reach)
+  }
+
   (across, down)
 }
 
 // Returns the side of a square that's cut in four for triangles with this hypotenuse.
 pub fn Scale.for_quarters(self, hypotenuse: Size) -> Eighths {
   claim @has_room_in_quarter(result, hypotenuse)
+  claim if @is_on_a_mark(hypotenuse) { @measures(result - 10, hypotenuse) }
 
   eighth = @grid * fineness
   both_ends = 2 * seam * eighth
@@ -135,6 +174,8 @@ pub fn Scale.for_quarters(self, hypotenuse: Size) -> Eighths {
   tips = root_up(2 * both_ends * both_ends)
   side = (length + both_ends + tips).ceil_div(eighth)
   proof squares_keep_order(tips, side * eighth - length - 4 * eighth)
+  proof a_mark_in_ticks(self, @mark_below(hypotenuse), hypotenuse, length)
+  proof long_side_gains_ten_eighths(@mark_below(hypotenuse), length, tips, eighth)
   side
 }
 
@@ -163,6 +204,69 @@ pub proof fn squares_keep_order(a: Int, b: Int) {
 
 pub proof fn scaling_keeps_order(factor: Int, a: Int, b: Int) {
   claim if factor >= 0 and a <= b { factor * a <= factor * b }
+}
+
+proof fn root_of_a_square(root: Int, eighths: Int, grid: Grid) {
+  spec exact = eighths * grid
+  claim if root >= 0 and eighths >= 0 and root * root <= exact * exact < (root + 1) * (root + 1) {
+    root == exact and root % grid == 0
+  }
+
+  squares_keep_order(root + 1, exact)
+  squares_keep_order(exact + 1, root)
+}
+
+proof fn root_up_of_a_square(root: Int, exact: Int) {
+  claim if root >= 0
+      and exact >= 0
+      and exact * exact <= root * root
+      and (root == 0 or (root - 1) * (root - 1) < exact * exact) {
+    root == exact
+  }
+
+  squares_keep_order(exact, root - 1)
+  squares_keep_order(root + 1, exact)
+}
+
+proof fn a_mark_in_ticks(scale: Scale, mark: Int, squared: Int, ticks: Int) {
+  require scale.is_at_least(ticks, squared), not scale.is_at_least(ticks - 1, squared)
+  claim if scale.measures(mark, squared) { ticks == mark * (scale.grid * fineness) }
+
+  root_up_of_a_square(ticks, mark * scale.grid * fineness)
+}
+
+// The legs gain ½" and √2 times ¼", which is between ¾" and ⅞" in all.
+proof fn equal_legs_gain_seven_eighths(
+  leg: Int,
+  x: Int,
+  y: Int,
+  slope: Int,
+  eighth: Int,
+  reach: Int,
+) {
+  require x > 0, y > 0, eighth >= 100, slope > 0, reach == x * y + 2 * eighth * (x + y + slope)
+  require (slope - 1) * (slope - 1) < x * x + y * y <= slope * slope
+  claim if x == y and x == leg * eighth { reach.ceil_div(y * eighth) == leg + 7 }
+
+  if x == y and x == leg * eighth {
+    prove x >= 100
+    squares_keep_order(slope, x)
+    squares_keep_order(29 * x, 20 * (slope - 1))
+    prove x < slope and 2 * slope <= 3 * x
+    scaling_keeps_order(eighth, x + 1, slope)
+    scaling_keeps_order(eighth, 2 * slope, 3 * x)
+    prove (leg + 6) * (y * eighth) < reach <= (leg + 7) * (y * eighth)
+  }
+}
+
+// The side gains ½" and √2 times ½", which is between 1⅛" and 1¼" in all.
+proof fn long_side_gains_ten_eighths(side: Int, length: Int, tips: Int, eighth: Int) {
+  require eighth > 0, tips > 0, (tips - 1) * (tips - 1) < 32 * eighth * eighth <= tips * tips
+  claim if length == side * eighth { (length + 4 * eighth + tips).ceil_div(eighth) == side + 10 }
+
+  squares_keep_order(tips, 5 * eighth)
+  squares_keep_order(6 * eighth, tips - 1)
+  prove 5 * eighth < tips <= 6 * eighth
 }
 
 proof fn dividing_turns_order(total: Int, a: Int, b: Int) {

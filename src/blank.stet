@@ -56,6 +56,21 @@ pub spec fn Blank.has_room_for(self, finished: Shape, scale: Scale) -> Bool {
   }
 }
 
+// Whether the blank is its finished size and just the trade's usual ½", ⅞" or 1¼", or has a
+// template. A half-rectangle has no usual allowance.
+pub spec fn Blank.cuts_true(self, finished: Shape, scale: Scale) -> Bool {
+  match finished {
+    :rectangle(a, b) => (scale.measures(@long - 4, a) and scale.measures(@short - 4, b))
+      or (scale.measures(@short - 4, a) and scale.measures(@long - 4, b))
+    :triangle(a, b, _) => match @method {
+      :halved => scale.measures(@long - 7, b)
+      :quartered => scale.measures(@long - 10, a)
+      :template(_, _, _) => true
+      :whole | :falling_diagonal | :rising_diagonal => false
+    }
+  }
+}
+
 // The squares of the box's sides are `across` and `down / divisor`.
 spec fn Blank.has_room_for_box(self, across: Int, down: Int, divisor: Int, scale: Scale) -> Bool {
   (scale.has_room_across(@long, across, 1) and scale.has_room_across(@short, down, divisor))
@@ -90,6 +105,7 @@ proof fn one_side_is_short(across: Int, down: Int, divisor: Int, grid: Int) {
 
 pub fn Blank.for_shape(finished: Shape, scale: Scale) -> Blank {
   claim result.has_room_for(finished, scale) and result.short <= result.long
+  claim (result.rounded_from is none) == result.cuts_true(finished, scale)
 
   // It can be cut from 40" of fabric.
   claim if fits_in_a_block(finished, scale.grid) { result.short <= 40 * 8 }

@@ -54,6 +54,7 @@ spec fn FabricCuts.is_enough(self, scale: Scale) -> Bool {
 }
 
 // The strips hold the blanks within 40", and the blanks make the pieces, with room for their seams.
+// Any that have more room than usual are marked as rounded up.
 spec fn Cut.is_enough(self, scale: Scale) -> Bool {
   from_each = match @blank.method {
     :whole | :template(_, _, _) => 1
@@ -67,6 +68,7 @@ spec fn Cut.is_enough(self, scale: Scale) -> Bool {
     and (@strips.count - 1) * @strips.blanks_each < @blanks <= @strips.count * @strips.blanks_each
     and (@blanks - 1) * from_each < @pieces <= @blanks * from_each
     and @blank.has_room_for(@shape, scale)
+    and (@blank.rounded_from is none) == @blank.cuts_true(@shape, scale)
 }
 
 pub fn list_for(planned: Design) -> List<FabricCuts> {

@@ -18,9 +18,10 @@ pub data Pattern {
   misfit: Misfit?,
 }
 
-// Whether the cutting list and the sewing order are right for this design.
+// Whether the cutting list, the word on its size and the sewing order are right for this design.
 pub spec fn Pattern.is_for(self, planned: Design) -> Bool {
   cutting.is_list_for(@cutting_list, planned)
+    and sizing.is_right_about(@misfit, planned.block, planned.block_size)
     and @block_work.starts_from(planned.block.patches.map(patch => patch.outline))
     and @block_work.is_finished()
     and @top_work.starts_from(sewing.squares_of(planned.top))
