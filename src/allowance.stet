@@ -40,11 +40,8 @@ pub fn Scale.is_on_a_mark(self, squared: Size) -> Bool {
   root = scaled.isqrt()
   prove every eighths: Int {
     if @measures(eighths, squared) { root == eighths * @grid and root % @grid == 0 }
-  } by {
-    root_of_a_square(root, eighths, @grid)
   }
 
-  prove if root % @grid == 0 { @mark_below(squared) * @grid == root }
   root * root == scaled and root % @grid == 0
 }
 
@@ -118,10 +115,6 @@ pub fn Scale.across(self, squared: Size, divisor: Size = 1) -> Eighths {
   spec whole = @block_size * @grid
   proof scaling_keeps_order(@block_size * @block_size, squared, @grid * @grid * divisor)
   proof squares_keep_order(whole, less)
-  spec mark = @mark_below(squared)
-  proof root_up_of_a_square(root, mark * @grid)
-  prove if divisor == 1 and @measures(mark, squared) { root == mark * @grid }
-  prove if root == mark * @grid { shows == mark }
   shows + 2 * seam
 }
 
@@ -143,15 +136,13 @@ pub fn Scale.for_halves(self, first: Size, second: Size) -> (Eighths, Eighths) {
   (across, down) = (reach.ceil_div(y * eighth), reach.ceil_div(x * eighth))
 
   proof tips_clear_the_diagonal(across * eighth, down * eighth, x, y, slope, 2 * eighth)
-  proof squares_keep_order(y, x - 1)
   prove if first >= second { x >= y }
   prove if first <= second { x <= y }
   proof dividing_turns_order(reach, x * eighth, y * eighth)
   proof short_leg_gains_an_inch_at_most(x, y, slope, eighth, @block_size, reach)
+
+  // The same goes for whichever leg is the shorter.
   proof short_leg_gains_an_inch_at_most(y, x, slope, eighth, @block_size, reach)
-  prove if first <= @grid * @grid { x <= @block_size * eighth }
-  prove if second <= @grid * @grid { y <= @block_size * eighth }
-  prove slope <= x + y
   prove if y <= x and y <= @block_size * eighth { down <= @block_size + 8 }
   prove if x <= y and x <= @block_size * eighth { across <= @block_size + 8 }
   spec mark = @mark_below(first)
@@ -206,36 +197,12 @@ pub proof fn scaling_keeps_order(factor: Int, a: Int, b: Int) {
   claim if factor >= 0 and a <= b { factor * a <= factor * b }
 }
 
-proof fn root_of_a_square(root: Int, eighths: Int, grid: Grid) {
-  spec exact = eighths * grid
-  claim if root >= 0 and eighths >= 0 and root * root <= exact * exact < (root + 1) * (root + 1) {
-    root == exact and root % grid == 0
-  }
-
-  squares_keep_order(root + 1, exact)
-  squares_keep_order(exact + 1, root)
-}
-
-proof fn root_up_of_a_square(root: Int, exact: Int) {
-  claim if root >= 0
-      and exact >= 0
-      and exact * exact <= root * root
-      and (root == 0 or (root - 1) * (root - 1) < exact * exact) {
-    root == exact
-  }
-
-  squares_keep_order(exact, root - 1)
-  squares_keep_order(root + 1, exact)
-}
-
 proof fn a_mark_in_ticks(scale: Scale, mark: Int, squared: Int, ticks: Int) {
   require scale.is_at_least(ticks, squared), not scale.is_at_least(ticks - 1, squared)
   claim if scale.measures(mark, squared) { ticks == mark * (scale.grid * fineness) }
-
-  root_up_of_a_square(ticks, mark * scale.grid * fineness)
 }
 
-// The legs gain ½" and √2 times ¼", which is between ¾" and ⅞" in all.
+// A leg gains ½" and √2 times ¼", which is between ¾" and ⅞" in all.
 proof fn equal_legs_gain_seven_eighths(
   leg: Int,
   x: Int,
@@ -249,13 +216,11 @@ proof fn equal_legs_gain_seven_eighths(
   claim if x == y and x == leg * eighth { reach.ceil_div(y * eighth) == leg + 7 }
 
   if x == y and x == leg * eighth {
-    prove x >= 100
     squares_keep_order(slope, x)
     squares_keep_order(29 * x, 20 * (slope - 1))
+
+    // That much is known of √2, and it's enough.
     prove x < slope and 2 * slope <= 3 * x
-    scaling_keeps_order(eighth, x + 1, slope)
-    scaling_keeps_order(eighth, 2 * slope, 3 * x)
-    prove (leg + 6) * (y * eighth) < reach <= (leg + 7) * (y * eighth)
   }
 }
 
@@ -266,6 +231,8 @@ proof fn long_side_gains_ten_eighths(side: Int, length: Int, tips: Int, eighth: 
 
   squares_keep_order(tips, 5 * eighth)
   squares_keep_order(6 * eighth, tips - 1)
+
+  // So the tips take more than ⅝", and no more than ¾".
   prove 5 * eighth < tips <= 6 * eighth
 }
 
@@ -321,11 +288,9 @@ proof fn point_clears(
   inside = area - down * u - across * v
   prove reach * down * u <= area * y * u
   prove reach * across * v <= area * x * v
-  prove area * reach == area * y * u + area * x * v + area * quarter * slope
 
   // So the point is at least as far inside as it would be if nothing had been rounded up.
   prove reach * inside >= area * quarter * slope
-  prove inside >= 0
 
   // The rest squares both sides, and compares the two diagonals.
   squares_keep_order(area * quarter * slope, reach * inside)

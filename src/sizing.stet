@@ -46,7 +46,6 @@ pub fn Misfit.of(drafted: Block, block_size: BlockSize) -> Misfit? {
   if suits(block_size, drafted) { return none }
   var smaller: BlockSize? = none
   for half_inches in 2 * 2..=2 * 36 {
-    invariant if smaller is some(size) { size < block_size and can_be_offered(size, drafted) }
     invariant every size: BlockSize {
       if size < 4 * half_inches and can_be_offered(size, drafted) {
         smaller is some(nearest) and size <= nearest
