@@ -1,19 +1,14 @@
 # Notes
 
 ## Open questions about the spec
-- **Is a template exact enough at the nearest 0.01"?** It's taken to be, though a length can then be 0.005" short, which rule 5 doesn't strictly allow. Rounding outward would make some templates a hair too large for their rectangles.
-- **Should a design remember which layout and which fabric names she chose?** It doesn't, and goes by how they look. So a zigzag that's narrowed to one column widens again as furrows, and a fabric that she names after a swatch, such as "White", is renamed when she tries other colors. Undo brings both back. Remembering would add two fields to the file.
-- **What should happen to a block that can't be sewn with straight seams alone?** It's allowed, and still gets a sewing order. The part that's stuck is listed as an inset, apart from the sewing steps, and its seams are highlighted. The steps after it assume that she has set it in by hand.
-- **Must an inset be the smallest possible?** It isn't always. The search is greedy, so that it can keep up with her keys, and another division into parts is sometimes smaller.
-- **Does "turning" a patch include flipping it over?** No, since fabric has a right side. It means turning it on the table, by any angle.
-- **Can a top have more than one kind of block?** It has one, and plain squares wherever that isn't stamped.
+None.
 
 ## Rules that must always hold
 1. My block is all rectangles and triangles, which cover it with no gaps or overlaps.
 2. Every sewing step joins two finished sections along one straight edge of equal length, and by the last step everything is sewn in, once. The edges are equal as drawn, and as cut once I've trimmed as the list says. The trade's usual ⅞" and 1¼" for true triangles need no trimming.
 3. I'm warned of an inset seam exactly when there's no way to sew the block with straight seams.
-4. The cutting list counts every patch of my top once. Mirror images are counted separately, unless turning one makes it match the other.
-5. No piece is cut too small to leave a ¼" seam allowance all around it.
+4. The cutting list counts every patch of my top once. Mirror images are counted separately, unless turning one makes it match the other. Turning is on the table, by any angle, and doesn't include flipping.
+5. No piece is cut too small to leave a ¼" seam allowance all around it. A template to the nearest 0.01" is exact enough.
 6. The yardage is enough to cut everything on the list.
 7. My design is never lost without my being told, and a file that isn't a design is never overwritten.
 8. No piece is cut larger than its usual seam allowances call for without the list saying so, and giving its true size or a template.
@@ -21,9 +16,11 @@
 
 ## Other rules
 - Corners lie on the block's grid, which has 1 to 32 squares a side. A block is 2" to 36", so that every patch fits across a bolt. A top has 1 to 60 blocks a side, which is enough for a king bed in 2" blocks. There are eight fabrics.
+- A top has one kind of block, and plain squares wherever that isn't stamped.
 - Patches are lettered in reading order, so a cut or a join can change their letters.
 - A joined patch takes the fabric of the one that was selected.
 - Where several seams run across a section, the one that's sewn last is on the grain if possible, then nearest to halving the patches, and then level. The top is always sewn in rows.
+- A block with an inset is allowed. The inset is listed apart from the sewing steps, its seams are highlighted, and the steps after it assume that she has set it in by hand. It needn't be the smallest possible.
 - No parts of an inset could have been finished as a section first, whether straight or with an inset of their own. A ! marks each point inside an inset where its parts meet. A partial seam, as in Bright Hopes, counts as an inset.
 - Cutting sizes are rounded up to the next ⅛". The seam lengths in the steps are finished lengths, to the nearest ⅛".
 - A rectangle is true if its finished sides are whole numbers of eighths of an inch, a half-square triangle if its legs are, and a quarter-square triangle if its long side is. Any other of those, and every half-rectangle, says that it's rounded up and gives its true size to the nearest 0.01". A rectangle's includes its seam allowances, and a triangle's is finished.
@@ -31,9 +28,9 @@
 - A size suits a block when every level or upright side of every patch is a whole number of eighths of an inch, whatever the grid or the top. So a size that suits can still have pieces to trim, such as a square on point.
 - The warning of a size that doesn't suit is on the Block screen, except while a menu takes its place, and in the cutting list, ahead of the word on trimming. It offers the nearest smaller and larger sizes that suit, among the whole half inches from 2" to 36", or the only one.
 - A right triangle is cut from a square or a rectangle. One with equal legs is a quarter of a square if its long side is a whole number of grid squares and that square fits across the bolt, and otherwise a half. Any other gets a template, and a rectangle of fabric to itself.
-- A template's lengths are given to the nearest hundredth of an inch.
 - Each cut has its own strips, and leftovers aren't reused. Yardage is rounded up to ⅛ yard, and leaves out backing, batting and binding. Prints are taken to have no direction.
 - Resizing a top lays a ready-made layout out again. A layout of her own keeps its stamps, and grows by plain squares.
+- A design doesn't remember which layout or fabric names she chose, and goes by how they look. So a zigzag that's narrowed to one column widens again as furrows, and a fabric that she names after a swatch, such as "White", is renamed when she tries other colors.
 - Changing the block's size changes the top's size, and not its number of blocks.
 - Undo goes back to when the program started.
 - If something else changes the file while it's open, the program doesn't save over it. Whenever it can't save, it says so on the screen, and on quitting it prints the design as JSON and exits with 1.
