@@ -60,6 +60,10 @@ test "a half-square triangle gives its legs if it's rounded up, and only then" {
   expect endings(birds, `13⅜" × 13⅜"`) == ["Cut each in half diagonally."]
 }
 
+test "a block whose pieces are all true gets no warning and no word of rounding" {
+  expect not text(Design.starter()).contains(each("suit", "Trim", "rounded"))
+}
+
 test "a quarter-square triangle gives its long side" {
   note = `That's rounded up. Its finished long side is 3.33".`
   expect endings(sheet_for(Sample.ohio_star.drafted(), 10 * 8), `4⅝" × 4⅝"`) == [note, note, note]

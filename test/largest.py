@@ -35,10 +35,10 @@ def inset_sizes(text):
     return [len(parts.split(", ")) for parts in re.findall(r"Inset seams: set in (.*)", text)]
 
 
-def printout(name, outlines):
+def printout(name, outlines, block_eighths=36 * 8):
     stamps = [{"turns": column % 4, "is_mirrored": column % 3 == 0} for column in range(SPAN)]
     design = {
-        "block_eighths": 36 * 8,
+        "block_eighths": block_eighths,
         "grid": GRID,
         "fabrics": [{"name": f"Print {i}", "color": f"#{i}0{i}0{i}0"} for i in range(8)],
         "patches": [{"fabric": i % 8, "corners": corners} for i, corners in enumerate(outlines)],
@@ -59,6 +59,11 @@ def printout(name, outlines):
 text = printout("most.json", fill(0, GRID))
 assert "Straight seams all the way" in text
 assert f" {2 * GRID * GRID - 1 + SPAN * SPAN - 1}. Sew rows 1-59 to row 60" in text
+
+# Half an inch smaller, none of those is true.
+text = printout("rounded.json", fill(0, GRID), block_eighths=35 * 8 + 4)
+assert '35½" doesn\'t suit this block. Try 32" or 36".\nTrim each piece' in text
+assert text.count('Its finished legs are 1.11" × 1.11".') == 8
 
 # Four strips chase each other around the edge, so no seam runs across. The middle is still one unit.
 assert inset_sizes(printout("stuck.json", chasing_strips(0, GRID) + fill(1, GRID - 1))) == [5]
