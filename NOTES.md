@@ -13,6 +13,8 @@ None.
 7. My design is never lost without my being told, and a file that isn't a design is never overwritten.
 8. No piece is cut larger than its usual seam allowances call for without the list saying so, and giving its true size or a template.
 9. I'm warned exactly when the size doesn't suit my block, and any size that I'm offered does suit it.
+10. Squares, sashing, cornerstones and borders cover my top with no gaps or overlaps. Each is cut once and sewn in once, along edges of equal length.
+11. After their joins, the strips and panels are enough for every long piece, the binding and the backing.
 
 ## Other rules
 - Corners lie on the block's grid, which has 1 to 32 squares a side. A block is 2" to 36", so that every patch fits across a bolt. A top has 1 to 60 blocks a side, which is enough for a king bed in 2" blocks. There are eight fabrics.
@@ -28,7 +30,17 @@ None.
 - A size suits a block when every level or upright side of every patch is a whole number of eighths of an inch, whatever the grid or the top. So a size that suits can still have pieces to trim, such as a square on point.
 - The warning of a size that doesn't suit is on the Block screen, except while a menu takes its place, and in the cutting list, ahead of the word on trimming. It offers the nearest smaller and larger sizes that suit, among the whole half inches from 2" to 36", or the only one.
 - A right triangle is cut from a square or a rectangle. One with equal legs is a quarter of a square if its long side is a whole number of grid squares and that square fits across the bolt, and otherwise a half. Any other gets a template, and a rectangle of fabric to itself.
-- Each cut has its own strips, and leftovers aren't reused. Yardage is rounded up to ⅛ yard, and leaves out backing, batting and binding. Prints are taken to have no direction.
+- Each cut has its own strips, and leftovers aren't reused. Yardage is rounded up to ⅛ yard, and leaves out batting. Prints are taken to have no direction.
+- Sashing goes between neighboring squares, and not around the outside. Between rows it's one strip, or block-long strips with a cornerstone at each crossing. Borders go around that, inner first, and each is sewn left, right, top, bottom. Their finished widths are ½" to 12", by ¼". Every part starts off, at 2" in fabric 2.
+- A part keeps its width and fabric while it's off, and choosing those doesn't turn it on. Cornerstones can be on without sashing, but then there are none.
+- The top's size and its bed include sashing and borders, and `b` chooses the fewest blocks that cover the bed with them, which is at least one. Changing them never changes the blocks.
+- A picture gives sashing and borders at least a pixel, even if that's out of scale, and no cursor or seam hides them. Binding and backing aren't pictured. If the top is too large for the Finishing screen, that shows its top left corner.
+- The printout's map names only the parts that the top has pieces of, so a single block's names no sashing.
+- Pieces of one fabric and finished size share an entry, whatever they're for. Sashing and borders that are cut longer than 40" come from the fewest strips that will do, joined into one length for each entry, with ½" lost at each join. A patch is never pieced: one that's longer than 40" lies along the bolt.
+- Binding is the top's perimeter plus 10", from 2½" strips that each give 37½". It comes last under its fabric, and counts in that yardage.
+- Backing ends the list, with a yardage of its own. It and the batting reach 4" past the top all around. Its panels are 40" wide, lose 1" at each seam, and run whichever way takes less fabric before rounding, lengthwise on a tie.
+- The list says that its yardage is "for the top alone" unless binding or backing is on, and then names what it's for.
+- The printout gives one line to the steps of each row, and one to those that join the rows. The screen shows every step.
 - Resizing a top lays a ready-made layout out again. A layout of her own keeps its stamps, and grows by plain squares.
 - A design doesn't remember which layout or fabric names she chose, and goes by how they look. So a zigzag that's narrowed to one column widens again as furrows, and a fabric that she names after a swatch, such as "White", is renamed when she tries other colors.
 - Changing the block's size changes the top's size, and not its number of blocks.
