@@ -2,6 +2,7 @@
 import ./allowance { Scale }
 import ./block { Block, FabricId, fabric_count }
 import ./fabric { Color, Fabric }
+import ./finishing { Finishing }
 import ./inches
 import ./samples { Sample }
 import ./top { Bed, Span, Top }
@@ -12,7 +13,13 @@ pub type Fabrics = List<Fabric> where it.size == fabric_count
 // bolt.
 pub type BlockSize = Int where 2 * 8 <= it <= 36 * 8
 
-pub data Design { block: Block, block_size: BlockSize, fabrics: Fabrics, top: Top }
+pub data Design {
+  block: Block,
+  block_size: BlockSize,
+  fabrics: Fabrics,
+  top: Top,
+  finishing: Finishing,
+}
 
 pub fn Design.starter() -> Design {
   Design {
@@ -20,6 +27,7 @@ pub fn Design.starter() -> Design {
     block_size: 12 * inches.per_inch,
     fabrics: copy fabric.swatches[..fabric_count],
     top: Top.laid_out(:barn_raising, 6, 8, plain_fabric: 0),
+    finishing: Finishing {},
   }
 }
 

@@ -4,6 +4,7 @@ import system
 import ./block { Block, FabricId, Grid, Patch }
 import ./design { BlockSize, Design, Fabrics }
 import ./fabric { Color, Fabric }
+import ./finishing { Finishing }
 import ./geometry { Coordinate, Point, Polygon }
 import ./stamp { Stamp }
 import ./top { Span, Top }
@@ -16,6 +17,8 @@ data SavedDesign {
   plain_fabric: FabricId,
   // A null is a plain square.
   rows: List<List<Stamp?>>,
+  // Older files don't have this.
+  finishing: Finishing = Finishing {},
 }
 
 data SavedFabric { name: Text, color: Text }
@@ -36,6 +39,7 @@ pub fn encode(kept: Design) -> Text {
     }),
     plain_fabric: kept.top.plain_fabric,
     rows: kept.top.cells.chunks(kept.top.columns).map(row => copy row),
+    finishing: kept.finishing,
   }
 
   "{escape_for_terminal(json.encode(written))}\n"
@@ -66,6 +70,7 @@ pub fn decode(bytes: [u8]) -> Design {
     fabrics: Fabrics.of(written.fabrics.map(cloth => decode_fabric(cloth)))
       else fail Invalid { reason: "it needs {block.fabric_count} fabrics" },
     top: decode_top(written.rows, written.plain_fabric),
+    finishing: written.finishing,
   }
 }
 

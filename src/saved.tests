@@ -9,12 +9,14 @@ test "a design reads back as it was" (
   cloth: Fabric,
   cells: [Stamp?; 6],
   plain_fabric: FabricId,
+  chosen: Finishing,
 ) {
   var kept = Design {
     ..Design.starter(),
     block: drafted_by(start, moves),
     block_size,
     top: Top.filled(2, 3, plain_fabric, (column, row) => cells[2 * row + column]),
+    finishing: chosen,
   }
 
   kept.fabrics[3] = cloth
@@ -48,6 +50,24 @@ test "a damaged design is refused, with the reason" {
   expect complaint("[[null,null],", "[[null],") == "the top's rows differ in length"
   expect complaint("[[null,null],[null,null]]", each("[]", "[[]]")).contains("from 1 to 60 blocks")
   expect complaint(`"grid":2`, `"grid":2,"border":4`).contains("a newer one may have saved it")
+  for width in [2, 17, 98] {
+    expect complaint(`"width":16`, "\"width\":{width}").contains("width")
+  }
+}
+
+test "a design from before there was finishing opens with every part off, at 2\" in fabric 2" {
+  fabrics = List.filled(8, `{"name":"Cream","color":"#f3e9d2"}`).join(",")
+  opened = decode(
+    `{"block_eighths":96,"grid":1,"fabrics":[`
+      + fabrics
+      + `],"patches":[{"fabric":0,"corners":[[0,0],[1,0],[1,1],[0,1]]}],`
+      + `"plain_fabric":0,"rows":[[null,{"turns":1,"is_mirrored":false}]]}`
+  ).finishing
+  part = each(finishing.Part.all)
+  expect not opened.is_on(part)
+  expect opened.fabric(part) == if part is :backing { none } else { 1 }
+  expect opened.width(part)
+    == if part is :sashing | :inner_border | :outer_border { 16 } else { none }
 }
 
 test "no character that's unsafe to print gets into the JSON or the printout, and none is lost" {
