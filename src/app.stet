@@ -5,6 +5,7 @@ import ./design { BlockSize, Design }
 import ./direction { Direction }
 import ./drafting { Choice, Edit }
 import ./fabric { Fabric }
+import ./finishing { Part, Width }
 import ./geometry
 import ./inches
 import ./pattern { Pattern }
@@ -190,6 +191,29 @@ pub fn App.grow_top(edit self, more_columns: Int, more_rows: Int) {
     Span.of(@design.top.rows + more_rows),
   ) else return @refuse("Each side of a top has from 1 to {geometry.max_coordinate} blocks.")
   @change_top(@design.top.resized(columns, rows))
+}
+
+pub fn App.toggle_part(edit self, part: Part) {
+  var changed = @design.value
+  changed.finishing.toggle(part)
+  @change(changed)
+}
+
+pub fn App.choose_part_fabric(edit self, part: Part, id: FabricId) {
+  var changed = @design.value
+  edit chosen = changed.finishing.fabric(part) else return @refuse("Backing is bought separately.")
+  chosen = id
+  @change(changed)
+}
+
+// Makes sashing or a border a quarter of an inch wider or narrower.
+pub fn App.resize_part(edit self, part: Part, step: Int) {
+  var changed = @design.value
+  edit width = changed.finishing.width(part)
+    else return @refuse("Only sashing and borders have a width to set.")
+  width = Width.of(width + step * inches.per_inch / 4)
+    else return @refuse(`Sashing and borders are from ½" to 12" wide.`)
+  @change(changed)
 }
 
 pub fn App.set_fabric(edit self, id: FabricId, take cloth: Fabric) {

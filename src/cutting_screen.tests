@@ -26,7 +26,7 @@ test "the screen says all that the printed list does, in the same order" {
   desk.session.resize((200, 100))
 
   // The top gets a mirrored block and a plain square.
-  screen = desk.press("\tm" + helpers.right + "x\t").words().list().join(" ")
+  screen = desk.press("\tm" + helpers.right + "x\t\t").words().list().join(" ")
   printed = printout.text(desk.view.app.design.value)
   var list = copy reading.between(printed, "CUTTING LIST\n", "SEWING THE BLOCK")
   for id, cloth in desk.view.app.design.fabrics {

@@ -13,8 +13,9 @@ pub const back_tab = "\x1b[Z"
 pub const escape = "\x1b"
 
 // These start from the first screen.
-pub const open_cutting = "\t\t"
-pub const open_sewing = "\t\t\t"
+pub const open_finishing = "\t\t"
+pub const open_cutting = "\t\t\t"
+pub const open_sewing = "\t\t\t\t"
 pub const open_fabrics = back_tab
 
 pub type Desk { pub view: View, pub session: ui.Session }

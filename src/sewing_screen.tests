@@ -25,5 +25,5 @@ test "the warning goes when a cut lets a seam run across, and comes back with un
 test "a top of one plain block has nothing to sew" {
   var desk = desk_with(:blank)
   _ = desk.press(open_sewing + end_key + "\t\t\t" + "<".repeat(5) + "-".repeat(7))
-  expect desk.press("\t\t").contains("There's nothing to sew.")
+  expect desk.press("\t\t\t").contains("There's nothing to sew.")
 }

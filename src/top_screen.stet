@@ -29,13 +29,7 @@ fn TopScreen.draw(self, edit frame: Frame, state: App) {
 fn sidebar(state: App) {
   top = state.design.top
   (column, row) = state.selected_square
-  bed = if state.design.value.largest_bed() is some(covered) {
-    ", {covered.title} size"
-  } else {
-    ""
-  }
-
-  ui.label("{state.design.value.finished_size()}{bed}", style: heading_style)
+  widgets.size_and_bed(state.design.value)
   ui.label("{top.columns} × {top.rows} blocks of {inches.text(state.design.block_size)}")
   ui.label(top.layout()?.title else "Your own layout")
   ui.label("")

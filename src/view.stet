@@ -6,6 +6,7 @@ import ./block_screen { BlockScreen }
 import ./cutting_screen
 import ./design { Design }
 import ./fabric_screen { FabricScreen }
+import ./finishing_screen { FinishingScreen }
 import ./sewing_screen { SewingScreen }
 import ./top_screen { TopScreen }
 import ./widgets
@@ -13,6 +14,7 @@ import ./widgets
 table Screen | title: Str {
   block      | "Block"
   top        | "Quilt top"
+  finishing  | "Finishing"
   cutting    | "Cutting list"
   sewing     | "Sewing order"
   fabrics    | "Fabrics"
@@ -25,6 +27,7 @@ pub type View {
   screen: Screen = :block,
   block: BlockScreen = BlockScreen.new(),
   top: TopScreen = TopScreen.new(),
+  finishing: FinishingScreen = FinishingScreen.new(),
   sewing: SewingScreen = SewingScreen.new(),
   fabrics: FabricScreen = FabricScreen.new(),
 }
@@ -48,6 +51,7 @@ pub fn View.show(edit self) {
   match @screen {
     :block => @block.show(edit @app)
     :top => @top.show(edit @app)
+    :finishing => @finishing.show(edit @app)
     :cutting => cutting_screen.show(@app)
     :sewing => @sewing.show(@app)
     :fabrics => @fabrics.show(edit @app)

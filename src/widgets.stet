@@ -44,6 +44,11 @@ pub fn verdict(worked_out: Pattern) {
   )
 }
 
+pub fn size_and_bed(shown: Design) {
+  bed = if shown.largest_bed() is some(covered) { ", {covered.title} size" } else { "" }
+  ui.label("{shown.finished_size()}{bed}", style: heading_style)
+}
+
 pub fn fabric_runs(id: FabricId, cloth: Fabric) -> List<Run> {
   [
     Run { text: "{id + 1} " },

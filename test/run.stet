@@ -32,7 +32,7 @@ fn main() {
   wait_for(terminal, edit screen, "10 patches")
   terminal.add("c\r".bytes)
   wait_for(terminal, edit screen, "11 patches")
-  terminal.add("\t\t".bytes)
+  terminal.add("\t\t\t".bytes)
   wait_for(terminal, edit screen, "half-square triangles")
   terminal.add("q".bytes)
 
