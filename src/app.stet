@@ -6,7 +6,6 @@ import ./direction { Direction }
 import ./drafting { Choice, Edit }
 import ./fabric { Fabric }
 import ./finishing { Part, Width }
-import ./geometry
 import ./inches
 import ./pattern { Pattern }
 import ./samples { Sample }
@@ -189,7 +188,7 @@ pub fn App.grow_top(edit self, more_columns: Int, more_rows: Int) {
   (some(columns), some(rows)) = (
     Span.of(@design.top.columns + more_columns),
     Span.of(@design.top.rows + more_rows),
-  ) else return @refuse("Each side of a top has from 1 to {geometry.max_coordinate} blocks.")
+  ) else return @refuse("Each side of a top has from 1 to {top.max_span} blocks.")
   @change_top(@design.top.resized(columns, rows))
 }
 

@@ -3,8 +3,9 @@ import ./allowance { Scale }
 import ./block { Block, FabricId, fabric_count }
 import ./fabric { Color, Fabric }
 import ./finishing { Finishing }
-import ./inches
+import ./inches { Eighths }
 import ./samples { Sample }
+import ./setting { Spacing }
 import ./top { Bed, Span, Top }
 
 pub type Fabrics = List<Fabric> where it.size == fabric_count
@@ -35,9 +36,13 @@ pub fn Design.color(self, id: FabricId) -> Color { @fabrics[id].color }
 
 pub fn Design.scale(self) -> Scale { Scale { block_size: @block_size, grid: @block.grid } }
 
-pub fn Design.finished_size(self) -> Text {
-  inches.dimensions(@top.columns * @block_size, @top.rows * @block_size)
-}
+pub fn Design.spacing(self) -> Spacing { Spacing { square: @block_size } }
+
+pub fn Design.width(self) -> Eighths { @spacing().extent(@top.columns) }
+
+pub fn Design.length(self) -> Eighths { @spacing().extent(@top.rows) }
+
+pub fn Design.finished_size(self) -> Text { inches.dimensions(@width(), @length()) }
 
 // Returns the fewest columns and rows that cover the bed.
 pub fn Design.blocks_for(self, bed: Bed) -> (Span, Span) {

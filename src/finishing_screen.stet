@@ -22,7 +22,7 @@ pub fn FinishingScreen.show(edit self, edit state: App) {
 
 // If the top doesn't fit, its corner has some of every part.
 fn draw(edit frame: Frame, shown: Design) {
-  top_picture.draw(shown, frame, Viewpoint { column: 0, row: 0 }, (_, _) => true).show(edit frame)
+  top_picture.draw(shown, frame, Viewpoint { column: 0, row: 0 }, [], _ => true).show(edit frame)
 }
 
 fn FinishingScreen.sidebar(self, shown: Design) {

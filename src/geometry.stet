@@ -1,6 +1,8 @@
 // Exact geometry on a grid of whole numbers. x runs to the right and y runs down, as on the screen.
 
-pub const max_coordinate = 60
+// A top is measured in eighths of an inch. The largest has 60 blocks of 36" a side, with 12" of
+// sashing between them and two borders of 12" at each end.
+pub const max_coordinate = (60 * 36 + 59 * 12 + 4 * 12) * 8
 
 pub type Coordinate = Int where 0 <= it <= max_coordinate
 pub data Point { x: Coordinate, y: Coordinate }
@@ -45,8 +47,9 @@ pub fn is_right_angle(before: Point, corner: Point, after: Point) -> Bool {
 }
 
 // A convex polygon. Its corners run clockwise from the leftmost of the top ones, and no three are
-// in line, so two polygons that cover the same area are equal.
-pub type Polygon { pub readonly corners: List<Point> } where corners.size >= 3
+// in line, so two polygons that cover the same area are equal. No level line has more than two.
+pub type Polygon { pub readonly corners: List<Point> }
+  where 3 <= corners.size <= 2 * (max_coordinate + 1)
   // It's convex, since none of its corners is outside any of its edges.
   claim are_within(@corners, @corners)
 
@@ -129,7 +132,7 @@ pub fn Polygon.double_area(self) -> Int {
   var total = 0
   for corner in 0..@corners.size {
     // No edge's share is more than twice the area of the largest grid.
-    invariant -7200 * corner <= total <= 7200 * corner
+    invariant total.abs() <= 2 * max_coordinate * max_coordinate * corner
 
     total += @edge(corner).side(@corners[0])
   }

@@ -10,7 +10,10 @@ test "points in one line make no polygon" {
   expect Polygon.around(List.filled_by(4, i => Point { x: i, y: 2 * i })) is none
 }
 
-test "a polygon holds all of its points, and turns right at every corner" (points: List<Point>) {
+test "a polygon holds all of its points, and turns right at every corner" (drawn: List<Point>) {
+  // Points on a small grid are often in line.
+  side = each(61, max_coordinate + 1)
+  points = drawn.map(point => Point { x: point.x % side, y: point.y % side })
   hull = Polygon.around(points) else return
   expect hull.corners.all(corner => points.has(corner))
   for edge in hull.edges() {

@@ -24,18 +24,17 @@ pub spec fn Pattern.is_for(self, planned: Design) -> Bool {
     and sizing.is_right_about(@misfit, planned.block, planned.block_size)
     and @block_work.starts_from(planned.block.patches.map(patch => patch.outline))
     and @block_work.is_finished()
-    and @top_work.starts_from(sewing.squares_of(planned.top))
-    and @top_work.is_finished()
+    and sewing.makes_the_top(@top_work, planned)
 }
 
 pub fn Pattern.of(planned: Design) -> Pattern {
   claim result.is_for(planned)
 
-  (block_work, top_work) = (sewing.plan_block(planned.block), sewing.plan_top(planned.top))
+  (block_work, top_work) = (sewing.plan_block(planned.block), sewing.plan_top(planned))
   Pattern {
     inset_seams: stuck.inset_seams(block_work),
     inset_corners: stuck.inset_corners(block_work),
-    steps: steps.for_block(planned, block_work) + steps.for_top(top_work),
+    steps: steps.for_block(planned, block_work) + steps.for_top(planned, top_work),
     cutting_list: cutting.list_for(planned),
     misfit: Misfit.of(planned.block, planned.block_size),
     block_work,

@@ -6,18 +6,17 @@ import ./geometry { Edge, Point, Polygon }
 type Pixel = blank | cloth(Color) | thread(Color)
 type Label { column: Int, row: Int, text: Text, style: Style }
 
-// `scale` is the number of pixels to a grid square, and `origin` is how far it's scrolled.
+// `scale` is the number of pixels to a grid square.
 pub type Picture {
   pub readonly width: Size,
   pub readonly height: Size,
   scale: F64,
-  origin: (Int, Int),
   pixels: List<Pixel>,
   labels: List<Label> = [],
 }
 
-pub fn Picture.new(width: Size, height: Size, scale: F64, origin: (Int, Int) = (0, 0)) -> Picture {
-  Picture { width, height, scale, origin, pixels: List.filled(width * height, Pixel.blank) }
+pub fn Picture.new(width: Size, height: Size, scale: F64) -> Picture {
+  Picture { width, height, scale, pixels: List.filled(width * height, Pixel.blank) }
 }
 
 // Anything outside the picture is clipped.
@@ -32,7 +31,7 @@ fn Picture.at(self, x: Int, y: Int) -> Pixel {
 fn nearest(position: F64) -> Int { position.round().to_int() else panic("a position is finite") }
 
 fn Picture.locate(self, point: Point) -> (Int, Int) {
-  (nearest(F64(point.x) * @scale) - @origin.0, nearest(F64(point.y) * @scale) - @origin.1)
+  (nearest(F64(point.x) * @scale), nearest(F64(point.y) * @scale))
 }
 
 pub fn Picture.dye(edit self, x: Int, y: Int, color: Color) { @set(x, y, :cloth(color)) }
@@ -76,8 +75,11 @@ fn is_enclosed(corners: [(Int, Int)], x: Int, y: Int) -> Bool {
 }
 
 pub fn Picture.stitch(edit self, edge: Edge, color: Color) {
+  @stitch_pixels(@locate(edge.from), @locate(edge.to), color)
+}
+
+pub fn Picture.stitch_pixels(edit self, a: (Int, Int), b: (Int, Int), color: Color) {
   // A seam is drawn for the patches on both sides, and has to get the same pixels each time.
-  (a, b) = (@locate(edge.from), @locate(edge.to))
   ((from_x, from_y), (to_x, to_y)) = if a < b { (a, b) } else { (b, a) }
   steps = max(max(to_x - from_x, (to_y - from_y).abs()), 1)
   for step in 0..=steps {
@@ -113,7 +115,7 @@ pub fn Picture.flag(edit self, position: (F64, F64), text: Str, color: Color) {
 }
 
 fn Picture.cell_for(self, position: (F64, F64), text: Str) -> (Int, Int) {
-  (x, y) = (position.0 * @scale - F64(@origin.0), position.1 * @scale - F64(@origin.1))
+  (x, y) = (position.0 * @scale, position.1 * @scale)
   (nearest(x) - text.char_count() / 2, nearest((y - 0.5) / 2.0))
 }
 

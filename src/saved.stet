@@ -90,9 +90,7 @@ fn decode_fabric(written: SavedFabric) -> Fabric {
 }
 
 fn decode_top(cells: [List<Stamp?>], plain_fabric: FabricId) -> Top {
-  wrong_size = Invalid {
-    reason: "each side of a top has from 1 to {geometry.max_coordinate} blocks",
-  }
+  wrong_size = Invalid { reason: "each side of a top has from 1 to {top.max_span} blocks" }
 
   rows = Span.of(cells.size) else fail wrong_size
   columns = Span.of(cells[0].size) else fail wrong_size

@@ -1,9 +1,10 @@
 // Finds an order for sewing, by looking for seams that run all the way across a section.
 import ./assembly { Assembly }
 import ./block { Block }
-import ./geometry { Edge, Polygon }
+import ./design { Design }
+import ./geometry { Edge }
+import ./setting
 import ./stuck
-import ./top { Top }
 
 pub fn plan_block(drafted: Block) -> Assembly {
   // It starts from the block's patches, in the same order, and sews all of them in.
@@ -19,35 +20,32 @@ pub fn plan_block(drafted: Block) -> Assembly {
   work
 }
 
-// The squares are sewn into rows, and then the rows are joined.
-pub fn plan_top(stamped: Top) -> Assembly {
-  // It starts from the top's squares, row by row, and sews all of them in.
-  claim result.starts_from(squares_of(stamped))
-  claim result.is_finished()
+// Whether the work starts from the top's pieces, sews all of them in, and ends at the top's size.
+pub spec fn makes_the_top(work: Assembly, planned: Design) -> Bool {
+  work.starts_from(setting.pieces(planned).map(piece => piece.outline()))
+    and work.is_finished()
+    and work.sections.last()?.outline == geometry.box(0, 0, planned.width(), planned.length())
+}
 
-  var work = Assembly.of(squares_of(stamped))
+// The pieces are sewn into rows, and then the rows are joined.
+pub fn plan_top(planned: Design) -> Assembly {
+  claim makes_the_top(result, planned)
+
+  pieces = setting.pieces(planned)
+  var work = Assembly.of(pieces.map(piece => piece.outline()))
   var rows = List<Size>()
-  for row in 0..stamped.rows {
-    rows.push(
-      sew_in_line(
-        edit work,
-        List.filled_by(stamped.columns, column => row * stamped.columns + column),
-      )
-    )
+  in_order: List<Size> = List.filled_by(pieces.size, index => index)
+  for row in in_order.chunks_by(index => pieces[index].top) {
+    rows.push(sew_in_line(edit work, row))
   }
 
   _ = sew_in_line(edit work, rows)
-  if not work.is_finished() { panic("a square was left out") }
+  if not work.is_finished() { panic("a piece was left out") }
+  if work.sections.last()?.outline != geometry.box(0, 0, planned.width(), planned.length()) {
+    panic("the pieces don't make a top of its size")
+  }
+
   work
-}
-
-pub fn squares_of(stamped: Top) -> List<Polygon> {
-  claim result.size == stamped.columns * stamped.rows
-
-  List.filled_by(stamped.cells.size, index => {
-    (column, row) = (index % stamped.columns, index / stamped.columns)
-    geometry.box(column, row, column + 1, row + 1)
-  })
 }
 
 fn sew_in_line(edit work: Assembly, parts: [Size]) -> Size {

@@ -1,12 +1,12 @@
 import random
 import ./block { Patch }
-import ./design { Design }
 import ./drafting
-import ./geometry { Coordinate, Point, box, polygon }
+import ./geometry { Coordinate, Point, Polygon, box, polygon }
 import ./printout
 import ./random_blocks { Move, Moves, drafted_by }
 import ./reading
 import ./samples { Sample }
+import ./top { Top }
 
 fn block_of(grid: block.Grid, outlines: [Polygon]) -> Block {
   Block.of(grid, outlines.map(outline => Patch { outline, fabric: 0 }))
@@ -104,10 +104,22 @@ test "triangles that meet in a Y need an inset" {
 }
 
 test "a top is sewn into rows, and then the rows are joined" {
-  made = plan_top(Top.laid_out(:straight, 3, 2, 0)).sections[6..].map(section => section.outline)
-  expect made
-    == [box(0, 0, 2, 1), box(0, 0, 3, 1), box(0, 1, 2, 2), box(0, 1, 3, 2), box(0, 0, 3, 2)]
-  expect plan_top(Top.laid_out(:straight, each(1, 60), each(1, 60), 0)).is_finished()
+  var planned = Design {
+    ..Design.starter(),
+    block_size: 100,
+    top: Top.laid_out(:straight, 3, 2, 0),
+  }
+
+  expect plan_top(planned).sections[6..].map(section => section.outline) == [
+    box(0, 0, 200, 100),
+    box(0, 0, 300, 100),
+    box(0, 100, 200, 200),
+    box(0, 100, 300, 200),
+    box(0, 0, 300, 200),
+  ]
+
+  planned.top = Top.laid_out(:straight, each(1, 60), each(1, 60), 0)
+  expect plan_top(planned).is_finished()
 }
 
 // A slow model that works from the other end. It makes every section that can be made by sewing two

@@ -2,7 +2,6 @@
 import extra/term_ui as ui
 import extra/tui { Frame, Style }
 import ./app { App }
-import ./assembly { Assembly }
 import ./block_picture
 import ./picture { Picture }
 import ./steps { Step }
@@ -50,7 +49,10 @@ fn draw_block_step(section: Size, frame: Frame, state: App) -> Picture {
     if is_lit[index] { color } else { color.dimmed() }
   })
 
-  mark_seam(edit drawing, state.pattern.block_work, section)
+  if state.pattern.block_work.sections[section].origin is :sewn(_, _, seam) {
+    drawing.stitch(seam, highlight)
+  }
+
   block_picture.mark_insets(edit drawing, state.pattern.value)
   block_picture.add_letters(edit drawing, state.design.block)
   drawing
@@ -59,16 +61,12 @@ fn draw_block_step(section: Size, frame: Frame, state: App) -> Picture {
 fn draw_top_step(section: Size, frame: Frame, state: App) -> Picture {
   work = state.pattern.top_work
   is_lit = work.parts_of(section)
-  far_corner = work.sections[section].outline.corners[2]
-  viewpoint = Viewpoint { column: far_corner.x - 1, row: far_corner.y - 1 }
-  var drawing = top_picture.draw(state.design.value, frame, viewpoint, (column, row) => {
-    is_lit[row * state.design.top.columns + column]
-  })
-
-  mark_seam(edit drawing, work, section)
-  drawing
-}
-
-fn mark_seam(edit drawing: Picture, work: Assembly, section: Size) {
-  if work.sections[section].origin is :sewn(_, _, seam) { drawing.stitch(seam, highlight) }
+  :sewn(_, _, seam) = work.sections[section].origin else panic("a top has only straight seams")
+  top_picture.draw(
+    state.design.value,
+    frame,
+    Viewpoint.on(seam, state.design.value),
+    [seam],
+    piece => is_lit[piece],
+  )
 }

@@ -2,8 +2,8 @@
 import ./assembly { Assembly }
 import ./block { patch_name }
 import ./design { Design }
-import ./geometry { Polygon }
 import ./inches
+import ./setting { Place }
 
 pub type Stage = block | top
 
@@ -41,30 +41,45 @@ fn name(section: Size, patch_count: Size) -> Text {
   if section < patch_count { patch_name(section) } else { "[{section - patch_count + 1}]" }
 }
 
-pub fn for_top(work: Assembly) -> List<Step> {
-  var steps = List<Step>()
-  for section, made in work.sections {
-    :sewn(first, second, seam) = made.origin else continue
-    (a, b) = (work.sections[first].outline, work.sections[second].outline)
-    text = if seam.from.y == seam.to.y {
-      "Sew {rows_in(a)} to {rows_in(b)}"
-    } else {
-      "Row {a.corners[0].y + 1}: sew {columns_in(a)} to square {columns_in(b)}"
-    }
+// The top's steps come in runs, each of which does one of these.
+type Job = row(Size) | joining_rows
 
-    steps.push(Step { stage: :top, section, text })
+// A step of the top adds the piece that's at `place`, or else the whole row that ends there.
+data Addition { section: Size, job: Job, place: Place }
+
+fn additions(planned: Design, work: Assembly) -> List<Addition> {
+  pieces = setting.pieces(planned)
+  var found = List<Addition>()
+  for section, made in work.sections {
+    :sewn(_, added, seam) = made.origin else continue
+    place =
+      pieces[if work.sections[added].origin is :sewn(_, last, _) { last } else { added }].place
+    found.push(Addition { section, job: job_for(place, is_level: seam.from.y == seam.to.y), place })
   }
 
-  steps
+  found
 }
 
-fn rows_in(box: Polygon) -> Text {
-  (first, last) = (box.corners[0].y + 1, box.corners[2].y)
-  "{if first == last { "row" } else { "rows" }} {range(first, last)}"
+fn job_for(place: Place, is_level: Bool) -> Job {
+  match place {
+    _ if is_level => :joining_rows
+    :square(_, row) => :row(row)
+  }
 }
 
-fn columns_in(box: Polygon) -> Text { range(box.corners[0].x + 1, box.corners[2].x) }
+pub fn for_top(planned: Design, work: Assembly) -> List<Step> {
+  additions(planned, work)
+    .map(added => Step { stage: :top, section: added.section, text: added.text() })
+}
 
-fn range(first: Int, last: Int) -> Text {
-  if first == last { "{first}" } else { "{first}-{last}" }
+fn Addition.text(self) -> Text {
+  :square(column, row) = @place
+  match @job {
+    :row(_) => "Row {row + 1}: sew {up_to(column)} to square {column + 1}"
+    :joining_rows => "Sew {if row == 1 { "row" } else { "rows" }} {up_to(row)} to row {row + 1}"
+  }
+}
+
+fn up_to(last: Int) -> Text {
+  if last == 1 { "1" } else { "1-{last}" }
 }

@@ -25,7 +25,8 @@ test "an inset names its parts" {
 }
 
 test "a top's steps name its rows and squares" {
-  expect for_top(sewing.plan_top(Top.laid_out(:straight, 3, 2, 0))).map(step => step.text) == [
+  planned = Design { ..Design.starter(), top: Top.laid_out(:straight, 3, 2, 0) }
+  expect for_top(planned, sewing.plan_top(planned)).map(step => step.text) == [
     "Row 1: sew 1 to square 2",
     "Row 1: sew 1-2 to square 3",
     "Row 2: sew 1 to square 2",

@@ -1,10 +1,11 @@
 // The quilt top: rows of squares, each of which is a stamped block or plain fabric.
 import ./block { FabricId }
-import ./geometry { max_coordinate }
 import ./stamp { Stamp }
 
+pub const max_span = 60
+
 // The number of blocks along a side.
-pub type Span = Int where 1 <= it <= max_coordinate
+pub type Span = Int where 1 <= it <= max_span
 
 // `cells` goes row by row, and has none for a plain square.
 pub type Top {

@@ -2,8 +2,13 @@
 import extra/tui { Frame }
 import ./design { Design }
 import ./fabric { Color }
+import ./geometry { Edge }
+import ./inches { Eighths }
 import ./picture { Picture }
+import ./setting { Spacing }
 import ./stamp { Stamp }
+import ./top { Span }
+import ./widgets { highlight }
 
 // The fewest pixels along a block's side, below which a pattern can't be made out.
 const smallest_tile = 3
@@ -14,34 +19,76 @@ const oversampling = 8
 
 pub data Viewpoint { column: Size, row: Size, is_zoomed: Bool = false }
 
-// The picture's grid squares are blocks. Those that `is_lit` rejects are dimmed.
+// Looks at the square that's at the right end of a level seam, or beside an upright one.
+pub fn Viewpoint.on(seam: Edge, shown: Design) -> Viewpoint {
+  Viewpoint {
+    column: shown.spacing().square_near(max(seam.from.x, seam.to.x), shown.top.columns),
+    row: shown.spacing().square_near(min(seam.from.y, seam.to.y), shown.top.rows),
+  }
+}
+
+// Highlights the `marked` edges. `is_lit` is asked about each piece, by its position among the
+// top's pieces, and those that it rejects are dimmed.
 pub fn draw(
   shown: Design,
   frame: Frame,
   viewpoint: Viewpoint,
-  is_lit: fn(Size, Size) -> Bool,
+  marked: [Edge],
+  is_lit: fn(Size) -> Bool,
 ) -> Picture {
-  top = shown.top
   (room_across, room_down) = (frame.columns, 2 * frame.rows)
-  fitted = max(min((room_across - 1) / top.columns, (room_down - 1) / top.rows), smallest_tile)
+  fitted = fitted_side(shown, room_across, room_down)
   side = if viewpoint.is_zoomed { max(2 * fitted, smallest_zoomed_tile) } else { fitted }
-  (left, width) = window(top.columns * side + 1, room_across, viewpoint.column * side + side / 2)
-  (upper, height) = window(top.rows * side + 1, room_down, viewpoint.row * side + side / 2)
+  across = Axis.of(shown.spacing(), side, shown.top.columns, room_across, viewpoint.column)
+  down = Axis.of(shown.spacing(), side, shown.top.rows, room_down, viewpoint.row)
 
-  var drawing = Picture.new(width, height, F64(side), origin: (left, upper))
+  var drawing = Picture.new(across.size, down.size, 1.0)
   var tiles = Map<Stamp?, List<Color>>()
-  for row in upper / side..min((upper + height).ceil_div(side), top.rows) {
-    for column in left / side..min((left + width).ceil_div(side), top.columns) {
-      cell = top.at(column, row)
-      is_dimmed = not is_lit(column, row)
-      for index, color in tiles.get_or_insert_by(cell, () => tile(shown, cell, side)) {
-        (x, y) = (column * side + index % side - left, row * side + index / side - upper)
-        drawing.dye(x, y, if is_dimmed { color.dimmed() } else { color })
-      }
+  for position, piece in setting.pieces(shown) {
+    (upper, lower) = (down.pixel(piece.top), down.pixel(piece.top + piece.height))
+    (left, right) = (across.pixel(piece.left), across.pixel(piece.left + piece.width))
+    if lower <= 0 or upper >= down.size or right <= 0 or left >= across.size { continue }
+
+    is_dimmed = not is_lit(position)
+    :square(column, row) = piece.place
+    cell = shown.top.at(column, row)
+    for index, color in tiles.get_or_insert_by(cell, () => tile(shown, cell, side)) {
+      drawing.dye(
+        left + index % side,
+        upper + index / side,
+        if is_dimmed { color.dimmed() } else { color },
+      )
     }
   }
 
+  for edge in marked {
+    drawing.stitch_pixels(
+      (across.pixel(edge.from.x), down.pixel(edge.from.y)),
+      (across.pixel(edge.to.x), down.pixel(edge.to.y)),
+      highlight,
+    )
+  }
+
   drawing
+}
+
+// Returns the pixels along a block's side. One is kept for a line at the top's far edge.
+fn fitted_side(shown: Design, room_across: Size, room_down: Size) -> Size {
+  max(min((room_across - 1) / shown.top.columns, (room_down - 1) / shown.top.rows), smallest_tile)
+}
+
+// One direction of the picture, which is `size` pixels long. Each of the top's `lines` is at one of
+// the `pixels`, which may be scrolled out of view.
+type Axis { lines: List<Size>, pixels: List<Int>, size: Size }
+
+fn Axis.of(spacing: Spacing, side: Size, count: Span, room: Size, focus: Size) -> Axis {
+  drawn = Spacing { square: side }
+  (start, size) = window(drawn.extent(count) + 1, room, drawn.start(focus) + side / 2)
+  Axis { lines: spacing.lines(count), pixels: drawn.lines(count).map(line => line - start), size }
+}
+
+fn Axis.pixel(self, line: Eighths) -> Int {
+  @pixels[@lines.partition_point(earlier => earlier < line)]
 }
 
 // Returns the start and the size of the part of `whole` that's shown, with `focus` near its middle.

@@ -15,7 +15,7 @@ test "the screen turns and mirrors a block as the printed map says to" {
   }
 
   // A block is 16 pixels across, and the flag's middle is at (6, 2).
-  drawing = draw(shown, Frame.new((33, 9)), Viewpoint { column: 0, row: 0 }, (_, _) => true)
+  drawing = draw(shown, Frame.new((33, 9)), Viewpoint { column: 0, row: 0 }, [], _ => true)
   middle = stamp.move(Point { x: 6, y: 2 }, 16)
   expect drawing.mean_color(16 + middle.x - 1, middle.y - 1, 2) == shown.color(1)
 }

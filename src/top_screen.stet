@@ -2,11 +2,10 @@
 import extra/term_ui as ui
 import extra/tui { Frame }
 import ./app { App }
-import ./geometry
 import ./inches
 import ./stamp { Stamp }
 import ./top_picture { Viewpoint }
-import ./widgets { heading_style, highlight, hints }
+import ./widgets { heading_style, hints }
 
 pub type TopScreen { is_zoomed: Bool = false }
 
@@ -21,9 +20,8 @@ pub fn TopScreen.show(edit self, edit state: App) {
 fn TopScreen.draw(self, edit frame: Frame, state: App) {
   (column, row) = state.selected_square
   viewpoint = Viewpoint { column, row, is_zoomed: @is_zoomed }
-  var drawing = top_picture.draw(state.design.value, frame, viewpoint, (_, _) => true)
-  drawing.stitch_around(geometry.box(column, row, column + 1, row + 1), highlight)
-  drawing.show(edit frame)
+  cursor = state.design.value.spacing().square_at(column, row).outline().edges()
+  top_picture.draw(state.design.value, frame, viewpoint, cursor, _ => true).show(edit frame)
 }
 
 fn sidebar(state: App) {
