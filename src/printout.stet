@@ -9,21 +9,25 @@ import ./fabric
 import ./inches
 import ./pattern { Pattern }
 import ./stamp { Stamp }
-import ./steps { Stage }
+import ./steps { Summary }
 import ./yardage
 
 const diagram_size = (73, 37)
 
 pub fn text(planned: Design) -> Text {
   worked_out = Pattern.of(planned)
+  block_steps = worked_out.steps
+    .filter(step => step.stage is :block)
+    .map(step => Summary { step_count: 1, text: step.text })
+  top_steps = steps.summaries_for_top(planned, worked_out.top_work)
   sections = [
     block_section(planned, worked_out),
     top_section(planned),
     cutting_section(planned, worked_out),
     ["SEWING THE BLOCK", "Make {planned.top.blocks_to_make()}. [3] is what step 3 made."]
       + mirror_note(planned)
-      + numbered_steps(worked_out, :block),
-    ["SEWING THE TOP"] + numbered_steps(worked_out, :top),
+      + numbered(block_steps, first: 1),
+    ["SEWING THE TOP"] + numbered(top_steps, first: block_steps.size + 1),
   ]
   sections.map(lines => lines.join("\n")).join("\n\n")
 }
@@ -93,10 +97,12 @@ fn mirror_note(planned: Design) -> List<Text> {
   ["For a mirrored block, lay out the mirror image of the diagram, and follow the same steps."]
 }
 
-fn numbered_steps(worked_out: Pattern, stage: Stage) -> List<Text> {
-  var lines = List<Text>()
-  for index, step in worked_out.steps {
-    if step.stage == stage { lines.push("  {index + 1}. {step.text}") }
+fn numbered(summaries: [Summary], first: Size) -> List<Text> {
+  var lines = List<Text>(), next = first
+  for summary in summaries {
+    last = next + summary.step_count - 1
+    lines.push("  {if last == next { "{next}" } else { "{next}-{last}" }}. {summary.text}")
+    next = last + 1
   }
 
   if lines.is_empty() { ["  There's nothing to sew."] } else { lines }

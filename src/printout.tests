@@ -24,9 +24,16 @@ test "the printout has the block, the top, the cuts and the steps" {
       "  16 rectangles for A, B, C, E",
       "Make 2 blocks and 2 mirrored. [3] is what step 3 made.",
       "  1. Inset seams: set in A, B, C, D, E",
-      "  4. Sew row 1 to row 2",
+      `  2. Row 1: join 2 squares, left to right (12")`,
+      `  4. Join 2 rows, top to bottom (24")`,
     )
   )
+}
+
+test "the steps of each row share a line, and so do those that join the rows" {
+  lines = reading.after(text(Design.starter()), "SEWING THE TOP\n").lines().map(line => copy line)
+  expect lines.size == 9 and lines[0] == `  10-14. Row 1: join 6 squares, left to right (12")`
+  expect lines[8] == `  50-56. Join 8 rows, top to bottom (72")`
 }
 
 test "a fabric's name can't send codes to the terminal" {

@@ -2,7 +2,7 @@
 import ./assembly { Assembly }
 import ./block { patch_name }
 import ./design { Design }
-import ./inches
+import ./inches { Eighths }
 import ./setting { Place }
 
 pub type Stage = block | top
@@ -45,7 +45,7 @@ fn name(section: Size, patch_count: Size) -> Text {
 type Job = row(Size) | joining_rows
 
 // A step of the top adds the piece that's at `place`, or else the whole row that ends there.
-data Addition { section: Size, job: Job, place: Place }
+data Addition { section: Size, job: Job, place: Place, seam_length: Eighths }
 
 fn additions(planned: Design, work: Assembly) -> List<Addition> {
   pieces = setting.pieces(planned)
@@ -54,7 +54,8 @@ fn additions(planned: Design, work: Assembly) -> List<Addition> {
     :sewn(_, added, seam) = made.origin else continue
     place =
       pieces[if work.sections[added].origin is :sewn(_, last, _) { last } else { added }].place
-    found.push(Addition { section, job: job_for(place, is_level: seam.from.y == seam.to.y), place })
+    job = job_for(place, is_level: seam.from.y == seam.to.y)
+    found.push(Addition { section, job, place, seam_length: seam.length_squared().isqrt() })
   }
 
   found
@@ -82,4 +83,21 @@ fn Addition.text(self) -> Text {
 
 fn up_to(last: Int) -> Text {
   if last == 1 { "1" } else { "1-{last}" }
+}
+
+// Steps that share a line of the printout.
+pub data Summary { step_count: Size, text: Text }
+
+pub fn summaries_for_top(planned: Design, work: Assembly) -> List<Summary> {
+  additions(planned, work).chunks_by(added => added.job).map(run => Summary {
+    step_count: run.size,
+    text: "{run[0].job.text(parts: run.size + 1)} ({inches.text(run[0].seam_length)})",
+  })
+}
+
+fn Job.text(self, parts: Size) -> Text {
+  match self {
+    :row(row) => "Row {row + 1}: join {parts} squares, left to right"
+    :joining_rows => "Join {parts} rows, top to bottom"
+  }
 }

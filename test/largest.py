@@ -58,7 +58,7 @@ def printout(name, outlines, block_eighths=36 * 8):
 # The most patches that a block can have take one seam fewer than that.
 text = printout("most.json", fill(0, GRID))
 assert "Straight seams all the way" in text
-assert f" {2 * GRID * GRID - 1 + SPAN * SPAN - 1}. Sew rows 1-59 to row 60" in text
+assert f'-{2 * GRID * GRID - 1 + SPAN * SPAN - 1}. Join 60 rows, top to bottom (2160")' in text
 
 # Half an inch smaller, none of those is true.
 text = printout("rounded.json", fill(0, GRID), block_eighths=35 * 8 + 4)
