@@ -36,7 +36,14 @@ pub fn Design.color(self, id: FabricId) -> Color { @fabrics[id].color }
 
 pub fn Design.scale(self) -> Scale { Scale { block_size: @block_size, grid: @block.grid } }
 
-pub fn Design.spacing(self) -> Spacing { Spacing { square: @block_size } }
+pub fn Design.spacing(self) -> Spacing {
+  Spacing {
+    square: @block_size,
+    sashing: @finishing.sashing.width_in_use(),
+    inner_border: @finishing.inner_border.width_in_use(),
+    outer_border: @finishing.outer_border.width_in_use(),
+  }
+}
 
 pub fn Design.width(self) -> Eighths { @spacing().extent(@top.columns) }
 
@@ -44,11 +51,11 @@ pub fn Design.length(self) -> Eighths { @spacing().extent(@top.rows) }
 
 pub fn Design.finished_size(self) -> Text { inches.dimensions(@width(), @length()) }
 
-// Returns the fewest columns and rows that cover the bed.
+// Returns the fewest columns and rows that cover the bed, with their sashing and borders.
 pub fn Design.blocks_for(self, bed: Bed) -> (Span, Span) {
   (
-    (bed.width * inches.per_inch).ceil_div(@block_size),
-    (bed.length * inches.per_inch).ceil_div(@block_size),
+    @spacing().squares_for(bed.width * inches.per_inch),
+    @spacing().squares_for(bed.length * inches.per_inch),
   )
 }
 

@@ -17,6 +17,10 @@ pub type Width = Int where 4 <= it <= 12 * 8 and it % 2 == 0
 pub data Band { is_on: Bool = false, fabric: FabricId = 1, width: Width = 2 * 8 }
 pub data Accent { is_on: Bool = false, fabric: FabricId = 1 }
 
+pub fn Band.width_in_use(self) -> Size {
+  if @is_on { @width } else { 0 }
+}
+
 pub data Finishing {
   sashing: Band = Band {},
   cornerstones: Accent = Accent {},

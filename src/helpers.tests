@@ -2,7 +2,9 @@
 import extra/term_ui as ui
 import extra/tui { Frame }
 import ./design { Design }
+import ./finishing { Accent, Band }
 import ./samples { Sample }
+import ./top { Span }
 import ./view { View }
 
 pub const up = "\x1b[A"
@@ -17,6 +19,26 @@ pub const open_finishing = "\t\t"
 pub const open_cutting = "\t\t\t"
 pub const open_sewing = "\t\t\t\t"
 pub const open_fabrics = back_tab
+
+// A new design with 2" Teal sashing and Chambray cornerstones.
+pub fn sashed(columns: Span, rows: Span) -> Design {
+  var planned = unfinished(columns, rows)
+  planned.finishing.sashing = Band { is_on: true, fabric: 4 }
+  planned.finishing.cornerstones = Accent { is_on: true, fabric: 5 }
+  planned
+}
+
+// The same, with a 1½" Sage inner border and a 5½" Plum outer border.
+pub fn bordered(columns: Span, rows: Span) -> Design {
+  var planned = sashed(columns, rows)
+  planned.finishing.inner_border = Band { is_on: true, fabric: 6, width: 12 }
+  planned.finishing.outer_border = Band { is_on: true, fabric: 7, width: 44 }
+  planned
+}
+
+pub fn unfinished(columns: Span, rows: Span) -> Design {
+  Design { ..Design.starter(), top: Design.starter().top.resized(columns, rows) }
+}
 
 pub type Desk { pub view: View, pub session: ui.Session }
 

@@ -27,19 +27,22 @@ pub spec fn makes_the_top(work: Assembly, planned: Design) -> Bool {
     and work.sections.last()?.outline == geometry.box(0, 0, planned.width(), planned.length())
 }
 
-// The pieces are sewn into rows, and then the rows are joined.
+// The pieces are sewn into rows, the rows are joined, and then the borders go on.
 pub fn plan_top(planned: Design) -> Assembly {
   claim makes_the_top(result, planned)
 
   pieces = setting.pieces(planned)
   var work = Assembly.of(pieces.map(piece => piece.outline()))
-  var rows = List<Size>()
-  in_order: List<Size> = List.filled_by(pieces.size, index => index)
-  for row in in_order.chunks_by(index => pieces[index].top) {
+  var in_rows = List<Size>(), borders = List<Size>(), rows = List<Size>()
+  for index, piece in pieces {
+    if piece.place is :border(_, _) { borders.push(index) } else { in_rows.push(index) }
+  }
+
+  for row in in_rows.chunks_by(index => pieces[index].top) {
     rows.push(sew_in_line(edit work, row))
   }
 
-  _ = sew_in_line(edit work, rows)
+  _ = sew_in_line(edit work, rows + borders)
   if not work.is_finished() { panic("a piece was left out") }
   if work.sections.last()?.outline != geometry.box(0, 0, planned.width(), planned.length()) {
     panic("the pieces don't make a top of its size")

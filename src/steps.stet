@@ -2,8 +2,9 @@
 import ./assembly { Assembly }
 import ./block { patch_name }
 import ./design { Design }
+import ./finishing { Part }
 import ./inches { Eighths }
-import ./setting { Place }
+import ./setting { Place, Side }
 
 pub type Stage = block | top
 
@@ -42,7 +43,7 @@ fn name(section: Size, patch_count: Size) -> Text {
 }
 
 // The top's steps come in runs, each of which does one of these.
-type Job = row(Size) | joining_rows
+type Job = row(Size) | sashing_row(Size) | joining_rows | border(Part, Side)
 
 // A step of the top adds the piece that's at `place`, or else the whole row that ends there.
 data Addition { section: Size, job: Job, place: Place, seam_length: Eighths }
@@ -63,22 +64,45 @@ fn additions(planned: Design, work: Assembly) -> List<Addition> {
 
 fn job_for(place: Place, is_level: Bool) -> Job {
   match place {
+    :border(part, side) => :border(part, side)
     _ if is_level => :joining_rows
-    :square(_, row) => :row(row)
+    :square(_, row) | :upright_sashing(_, row) => :row(row)
+    :level_sashing(_, row) | :cornerstone(_, row) => :sashing_row(row)
   }
 }
 
 pub fn for_top(planned: Design, work: Assembly) -> List<Step> {
+  has_sashing = planned.finishing.sashing.is_on
   additions(planned, work)
-    .map(added => Step { stage: :top, section: added.section, text: added.text() })
+    .map(added => Step { stage: :top, section: added.section, text: added.text(has_sashing) })
 }
 
-fn Addition.text(self) -> Text {
-  :square(column, row) = @place
-  match @job {
-    :row(_) => "Row {row + 1}: sew {up_to(column)} to square {column + 1}"
-    :joining_rows => "Sew {if row == 1 { "row" } else { "rows" }} {up_to(row)} to row {row + 1}"
+fn Addition.text(self, has_sashing: Bool) -> Text {
+  is_whole_row = @job is :joining_rows
+  match @place {
+    :square(column, row) if has_sashing => if is_whole_row {
+      "Sew row {row + 1} to sashing row {row}"
+    } else {
+      "Row {row + 1}: sew square {column + 1} to the sashing"
+    }
+    :square(column, row) => if is_whole_row {
+      "Sew {if row == 1 { "row" } else { "rows" }} {up_to(row)} to row {row + 1}"
+    } else {
+      "Row {row + 1}: sew {up_to(column)} to square {column + 1}"
+    }
+    :upright_sashing(column, row) => "Row {row + 1}: sew sashing to square {column + 1}"
+    :level_sashing(column, row) => if is_whole_row {
+      "Sew sashing row {row + 1} to row {row + 1}"
+    } else {
+      "Sashing row {row + 1}: sew strip {column + 1} to the cornerstone"
+    }
+    :cornerstone(column, row) => "Sashing row {row + 1}: sew a cornerstone to strip {column + 1}"
+    :border(part, side) => border_text(part, side)
   }
+}
+
+fn border_text(part: Part, side: Side) -> Text {
+  "Sew on the {side.name} {part.title.lower_ascii()}"
 }
 
 fn up_to(last: Int) -> Text {
@@ -89,15 +113,29 @@ fn up_to(last: Int) -> Text {
 pub data Summary { step_count: Size, text: Text }
 
 pub fn summaries_for_top(planned: Design, work: Assembly) -> List<Summary> {
-  additions(planned, work).chunks_by(added => added.job).map(run => Summary {
-    step_count: run.size,
-    text: "{run[0].job.text(parts: run.size + 1)} ({inches.text(run[0].seam_length)})",
+  additions(planned, work).chunks_by(added => added.job).map(run => {
+    task = run[0].job.text(run.size + 1, has_sashing: planned.finishing.sashing.is_on)
+    Summary { step_count: run.size, text: "{task} ({inches.text(run[0].seam_length)})" }
   })
 }
 
-fn Job.text(self, parts: Size) -> Text {
+fn Job.text(self, count: Size, has_sashing: Bool) -> Text {
   match self {
-    :row(row) => "Row {row + 1}: join {parts} squares, left to right"
-    :joining_rows => "Join {parts} rows, top to bottom"
+    :row(row) => {
+      parts = in_line(count, "square", "sashing strip", has_sashing)
+      "Row {row + 1}: join {parts}, left to right"
+    }
+    :sashing_row(row) => {
+      parts = in_line(count, "sashing strip", "cornerstone", has_sashing)
+      "Sashing row {row + 1}: join {parts}, left to right"
+    }
+    :joining_rows => "Join {in_line(count, "row", "sashing row", has_sashing)}, top to bottom"
+    :border(part, side) => border_text(part, side)
   }
+}
+
+// Names this many parts. With sashing, every second one is a spacer.
+fn in_line(count: Size, part: Str, spacer: Str, has_sashing: Bool) -> Text {
+  if not has_sashing { return count.with_noun(part) }
+  "{count.ceil_div(2).with_noun(part)} and {(count / 2).with_noun(spacer)}"
 }

@@ -50,21 +50,23 @@ pub fn draw(
     if lower <= 0 or upper >= down.size or right <= 0 or left >= across.size { continue }
 
     is_dimmed = not is_lit(position)
-    :square(column, row) = piece.place
-    cell = shown.top.at(column, row)
-    for index, color in tiles.get_or_insert_by(cell, () => tile(shown, cell, side)) {
-      drawing.dye(
-        left + index % side,
-        upper + index / side,
-        if is_dimmed { color.dimmed() } else { color },
-      )
+    if piece.place is :square(column, row) {
+      cell = shown.top.at(column, row)
+      for index, color in tiles.get_or_insert_by(cell, () => tile(shown, cell, side)) {
+        drawing.dye(left + index % side, upper + index / side, shaded(color, is_dimmed))
+      }
+    } else {
+      color = shaded(shown.color(piece.fabric(shown.finishing)), is_dimmed)
+      for y in upper..lower {
+        for x in left..right { drawing.dye(x, y, color) }
+      }
     }
   }
 
   for edge in marked {
     drawing.stitch_pixels(
-      (across.pixel(edge.from.x), down.pixel(edge.from.y)),
-      (across.pixel(edge.to.x), down.pixel(edge.to.y)),
+      (across.for_thread(edge.from.x), down.for_thread(edge.from.y)),
+      (across.for_thread(edge.to.x), down.for_thread(edge.to.y)),
       highlight,
     )
   }
@@ -72,9 +74,38 @@ pub fn draw(
   drawing
 }
 
+fn shaded(color: Color, is_dimmed: Bool) -> Color {
+  if is_dimmed { color.dimmed() } else { color }
+}
+
 // Returns the pixels along a block's side. One is kept for a line at the top's far edge.
 fn fitted_side(shown: Design, room_across: Size, room_down: Size) -> Size {
-  max(min((room_across - 1) / shown.top.columns, (room_down - 1) / shown.top.rows), smallest_tile)
+  var side = smallest_tile
+  loop {
+    larger = in_pixels(shown.spacing(), side + 1)
+    if larger.extent(shown.top.columns) >= room_across
+        or larger.extent(shown.top.rows) >= room_down {
+      return side
+    }
+
+    side += 1
+  }
+}
+
+// However narrow a part is, it gets a pixel. Where two borders meet, the outer one needs another
+// for the thread of their seam.
+fn in_pixels(spacing: Spacing, side: Size) -> Spacing {
+  for_outer = if spacing.inner_border > 0 { 2 } else { 1 }
+  Spacing {
+    square: side,
+    sashing: scaled(spacing.sashing, side, spacing.square),
+    inner_border: scaled(spacing.inner_border, side, spacing.square),
+    outer_border: scaled(spacing.outer_border, side, spacing.square, least: for_outer),
+  }
+}
+
+fn scaled(width: Eighths, side: Size, block_size: Eighths, least: Size = 1) -> Size {
+  if width == 0 { 0 } else { max((width * side + block_size / 2) / block_size, least) }
 }
 
 // One direction of the picture, which is `size` pixels long. Each of the top's `lines` is at one of
@@ -82,13 +113,20 @@ fn fitted_side(shown: Design, room_across: Size, room_down: Size) -> Size {
 type Axis { lines: List<Size>, pixels: List<Int>, size: Size }
 
 fn Axis.of(spacing: Spacing, side: Size, count: Span, room: Size, focus: Size) -> Axis {
-  drawn = Spacing { square: side }
+  drawn = in_pixels(spacing, side)
   (start, size) = window(drawn.extent(count) + 1, room, drawn.start(focus) + side / 2)
   Axis { lines: spacing.lines(count), pixels: drawn.lines(count).map(line => line - start), size }
 }
 
 fn Axis.pixel(self, line: Eighths) -> Int {
   @pixels[@lines.partition_point(earlier => earlier < line)]
+}
+
+// Thread goes just after its line, or just before it if it would hide a piece that's one pixel
+// wide.
+fn Axis.for_thread(self, line: Eighths) -> Int {
+  after = @pixel(line)
+  if @pixels.has(after + 1) { after - 1 } else { after }
 }
 
 // Returns the start and the size of the part of `whole` that's shown, with `focus` near its middle.

@@ -1,4 +1,4 @@
-import ./helpers { desk_with, down, right }
+import ./helpers { bordered, desk_for, desk_with, down, right }
 
 test "a square is turned and mirrored, and that stamp can be used again" {
   var desk = desk_with(:birds)
@@ -18,6 +18,21 @@ test "l goes through the layouts, and b through the beds" {
   expect desk.press("b").contains(`96" × 96", queen size`)
   expect desk.press("b").contains(`108" × 96", king size`)
   expect desk.press("b").contains(`36" × 48", crib size`)
+}
+
+test "b counts the sashing and the borders" {
+  var desk = desk_for(bordered(6, 8))
+  expect desk.press("\t").contains(`96" × 124", queen size`)
+  expect desk.press("b").contains(`40" × 54", crib size`)
+  queen = desk.press("bbbb")
+  expect queen.contains(`96" × 96", queen size`) and queen.contains("6 × 6 blocks")
+}
+
+test "a top keeps one block, even if its borders alone would cover the bed" {
+  var wide = bordered(6, 8)
+  (wide.finishing.inner_border.width, wide.finishing.outer_border.width) = (12 * 8, 12 * 8)
+  var desk = desk_for(wide)
+  expect desk.press("\tb").contains("1 × 1 blocks")
 }
 
 test "the cursor stays on the top as that shrinks" {
