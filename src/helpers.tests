@@ -2,7 +2,9 @@
 import extra/term_ui as ui
 import extra/tui { Frame }
 import ./design { Design }
+import ./fabric { Color }
 import ./finishing { Accent, Band }
+import ./picture
 import ./samples { Sample }
 import ./top { Span }
 import ./view { View }
@@ -58,4 +60,28 @@ pub fn Desk.render(edit self) -> Frame {
 pub fn Desk.press(edit self, keys: Str) -> Text {
   @session.send_keys(keys, uses_alt: false)
   @render().text()
+}
+
+// Counts the pixels of one color. At 80 columns, a screen's picture has the first 43.
+pub fn pixels_of(color: Color, frame: Frame, columns: Size = 43) -> Int {
+  wanted = picture.on_terminal(color)
+  var count = 0
+  for row in frame.runs() {
+    var column = 0
+    for run in row {
+      for glyph in run.text.chars {
+        inked = match glyph {
+          '█' => 2
+          '▀' | '▄' => 1
+          else => 0
+        }
+
+        if column < columns and run.style.color == wanted { count += inked }
+        if column < columns and run.style.background == wanted { count += 2 - inked }
+        column += 1
+      }
+    }
+  }
+
+  count
 }

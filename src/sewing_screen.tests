@@ -1,4 +1,4 @@
-import ./helpers { desk_with, down, left, open_sewing }
+import ./helpers { bordered, desk_for, desk_with, down, left, open_sewing, pixels_of }
 
 const end_key = "\x1b[F"
 
@@ -26,4 +26,21 @@ test "a top of one plain block has nothing to sew" {
   var desk = desk_with(:blank)
   _ = desk.press(open_sewing + end_key + "\t\t\t" + "<".repeat(5) + "-".repeat(7))
   expect desk.press("\t\t\t").contains("There's nothing to sew.")
+}
+
+test "each step of the top lights what it joins, and marks its seam" {
+  planned = bordered(2, 2)
+  var desk = desk_for(planned), lit = List<Text>()
+  _ = desk.press(open_sewing + down.repeat(8))
+  for _ in 0..16 {
+    _ = desk.press(down)
+    frame = desk.render()
+    expect pixels_of(highlight, frame) > 0
+
+    // Indigo is in the blocks, Teal in the sashing and Chambray in the cornerstone.
+    shown = [1, 4, 5, 6, 7].filter(id => pixels_of(planned.color(id), frame) > 0)
+    lit.push(shown.map(id => planned.fabrics[id].name[..1]).join(""))
+  }
+
+  expect lit.join(" ") == "IT IT TC TC IT IT ITC ITC ITCS ITCS ITCS ITCS ITCSP ITCSP ITCSP ITCSP"
 }

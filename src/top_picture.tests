@@ -1,5 +1,8 @@
 import ./block { Block, Patch }
+import ./finishing
 import ./geometry { Point, box }
+import ./helpers { bordered, desk_for, open_finishing, pixels_of }
+import ./sewing
 import ./top { Top }
 
 test "the screen turns and mirrors a block as the printed map says to" {
@@ -18,4 +21,52 @@ test "the screen turns and mirrors a block as the printed map says to" {
   drawing = draw(shown, Frame.new((33, 9)), Viewpoint { column: 0, row: 0 }, [], _ => true)
   middle = stamp.move(Point { x: 6, y: 2 }, 16)
   expect drawing.mean_color(16 + middle.x - 1, middle.y - 1, 2) == shown.color(1)
+}
+
+// Blocks of 36" with parts of ½" would have less than a pixel for those, to scale.
+fn narrowest(columns: Span, rows: Span) -> Design {
+  var shown = Design { ..bordered(columns, rows), block_size: 36 * 8 }
+  shown.finishing.sashing.width = 4
+  shown.finishing.inner_border.width = 4
+  shown.finishing.outer_border.width = 4
+  shown
+}
+
+test "every screen's picture of the top shows the narrowest parts in their fabrics" {
+  shown = narrowest(each(2, 6, 60), each(2, 8))
+  var desk = desk_for(shown)
+  _ = desk.press(each("\t", "\tz", open_finishing, helpers.open_sewing + "\x1b[F"))
+  frame = desk.render()
+  for id in 4..8 { expect pixels_of(shown.color(id), frame) > 0 }
+}
+
+test "no seam or cursor hides a piece, however narrow" {
+  var shown = narrowest(2, 2)
+  shown.top = shown.top.with_layout(:empty)
+  shown.finishing.toggle(each(finishing.Part.all))
+  laid = setting.pieces(shown)
+  var marks =
+    laid.filter(piece => piece.place is :square(_, _)).map(piece => piece.outline().edges())
+  for section in sewing.plan_top(shown).sections {
+    if section.origin is :sewn(_, _, seam) { marks.push([seam]) }
+  }
+
+  for marked in marks {
+    for position, piece in laid {
+      if piece.place is :square(_, _) { continue }
+      var frame = Frame.new((20, 10))
+      draw(shown, frame, Viewpoint { column: 0, row: 0 }, marked, lit => lit == position)
+        .show(edit frame)
+      expect pixels_of(shown.color(piece.fabric(shown.finishing)), frame) > 0
+    }
+  }
+}
+
+test "where there's room, the parts are drawn to scale" {
+  // The top is 40" square, and an inch is two pixels.
+  shown = bordered(2, 2)
+  var frame = Frame.new((81, 41))
+  draw(shown, frame, Viewpoint { column: 0, row: 0 }, [], _ => true).show(edit frame)
+  expect [4, 5, 6, 7].map(id => pixels_of(shown.color(id), frame, columns: 81))
+    == [4 * 24 * 4, 4 * 4, 58 * 58 - 52 * 52, 80 * 80 - 58 * 58]
 }
