@@ -25,6 +25,12 @@ pub spec fn Scale.measures(self, eighths: Int, squared: Int) -> Bool {
   eighths >= 0 and (eighths * @grid) * (eighths * @grid) == squared * @block_size * @block_size
 }
 
+// Returns the square of a length as the grid measures it, if that's a whole number.
+pub fn Scale.on_grid(self, length: Eighths) -> Int? {
+  (scaled, unit) = ((length * @grid) * (length * @grid), @block_size * @block_size)
+  if scaled % unit == 0 { scaled / unit } else { none }
+}
+
 spec fn Scale.mark_below(self, squared: Size) -> Int {
   (squared * @block_size * @block_size).isqrt() / @grid
 }

@@ -41,6 +41,7 @@ pub fn Blank.pieces_each(self) -> Int {
 pub spec fn Blank.has_room_for(self, finished: Shape, scale: Scale) -> Bool {
   match finished {
     :rectangle(a, b) => @method is :whole and @has_room_for_box(a, b, 1, scale)
+    :off_grid(a, b) => @method is :whole and @long >= max(a, b) + 4 and @short >= min(a, b) + 4
 
     // The sides go clockwise from the longest, so the leg that follows it tells the two hands
     // apart.
@@ -62,6 +63,7 @@ pub spec fn Blank.cuts_true(self, finished: Shape, scale: Scale) -> Bool {
   match finished {
     :rectangle(a, b) => (scale.measures(@long - 4, a) and scale.measures(@short - 4, b))
       or (scale.measures(@short - 4, a) and scale.measures(@long - 4, b))
+    :off_grid(a, b) => @long == max(a, b) + 4 and @short == min(a, b) + 4
     :triangle(a, b, _) => match @method {
       :halved => scale.measures(@long - 7, b)
       :quartered => scale.measures(@long - 10, a)
@@ -94,6 +96,7 @@ pub spec fn fits_in_a_block(finished: Shape, grid: Int) -> Bool {
   match finished {
     :rectangle(a, b) => a * b <= area * area
     :triangle(a, b, c) => heron(a, b, c) <= 4 * area * area
+    :off_grid(_, _) => false
   }
 }
 
@@ -123,6 +126,8 @@ pub fn Blank.for_shape(finished: Shape, scale: Scale) -> Blank {
         if is_true { none } else { sides },
       )
     }
+    :off_grid(long, short) =>
+      lying_down(long + 2 * allowance.seam, short + 2 * allowance.seam, :whole, none)
     :triangle(a, b, c) if a == b + c => for_right_triangle(a, b, c, scale)
 
     // An isosceles triangle stands on its odd side, and any other on its longest.

@@ -4,13 +4,14 @@ import ./blank { Blank, TrueSize }
 import ./block { FabricId, fabric_count, patch_name }
 import ./design { Design }
 import ./inches
+import ./setting
 import ./shape { Shape }
 import ./tally { Kind }
 import ./yardage { Strips }
 
 pub data Cut {
   shape: Shape,
-  // The letters of the patches that these pieces are for. A′ is the mirror image of A.
+  // The parts, and the letters of the patches, that these pieces are for. A′ is A's mirror image.
   purposes: List<Text>,
   pieces: Int,
   blank: Blank,
@@ -24,7 +25,9 @@ pub data FabricCuts { fabric: FabricId, cuts: List<Cut>, to_buy: Int }
 // What the quilter relies on when she takes the list to the shop and the cutting table.
 pub spec fn is_list_for(list: [FabricCuts], planned: Design) -> Bool {
   every kind: Kind {
-    listed(list, kind) == tally.needed(planned, planned.block.patches, kind)
+    listed(list, kind)
+      == tally.needed(planned, planned.block.patches, kind)
+        + tally.for_finishing(planned, setting.pieces(planned), kind)
   }
     and every entry in list {
       entry.is_enough(planned.scale()) and entry.has_each_shape_once()
@@ -53,8 +56,9 @@ spec fn FabricCuts.is_enough(self, scale: Scale) -> Bool {
     and (@to_buy - 1) * 36 * 100 < in_strips * 105 <= @to_buy * 36 * 100
 }
 
-// The strips hold the blanks within 40", and the blanks make the pieces, with room for their seams.
-// Any that have more room than usual are marked as rounded up.
+// The strips hold the blanks, and are joined only for sashing or a border that's longer than 40".
+// The blanks make the pieces, with room for their seams. Any that have more room than usual are
+// marked as rounded up.
 spec fn Cut.is_enough(self, scale: Scale) -> Bool {
   from_each = match @blank.method {
     :whole | :template(_, _, _) => 1
@@ -62,10 +66,13 @@ spec fn Cut.is_enough(self, scale: Scale) -> Bool {
     :quartered => 4
   }
 
-  along = if @strips.width == @blank.long { @blank.short } else { @blank.long }
-  (@strips.width == @blank.long or @strips.width == @blank.short)
-    and @strips.blanks_each * along <= 40 * 8
-    and (@strips.count - 1) * @strips.blanks_each < @blanks <= @strips.count * @strips.blanks_each
+  strips_hold_them = if @shape is :off_grid(_, _) and @blank.long > 40 * 8 {
+    @strips.hold_once_joined(@blanks, @blank.long, @blank.short)
+  } else {
+    @strips.hold_whole(@blanks, @blank.long, @blank.short)
+  }
+
+  strips_hold_them
     and (@blanks - 1) * from_each < @pieces <= @blanks * from_each
     and @blank.has_room_for(@shape, scale)
     and (@blank.rounded_from is none) == @blank.cuts_true(@shape, scale)
@@ -129,7 +136,14 @@ fn Cut.of(finished: Shape, pieces: Size, purposes: [Text], scale: Scale) -> Cut 
 
   blank = Blank.for_shape(finished, scale)
   blanks = pieces.ceil_div(blank.pieces_each())
-  strips = yardage.strips_for(blanks, blank.long, blank.short)
+
+  // A patch is never pieced, so a long one lies along the bolt.
+  strips = if finished is :off_grid(_, _) and blank.long > yardage.usable_width {
+    yardage.joined_strips_for(blanks, blank.long, blank.short)
+  } else {
+    yardage.strips_for(blanks, blank.long, blank.short)
+  }
+
   Cut { shape: finished, purposes, pieces, blank, blanks, strips }
 }
 
@@ -155,6 +169,12 @@ fn purposes_by_kind(planned: Design) -> Map<Kind, List<Text>> {
     purposes.get_or_insert(tally.plain_square(planned), []).push("the plain squares")
   }
 
+  for piece in setting.pieces(planned) {
+    part = piece.place.part() else continue
+    purposes.get_or_insert(Kind.of_piece(piece, planned), [])
+      .push_unique("the {part.title.lower_ascii()}")
+  }
+
   purposes
 }
 
@@ -171,7 +191,7 @@ pub fn needs_trimming(list: [FabricCuts]) -> Bool {
 
 pub fn Cut.heading(self) -> Text {
   (one, several) = match @blank.method {
-    :whole => if @shape is :rectangle(long, short) and long == short {
+    :whole => if @shape is :rectangle(long, short) | :off_grid(long, short) and long == short {
       ("square", "squares")
     } else {
       ("rectangle", "rectangles")
@@ -191,6 +211,10 @@ pub fn Cut.directions(self) -> List<Text> {
   size = inches.dimensions(@blank.long, @blank.short)
   first = "Cut {@blanks} at {size}, from {strips}."
   var lines: List<Text> = match @blank.method {
+    :whole if @strips.blanks_each is none => [
+      first,
+      `Join the strips end to end first, with ¼" seams.`,
+    ]
     :whole => [first]
     :halved => [first, "Cut each in half diagonally."]
     :quartered => [first, "Cut each on both diagonals."]

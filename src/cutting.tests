@@ -1,9 +1,11 @@
 import ./random_blocks { Moves, drafted_by }
 import ./block { Block, Patch }
 import ./design { BlockSize }
+import ./finishing { Band, Width }
 import ./geometry { polygon }
+import ./helpers { bordered, sashed, unfinished }
 import ./samples { Sample }
-import ./top { Layout, Top }
+import ./top { Layout, Span, Top }
 
 fn design_of(sample: Sample, layout: Layout) -> Design {
   Design { ..Design.starter(), block: sample.drafted(), top: Top.laid_out(layout, 3, 2, 0) }
@@ -96,4 +98,103 @@ test "the list has every piece, and the fabric has room for them" (
       }
     }
   }
+}
+
+const join_note = `Join the strips end to end first, with ¼" seams.`
+
+test "sashing and cornerstones are listed under their fabrics, and the rest is as it was" {
+  planned = sashed(6, 8)
+  expect lines(planned, 4)
+    == ["82 rectangles for the sashing", `Cut 82 at 12½" × 2½", from 28 strips 2½" wide.`, "2⅛ yd"]
+  expect lines(planned, 5)
+    == ["35 squares for the cornerstones", `Cut 35 at 2½" × 2½", from 3 strips 2½" wide.`, "¼ yd"]
+  expect list_for(planned)[..4] == list_for(Design.starter())
+}
+
+test "without cornerstones, the sashing between rows is cut from joined strips" {
+  var planned = sashed(6, 8)
+  planned.finishing.toggle(:cornerstones)
+  expect lines(planned, 4) == [
+    "7 rectangles for the sashing",
+    `Cut 7 at 82½" × 2½", from 15 strips 2½" wide.`,
+    join_note,
+    "40 rectangles for the sashing",
+    `Cut 40 at 12½" × 2½", from 14 strips 2½" wide.`,
+    "2⅛ yd",
+  ]
+  expect lines(planned, 5) == []
+}
+
+test "each pair of borders has its own joined strips" {
+  expect lines(bordered(6, 6), 6) == [
+    "2 rectangles for the inner border",
+    `Cut 2 at 85½" × 2", from 5 strips 2" wide.`,
+    join_note,
+    "2 rectangles for the inner border",
+    `Cut 2 at 82½" × 2", from 5 strips 2" wide.`,
+    join_note,
+    "⅝ yd",
+  ]
+  expect lines(bordered(6, 6), 7) == [
+    "2 rectangles for the outer border",
+    `Cut 2 at 96½" × 6", from 5 strips 6" wide.`,
+    join_note,
+    "2 rectangles for the outer border",
+    `Cut 2 at 85½" × 6", from 5 strips 6" wide.`,
+    join_note,
+    "1¾ yd",
+  ]
+}
+
+fn outer_border_alone(span: Span, width: Width) -> List<Text> {
+  var planned = unfinished(span, span)
+  planned.finishing.outer_border = Band { is_on: true, fabric: 7, width }
+  lines(planned, 7)
+}
+
+test "strips are joined only past 40\", and each join takes ½\"" {
+  just_fits = outer_border_alone(3, 14)
+  expect just_fits[1] == `Cut 2 at 40" × 2¼", from 2 strips 2¼" wide.`
+    and not just_fits.has(join_note)
+  expect outer_border_alone(3, 16)[1..3]
+    == [`Cut 2 at 40½" × 2½", from 3 strips 2½" wide.`, join_note]
+  expect outer_border_alone(6, 30)[1..3]
+    == [`Cut 2 at 80" × 4¼", from 5 strips 4¼" wide.`, join_note]
+}
+
+test "cornerstones share an entry with a patch of their fabric and finished size" {
+  var cabin = Design { ..sashed(6, 8), block: Sample.log_cabin.drafted() }
+  cabin.finishing.sashing = Band { is_on: true, fabric: 7, width: 4 * 8 }
+  cabin.finishing.cornerstones.fabric = 2
+  expect lines(cabin, 2) == [
+    "83 squares for G, the cornerstones",
+    `Cut 83 at 4½" × 4½", from 11 strips 4½" wide.`,
+    "1½ yd",
+  ]
+
+  // This patch is rounded up to the same 4½", but has to be trimmed.
+  cabin.block_size = 12 * 8 - 1
+  expect lines(cabin, 2).filter(line => line.contains(" for "))
+    == ["48 squares for G", "35 squares for the cornerstones"]
+}
+
+test "long sashing shares an entry with a border of its size" {
+  var planned = unfinished(6, 6)
+  planned.finishing.sashing = Band { is_on: true, fabric: 4 }
+  planned.finishing.inner_border = planned.finishing.sashing
+  expect lines(planned, 4).has("7 rectangles for the sashing, the inner border")
+}
+
+test "one column has no cornerstones, and one block has no sashing" {
+  expect lines(sashed(1, 3), 4)[..2]
+    == ["2 rectangles for the sashing", `Cut 2 at 12½" × 2½", from 1 strip 2½" wide.`]
+  expect lines(sashed(1, 3), 5) == []
+  expect list_for(sashed(1, 1)) == list_for(unfinished(1, 1))
+}
+
+test "a patch that's longer than 40\" is still cut in one piece" {
+  diagonal = Shape.of(polygon([(1, 0), (12, 11), (11, 12), (0, 1)]))
+  cut = Cut.of(diagonal, 2, ["A"], Scale { block_size: 36 * 8, grid: 12 })
+  expect cut.directions()[0] == `Cut 2 at 47¼" × 4¾", from 1 strip 47¼" wide.`
+  expect not cut.directions().has(join_note)
 }

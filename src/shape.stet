@@ -4,7 +4,11 @@ import ./geometry { Polygon }
 
 // The numbers are the squared lengths of the sides, on the block's grid. A triangle's go clockwise,
 // which is what tells it from its mirror image.
-pub type Shape = rectangle(long: Int, short: Int) | triangle(Int, Int, Int)
+pub type Shape =
+  | rectangle(long: Int, short: Int)
+  | triangle(Int, Int, Int)
+  // A rectangle of a size that no patch on the grid has. Its sides are in eighths of an inch.
+  | off_grid(long: Int, short: Int)
 
 pub fn Shape.of(outline: Polygon) -> Shape {
   (a, b) = (outline.edge(0).length_squared(), outline.edge(1).length_squared())
@@ -26,7 +30,7 @@ pub fn triangle(a: Int, b: Int, c: Int) -> Shape {
 
 pub fn Shape.mirrored(self) -> Shape {
   match self {
-    :rectangle(_, _) => self
+    :rectangle(_, _) | :off_grid(_, _) => self
     :triangle(a, b, c) => triangle(c, b, a)
   }
 }

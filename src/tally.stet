@@ -1,7 +1,11 @@
 // Counts the pieces of a whole top, by fabric and shape.
+import ./allowance { Scale }
 import ./block { FabricId, Patch }
 import ./design { Design }
+import ./inches { Eighths }
+import ./setting { Piece }
 import ./shape { Shape }
+import ./yardage
 
 // Pieces of one kind can take each other's place.
 pub data Kind { fabric: FabricId, shape: Shape }
@@ -17,9 +21,29 @@ pub fn plain_square(planned: Design) -> Kind {
   Kind { fabric: planned.top.plain_fabric, shape: shape.rectangle(side, side) }
 }
 
+// For sashing, a cornerstone or a border.
+pub fn Kind.of_piece(piece: Piece, planned: Design) -> Kind {
+  (long, short) = (max(piece.width, piece.height), min(piece.width, piece.height))
+  Kind { fabric: piece.fabric(planned.finishing), shape: measured(long, short, planned.scale()) }
+}
+
+// A rectangle has the shape that a patch of its size would, so that they're counted together. No
+// patch that's whole eighths of an inch both ways is cut longer than a bolt is wide.
+fn measured(long: Eighths, short: Eighths, scale: Scale) -> Shape {
+  if long + 2 * allowance.seam <= yardage.usable_width
+      and scale.on_grid(long) is some(a)
+      and scale.on_grid(short) is some(b) {
+    return :rectangle(a, b)
+  }
+
+  :off_grid(long, short)
+}
+
 pub fn count_pieces(planned: Design) -> Map<Kind, Int> {
   claim every kind: Kind {
-    (result.get(kind) else 0) == needed(planned, planned.block.patches, kind)
+    (result.get(kind) else 0)
+      == needed(planned, planned.block.patches, kind)
+        + for_finishing(planned, setting.pieces(planned), kind)
   }
 
   (upright, mirrored) =
@@ -33,6 +57,10 @@ pub fn count_pieces(planned: Design) -> Map<Kind, Int> {
 
     add(edit counts, Kind.of(patch), upright)
     add(edit counts, Kind.of(patch).mirrored(), mirrored)
+  }
+
+  for piece in setting.pieces(planned) {
+    if piece.place is not :square(_, _) { add(edit counts, Kind.of_piece(piece, planned), 1) }
   }
 
   counts
@@ -56,4 +84,9 @@ pub spec fn needed(planned: Design, patches: [Patch], kind: Kind) -> Int {
   in_upright_blocks
     + in_mirrored_blocks
     + if is_plain { cells.count(cell => cell is none) } else { 0 }
+}
+
+// One for each piece of the top that isn't a square.
+pub spec fn for_finishing(planned: Design, pieces: [Piece], kind: Kind) -> Int {
+  pieces.count(piece => piece.place is not :square(_, _) and Kind.of_piece(piece, planned) == kind)
 }

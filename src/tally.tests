@@ -48,3 +48,32 @@ test "the counts are those of laying out every patch of the top" (
 
   expect count_pieces(Design { ..Design.starter(), block: drafted, top: stamped }) == expected
 }
+
+test "a piece has the same shape as any patch of its finished size, however that's tilted" {
+  grid = each(1..=block.max_grid)
+  for x in 1..=grid {
+    for y in 0..x {
+      // Sides can only be whole eighths if they go by steps that are a whole number of grid
+      // squares.
+      step = (x * x + y * y).isqrt()
+      if x.gcd(y) > 1 or step * step != x * x + y * y { continue }
+      for long in 1..=grid {
+        for short in 1..=long {
+          if long * x + short * y <= grid { expect_one_shape(long * step, short * step, grid) }
+        }
+      }
+    }
+  }
+}
+
+// The sides are in grid squares.
+fn expect_one_shape(long: Int, short: Int, grid: block.Grid) {
+  for block_size in 2 * 8..=36 * 8 {
+    if long * block_size % grid == 0 and short * block_size % grid == 0 {
+      expect measured(long * block_size / grid, short * block_size / grid, Scale {
+        block_size,
+        grid,
+      }) == shape.rectangle(long * long, short * short)
+    }
+  }
+}

@@ -1,4 +1,5 @@
 // Estimates fabric the way a quilter cuts it: strips across the bolt, and then blanks from those.
+import ./allowance
 import ./inches { Eighths }
 
 // Of a 42" bolt, this much is left between the selvages.
@@ -8,18 +9,32 @@ pub const eighth_of_a_yard = 36
 // For shrinking, and for straightening the edge.
 pub const spare_percent = 5
 
-// Each strip is `width` wide, and is cut into up to `blanks_each` blanks.
-pub data Strips { count: Int, width: Eighths, blanks_each: Int }
+// Each strip is `width` wide, and is cut into up to `blanks_each` blanks. That's none for strips
+// that are joined into one length.
+pub data Strips { count: Int, width: Eighths, blanks_each: Int? }
 
 pub fn Strips.length(self) -> Int { @count * @width }
+
+// Whether these are the fewest strips that hold the blanks side by side, within 40".
+pub spec fn Strips.hold_whole(self, blanks: Int, long: Int, short: Int) -> Bool {
+  each = @blanks_each else return false
+  (@count - 1) * each < blanks <= @count * each
+    and ((@width == long and each * short <= 40 * 8) or (@width == short and each * long <= 40 * 8))
+}
+
+// Whether these are the fewest strips of 40" that hold the blanks once each join has taken ½".
+pub spec fn Strips.hold_once_joined(self, blanks: Int, long: Int, short: Int) -> Bool {
+  @blanks_each is none
+    and @width == short
+    and (@count - 1) * 40 * 8 - (@count - 2) * 4
+      < blanks * long
+      <= @count * 40 * 8 - (@count - 1) * 4
+}
 
 // Lays the blanks whichever way takes less fabric.
 pub fn strips_for(blanks: Size, long: Eighths, short: Eighths) -> Strips {
   require 0 < short <= long, short <= usable_width
-  claim result.count * result.blanks_each >= blanks
-  claim (result.count - 1) * result.blanks_each < blanks
-  claim (result.width == long and result.blanks_each * short <= 40 * 8)
-    or (result.width == short and result.blanks_each * long <= 40 * 8)
+  claim result.hold_whole(blanks, long, short)
 
   wide = strips_of(blanks, width: long, along: short)
   if long > usable_width { return wide }
@@ -30,6 +45,22 @@ pub fn strips_for(blanks: Size, long: Eighths, short: Eighths) -> Strips {
 fn strips_of(blanks: Size, width: Eighths, along: Eighths) -> Strips {
   blanks_each = usable_width / along
   Strips { count: blanks.ceil_div(blanks_each), width, blanks_each }
+}
+
+// The strips are joined end to end, and all of the blanks are cut from that one length.
+pub fn joined_strips_for(blanks: Size, long: Eighths, short: Eighths) -> Strips {
+  claim result.hold_once_joined(blanks, long, short)
+
+  Strips {
+    count: widths_to_join(blanks * long, lost: 2 * allowance.seam),
+    width: short,
+    blanks_each: none,
+  }
+}
+
+// Returns the fewest widths of the bolt that make this length, if `lost` goes into each join.
+pub fn widths_to_join(length: Eighths, lost: Eighths) -> Int {
+  (length - lost).ceil_div(usable_width - lost)
 }
 
 // Returns eighths of a yard.
