@@ -1,7 +1,9 @@
 // Follows the printed cutting list to the letter, and sees if the pieces make the printed top.
 import ./block { Block, FabricId, Grid, Patch }
 import ./design { BlockSize, Design }
+import ./finishing { Finishing }
 import ./geometry { Coordinate, Polygon, polygon }
+import ./helpers { Few }
 import ./printout
 import ./random_blocks { Moves, drafted_by, edited_by }
 import ./reading { ListedCut, ListedFabric, Sheet, after, between, measure, number }
@@ -34,7 +36,8 @@ fn follow(cut: ListedCut) -> (Int, Sides) {
   diagonal = long.hypot(short)
   rest = cut.directions[1..].filter(line => not line.starts_with("That's rounded up")).join(" ")
   match rest {
-    "" => (1, [long - 0.5, short - 0.5, long - 0.5, short - 0.5])
+    "" | `Join the strips end to end first, with ¼" seams.` =>
+      (1, [long - 0.5, short - 0.5, long - 0.5, short - 0.5])
     "With a long side at the top, cut each from top left to bottom right." => {
       (2, after_sewing(long, short, diagonal))
     }
@@ -107,12 +110,46 @@ fn are_within(error: F64, given: [F64], wanted: [F64]) -> Bool {
 // A place in the top. It takes a piece that's listed under the first of its names that's listed.
 data Place { names: List<Text>, fabric: Int, sides: Sides }
 
-fn places(sheet: Sheet, plain_fabric: FabricId) -> List<Place> {
-  var found = List<Place>()
+// Works out the sashing and the borders from the map, measuring the top as it grows.
+fn places_around_squares(sheet: Sheet) -> List<Place> {
+  (columns, rows, side) = (sheet.rows[0].size, sheet.rows.size, sheet.block_size)
+  gap = sheet.width_of("sashing") else 0.0
+  var across = F64(columns) * (side + gap) - gap, down = F64(rows) * (side + gap) - gap
+  var found = rectangles(sheet, "sashing", rows * (columns - 1), side, gap)
+  if sheet.width_of("cornerstones") is some(corner) {
+    expect corner == gap
+    found.append(rectangles(sheet, "sashing", (rows - 1) * columns, side, gap))
+    found.append(rectangles(sheet, "cornerstones", (rows - 1) * (columns - 1), gap, gap))
+  } else {
+    found.append(rectangles(sheet, "sashing", rows - 1, across, gap))
+  }
+
+  for border in ["inner border", "outer border"] {
+    width = sheet.width_of(border) else continue
+    found.append(rectangles(sheet, border, 2, down, width))
+    (across, down) = (across + 2.0 * width, down + 2.0 * width)
+    found.append(rectangles(sheet, border, 2, across, width))
+  }
+
+  found
+}
+
+fn rectangles(sheet: Sheet, part: Str, count: Size, length: F64, width: F64) -> List<Place> {
+  fabric = sheet.fabric_of(part) else return []
+  name = with_size("the {part}", (max(length, width) + 0.5, min(length, width) + 0.5))
+  List.filled(count, Place { names: [name], fabric, sides: [length, width, length, width] })
+}
+
+// Sashing and borders come in two lengths, which she tells apart by their size.
+fn with_size(name: Str, size: (F64, F64)) -> Text {
+  if name.ends_with("sashing") or name.ends_with("border") { "{name} at {size}" } else { name }
+}
+
+fn places(sheet: Sheet) -> List<Place> {
+  var found = places_around_squares(sheet)
   for square in sheet.rows.flat_map(row => copy row) {
     if square.arrow == "·" {
-      sides = List.filled(4, sheet.block_size)
-      found.push(Place { names: ["the plain squares"], fabric: plain_fabric + 1, sides })
+      found.append(rectangles(sheet, "plain squares", 1, sheet.block_size, sheet.block_size))
       continue
     }
 
@@ -140,8 +177,15 @@ fn expect_enough_fabric(bought: ListedFabric) {
     (long, short) = blank_size(cut)
     strips = after(cut.directions[0], ", from ")
     (count, width) = (number(strips.cut(' ').0), measure(strips.words().list()[2].trim_suffix(`"`)))
-    expect width == long or width == short
-    expect F64(count) * (40.0 / (long + short - width)).floor() >= F64(blank_count(cut))
+    if cut.directions.any(line => line.starts_with("Join the strips")) {
+      spare = 40.0 * F64(count) - 0.5 * F64(count - 1) - long * F64(blank_count(cut))
+      expect width == short and long > 40.0 and 0.0 <= spare < 39.5
+    } else {
+      expect width == long or width == short
+      expect F64(count) * (40.0 / (long + short - width)).floor() >= F64(blank_count(cut))
+      expect long <= 40.0 or not cut.heading.contains(" the ")
+    }
+
     used += F64(count) * width
   }
 
@@ -150,6 +194,9 @@ fn expect_enough_fabric(bought: ListedFabric) {
 
 fn expect_the_pieces_make_the_top(planned: Design) {
   sheet = Sheet.read(printout.text(planned))
+  expect sheet.fabric_of("plain squares")
+    == if planned.top.plain_count() > 0 { planned.top.plain_fabric + 1 } else { none }
+
   var piles = List<Pile>(), pile_for = Map<Text, Size>()
   for bought in sheet.fabrics {
     expect_enough_fabric(bought)
@@ -157,9 +204,19 @@ fn expect_the_pieces_make_the_top(planned: Design) {
       (from_each, sewn) = follow(cut)
       count = number(cut.heading.cut(' ').0)
       expect blank_count(cut) == count.ceil_div(from_each)
-      for name in after(cut.heading, " for ").split_text(", ") {
+      for purpose in after(cut.heading, " for ").split_text(", ") {
+        name = with_size(purpose, blank_size(cut))
         expect not pile_for.has(name)
         pile_for[name] = piles.size
+      }
+
+      // Rectangles of one fabric and finished size share an entry.
+      if sewn.size == 4 and rounding_note(cut) is none {
+        expect not piles.any(
+          pile => pile.fabric == bought.number
+            and pile.sewn == sewn
+            and rounding_note(pile.cut) is none
+        )
       }
 
       piles.push(Pile { fabric: bought.number, count, sewn, cut })
@@ -167,7 +224,7 @@ fn expect_the_pieces_make_the_top(planned: Design) {
   }
 
   var unused_names = Set.of(pile_for.keys())
-  for place in places(sheet, planned.top.plain_fabric) {
+  for place in places(sheet) {
     name = place.names.first_where(name => pile_for.has(name)) else panic("no cut for {place}")
     edit pile = piles[pile_for[name]]
     expect pile.fabric == place.fabric and can_be(pile.sewn, place.sides)
@@ -209,13 +266,36 @@ test "so do the pieces of any design" (
   block_size: BlockSize,
   cells: [Stamp?; 6],
   plain_fabric: FabricId,
+  chosen: Finishing,
 ) {
   expect_the_pieces_make_the_top(Design {
     ..Design.starter(),
     block: drafted_by(start, moves),
     block_size,
     top: Top.filled(3, 2, plain_fabric, (column, row) => cells[3 * row + column]),
+    finishing: chosen,
   })
+}
+
+test "and of any top, with all of its parts in the fabric of a patch" (
+  start: Sample,
+  layout: Layout,
+  columns: Few,
+  rows: Few,
+  chosen: Finishing,
+) {
+  var planned = Design {
+    ..Design.starter(),
+    block: start.drafted(),
+    top: Top.laid_out(layout, columns, rows, 0),
+    finishing: chosen,
+  }
+
+  for part in finishing.Part.all {
+    if edit planned.finishing.fabric(part) is some(id) { id = 0 }
+  }
+
+  expect_the_pieces_make_the_top(planned)
 }
 
 test "and on any grid" (grid: Grid, moves: Moves, block_size: BlockSize, layout: Layout) {

@@ -22,6 +22,9 @@ pub const open_cutting = "\t\t\t"
 pub const open_sewing = "\t\t\t\t"
 pub const open_fabrics = back_tab
 
+// The blocks along a side of a generated top.
+pub type Few = Int where 1 <= it <= 4
+
 // A new design with 2" Teal sashing and Chambray cornerstones.
 pub fn sashed(columns: Span, rows: Span) -> Design {
   var planned = unfinished(columns, rows)

@@ -6,8 +6,10 @@ import ./block_picture
 import ./cutting
 import ./design { Design }
 import ./fabric
+import ./finishing { Part }
 import ./inches
 import ./pattern { Pattern }
+import ./setting
 import ./stamp { Stamp }
 import ./steps { Summary }
 import ./yardage
@@ -65,6 +67,28 @@ fn top_section(planned: Design) -> List<Text> {
   ]
   for row in planned.top.cells.chunks(planned.top.columns) {
     lines.push("  {row.map(cell => symbol(cell)).join(" ").trim_end()}")
+  }
+
+  lines + map_key(planned)
+}
+
+// Names just the parts that the top has pieces of.
+fn map_key(planned: Design) -> List<Text> {
+  var lines = List<Text>()
+  if planned.top.plain_count() > 0 {
+    lines.push("Plain squares: {fabric_name(planned, planned.top.plain_fabric)}")
+  }
+
+  (pieces, chosen) = (setting.pieces(planned), planned.finishing)
+  for part in Part.all {
+    piece = pieces.first_where(laid => laid.place.part() == part) else continue
+    size = if chosen.width(part) is some(width) {
+      "{inches.text(width)} wide"
+    } else {
+      "{inches.text(piece.width)} square"
+    }
+
+    lines.push("{part.title}: {size}, {fabric_name(planned, piece.fabric(chosen))}")
   }
 
   lines

@@ -15,6 +15,8 @@ pub data Sheet {
   grid: Int,
   patches: List<DrawnPatch>,
   rows: List<List<Square>>,
+  // The lines below the map.
+  key: List<Text>,
   // What the cutting list says between its legend and its first fabric.
   cautions: List<Text>,
   fabrics: List<ListedFabric>,
@@ -28,8 +30,11 @@ pub fn Sheet.read(printed: Str) -> Sheet {
     block_size: measure(between(printed, "THE BLOCK\n", `" square`)),
     grid: number(between(printed, "on a grid of ", " ")),
     patches: patch_lines.map(line => read_patch(line)),
-    rows: map_lines.map(line => line.words()
-      .map(word => Square { arrow: word.trim_suffix("′"), is_mirrored: word.ends_with("′") })),
+    key: map_lines.filter(line => not line.starts_with(" ")).map(line => copy line),
+    rows: map_lines
+      .filter(line => line.starts_with(" "))
+      .map(line => line.words()
+        .map(word => Square { arrow: word.trim_suffix("′"), is_mirrored: word.ends_with("′") })),
     cautions: list.cut_text("\n\n").0.trim().lines().map(line => copy line),
     fabrics: after(list, "\n\n")
       .split_text("\n\n")
@@ -89,4 +94,21 @@ pub fn Sheet.sides(self, patch: DrawnPatch) -> List<F64> {
     (from, to) = (patch.corners[i], patch.corners[(i + 1) % patch.corners.size])
     F64(to.0 - from.0).hypot(F64(to.1 - from.1)) * @block_size / F64(@grid)
   })
+}
+
+// Returns the number of the fabric that the map gives for a part, if it names that part.
+pub fn Sheet.fabric_of(self, part: Str) -> Int? {
+  number(
+    between(
+      try @key.first_where(line => line.lower_ascii().starts_with("{part}: ")),
+      "(fabric ",
+      ")",
+    )
+  )
+}
+
+pub fn Sheet.width_of(self, part: Str) -> F64? {
+  measure(
+    between(try @key.first_where(line => line.lower_ascii().starts_with("{part}: ")), ": ", `"`)
+  )
 }

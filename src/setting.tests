@@ -1,5 +1,5 @@
 import ./design { BlockSize }
-import ./helpers { bordered, sashed, unfinished }
+import ./helpers { Few, bordered, sashed, unfinished }
 import ./sewing
 
 test "the top's size includes its sashing and borders" {
@@ -8,8 +8,6 @@ test "the top's size includes its sashing and borders" {
   expect sashed(1, 3).finished_size() == `12" × 40"`
   expect sashed(1, 1).finished_size() == `12" × 12"`
 }
-
-type Few = Int where 1 <= it <= 4
 
 test "the pieces cover the top with no gaps or overlaps, and each is sewn in" (
   columns: Few,

@@ -1,6 +1,8 @@
-// Lays out the top from the printed map, and sews the block by the printed steps.
+// Lays out the top from the printed map, and sews the block and the top by the printed steps.
 import ./design { BlockSize, Design }
+import ./finishing { Finishing, Part }
 import ./geometry { Point, Polygon, box, polygon }
+import ./helpers { Few, unfinished }
 import ./printout
 import ./random_blocks { Moves, drafted_by }
 import ./reading { Sheet, after, between, measure, number }
@@ -95,4 +97,90 @@ test "so do the steps of any block" (start: Sample, moves: Moves, block_size: Bl
     block: drafted_by(start, moves),
     block_size,
   })
+}
+
+test "the map names the width and the fabric of just the parts that are in the top" (
+  columns: Few,
+  rows: Few,
+  chosen: Finishing,
+) {
+  sheet = Sheet.read(printout.text(Design { ..unfinished(columns, rows), finishing: chosen }))
+  for part in Part.all {
+    is_in_top = chosen.is_on(part) and match part {
+      :sashing => columns > 1 or rows > 1
+      :cornerstones => chosen.sashing.is_on and columns > 1 and rows > 1
+      :inner_border | :outer_border => true
+      :binding | :backing => false
+    }
+
+    named = (sheet.fabric_of(part.title.lower_ascii()), sheet.width_of(part.title.lower_ascii()))
+    if is_in_top {
+      expect named.0 == chosen.fabric(part).map(id => id + 1)
+      expect named.1 == F64(chosen.width(part) else chosen.sashing.width) / 8.0
+    } else {
+      expect named is (none, none)
+    }
+  }
+}
+
+// Reads "6 squares and 5 sashing strips", or just "6 squares". Returns their length in a line.
+fn joined_length(words: Str, part: Str, spacer: Str, count: Int, sheet: Sheet) -> F64 {
+  gap = sheet.width_of("sashing") else {
+    expect words == "{count} {part}s"
+    return F64(count) * sheet.block_size
+  }
+
+  expect words == "{count} {part}s and {count - 1} {spacer}{if count == 2 { "" } else { "s" }}"
+  F64(count) * sheet.block_size + F64(count - 1) * gap
+}
+
+test "the steps of any top sew in all that was cut for it, along edges of equal length" (
+  columns: Few,
+  rows: Few,
+  block_size: BlockSize,
+  chosen: Finishing,
+) {
+  printed = printout.text(Design {
+    ..Design.starter(),
+    block: Sample.blank.drafted(),
+    block_size,
+    top: Top.laid_out(:alternating, columns, rows, 0),
+    finishing: chosen,
+  })
+
+  sheet = Sheet.read(printed)
+  var across = sheet.block_size, down = sheet.block_size, step_count = 0, row_lengths = List<F64>()
+  for line in after(printed, "SEWING THE TOP\n").lines() {
+    (numbers, some(words)) = line.trim().cut_text(". ") else continue
+    (first, last) = numbers.cut('-')
+    expect number(first) == step_count + 1
+    step_count = number(last else first)
+
+    seam = measure(between(words, "(", `"`))
+    if words.starts_with("Row ") {
+      expect seam == sheet.block_size
+      across =
+        joined_length(between(words, "join ", ","), "square", "sashing strip", columns, sheet)
+      row_lengths.push(across)
+    } else if words.starts_with("Sashing row ") {
+      expect seam == sheet.width_of("cornerstones")
+      row_lengths.push(
+        joined_length(between(words, "join ", ","), "sashing strip", "cornerstone", columns, sheet)
+      )
+    } else if words.starts_with("Join ") {
+      expect seam == across and row_lengths.all(length => length == seam)
+      down = joined_length(between(words, "Join ", ","), "row", "sashing row", rows, sheet)
+    } else {
+      (side, border) = between(words, "Sew on the ", " (").cut(' ')
+      width = sheet.width_of(border else "") else panic("the map has no border for {words}")
+      is_upright = side is "left" | "right"
+      expect seam == if is_upright { down } else { across }
+      if is_upright { across += width } else { down += width }
+    }
+  }
+
+  size = between(printed, "THE TOP\n", `". Arrows`).split_text(`" × `).map(side => measure(side))
+  expect size == [across, down]
+  expect step_count + 1
+    == sheet.fabrics.sum(bought => bought.cuts.sum(cut => number(cut.heading.cut(' ').0)))
 }
