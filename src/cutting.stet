@@ -1,8 +1,10 @@
 // The cutting list: for each fabric, what to cut and how much to buy.
 import ./allowance { Scale }
+import ./binding { Binding }
 import ./blank { Blank, TrueSize }
 import ./block { FabricId, fabric_count, patch_name }
 import ./design { Design }
+import ./finishing { Finishing }
 import ./inches
 import ./setting
 import ./shape { Shape }
@@ -20,7 +22,7 @@ pub data Cut {
 }
 
 // `to_buy` is in eighths of a yard.
-pub data FabricCuts { fabric: FabricId, cuts: List<Cut>, to_buy: Int }
+pub data FabricCuts { fabric: FabricId, cuts: List<Cut>, binding: Binding?, to_buy: Int }
 
 // What the quilter relies on when she takes the list to the shop and the cutting table.
 pub spec fn is_list_for(list: [FabricCuts], planned: Design) -> Bool {
@@ -52,6 +54,7 @@ spec fn FabricCuts.has_each_shape_once(self) -> Bool {
 // An eighth of a yard is 36 eighths of an inch. She buys the fewest that leave 5% to spare.
 spec fn FabricCuts.is_enough(self, scale: Scale) -> Bool {
   in_strips = @cuts.sum(cut => cut.strips.count * cut.strips.width)
+    + if @binding is some(bound) { bound.strips.count * bound.strips.width } else { 0 }
   every cut in @cuts { cut.is_enough(scale) }
     and (@to_buy - 1) * 36 * 100 < in_strips * 105 <= @to_buy * 36 * 100
 }
@@ -92,17 +95,24 @@ pub fn list_for(planned: Design) -> List<FabricCuts> {
       entry.fabric < fabric and entry.is_enough(planned.scale()) and entry.has_each_shape_once()
     }
 
-    entry = FabricCuts.of(fabric, counts, purposes, planned.scale())
-    if not entry.cuts.is_empty() { list.push(entry) }
+    entry = FabricCuts.of(fabric, counts, purposes, binding_in(fabric, planned), planned.scale())
+    if not entry.cuts.is_empty() or entry.binding is not none { list.push(entry) }
   }
 
   list
+}
+
+fn binding_in(fabric: FabricId, planned: Design) -> Binding? {
+  chosen = planned.finishing.binding
+  if not chosen.is_on or chosen.fabric != fabric { return none }
+  Binding.around(planned.width(), planned.length())
 }
 
 fn FabricCuts.of(
   fabric: FabricId,
   counts: Map<Kind, Int>,
   purposes: Map<Kind, List<Text>>,
+  edging: Binding?,
   scale: Scale,
 ) -> FabricCuts {
   claim result.fabric == fabric and result.is_enough(scale) and result.has_each_shape_once()
@@ -128,7 +138,9 @@ fn FabricCuts.of(
 
   // Large pieces are cut first, so that small ones can come from what's left of their strips.
   cuts.sort_by(cut => -cut.blank.long * cut.blank.short)
-  FabricCuts { fabric, to_buy: yardage.to_buy(cuts.map(cut => cut.strips)), cuts }
+  var strips = cuts.map(cut => cut.strips)
+  if edging is some(bound) { strips.push(bound.strips) }
+  FabricCuts { fabric, cuts, binding: edging, to_buy: yardage.to_buy(strips) }
 }
 
 fn Cut.of(finished: Shape, pieces: Size, purposes: [Text], scale: Scale) -> Cut {
@@ -178,10 +190,13 @@ fn purposes_by_kind(planned: Design) -> Map<Kind, List<Text>> {
   purposes
 }
 
-pub const legend = [
-  `Sizes include ¼" seam allowances. Yardage is for the top alone, from fabric with 40" usable.`,
-  "Cut with the right side up. A′ is the mirror image of patch A.",
-]
+pub fn legend(chosen: Finishing) -> List<Text> {
+  covered = if chosen.binding.is_on { "the top and binding" } else { "the top alone" }
+  [
+    "Sizes include ¼\" seam allowances. Yardage is for {covered}, from fabric with 40\" usable.",
+    "Cut with the right side up. A′ is the mirror image of patch A.",
+  ]
+}
 
 pub const trim_note = `Trim each piece that's rounded up to its true size, with ¼" seam allowances, or its edges won't match.`
 
@@ -189,7 +204,14 @@ pub fn needs_trimming(list: [FabricCuts]) -> Bool {
   list.any(entry => entry.cuts.any(cut => cut.blank.rounded_from is not none))
 }
 
-pub fn Cut.heading(self) -> Text {
+// The heading and the directions of everything that's listed under the fabric.
+pub fn FabricCuts.in_words(self) -> List<(Text, List<Text>)> {
+  var entries = @cuts.map(cut => (cut.heading(), cut.directions()))
+  if @binding is some(bound) { entries.push((bound.heading(), bound.directions())) }
+  entries
+}
+
+fn Cut.heading(self) -> Text {
   (one, several) = match @blank.method {
     :whole => if @shape is :rectangle(long, short) | :off_grid(long, short) and long == short {
       ("square", "squares")
@@ -206,10 +228,9 @@ pub fn Cut.heading(self) -> Text {
   "{@pieces.with_noun(one, several)} for {@purposes.join(", ")}"
 }
 
-pub fn Cut.directions(self) -> List<Text> {
-  strips = "{@strips.count.with_noun("strip", "strips")} {inches.text(@strips.width)} wide"
+fn Cut.directions(self) -> List<Text> {
   size = inches.dimensions(@blank.long, @blank.short)
-  first = "Cut {@blanks} at {size}, from {strips}."
+  first = "Cut {@blanks} at {size}, from {@strips.text()}."
   var lines: List<Text> = match @blank.method {
     :whole if @strips.blanks_each is none => [
       first,

@@ -1,7 +1,7 @@
 import ./random_blocks { Moves, drafted_by }
 import ./block { Block, Patch }
 import ./design { BlockSize }
-import ./finishing { Band, Width }
+import ./finishing { Accent, Band, Width }
 import ./geometry { polygon }
 import ./helpers { bordered, sashed, unfinished }
 import ./samples { Sample }
@@ -13,7 +13,8 @@ fn design_of(sample: Sample, layout: Layout) -> Design {
 
 fn lines(planned: Design, fabric: FabricId) -> List<Text> {
   found = list_for(planned).first_where(each => each.fabric == fabric) else return []
-  found.cuts.flat_map(cut => [cut.heading()] + cut.directions()) + [yardage.text(found.to_buy)]
+  found.in_words().flat_map(((heading, directions)) => [copy heading] + directions)
+    + [yardage.text(found.to_buy)]
 }
 
 test "three Ohio Stars between plain squares, as worked out by hand" {
@@ -197,4 +198,18 @@ test "a patch that's longer than 40\" is still cut in one piece" {
   cut = Cut.of(diagonal, 2, ["A"], Scale { block_size: 36 * 8, grid: 12 })
   expect cut.directions()[0] == `Cut 2 at 47¼" × 4¾", from 1 strip 47¼" wide.`
   expect not cut.directions().has(join_note)
+}
+
+test "binding comes last under its fabric, and counts in its yardage" {
+  var planned = bordered(6, 6)
+  planned.finishing.binding = Accent { is_on: true, fabric: 7 }
+  expect lines(planned, 7)[6..]
+    == [`Binding, 394" long`, `Cut 11 strips 2½" wide, and join them on the diagonal.`, "2⅝ yd"]
+}
+
+test "a fabric is listed even if it's only for the binding" {
+  var planned = Design.starter()
+  planned.finishing.binding = Accent { is_on: true, fabric: 7 }
+  expect lines(planned, 7)
+    == [`Binding, 346" long`, `Cut 10 strips 2½" wide, and join them on the diagonal.`, "¾ yd"]
 }

@@ -171,8 +171,18 @@ fn places(sheet: Sheet) -> List<Place> {
 // The pieces of one line of the list that haven't been used yet.
 data Pile { fabric: Int, count: Int, sewn: Sides, cut: ListedCut }
 
-fn expect_enough_fabric(bought: ListedFabric) {
-  var used = 0.0
+// Returns how much of the bolt it takes.
+fn bind(binding: ListedCut, sheet: Sheet) -> F64 {
+  length = measure(between(binding.heading, "Binding, ", `" long`))
+  count = F64(number(between(binding.directions[0], "Cut ", " strip")))
+  expect length == 2.0 * (sheet.top_size.0 + sheet.top_size.1) + 10.0
+  expect (count - 1.0) * 37.5 < length <= count * 37.5
+  expect binding.directions[0].contains("join") == (count > 1.0)
+  count * 2.5
+}
+
+fn expect_enough_fabric(bought: ListedFabric, sheet: Sheet) {
+  var used = if bought.binding is some(binding) { bind(binding, sheet) } else { 0.0 }
   for cut in bought.cuts {
     (long, short) = blank_size(cut)
     strips = after(cut.directions[0], ", from ")
@@ -196,10 +206,12 @@ fn expect_the_pieces_make_the_top(planned: Design) {
   sheet = Sheet.read(printout.text(planned))
   expect sheet.fabric_of("plain squares")
     == if planned.top.plain_count() > 0 { planned.top.plain_fabric + 1 } else { none }
+  expect sheet.fabrics.filter(bought => bought.binding is not none).map(bought => bought.number)
+    == List.filled(Int(planned.finishing.binding.is_on), planned.finishing.binding.fabric + 1)
 
   var piles = List<Pile>(), pile_for = Map<Text, Size>()
   for bought in sheet.fabrics {
-    expect_enough_fabric(bought)
+    expect_enough_fabric(bought, sheet)
     for cut in bought.cuts {
       (from_each, sewn) = follow(cut)
       count = number(cut.heading.cut(' ').0)

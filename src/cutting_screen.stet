@@ -12,7 +12,7 @@ pub fn show(state: App) {
     style: heading_style,
   )
   ui.scroll("cutting list", () => {
-    for line in cutting.legend { ui.text(line, style: muted_style) }
+    for line in cutting.legend(state.design.finishing) { ui.text(line, style: muted_style) }
     for line in state.pattern.value.cautions() { ui.text(line, style: warning_style) }
     for entry in state.pattern.cutting_list { show_fabric(entry, state) }
   })
@@ -24,8 +24,8 @@ fn show_fabric(entry: FabricCuts, state: App) {
   ui.label("")
   amount = Run { text: ": {yardage.text(entry.to_buy)}", style: heading_style }
   ui.styled_text(widgets.fabric_runs(entry.fabric, state.design.fabrics[entry.fabric]) + [amount])
-  for cut in entry.cuts {
-    ui.column(padding: (5, 0), () => ui.text(cut.heading(), style: heading_style))
-    ui.column(padding: (7, 0), () => ui.text(cut.directions().join(" ")))
+  for (heading, directions) in entry.in_words() {
+    ui.column(padding: (5, 0), () => ui.text(heading, style: heading_style))
+    ui.column(padding: (7, 0), () => ui.text(directions.join(" ")))
   }
 }

@@ -103,13 +103,13 @@ fn cutting_section(planned: Design, worked_out: Pattern) -> List<Text> {
   proved require cutting.is_list_for(worked_out.cutting_list, planned)
 
   var lines: List<Text> = ["CUTTING LIST"]
-  for line in cutting.legend { lines.push(line) }
+  lines.append(cutting.legend(planned.finishing))
   lines.append(worked_out.cautions())
   for entry in worked_out.cutting_list {
     lines.push("\n{fabric_name(planned, entry.fabric)}: {yardage.text(entry.to_buy)}")
-    for cut in entry.cuts {
-      lines.push("  {cut.heading()}")
-      for direction in cut.directions() { lines.push("    {direction}") }
+    for (heading, directions) in entry.in_words() {
+      lines.push("  {heading}")
+      for direction in directions { lines.push("    {direction}") }
     }
   }
 

@@ -8,12 +8,13 @@ pub data DrawnPatch { name: Text, fabric: Int, corners: List<(Coordinate, Coordi
 pub data Square { arrow: Text, is_mirrored: Bool }
 
 pub data ListedCut { heading: Text, directions: List<Text> }
-pub data ListedFabric { number: Int, yards: F64, cuts: List<ListedCut> }
+pub data ListedFabric { number: Int, yards: F64, cuts: List<ListedCut>, binding: ListedCut? }
 
 pub data Sheet {
   block_size: F64,
   grid: Int,
   patches: List<DrawnPatch>,
+  top_size: (F64, F64),
   rows: List<List<Square>>,
   // The lines below the map.
   key: List<Text>,
@@ -30,6 +31,10 @@ pub fn Sheet.read(printed: Str) -> Sheet {
     block_size: measure(between(printed, "THE BLOCK\n", `" square`)),
     grid: number(between(printed, "on a grid of ", " ")),
     patches: patch_lines.map(line => read_patch(line)),
+    top_size: (
+      measure(between(printed, "THE TOP\n", `"`)),
+      measure(between(after(printed, "THE TOP\n"), "× ", `"`)),
+    ),
     key: map_lines.filter(line => not line.starts_with(" ")).map(line => copy line),
     rows: map_lines
       .filter(line => line.starts_with(" "))
@@ -61,10 +66,12 @@ fn read_fabric(lines: [Str]) -> ListedFabric {
     }
   }
 
+  binding = if cuts[cuts.size - 1].heading.starts_with("Binding") { cuts.pop() } else { none }
   ListedFabric {
     number: number(between(lines[0], "(fabric ", ")")),
     yards: measure(between(lines[0], "): ", " yd")),
     cuts,
+    binding,
   }
 }
 

@@ -179,8 +179,7 @@ test "the steps of any top sew in all that was cut for it, along edges of equal 
     }
   }
 
-  size = between(printed, "THE TOP\n", `". Arrows`).split_text(`" × `).map(side => measure(side))
-  expect size == [across, down]
+  expect sheet.top_size == (across, down)
   expect step_count + 1
     == sheet.fabrics.sum(bought => bought.cuts.sum(cut => number(cut.heading.cut(' ').0)))
 }

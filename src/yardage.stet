@@ -15,6 +15,8 @@ pub data Strips { count: Int, width: Eighths, blanks_each: Int? }
 
 pub fn Strips.length(self) -> Int { @count * @width }
 
+pub fn Strips.text(self) -> Text { "{@count.with_noun("strip")} {inches.text(@width)} wide" }
+
 // Whether these are the fewest strips that hold the blanks side by side, within 40".
 pub spec fn Strips.hold_whole(self, blanks: Int, long: Int, short: Int) -> Bool {
   each = @blanks_each else return false

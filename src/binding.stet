@@ -1,0 +1,38 @@
+// The strip that's folded over the quilt's edge.
+import ./inches { Eighths }
+import ./yardage { Strips }
+
+// For the corners, and for joining its two ends.
+const extra = 10 * inches.per_inch
+const strip_width = 5 * inches.per_inch / 2
+
+pub data Binding { length: Eighths, strips: Strips }
+
+// It goes around a top of this size with 10" to spare, from the fewest 2½" strips that give 37½".
+pub spec fn Binding.is_for(self, width: Int, length: Int) -> Bool {
+  @length == width + length + width + length + 80
+    and @strips.width == 20
+    and (@strips.count - 1) * 300 < @length <= @strips.count * 300
+}
+
+pub fn Binding.around(width: Eighths, length: Eighths) -> Binding {
+  claim result.is_for(width, length)
+
+  needed = 2 * (width + length) + extra
+
+  // A diagonal join takes as much as a strip is wide.
+  count = needed.ceil_div(yardage.usable_width - strip_width)
+  Binding { length: needed, strips: Strips { count, width: strip_width, blanks_each: none } }
+}
+
+pub fn Binding.heading(self) -> Text { "Binding, {inches.text(@length)} long" }
+
+pub fn Binding.directions(self) -> List<Text> {
+  ["Cut {@strips.text()}{if @strips.count > 1 { ", and join them on the diagonal" } else { "" }}."]
+}
+
+test "one strip needs no joining" {
+  expect Binding.around(55, 55).directions() == [`Cut 1 strip 2½" wide.`]
+  expect Binding.around(55, 56).directions()
+    == [`Cut 2 strips 2½" wide, and join them on the diagonal.`]
+}
