@@ -190,8 +190,15 @@ fn purposes_by_kind(planned: Design) -> Map<Kind, List<Text>> {
   purposes
 }
 
+table bought_for(has_binding: Bool, has_backing: Bool) -> Str {
+  false | false => "the top alone"
+  true  | false => "the top and binding"
+  false | true  => "the top and backing"
+  true  | true  => "the top, binding and backing"
+}
+
 pub fn legend(chosen: Finishing) -> List<Text> {
-  covered = if chosen.binding.is_on { "the top and binding" } else { "the top alone" }
+  covered = bought_for(chosen.binding.is_on, chosen.has_backing)
   [
     "Sizes include ¼\" seam allowances. Yardage is for {covered}, from fabric with 40\" usable.",
     "Cut with the right side up. A′ is the mirror image of patch A.",

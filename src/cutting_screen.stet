@@ -2,6 +2,7 @@
 import extra/term_ui as ui
 import extra/tui { Run }
 import ./app { App }
+import ./backing { Backing }
 import ./cutting { FabricCuts }
 import ./widgets { heading_style, muted_style, warning_style }
 import ./yardage
@@ -15,6 +16,7 @@ pub fn show(state: App) {
     for line in cutting.legend(state.design.finishing) { ui.text(line, style: muted_style) }
     for line in state.pattern.value.cautions() { ui.text(line, style: warning_style) }
     for entry in state.pattern.cutting_list { show_fabric(entry, state) }
+    if state.pattern.backing is some(back) { show_backing(back) }
   })
 
   widgets.hints([("↑↓ PgUp PgDn", "scroll")])
@@ -28,4 +30,10 @@ fn show_fabric(entry: FabricCuts, state: App) {
     ui.column(padding: (5, 0), () => ui.text(heading, style: heading_style))
     ui.column(padding: (7, 0), () => ui.text(directions.join(" ")))
   }
+}
+
+fn show_backing(back: Backing) {
+  ui.label("")
+  ui.label(back.heading(), style: heading_style)
+  ui.column(padding: (5, 0), () => ui.text(back.directions().join(" ")))
 }

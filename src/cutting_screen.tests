@@ -1,4 +1,4 @@
-import ./helpers { desk_with, open_cutting }
+import ./helpers { bordered, desk_for, desk_with, unfinished, open_cutting }
 import ./printout
 import ./reading
 import ./samples { Sample }
@@ -22,7 +22,13 @@ test "a long list scrolls" {
 }
 
 test "the screen says all that the printed list does, in the same order" {
-  var desk = desk_with(each(Sample.all))
+  var planned = if each(false, true) { bordered(6, 8) } else { unfinished(6, 8) }
+  planned.block = each(Sample.all).drafted()
+  if each(false, true) {
+    (planned.finishing.binding.is_on, planned.finishing.has_backing) = (true, true)
+  }
+
+  var desk = desk_for(planned)
   desk.session.resize((200, 100))
 
   // The top gets a mirrored block and a plain square.

@@ -1,5 +1,6 @@
 // Everything that's worked out from a design.
 import ./assembly { Assembly }
+import ./backing { Backing }
 import ./cutting { FabricCuts }
 import ./design { Design }
 import ./geometry { Edge, Point }
@@ -15,12 +16,15 @@ pub data Pattern {
   inset_corners: Set<Point>,
   steps: List<Step>,
   cutting_list: List<FabricCuts>,
+  backing: Backing?,
   misfit: Misfit?,
 }
 
 // Whether the cutting list, the word on its size and the sewing order are right for this design.
 pub spec fn Pattern.is_for(self, planned: Design) -> Bool {
   cutting.is_list_for(@cutting_list, planned)
+    and (@backing is not none) == planned.finishing.has_backing
+    and (if @backing is some(back) { back.is_for(planned.width(), planned.length()) })
     and sizing.is_right_about(@misfit, planned.block, planned.block_size)
     and @block_work.starts_from(planned.block.patches.map(patch => patch.outline))
     and @block_work.is_finished()
@@ -36,6 +40,11 @@ pub fn Pattern.of(planned: Design) -> Pattern {
     inset_corners: stuck.inset_corners(block_work),
     steps: steps.for_block(planned, block_work) + steps.for_top(planned, top_work),
     cutting_list: cutting.list_for(planned),
+    backing: if planned.finishing.has_backing {
+      Backing.behind(planned.width(), planned.length())
+    } else {
+      none
+    },
     misfit: Misfit.of(planned.block, planned.block_size),
     block_work,
     top_work,

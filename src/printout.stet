@@ -113,6 +113,11 @@ fn cutting_section(planned: Design, worked_out: Pattern) -> List<Text> {
     }
   }
 
+  if worked_out.backing is some(back) {
+    lines.push("\n{back.heading()}")
+    for direction in back.directions() { lines.push("  {direction}") }
+  }
+
   lines
 }
 

@@ -90,6 +90,32 @@ test "a part that has no pieces changes nothing" {
   expect top_steps(sashed(1, 1)) == ["  There's nothing to sew."]
 }
 
+test "backing ends the list" {
+  var planned = Design.starter()
+  planned.finishing.toggle(:backing)
+  expect reading.between(text(planned), "\n\nBacking", "\n\nSEWING THE BLOCK").lines() == [
+    ": 7 yd",
+    `  Cut 3 panels 80" long, and join them with ½" seams.`,
+    `  Backing and batting are 80" × 104".`,
+  ]
+}
+
+test "backing reaches past the borders" {
+  var planned = unfinished(5, 7)
+  planned.finishing.outer_border = bordered(5, 7).finishing.outer_border
+  planned.finishing.toggle(:backing)
+  expect text(planned).contains("Backing: 6⅛ yd\n  Cut 2 panels 103\" long")
+}
+
+test "binding and backing add no size or steps, but the list is no longer for the top alone" {
+  (has_binding, has_backing) = (each(false, true), each(false, true))
+  var planned = bordered(6, 6)
+  (planned.finishing.binding.is_on, planned.finishing.has_backing) = (has_binding, has_backing)
+  expect text(planned).contains("for the top alone") == not (has_binding or has_backing)
+  expect Sheet.read(text(planned)).top_size == (96.0, 96.0)
+  expect top_steps(planned) == top_steps(bordered(6, 6))
+}
+
 test "a fabric's name can't send codes to the terminal" {
   var planned = Design.starter()
   planned.fabrics[0].name = "\x1b[2J"

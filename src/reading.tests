@@ -43,6 +43,7 @@ pub fn Sheet.read(printed: Str) -> Sheet {
     cautions: list.cut_text("\n\n").0.trim().lines().map(line => copy line),
     fabrics: after(list, "\n\n")
       .split_text("\n\n")
+      .filter(paragraph => not paragraph.starts_with("Backing: "))
       .map(paragraph => read_fabric(paragraph.lines())),
   }
 }
