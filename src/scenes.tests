@@ -2,6 +2,7 @@
 import extra/tui
 import server/scenarios { HostProcess, becomes_true, power_loss, read_file, start_command }
 import ./design { Design }
+import ./helpers { down, open_finishing, sashed }
 import ./main as program
 import ./saved
 
@@ -30,6 +31,20 @@ test "work is saved as it's done, so it outlives a power cut" with scenarios {
     again = open_star("Patch A: Teal")
     again.type_text("q")
     expect again.wait_for_exit(1s) == 0
+  })
+}
+
+test "sashing and cornerstones that she brings back by undo are there when she opens it again"
+    with scenarios {
+  scenarios.run(program.main, autostart: false, () => {
+    quilt = open_star("Patch A")
+    quilt.type_text(open_finishing + " 5" + down + " 6" + " uq")
+    expect quilt.wait_for_exit(5s) == 0 and read_file("star.json") == saved.encode(sashed(6, 8))
+
+    again = open_star("Patch A")
+    again.type_text(open_finishing)
+    expect becomes_true(1s, () => screen(again).contains("[x] Cornerstones"))
+    expect screen(again).contains(`82" × 110"`)
   })
 }
 

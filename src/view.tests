@@ -1,4 +1,5 @@
-import ./helpers { back_tab, desk_with, down, escape, left, open_cutting, right, up }
+import ./finishing { Finishing }
+import ./helpers { back_tab, desk_for, desk_with, down, escape, left, open_cutting, right, up }
 import ./pattern { Pattern }
 import ./printout
 import ./samples { Sample }
@@ -41,11 +42,14 @@ type Presses = List<u8> where it.size <= 30
 
 test "no keys break the program on any screen size, and undo leads back to the start" (
   start: Sample,
+  chosen: Finishing,
+  screen: Screen,
   presses: Presses,
   columns: u8,
   rows: u8,
 ) {
-  var desk = desk_with(start)
+  var desk = desk_for(Design { ..Design.starter(), block: start.drafted(), finishing: chosen })
+  desk.view.screen = each(Screen.block, screen)
   opened = copy desk.view.app.design
   desk.session.resize((Int(columns) / 2, Int(rows) / 6))
   for press in presses {

@@ -35,7 +35,7 @@ def inset_sizes(text):
     return [len(parts.split(", ")) for parts in re.findall(r"Inset seams: set in (.*)", text)]
 
 
-def printout(name, outlines, block_eighths=36 * 8):
+def printout(name, outlines, block_eighths=36 * 8, finishing=None, extra_pieces=0):
     stamps = [{"turns": column % 4, "is_mirrored": column % 3 == 0} for column in range(SPAN)]
     design = {
         "block_eighths": block_eighths,
@@ -45,13 +45,16 @@ def printout(name, outlines, block_eighths=36 * 8):
         "plain_fabric": 0,
         "rows": [stamps] * SPAN,
     }
+    if finishing:
+        design["finishing"] = finishing
     with open(name, "w") as file:
         json.dump(design, file)
 
     command = [os.environ["PROGRAM"], name, "--print"]
     text = subprocess.run(command, check=True, capture_output=True, timeout=60).stdout.decode()
     pieces = re.findall(r"^  ([\d,]+) \D+ for ", text, re.MULTILINE)
-    assert sum(int(count.replace(",", "")) for count in pieces) == len(outlines) * SPAN * SPAN
+    listed = sum(int(count.replace(",", "")) for count in pieces)
+    assert listed == len(outlines) * SPAN * SPAN + extra_pieces
     return text
 
 
@@ -59,6 +62,22 @@ def printout(name, outlines, block_eighths=36 * 8):
 text = printout("most.json", fill(0, GRID))
 assert "Straight seams all the way" in text
 assert f'-{2 * GRID * GRID - 1 + SPAN * SPAN - 1}. Join 60 rows, top to bottom (2160")' in text
+
+# With every part on and at its widest, the top has 14,168 steps.
+accent = {"is_on": True, "fabric": 1}
+band = {**accent, "width": 12 * 8}
+everything = {
+    "sashing": band,
+    "cornerstones": accent,
+    "inner_border": band,
+    "outer_border": band,
+    "binding": accent,
+    "has_backing": True,
+}
+around_squares = (2 * SPAN - 1) ** 2 - SPAN * SPAN + 8
+text = printout("finished.json", fill(0, GRID), finishing=everything, extra_pieces=around_squares)
+assert '2916" × 2916". Arrows' in text and 'Backing and batting are 2924" × 2924".' in text
+assert text.endswith(f' {2 * GRID * GRID - 1 + 14168}. Sew on the bottom outer border (2916")\n')
 
 # Half an inch smaller, none of those is true.
 text = printout("rounded.json", fill(0, GRID), block_eighths=35 * 8 + 4)
