@@ -203,6 +203,16 @@ pub proof fn scaling_keeps_order(factor: Int, a: Int, b: Int) {
   claim if factor >= 0 and a <= b { factor * a <= factor * b }
 }
 
+pub proof fn a_side_on_a_mark_gains_half_an_inch(scale: Scale, mark: Int) {
+  claim every squared: Int {
+    every cut: Int {
+      if scale.measures(mark, squared) {
+        scale.has_room_across(cut, squared, 1) == (cut >= mark + 4)
+      }
+    }
+  }
+}
+
 proof fn a_mark_in_ticks(scale: Scale, mark: Int, squared: Int, ticks: Int) {
   require scale.is_at_least(ticks, squared), not scale.is_at_least(ticks - 1, squared)
   claim if scale.measures(mark, squared) { ticks == mark * (scale.grid * fineness) }

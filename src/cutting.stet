@@ -34,6 +34,8 @@ pub spec fn is_list_for(list: [FabricCuts], planned: Design) -> Bool {
     and every entry in list {
       entry.is_enough(planned.scale()) and entry.has_each_shape_once()
     }
+    and every entry in list { entry.has_its_binding(planned) }
+    and list.count(entry => entry.binding is not none) == Int(planned.finishing.binding.is_on)
     and every j in 0..list.size {
       every i in 0..j { list[i].fabric < list[j].fabric }
     }
@@ -49,6 +51,12 @@ spec fn pieces_of(cuts: [Cut], wanted: Shape) -> Int {
 
 spec fn FabricCuts.has_each_shape_once(self) -> Bool {
   every wanted: Shape { @cuts.count(cut => cut.shape == wanted) <= 1 }
+}
+
+spec fn FabricCuts.has_its_binding(self, planned: Design) -> Bool {
+  if @binding is some(bound) {
+    @fabric == planned.finishing.binding.fabric and bound.is_for(planned.width(), planned.length())
+  }
 }
 
 // An eighth of a yard is 36 eighths of an inch. She buys the fewest that leave 5% to spare.
@@ -95,6 +103,10 @@ pub fn list_for(planned: Design) -> List<FabricCuts> {
       entry.fabric < fabric and entry.is_enough(planned.scale()) and entry.has_each_shape_once()
     }
 
+    invariant every entry in list { entry.has_its_binding(planned) }
+    invariant list.count(entry => entry.binding is not none)
+      == Int(planned.finishing.binding.is_on and planned.finishing.binding.fabric < fabric)
+
     entry = FabricCuts.of(fabric, counts, purposes, binding_in(fabric, planned), planned.scale())
     if not entry.cuts.is_empty() or entry.binding is not none { list.push(entry) }
   }
@@ -115,7 +127,8 @@ fn FabricCuts.of(
   edging: Binding?,
   scale: Scale,
 ) -> FabricCuts {
-  claim result.fabric == fabric and result.is_enough(scale) and result.has_each_shape_once()
+  claim result.fabric == fabric and result.binding == edging
+  claim result.is_enough(scale) and result.has_each_shape_once()
   claim every kind: Kind {
     if kind.fabric == fabric {
       pieces_of(result.cuts, kind.shape) == (counts.get(kind) else 0)

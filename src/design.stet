@@ -53,6 +53,11 @@ pub fn Design.finished_size(self) -> Text { inches.dimensions(@width(), @length(
 
 // Returns the fewest columns and rows that cover the bed, with their sashing and borders.
 pub fn Design.blocks_for(self, bed: Bed) -> (Span, Span) {
+  claim every count: Span {
+    (@spacing().extent(count) >= 8 * bed.width) == (count >= result.0)
+      and (@spacing().extent(count) >= 8 * bed.length) == (count >= result.1)
+  }
+
   (
     @spacing().squares_for(bed.width * inches.per_inch),
     @spacing().squares_for(bed.length * inches.per_inch),

@@ -46,6 +46,12 @@ fn Piece.new(
 
 pub fn Piece.outline(self) -> Polygon { geometry.box(@left, @top, @left + @width, @top + @height) }
 
+pub fn outlines(laid: [Piece]) -> List<Polygon> {
+  claim result.size == laid.size
+
+  laid.map(piece => piece.outline())
+}
+
 // For a piece that isn't a square.
 pub fn Piece.fabric(self, chosen: Finishing) -> FabricId {
   part = @place.part() else panic("a square has no one fabric")
@@ -91,9 +97,13 @@ pub fn Spacing.square_at(self, column: Size, row: Size) -> Piece {
 
 // The pieces go row by row, and then come the borders, in the order that they're sewn on.
 pub fn pieces(planned: Design) -> List<Piece> {
+  claim squares_in(result) == planned.top.columns * planned.top.rows
+
   spacing = planned.spacing()
   var laid = List<Piece>()
   for row in 0..planned.top.rows {
+    invariant squares_in(laid) == planned.top.columns * row
+
     laid.append(row_of_squares(planned, row))
     if spacing.sashing > 0 and row + 1 < planned.top.rows {
       laid.append(sashing_below(planned, row))
@@ -105,7 +115,11 @@ pub fn pieces(planned: Design) -> List<Piece> {
     + border(planned, :outer_border, spacing.outer_border, margin: 0)
 }
 
+spec fn squares_in(laid: [Piece]) -> Int { laid.count(piece => piece.place is :square(_, _)) }
+
 fn row_of_squares(planned: Design, row: Size) -> List<Piece> {
+  claim squares_in(result) == planned.top.columns
+
   spacing = planned.spacing()
   var laid = List<Piece>()
   for column in 0..planned.top.columns {
@@ -120,6 +134,8 @@ fn row_of_squares(planned: Design, row: Size) -> List<Piece> {
 }
 
 fn sashing_below(planned: Design, row: Size) -> List<Piece> {
+  claim squares_in(result) == 0
+
   (spacing, columns) = (planned.spacing(), planned.top.columns)
   (long, short, y) = (spacing.square, spacing.sashing, spacing.start(row) + spacing.square)
   if not planned.finishing.cornerstones.is_on {

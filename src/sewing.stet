@@ -22,7 +22,7 @@ pub fn plan_block(drafted: Block) -> Assembly {
 
 // Whether the work starts from the top's pieces, sews all of them in, and ends at the top's size.
 pub spec fn makes_the_top(work: Assembly, planned: Design) -> Bool {
-  work.starts_from(setting.pieces(planned).map(piece => piece.outline()))
+  work.starts_from(setting.outlines(setting.pieces(planned)))
     and work.is_finished()
     and work.sections.last()?.outline == geometry.box(0, 0, planned.width(), planned.length())
 }
@@ -32,7 +32,7 @@ pub fn plan_top(planned: Design) -> Assembly {
   claim makes_the_top(result, planned)
 
   pieces = setting.pieces(planned)
-  var work = Assembly.of(pieces.map(piece => piece.outline()))
+  var work = Assembly.of(setting.outlines(pieces))
   var in_rows = List<Size>(), borders = List<Size>(), rows = List<Size>()
   for index, piece in pieces {
     if piece.place is :border(_, _) { borders.push(index) } else { in_rows.push(index) }

@@ -1,5 +1,6 @@
 // Counts the pieces of a whole top, by fabric and shape.
 import ./allowance { Scale }
+import ./blank { Blank }
 import ./block { FabricId, Patch }
 import ./design { Design }
 import ./inches { Eighths }
@@ -30,6 +31,12 @@ pub fn Kind.of_piece(piece: Piece, planned: Design) -> Kind {
 // A rectangle has the shape that a patch of its size would, so that they're counted together. No
 // patch that's whole eighths of an inch both ways is cut longer than a bolt is wide.
 fn measured(long: Eighths, short: Eighths, scale: Scale) -> Shape {
+  claim match result {
+    :rectangle(a, b) => scale.measures(long, a) and scale.measures(short, b) and long + 4 <= 40 * 8
+    :off_grid(a, b) => a == long and b == short
+    :triangle(_, _, _) => false
+  }
+
   if long + 2 * allowance.seam <= yardage.usable_width
       and scale.on_grid(long) is some(a)
       and scale.on_grid(short) is some(b) {
@@ -59,7 +66,14 @@ pub fn count_pieces(planned: Design) -> Map<Kind, Int> {
     add(edit counts, Kind.of(patch).mirrored(), mirrored)
   }
 
-  for piece in setting.pieces(planned) {
+  pieces = setting.pieces(planned)
+  for done, piece in pieces {
+    invariant every kind: Kind {
+      (counts.get(kind) else 0)
+        == needed(planned, planned.block.patches, kind)
+          + for_finishing(planned, pieces[..done], kind)
+    }
+
     if piece.place is not :square(_, _) { add(edit counts, Kind.of_piece(piece, planned), 1) }
   }
 
@@ -89,4 +103,17 @@ pub spec fn needed(planned: Design, patches: [Patch], kind: Kind) -> Int {
 // One for each piece of the top that isn't a square.
 pub spec fn for_finishing(planned: Design, pieces: [Piece], kind: Kind) -> Int {
   pieces.count(piece => piece.place is not :square(_, _) and Kind.of_piece(piece, planned) == kind)
+}
+
+// Sashing, a cornerstone or a border is cut just ½" larger than its place in the top, both ways.
+pub proof fn a_piece_is_cut_to_fit_its_place(piece: Piece, planned: Design) {
+  spec long = max(piece.width, piece.height)
+  spec short = min(piece.width, piece.height)
+  claim if Kind.of_piece(piece, planned) returns kind
+      and Blank.for_shape(kind.shape, planned.scale()) returns cut {
+    cut.long == long + 4 and cut.short == short + 4
+  }
+
+  allowance.a_side_on_a_mark_gains_half_an_inch(planned.scale(), long)
+  allowance.a_side_on_a_mark_gains_half_an_inch(planned.scale(), short)
 }
