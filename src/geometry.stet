@@ -196,6 +196,20 @@ pub spec fn is_made_of(whole: Polygon, parts: [Polygon]) -> Bool {
 pub fn union(parts: [Polygon]) -> Polygon? {
   claim if result is some(whole) { is_made_of(whole, parts) }
 
-  whole = try Polygon.around(parts.flat_map(part => part.corners))
+  corners = parts.flat_map(part => part.corners)
+  prove every part in parts {
+    every corner in part.corners { corners.has(corner) }
+  }
+
+  whole = try Polygon.around(corners)
+  prove every part in parts { are_within(part.corners, whole.corners) } by {
+    a_subset_is_within(part.corners, corners, whole.corners)
+  }
+
   if whole.double_area() == parts.sum(part => part.double_area()) { whole } else { none }
+}
+
+proof fn a_subset_is_within(few: List<Point>, points: List<Point>, corners: List<Point>) {
+  require are_within(points, corners), every point in few { points.has(point) }
+  claim are_within(few, corners)
 }
