@@ -197,10 +197,6 @@ pub fn union(parts: [Polygon]) -> Polygon? {
   claim if result is some(whole) { is_made_of(whole, parts) }
 
   corners = parts.flat_map(part => part.corners)
-  prove every part in parts {
-    every corner in part.corners { corners.has(corner) }
-  }
-
   whole = try Polygon.around(corners)
   prove every part in parts { are_within(part.corners, whole.corners) } by {
     a_subset_is_within(part.corners, corners, whole.corners)
