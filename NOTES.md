@@ -1,7 +1,7 @@
 # Notes
 
 ## Open questions about the spec
-None.
+- With backing on and no binding, is the yardage still "for the top alone"? Each fabric's is, but the list also gives the backing's, so it says "for the top and backing".
 
 ## Rules that must always hold
 1. My block is all rectangles and triangles, which cover it with no gaps or overlaps.
