@@ -1,7 +1,7 @@
 # Notes
 
 ## Open questions about the spec
-- With backing on and no binding, is the yardage still "for the top alone"? Each fabric's is, but the list also gives the backing's, so it says "for the top and backing".
+- What if a patch is wider both ways than its fabric, as a 20½" square is on 18"? No length of that fabric is enough (rule 6), and a patch is never pieced. So her width is kept, but the list warns that the fabric is too narrow, and gives all of its cutting and yardage for the narrowest whole inch that will do. Would she rather piece such a patch?
 
 ## Rules that must always hold
 1. My block is all rectangles and triangles, which cover it with no gaps or overlaps.
@@ -15,9 +15,14 @@
 9. I'm warned exactly when the size doesn't suit my block, and any size that I'm offered does suit it.
 10. Squares, sashing, cornerstones and borders cover my top with no gaps or overlaps. Each is cut once and sewn in once, along edges of equal length.
 11. After their joins, the strips and panels are enough for every long piece, the binding and the backing.
+12. One fabric's width never changes my block, my top, my sewing order or another fabric's cutting.
+13. With every fabric at 40", my pattern is just as it was before fabrics had widths.
 
 ## Other rules
-- Corners lie on the block's grid, which has 1 to 32 squares a side. A block is 2" to 36", so that every patch fits across a bolt. A top has 1 to 60 blocks a side, which is enough for a king bed in 2" blocks. There are eight fabrics.
+- Corners lie on the block's grid, which has 1 to 32 squares a side. A block is 2" to 36", so that every patch fits across 40". A top has 1 to 60 blocks a side, which is enough for a king bed in 2" blocks. There are eight fabrics.
+- A fabric's usable width is a whole number of inches from 18 to 60, typed as digits alone. It starts at 40", also in older designs, and stays when she renames the fabric or tries other colors.
+- A fabric's width decides how many pieces its strips give, and which way they lie. One that isn't listed at 40" says so after its yardage, and the list's opening then ends "unless marked". A fabric that isn't on the list changes nothing there.
+- The warning of a fabric that's too narrow for a patch is in the cutting list, after any of a size that doesn't suit and ahead of the word on trimming.
 - A top has one kind of block, and plain squares wherever that isn't stamped.
 - Patches are lettered in reading order, so a cut or a join can change their letters.
 - A joined patch takes the fabric of the one that was selected.
@@ -29,17 +34,17 @@
 - If any piece on the list is rounded up, the list says to trim, before its first fabric. A piece with a template is cut to that template, so it never counts as rounded up.
 - A size suits a block when every level or upright side of every patch is a whole number of eighths of an inch, whatever the grid or the top. So a size that suits can still have pieces to trim, such as a square on point.
 - The warning of a size that doesn't suit is on the Block screen, except while a menu takes its place, and in the cutting list, ahead of the word on trimming. It offers the nearest smaller and larger sizes that suit, among the whole half inches from 2" to 36", or the only one.
-- A right triangle is cut from a square or a rectangle. One with equal legs is a quarter of a square if its long side is a whole number of grid squares and that square fits across the bolt, and otherwise a half. Any other gets a template, and a rectangle of fabric to itself.
+- A right triangle is cut from a square or a rectangle. One with equal legs is a quarter of a square if its long side is a whole number of grid squares and that square fits across its fabric, and otherwise a half. Any other gets a template, and a rectangle of fabric to itself.
 - Each cut has its own strips, and leftovers aren't reused. Yardage is rounded up to ⅛ yard, and leaves out batting. Prints are taken to have no direction.
 - Sashing goes between neighboring squares, and not around the outside. Between rows it's one strip, or block-long strips with a cornerstone at each crossing. Borders go around that, inner first, and each is sewn left, right, top, bottom. Their finished widths are ½" to 12", by ¼". Every part starts off, at 2" in fabric 2.
 - A part keeps its width and fabric while it's off, and choosing those doesn't turn it on. Cornerstones can be on without sashing, but then there are none.
 - The top's size and its bed include sashing and borders, and `b` chooses the fewest blocks that cover the bed with them, which is at least one. Changing them never changes the blocks.
 - A picture gives sashing and borders at least a pixel, even if that's out of scale, and no cursor or seam hides them. Binding and backing aren't pictured. If the top is too large for the Finishing screen, that shows its top left corner.
 - The printout's map names only the parts that the top has pieces of, so a single block's names no sashing.
-- Pieces of one fabric and finished size share an entry, whatever they're for. Sashing and borders that are cut longer than 40" come from the fewest strips that will do, joined into one length for each entry, with ½" lost at each join. A patch is never pieced: one that's longer than 40" lies along the bolt.
-- Binding is the top's perimeter plus 10", from 2½" strips that each give 37½". It comes last under its fabric, and counts in that yardage.
-- Backing ends the list, with a yardage of its own. It and the batting reach 4" past the top all around. Its panels are 40" wide, lose 1" at each seam, and run whichever way takes less fabric before rounding, lengthwise on a tie.
-- The list says that its yardage is "for the top alone" unless binding or backing is on, and then names what it's for.
+- Pieces of one fabric and finished size share an entry, whatever they're for. Sashing and borders that are cut longer than their fabric is wide come from the fewest strips that will do, joined into one length for each entry, with ½" lost at each join. A patch is never pieced: one that's longer than its fabric is wide lies along the bolt, and so does any sashing or border that shares its entry.
+- Binding is the top's perimeter plus 10", from 2½" strips that each give their fabric's width less 2½". It comes last under its fabric, and counts in that yardage.
+- Backing ends the list, with a yardage of its own. It and the batting reach 4" past the top all around. Its panels are 40" wide whatever her fabrics are, lose 1" at each seam, and run whichever way takes less fabric before rounding, lengthwise on a tie.
+- The list says that its yardage is "for the top alone" unless binding or backing is on, and then names what it's for, as in "for the top and backing".
 - The printout gives one line to the steps of each row, and one to those that join the rows. The screen shows every step.
 - Resizing a top lays a ready-made layout out again. A layout of her own keeps its stamps, and grows by plain squares.
 - A design doesn't remember which layout or fabric names she chose, and goes by how they look. So a zigzag that's narrowed to one column widens again as furrows, and a fabric that she names after a swatch, such as "White", is renamed when she tries other colors.
