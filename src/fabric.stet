@@ -1,7 +1,14 @@
-// The quilter's fabrics and their colors.
+// The quilter's fabrics, their colors and their widths.
+import ./inches
+
+// What's left between the selvages, in eighths of an inch. It's whole inches, from 18" to 60".
+pub type UsableWidth = Int where 18 * 8 <= it <= 60 * 8 and it % 8 == 0
+
+// That of a 42" bolt.
+pub const usual_width: UsableWidth = 40 * inches.per_inch
 
 pub data Color { red: u8, green: u8, blue: u8 }
-pub data Fabric { name: Text, color: Color }
+pub data Fabric { name: Text, color: Color, usable: UsableWidth = usual_width }
 
 pub fn rgb(code: u32) -> Color {
   Color { red: u8.wrap(code >> 16), green: u8.wrap(code >> 8), blue: u8.wrap(code) }
@@ -48,13 +55,12 @@ pub const swatches: List<Fabric> = [
 
 // Steps through the swatches. The name is kept, unless it's a swatch's.
 pub fn Fabric.next_swatch(self, step: Int) -> Fabric {
+  claim result.usable == @usable
+
   current = swatches.find_where(swatch => swatch.color == @color)
   next = swatches[if current is some(index) { (index + step).floor_mod(swatches.size) } else { 0 }]
-  if swatches.any(swatch => swatch.name == @name) {
-    next
-  } else {
-    Fabric { ..self, color: next.color }
-  }
+  name = if swatches.any(swatch => swatch.name == @name) { next.name } else { @name }
+  Fabric { ..self, name, color: next.color }
 }
 
 test "a color's code reads back" (color: Color) { expect Color.from_code(color.code()) == color }

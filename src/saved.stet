@@ -3,7 +3,7 @@ import json { Json }
 import system
 import ./block { Block, FabricId, Grid, Patch }
 import ./design { BlockSize, Design, Fabrics }
-import ./fabric { Color, Fabric }
+import ./fabric { Color, Fabric, UsableWidth, usual_width }
 import ./finishing { Finishing }
 import ./geometry { Coordinate, Point, Polygon }
 import ./stamp { Stamp }
@@ -21,7 +21,9 @@ data SavedDesign {
   finishing: Finishing = Finishing {},
 }
 
-data SavedFabric { name: Text, color: Text }
+// Older files don't have the width.
+data SavedFabric { name: Text, color: Text, usable_eighths: UsableWidth = usual_width }
+
 data SavedPatch { fabric: FabricId, corners: List<(Coordinate, Coordinate)> }
 
 SavedDesign is Json { is_saved = true }
@@ -32,7 +34,11 @@ pub fn encode(kept: Design) -> Text {
   written = SavedDesign {
     block_eighths: kept.block_size,
     grid: kept.block.grid,
-    fabrics: kept.fabrics.map(cloth => SavedFabric { name: cloth.name, color: cloth.color.code() }),
+    fabrics: kept.fabrics.map(cloth => SavedFabric {
+      name: cloth.name,
+      color: cloth.color.code(),
+      usable_eighths: cloth.usable,
+    }),
     patches: kept.block.patches.map(patch => SavedPatch {
       fabric: patch.fabric,
       corners: patch.outline.corners.map(corner => (corner.x, corner.y)),
@@ -86,7 +92,7 @@ fn decode_patch(written: SavedPatch) -> Patch {
 fn decode_fabric(written: SavedFabric) -> Fabric {
   color = Color.from_code(written.color)
     else fail Invalid { reason: "{written.color} isn't a color" }
-  Fabric { name: written.name, color }
+  Fabric { name: written.name, color, usable: written.usable_eighths }
 }
 
 fn decode_top(cells: [List<Stamp?>], plain_fabric: FabricId) -> Top {

@@ -45,7 +45,8 @@ test "a damaged design is refused, with the reason" {
   expect complaint("[2,2],", each("[1,1],", "[2,1],", "[2,2],[1,1],"))
     == "a patch isn't a rectangle or a triangle"
   expect complaint(`"fabric":0`, `"fabric":8`).contains("fabric")
-  expect complaint(`{"name":"Cream","color":"#f3e9d2"},`, "") == "it needs 8 fabrics"
+  expect complaint(`{"name":"Cream","color":"#f3e9d2","usable_eighths":320},`, "")
+    == "it needs 8 fabrics"
   expect complaint("#f3e9d2", "beige") == `"beige" isn't a color`
   expect complaint("[[null,null],", "[[null],") == "the top's rows differ in length"
   expect complaint("[[null,null],[null,null]]", each("[]", "[[]]")).contains("from 1 to 60 blocks")
@@ -53,16 +54,29 @@ test "a damaged design is refused, with the reason" {
   for width in [2, 17, 98] {
     expect complaint(`"width":16`, "\"width\":{width}").contains("width")
   }
+
+  for usable in [0, 17 * 8, 34 * 8 + 4, 61 * 8] {
+    expect complaint(":320", ":{usable}").contains("usable_eighths")
+  }
 }
 
-test "a design from before there was finishing opens with every part off, at 2\" in fabric 2" {
+// It's from before there was finishing, or a width for each fabric.
+fn older_design() -> Design {
   fabrics = List.filled(8, `{"name":"Cream","color":"#f3e9d2"}`).join(",")
-  opened = decode(
+  decode(
     `{"block_eighths":96,"grid":1,"fabrics":[`
       + fabrics
       + `],"patches":[{"fabric":0,"corners":[[0,0],[1,0],[1,1],[0,1]]}],`
       + `"plain_fabric":0,"rows":[[null,{"turns":1,"is_mirrored":false}]]}`
-  ).finishing
+  )
+}
+
+test "a design from before there were widths opens with every fabric at 40\"" {
+  expect older_design().fabrics.all(cloth => cloth.usable == 40 * 8)
+}
+
+test "a design from before there was finishing opens with every part off, at 2\" in fabric 2" {
+  opened = older_design().finishing
   part = each(finishing.Part.all)
   expect not opened.is_on(part)
   expect opened.fabric(part) == if part is :backing { none } else { 1 }
