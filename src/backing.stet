@@ -1,4 +1,5 @@
 // The back of the quilt, which is bought separately and pieced from whole widths of the bolt.
+import ./fabric { usual_width }
 import ./inches { Eighths }
 import ./yardage { Strips }
 
@@ -37,7 +38,7 @@ pub fn Backing.behind(top_width: Eighths, top_length: Eighths) -> Backing {
 
 fn panels_for(side_by_side: Eighths, each: Eighths) -> Strips {
   Strips {
-    count: yardage.widths_to_join(side_by_side, lost_at_a_seam),
+    count: yardage.widths_to_join(side_by_side, usual_width, lost_at_a_seam),
     width: each,
     blanks_each: none,
   }

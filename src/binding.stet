@@ -1,4 +1,5 @@
 // The strip that's folded over the quilt's edge.
+import ./fabric { UsableWidth }
 import ./inches { Eighths }
 import ./yardage { Strips }
 
@@ -8,20 +9,21 @@ const strip_width = 5 * inches.per_inch / 2
 
 pub data Binding { length: Eighths, strips: Strips }
 
-// It goes around a top of this size with 10" to spare, from the fewest 2½" strips that give 37½".
-pub spec fn Binding.is_for(self, width: Int, length: Int) -> Bool {
+// It goes around a top of this size with 10" to spare, from the fewest 2½" strips. Each gives the
+// usable width less 2½".
+pub spec fn Binding.is_for(self, width: Int, length: Int, usable: Int) -> Bool {
   @length == width + length + width + length + 80
     and @strips.width == 20
-    and (@strips.count - 1) * 300 < @length <= @strips.count * 300
+    and (@strips.count - 1) * (usable - 20) < @length <= @strips.count * (usable - 20)
 }
 
-pub fn Binding.around(width: Eighths, length: Eighths) -> Binding {
-  claim result.is_for(width, length)
+pub fn Binding.around(width: Eighths, length: Eighths, usable: UsableWidth) -> Binding {
+  claim result.is_for(width, length, usable)
 
   needed = 2 * (width + length) + extra
 
   // A diagonal join takes as much as a strip is wide.
-  count = needed.ceil_div(yardage.usable_width - strip_width)
+  count = needed.ceil_div(usable - strip_width)
   Binding { length: needed, strips: Strips { count, width: strip_width, blanks_each: none } }
 }
 
@@ -32,7 +34,7 @@ pub fn Binding.directions(self) -> List<Text> {
 }
 
 test "one strip needs no joining" {
-  expect Binding.around(55, 55).directions() == [`Cut 1 strip 2½" wide.`]
-  expect Binding.around(55, 56).directions()
+  expect Binding.around(55, 55, 40 * 8).directions() == [`Cut 1 strip 2½" wide.`]
+  expect Binding.around(55, 56, 40 * 8).directions()
     == [`Cut 2 strips 2½" wide, and join them on the diagonal.`]
 }

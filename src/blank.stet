@@ -1,9 +1,9 @@
 // What to cut for a shape. A blank is the rectangle that's cut from the fabric, and then cut again
 // if the pieces are triangles.
 import ./allowance { Scale }
+import ./fabric { usual_width }
 import ./inches { Eighths }
 import ./shape { Shape }
-import ./yardage
 
 // Lengths are in eighths of an inch. Diagonals are named for a blank that lies right side up, with
 // its long side across.
@@ -149,7 +149,7 @@ fn for_right_triangle(hypotenuse: Size, b: Size, c: Size, scale: Scale) -> Blank
   // put on the grain. But one that goes 6 across and 8 down can be longer than a bolt is wide.
   side = scale.for_quarters(hypotenuse)
   is_whole = hypotenuse.isqrt() * hypotenuse.isqrt() == hypotenuse
-  if is_whole and side <= yardage.usable_width {
+  if is_whole and side <= usual_width {
     long_side = TrueSize.long_side(scale.length(hypotenuse))
     lying_down(
       side,

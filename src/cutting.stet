@@ -4,6 +4,7 @@ import ./binding { Binding }
 import ./blank { Blank, TrueSize }
 import ./block { FabricId, fabric_count, patch_name }
 import ./design { Design }
+import ./fabric { UsableWidth, usual_width }
 import ./finishing { Finishing }
 import ./inches
 import ./setting
@@ -22,7 +23,13 @@ pub data Cut {
 }
 
 // `to_buy` is in eighths of a yard.
-pub data FabricCuts { fabric: FabricId, cuts: List<Cut>, binding: Binding?, to_buy: Int }
+pub data FabricCuts {
+  fabric: FabricId,
+  usable: UsableWidth,
+  cuts: List<Cut>,
+  binding: Binding?,
+  to_buy: Int,
+}
 
 // What the quilter relies on when she takes the list to the shop and the cutting table.
 pub spec fn is_list_for(list: [FabricCuts], planned: Design) -> Bool {
@@ -31,10 +38,10 @@ pub spec fn is_list_for(list: [FabricCuts], planned: Design) -> Bool {
       == tally.needed(planned, planned.block.patches, kind)
         + tally.for_finishing(planned, setting.pieces(planned), kind)
   }
+    and every entry in list { entry.is_enough(planned) and entry.has_each_shape_once() }
     and every entry in list {
-      entry.is_enough(planned.scale()) and entry.has_each_shape_once()
+      entry.has_its_width(planned) and entry.has_its_binding(planned)
     }
-    and every entry in list { entry.has_its_binding(planned) }
     and list.count(entry => entry.binding is not none) == Int(planned.finishing.binding.is_on)
     and every j in 0..list.size {
       every i in 0..j { list[i].fabric < list[j].fabric }
@@ -53,34 +60,44 @@ spec fn FabricCuts.has_each_shape_once(self) -> Bool {
   every wanted: Shape { @cuts.count(cut => cut.shape == wanted) <= 1 }
 }
 
+spec fn FabricCuts.has_its_width(self, planned: Design) -> Bool {
+  @usable == planned.fabrics[@fabric].usable
+}
+
 spec fn FabricCuts.has_its_binding(self, planned: Design) -> Bool {
   if @binding is some(bound) {
-    @fabric == planned.finishing.binding.fabric and bound.is_for(planned.width(), planned.length())
+    @fabric == planned.finishing.binding.fabric
+      and bound.is_for(planned.width(), planned.length(), @usable)
   }
 }
 
 // An eighth of a yard is 36 eighths of an inch. She buys the fewest that leave 5% to spare.
-spec fn FabricCuts.is_enough(self, scale: Scale) -> Bool {
+spec fn FabricCuts.is_enough(self, planned: Design) -> Bool {
   in_strips = @cuts.sum(cut => cut.strips.count * cut.strips.width)
     + if @binding is some(bound) { bound.strips.count * bound.strips.width } else { 0 }
-  every cut in @cuts { cut.is_enough(scale) }
-    and (@to_buy - 1) * 36 * 100 < in_strips * 105 <= @to_buy * 36 * 100
+  every cut in @cuts {
+    cut.is_enough(planned.scale(), @usable, is_a_patch(cut.shape, @fabric, planned))
+  } and (@to_buy - 1) * 36 * 100 < in_strips * 105 <= @to_buy * 36 * 100
 }
 
-// The strips hold the blanks, and are joined only for sashing or a border that's longer than 40".
-// The blanks make the pieces, with room for their seams. Any that have more room than usual are
-// marked as rounded up.
-spec fn Cut.is_enough(self, scale: Scale) -> Bool {
+spec fn is_a_patch(finished: Shape, fabric: FabricId, planned: Design) -> Bool {
+  tally.needed(planned, planned.block.patches, Kind { fabric, shape: finished }) > 0
+}
+
+// The strips hold the blanks, and are joined only if those are longer than the fabric is wide and
+// none is for a patch. The blanks make the pieces, with room for their seams. Any that have more
+// room than usual are marked as rounded up.
+spec fn Cut.is_enough(self, scale: Scale, usable: Int, has_patch: Bool) -> Bool {
   from_each = match @blank.method {
     :whole | :template(_, _, _) => 1
     :halved | :falling_diagonal | :rising_diagonal => 2
     :quartered => 4
   }
 
-  strips_hold_them = if @shape is :off_grid(_, _) and @blank.long > 40 * 8 {
-    @strips.hold_once_joined(@blanks, @blank.long, @blank.short)
+  strips_hold_them = if not has_patch and @blank.long > usable {
+    @strips.hold_once_joined(@blanks, @blank.long, @blank.short, usable)
   } else {
-    @strips.hold_whole(@blanks, @blank.long, @blank.short)
+    @strips.hold_whole(@blanks, @blank.long, @blank.short, usable)
   }
 
   strips_hold_them
@@ -92,7 +109,8 @@ spec fn Cut.is_enough(self, scale: Scale) -> Bool {
 pub fn list_for(planned: Design) -> List<FabricCuts> {
   claim is_list_for(result, planned)
 
-  (counts, purposes) = (tally.count_pieces(planned), purposes_by_kind(planned))
+  (counts, patch_counts) = (tally.count_pieces(planned), tally.count_patches(planned))
+  purposes = purposes_by_kind(planned)
   var list = List<FabricCuts>()
   for fabric in 0..fabric_count {
     invariant every kind: Kind {
@@ -100,44 +118,56 @@ pub fn list_for(planned: Design) -> List<FabricCuts> {
     }
 
     invariant every entry in list {
-      entry.fabric < fabric and entry.is_enough(planned.scale()) and entry.has_each_shape_once()
+      entry.fabric < fabric and entry.is_enough(planned) and entry.has_each_shape_once()
     }
 
-    invariant every entry in list { entry.has_its_binding(planned) }
+    invariant every entry in list {
+      entry.has_its_width(planned) and entry.has_its_binding(planned)
+    }
+
     invariant list.count(entry => entry.binding is not none)
       == Int(planned.finishing.binding.is_on and planned.finishing.binding.fabric < fabric)
 
-    entry = FabricCuts.of(fabric, counts, purposes, binding_in(fabric, planned), planned.scale())
+    entry = FabricCuts.of(fabric, planned, counts, patch_counts, purposes)
     if not entry.cuts.is_empty() or entry.binding is not none { list.push(entry) }
   }
 
   list
 }
 
-fn binding_in(fabric: FabricId, planned: Design) -> Binding? {
+fn binding_in(fabric: FabricId, usable: UsableWidth, planned: Design) -> Binding? {
   chosen = planned.finishing.binding
   if not chosen.is_on or chosen.fabric != fabric { return none }
-  Binding.around(planned.width(), planned.length())
+  Binding.around(planned.width(), planned.length(), usable)
 }
 
 fn FabricCuts.of(
   fabric: FabricId,
+  planned: Design,
   counts: Map<Kind, Int>,
+  patch_counts: Map<Kind, Int>,
   purposes: Map<Kind, List<Text>>,
-  edging: Binding?,
-  scale: Scale,
 ) -> FabricCuts {
-  claim result.fabric == fabric and result.binding == edging
-  claim result.is_enough(scale) and result.has_each_shape_once()
+  proved require every kind: Kind {
+    (patch_counts.get(kind) else 0) == tally.needed(planned, planned.block.patches, kind)
+  }
+
+  claim result.fabric == fabric and result.has_its_width(planned)
+  claim result.binding == binding_in(fabric, result.usable, planned)
+  claim result.is_enough(planned) and result.has_each_shape_once()
   claim every kind: Kind {
     if kind.fabric == fabric {
       pieces_of(result.cuts, kind.shape) == (counts.get(kind) else 0)
     }
   }
 
+  (scale, usable) = (planned.scale(), planned.fabrics[fabric].usable)
   var cuts = List<Cut>()
   for kind, pieces in counts {
-    invariant every cut in cuts { cut.is_enough(scale) }
+    invariant every cut in cuts {
+      cut.is_enough(scale, usable, is_a_patch(cut.shape, fabric, planned))
+    }
+
     invariant every wanted: Shape {
       key = Kind { fabric, shape: wanted }
       pieces_of(cuts, wanted) == (if _rest.has(key) { 0 } else { counts.get(key) else 0 })
@@ -146,27 +176,37 @@ fn FabricCuts.of(
 
     if kind.fabric != fabric { continue }
     names = purposes.get(kind) else panic("a piece is for something")
-    cuts.push(Cut.of(kind.shape, pieces, names, scale))
+    has_patch = (patch_counts.get(kind) else 0) > 0
+    cuts.push(Cut.of(kind.shape, pieces, names, scale, usable, has_patch))
   }
 
   // Large pieces are cut first, so that small ones can come from what's left of their strips.
   cuts.sort_by(cut => -cut.blank.long * cut.blank.short)
   var strips = cuts.map(cut => cut.strips)
+  edging = binding_in(fabric, usable, planned)
   if edging is some(bound) { strips.push(bound.strips) }
-  FabricCuts { fabric, cuts, binding: edging, to_buy: yardage.to_buy(strips) }
+  FabricCuts { fabric, usable, cuts, binding: edging, to_buy: yardage.to_buy(strips) }
 }
 
-fn Cut.of(finished: Shape, pieces: Size, purposes: [Text], scale: Scale) -> Cut {
-  claim result.shape == finished and result.pieces == pieces and result.is_enough(scale)
+fn Cut.of(
+  finished: Shape,
+  pieces: Size,
+  purposes: [Text],
+  scale: Scale,
+  usable: UsableWidth,
+  has_patch: Bool,
+) -> Cut {
+  claim result.shape == finished and result.pieces == pieces
+  claim result.is_enough(scale, usable, has_patch)
 
   blank = Blank.for_shape(finished, scale)
   blanks = pieces.ceil_div(blank.pieces_each())
 
-  // A patch is never pieced, so a long one lies along the bolt.
-  strips = if finished is :off_grid(_, _) and blank.long > yardage.usable_width {
-    yardage.joined_strips_for(blanks, blank.long, blank.short)
+  // A patch is never pieced, so a long one lies along the bolt, with any sashing of its size.
+  strips = if not has_patch and blank.long > usable {
+    yardage.joined_strips_for(blanks, blank.long, blank.short, usable)
   } else {
-    yardage.strips_for(blanks, blank.long, blank.short)
+    yardage.strips_for(blanks, blank.long, blank.short, usable)
   }
 
   Cut { shape: finished, purposes, pieces, blank, blanks, strips }
@@ -210,10 +250,11 @@ table bought_for(has_binding: Bool, has_backing: Bool) -> Str {
   true  | true  => "the top, binding and backing"
 }
 
-pub fn legend(chosen: Finishing) -> List<Text> {
+pub fn legend(chosen: Finishing, list: [FabricCuts]) -> List<Text> {
   covered = bought_for(chosen.binding.is_on, chosen.has_backing)
+  unless = if list.any(entry => entry.is_marked()) { " unless marked" } else { "" }
   [
-    "Sizes include ¼\" seam allowances. Yardage is for {covered}, from fabric with 40\" usable.",
+    "Sizes include ¼\" seam allowances. Yardage is for {covered}, from fabric with 40\" usable{unless}.",
     "Cut with the right side up. A′ is the mirror image of patch A.",
   ]
 }
@@ -222,6 +263,14 @@ pub const trim_note = `Trim each piece that's rounded up to its true size, with 
 
 pub fn needs_trimming(list: [FabricCuts]) -> Bool {
   list.any(entry => entry.cuts.any(cut => cut.blank.rounded_from is not none))
+}
+
+fn FabricCuts.is_marked(self) -> Bool { @usable != usual_width }
+
+// This follows the fabric's name.
+pub fn FabricCuts.amount(self) -> Text {
+  mark = if @is_marked() { ", with {inches.text(@usable)} usable" } else { "" }
+  "{yardage.text(@to_buy)}{mark}"
 }
 
 // The heading and the directions of everything that's listed under the fabric.

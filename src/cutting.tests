@@ -2,8 +2,8 @@ import ./random_blocks { Moves, drafted_by }
 import ./block { Block, Patch }
 import ./design { BlockSize }
 import ./finishing { Accent, Band, Width }
-import ./geometry { polygon }
-import ./helpers { bordered, sashed, unfinished }
+import ./geometry { box, polygon }
+import ./helpers { bordered, sashed, unfinished, with_width }
 import ./samples { Sample }
 import ./top { Layout, Span, Top }
 
@@ -14,7 +14,7 @@ fn design_of(sample: Sample, layout: Layout) -> Design {
 fn lines(planned: Design, fabric: FabricId) -> List<Text> {
   found = list_for(planned).first_where(each => each.fabric == fabric) else return []
   found.in_words().flat_map(((heading, directions)) => [copy heading] + directions)
-    + [yardage.text(found.to_buy)]
+    + [found.amount()]
 }
 
 test "three Ohio Stars between plain squares, as worked out by hand" {
@@ -195,7 +195,7 @@ test "one column has no cornerstones, and one block has no sashing" {
 
 test "a patch that's longer than 40\" is still cut in one piece" {
   diagonal = Shape.of(polygon([(1, 0), (12, 11), (11, 12), (0, 1)]))
-  cut = Cut.of(diagonal, 2, ["A"], Scale { block_size: 36 * 8, grid: 12 })
+  cut = Cut.of(diagonal, 2, ["A"], Scale { block_size: 36 * 8, grid: 12 }, 40 * 8, has_patch: true)
   expect cut.directions()[0] == `Cut 2 at 47¼" × 4¾", from 1 strip 47¼" wide.`
   expect not cut.directions().has(join_note)
 }
@@ -212,4 +212,76 @@ test "a fabric is listed even if it's only for the binding" {
   planned.finishing.binding = Accent { is_on: true, fabric: 7 }
   expect lines(planned, 7)
     == [`Binding, 346" long`, `Cut 10 strips 2½" wide, and join them on the diagonal.`, "¾ yd"]
+}
+
+test "a wider fabric gives more to a strip, once another one fits" {
+  at_51 = lines(with_width(Design.starter(), 1, 51), 1)
+  expect at_51[1] == `Cut 24 at 12⅞" × 12⅞", from 8 strips 12⅞" wide.`
+  expect at_51.last() == `3⅛ yd, with 51" usable`
+
+  at_52 = lines(with_width(Design.starter(), 1, 52), 1)
+  expect at_52[1] == `Cut 24 at 12⅞" × 12⅞", from 6 strips 12⅞" wide.`
+  expect at_52.last() == `2⅜ yd, with 52" usable`
+}
+
+test "on a narrower fabric, sashing lies the other way, or takes more joined strips" {
+  var planned = with_width(sashed(6, 8), 4, 36)
+  planned.finishing.toggle(:cornerstones)
+  expect lines(planned, 4) == [
+    "7 rectangles for the sashing",
+    `Cut 7 at 82½" × 2½", from 17 strips 2½" wide.`,
+    join_note,
+    "40 rectangles for the sashing",
+    `Cut 40 at 12½" × 2½", from 3 strips 12½" wide.`,
+    `2⅜ yd, with 36" usable`,
+  ]
+}
+
+test "borders are joined just if they're longer than their own fabric is wide" {
+  var planned = unfinished(3, 3)
+  planned.finishing.outer_border = Band { is_on: true, fabric: 7 }
+  expect lines(with_width(planned, 7, 41), 7) == [
+    "2 rectangles for the outer border",
+    `Cut 2 at 40½" × 2½", from 2 strips 2½" wide.`,
+    "2 rectangles for the outer border",
+    `Cut 2 at 36½" × 2½", from 2 strips 2½" wide.`,
+    `⅜ yd, with 41" usable`,
+  ]
+  expect lines(with_width(planned, 7, 36), 7) == [
+    "2 rectangles for the outer border",
+    `Cut 2 at 40½" × 2½", from 3 strips 2½" wide.`,
+    join_note,
+    "2 rectangles for the outer border",
+    `Cut 2 at 36½" × 2½", from 3 strips 2½" wide.`,
+    join_note,
+    `½ yd, with 36" usable`,
+  ]
+}
+
+test "long sashing is cut whole if it shares an entry with a patch, and is joined if it doesn't" {
+  edged = [
+    Patch { outline: box(0, 0, 12, 1), fabric: 4 },
+    Patch { outline: box(0, 1, 12, 12), fabric: 0 },
+  ]
+  var planned = Design {
+    ..with_width(sashed(2, 2), 4, 18),
+    block: Block.of(12, edged),
+    block_size: 24 * 8,
+  }
+
+  expect lines(planned, 4)[..3] == [
+    "8 rectangles for A, the sashing",
+    `Cut 8 at 24½" × 2½", from 2 strips 24½" wide.`,
+    `1½ yd, with 18" usable`,
+  ]
+
+  // The block still has that patch, but the top has none of it, or has it in another fabric.
+  if each(false, true) {
+    planned.top = Top.laid_out(:empty, 2, 2, 0)
+  } else {
+    planned.block = planned.block.painted(0, 1)
+  }
+
+  expect lines(planned, 4)[..3]
+    == ["4 rectangles for the sashing", `Cut 4 at 24½" × 2½", from 6 strips 2½" wide.`, join_note]
 }

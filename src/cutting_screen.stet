@@ -5,7 +5,6 @@ import ./app { App }
 import ./backing { Backing }
 import ./cutting { FabricCuts }
 import ./widgets { heading_style, muted_style, warning_style }
-import ./yardage
 
 pub fn show(state: App) {
   ui.label(
@@ -13,7 +12,10 @@ pub fn show(state: App) {
     style: heading_style,
   )
   ui.scroll("cutting list", () => {
-    for line in cutting.legend(state.design.finishing) { ui.text(line, style: muted_style) }
+    for line in cutting.legend(state.design.finishing, state.pattern.cutting_list) {
+      ui.text(line, style: muted_style)
+    }
+
     for line in state.pattern.value.cautions() { ui.text(line, style: warning_style) }
     for entry in state.pattern.cutting_list { show_fabric(entry, state) }
     if state.pattern.backing is some(back) { show_backing(back) }
@@ -24,7 +26,7 @@ pub fn show(state: App) {
 
 fn show_fabric(entry: FabricCuts, state: App) {
   ui.label("")
-  amount = Run { text: ": {yardage.text(entry.to_buy)}", style: heading_style }
+  amount = Run { text: ": {entry.amount()}", style: heading_style }
   ui.styled_text(widgets.fabric_runs(entry.fabric, state.design.fabrics[entry.fabric]) + [amount])
   for (heading, directions) in entry.in_words() {
     ui.column(padding: (5, 0), () => ui.text(heading, style: heading_style))

@@ -1,4 +1,4 @@
-import ./helpers { bordered, desk_for, desk_with, unfinished, open_cutting }
+import ./helpers { bordered, desk_for, desk_with, unfinished, open_cutting, with_width }
 import ./printout
 import ./reading
 import ./samples { Sample }
@@ -28,7 +28,7 @@ test "the screen says all that the printed list does, in the same order" {
     (planned.finishing.binding.is_on, planned.finishing.has_backing) = (true, true)
   }
 
-  var desk = desk_for(planned)
+  var desk = desk_for(with_width(planned, 0, each(40, 34)))
   desk.session.resize((200, 100))
 
   // The top gets a mirrored block and a plain square.

@@ -1,6 +1,7 @@
 // Runs the whole view with no terminal.
 import extra/term_ui as ui
 import extra/tui { Frame }
+import ./block { FabricId }
 import ./design { Design }
 import ./fabric { Color }
 import ./finishing { Accent, Band }
@@ -43,6 +44,12 @@ pub fn bordered(columns: Span, rows: Span) -> Design {
 
 pub fn unfinished(columns: Span, rows: Span) -> Design {
   Design { ..Design.starter(), top: Design.starter().top.resized(columns, rows) }
+}
+
+pub fn with_width(take planned: Design, id: FabricId, inches: Int) -> Design {
+  var changed = planned
+  changed.fabrics[id].usable = inches * 8
+  changed
 }
 
 pub type Desk { pub view: View, pub session: ui.Session }

@@ -12,7 +12,6 @@ import ./pattern { Pattern }
 import ./setting
 import ./stamp { Stamp }
 import ./steps { Summary }
-import ./yardage
 
 const diagram_size = (73, 37)
 
@@ -103,10 +102,10 @@ fn cutting_section(planned: Design, worked_out: Pattern) -> List<Text> {
   proved require cutting.is_list_for(worked_out.cutting_list, planned)
 
   var lines: List<Text> = ["CUTTING LIST"]
-  lines.append(cutting.legend(planned.finishing))
+  lines.append(cutting.legend(planned.finishing, worked_out.cutting_list))
   lines.append(worked_out.cautions())
   for entry in worked_out.cutting_list {
-    lines.push("\n{fabric_name(planned, entry.fabric)}: {yardage.text(entry.to_buy)}")
+    lines.push("\n{fabric_name(planned, entry.fabric)}: {entry.amount()}")
     for (heading, directions) in entry.in_words() {
       lines.push("  {heading}")
       for direction in directions { lines.push("    {direction}") }

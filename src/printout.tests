@@ -2,7 +2,7 @@ import ./block { Block, Patch }
 import ./design { BlockSize }
 import ./drafting
 import ./geometry { box, polygon }
-import ./helpers { bordered, sashed, unfinished }
+import ./helpers { bordered, sashed, unfinished, with_width }
 import ./reading { Sheet }
 import ./samples { Sample }
 import ./top { Top }
@@ -114,6 +114,39 @@ test "binding and backing add no size or steps, but the list is no longer for th
   expect text(planned).contains("for the top alone") == not (has_binding or has_backing)
   expect Sheet.read(text(planned)).top_size == (96.0, 96.0)
   expect top_steps(planned) == top_steps(bordered(6, 6))
+}
+
+test "a fabric that isn't 40\" says so, and so does the list's opening" {
+  printed = text(with_width(Design.starter(), 0, 34))
+  expect printed.lines().has(
+    each(
+      `Sizes include ¼" seam allowances. Yardage is for the top alone, from fabric with 40" usable unless marked.`,
+      `Cream (fabric 1): 3½ yd, with 34" usable`,
+      `    Cut 144 at 4⅞" × 4⅞", from 24 strips 4⅞" wide.`,
+      "Indigo (fabric 2): 3⅛ yd",
+      "Turkey red (fabric 3): ⅞ yd",
+      "Cheddar (fabric 4): ½ yd",
+    )
+  )
+}
+
+test "the width of a fabric that isn't on the list changes nothing" {
+  expect text(with_width(Design.starter(), 6, 54)) == text(Design.starter())
+  expect text(Design.starter()).contains("from fabric with 40\" usable.\n")
+}
+
+test "binding goes by its fabric's width, and backing doesn't" {
+  (inches, strips, yards) = each((54, 7, "⅝"), (18, 23, "1¾"))
+  var planned = with_width(Design.starter(), 7, inches)
+  planned.finishing.binding = finishing.Accent { is_on: true, fabric: 7 }
+  planned.finishing.toggle(:backing)
+  expect reading.after(text(planned), "\n\nPlum").lines()[..5] == [
+    " (fabric 8): {yards} yd, with {inches}\" usable",
+    `  Binding, 346" long`,
+    "    Cut {strips} strips 2½\" wide, and join them on the diagonal.",
+    "",
+    "Backing: 7 yd",
+  ]
 }
 
 test "a fabric's name can't send codes to the terminal" {

@@ -6,7 +6,6 @@ import ./design { Design }
 import ./inches { Eighths }
 import ./setting { Piece }
 import ./shape { Shape }
-import ./yardage
 
 // Pieces of one kind can take each other's place.
 pub data Kind { fabric: FabricId, shape: Shape }
@@ -28,29 +27,23 @@ pub fn Kind.of_piece(piece: Piece, planned: Design) -> Kind {
   Kind { fabric: piece.fabric(planned.finishing), shape: measured(long, short, planned.scale()) }
 }
 
-// A rectangle has the shape that a patch of its size would, so that they're counted together. No
-// patch that's whole eighths of an inch both ways is cut longer than a bolt is wide.
+// A rectangle has the shape that a patch of its size would, so that they're counted together.
 fn measured(long: Eighths, short: Eighths, scale: Scale) -> Shape {
   claim match result {
-    :rectangle(a, b) => scale.measures(long, a) and scale.measures(short, b) and long + 4 <= 40 * 8
+    :rectangle(a, b) => scale.measures(long, a) and scale.measures(short, b)
     :off_grid(a, b) => a == long and b == short
     :triangle(_, _, _) => false
   }
 
-  if long + 2 * allowance.seam <= yardage.usable_width
-      and scale.on_grid(long) is some(a)
-      and scale.on_grid(short) is some(b) {
-    return :rectangle(a, b)
-  }
+  if scale.on_grid(long) is some(a) and scale.on_grid(short) is some(b) { return :rectangle(a, b) }
 
   :off_grid(long, short)
 }
 
-pub fn count_pieces(planned: Design) -> Map<Kind, Int> {
+// A plain square counts as a patch.
+pub fn count_patches(planned: Design) -> Map<Kind, Int> {
   claim every kind: Kind {
-    (result.get(kind) else 0)
-      == needed(planned, planned.block.patches, kind)
-        + for_finishing(planned, setting.pieces(planned), kind)
+    (result.get(kind) else 0) == needed(planned, planned.block.patches, kind)
   }
 
   (upright, mirrored) =
@@ -66,6 +59,17 @@ pub fn count_pieces(planned: Design) -> Map<Kind, Int> {
     add(edit counts, Kind.of(patch).mirrored(), mirrored)
   }
 
+  counts
+}
+
+pub fn count_pieces(planned: Design) -> Map<Kind, Int> {
+  claim every kind: Kind {
+    (result.get(kind) else 0)
+      == needed(planned, planned.block.patches, kind)
+        + for_finishing(planned, setting.pieces(planned), kind)
+  }
+
+  var counts = count_patches(planned)
   pieces = setting.pieces(planned)
   for done, piece in pieces {
     invariant every kind: Kind {

@@ -1,9 +1,8 @@
 // Estimates fabric the way a quilter cuts it: strips across the bolt, and then blanks from those.
 import ./allowance
+import ./fabric { UsableWidth }
 import ./inches { Eighths }
 
-// Of a 42" bolt, this much is left between the selvages.
-pub const usable_width = 40 * inches.per_inch
 pub const eighth_of_a_yard = 36
 
 // For shrinking, and for straightening the edge.
@@ -17,52 +16,57 @@ pub fn Strips.length(self) -> Int { @count * @width }
 
 pub fn Strips.text(self) -> Text { "{@count.with_noun("strip")} {inches.text(@width)} wide" }
 
-// Whether these are the fewest strips that hold the blanks side by side, within 40".
-pub spec fn Strips.hold_whole(self, blanks: Int, long: Int, short: Int) -> Bool {
+// Whether these are the fewest strips that hold the blanks side by side, within the usable width.
+pub spec fn Strips.hold_whole(self, blanks: Int, long: Int, short: Int, usable: Int) -> Bool {
   each = @blanks_each else return false
   (@count - 1) * each < blanks <= @count * each
-    and ((@width == long and each * short <= 40 * 8) or (@width == short and each * long <= 40 * 8))
+    and ((@width == long and each * short <= usable) or (@width == short and each * long <= usable))
 }
 
-// Whether these are the fewest strips of 40" that hold the blanks once each join has taken ½".
-pub spec fn Strips.hold_once_joined(self, blanks: Int, long: Int, short: Int) -> Bool {
+// Whether these are the fewest strips that hold the blanks once each join has taken ½".
+pub spec fn Strips.hold_once_joined(self, blanks: Int, long: Int, short: Int, usable: Int) -> Bool {
   @blanks_each is none
     and @width == short
-    and (@count - 1) * 40 * 8 - (@count - 2) * 4
+    and (@count - 1) * usable - (@count - 2) * 4
       < blanks * long
-      <= @count * 40 * 8 - (@count - 1) * 4
+      <= @count * usable - (@count - 1) * 4
 }
 
 // Lays the blanks whichever way takes less fabric.
-pub fn strips_for(blanks: Size, long: Eighths, short: Eighths) -> Strips {
-  require 0 < short <= long, short <= usable_width
-  claim result.hold_whole(blanks, long, short)
+pub fn strips_for(blanks: Size, long: Eighths, short: Eighths, usable: UsableWidth) -> Strips {
+  require 0 < short <= long, short <= usable
+  claim result.hold_whole(blanks, long, short, usable)
 
-  wide = strips_of(blanks, width: long, along: short)
-  if long > usable_width { return wide }
-  narrow = strips_of(blanks, width: short, along: long)
+  wide = strips_of(blanks, usable, width: long, along: short)
+  if long > usable { return wide }
+  narrow = strips_of(blanks, usable, width: short, along: long)
   if narrow.length() <= wide.length() { narrow } else { wide }
 }
 
-fn strips_of(blanks: Size, width: Eighths, along: Eighths) -> Strips {
-  blanks_each = usable_width / along
+fn strips_of(blanks: Size, usable: UsableWidth, width: Eighths, along: Eighths) -> Strips {
+  blanks_each = usable / along
   Strips { count: blanks.ceil_div(blanks_each), width, blanks_each }
 }
 
 // The strips are joined end to end, and all of the blanks are cut from that one length.
-pub fn joined_strips_for(blanks: Size, long: Eighths, short: Eighths) -> Strips {
-  claim result.hold_once_joined(blanks, long, short)
+pub fn joined_strips_for(
+  blanks: Size,
+  long: Eighths,
+  short: Eighths,
+  usable: UsableWidth,
+) -> Strips {
+  claim result.hold_once_joined(blanks, long, short, usable)
 
   Strips {
-    count: widths_to_join(blanks * long, lost: 2 * allowance.seam),
+    count: widths_to_join(blanks * long, usable, lost: 2 * allowance.seam),
     width: short,
     blanks_each: none,
   }
 }
 
 // Returns the fewest widths of the bolt that make this length, if `lost` goes into each join.
-pub fn widths_to_join(length: Eighths, lost: Eighths) -> Int {
-  (length - lost).ceil_div(usable_width - lost)
+pub fn widths_to_join(length: Eighths, usable: UsableWidth, lost: Eighths) -> Int {
+  (length - lost).ceil_div(usable - lost)
 }
 
 // Returns eighths of a yard.

@@ -1,15 +1,15 @@
 test "sixteen 2½\" squares come from one strip, and seventeen from two" {
-  expect strips_for(16, 20, 20) == Strips { count: 1, width: 20, blanks_each: 16 }
-  expect strips_for(17, 20, 20).count == 2
+  expect strips_for(16, 20, 20, 40 * 8) == Strips { count: 1, width: 20, blanks_each: 16 }
+  expect strips_for(17, 20, 20, 40 * 8).count == 2
 }
 
 test "rectangles lie whichever way wastes less" {
-  expect strips_for(3, 100, 20) == Strips { count: 1, width: 20, blanks_each: 3 }
-  expect strips_for(16, 100, 20) == Strips { count: 1, width: 100, blanks_each: 16 }
+  expect strips_for(3, 100, 20, 40 * 8) == Strips { count: 1, width: 20, blanks_each: 3 }
+  expect strips_for(16, 100, 20, 40 * 8) == Strips { count: 1, width: 100, blanks_each: 16 }
 }
 
 test "a blank that's longer than the bolt is wide lies along it" {
-  expect strips_for(1, 400, 20) == Strips { count: 1, width: 400, blanks_each: 16 }
+  expect strips_for(1, 400, 20, 40 * 8) == Strips { count: 1, width: 400, blanks_each: 16 }
 }
 
 test "a yard of strips takes a little more than a yard" {
