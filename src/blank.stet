@@ -1,7 +1,7 @@
 // What to cut for a shape. A blank is the rectangle that's cut from the fabric, and then cut again
 // if the pieces are triangles.
 import ./allowance { Scale }
-import ./fabric { usual_width }
+import ./fabric { UsableWidth }
 import ./inches { Eighths }
 import ./shape { Shape }
 
@@ -106,12 +106,13 @@ proof fn one_side_is_short(across: Int, down: Int, divisor: Int, grid: Int) {
   }
 }
 
-pub fn Blank.for_shape(finished: Shape, scale: Scale) -> Blank {
+pub fn Blank.for_shape(finished: Shape, scale: Scale, usable: UsableWidth) -> Blank {
   claim result.has_room_for(finished, scale) and result.short <= result.long
   claim (result.rounded_from is none) == result.cuts_true(finished, scale)
 
-  // It can be cut from 40" of fabric.
-  claim if fits_in_a_block(finished, scale.grid) { result.short <= 40 * 8 }
+  // It can be cut from this fabric, or else from one of 40".
+  claim if fits_in_a_block(finished, scale.grid) { result.short <= max(usable, 40 * 8) }
+  claim if result.method is :quartered { result.short <= usable }
 
   proof if finished is :rectangle(long, short) { one_side_is_short(long, short, 1, scale.grid) }
   match finished {
@@ -128,7 +129,7 @@ pub fn Blank.for_shape(finished: Shape, scale: Scale) -> Blank {
     }
     :off_grid(long, short) =>
       lying_down(long + 2 * allowance.seam, short + 2 * allowance.seam, :whole, none)
-    :triangle(a, b, c) if a == b + c => for_right_triangle(a, b, c, scale)
+    :triangle(a, b, c) if a == b + c => for_right_triangle(a, b, c, scale, usable)
 
     // An isosceles triangle stands on its odd side, and any other on its longest.
     :triangle(a, b, c) if a == b => for_template(c, a, b, scale)
@@ -137,7 +138,13 @@ pub fn Blank.for_shape(finished: Shape, scale: Scale) -> Blank {
 }
 
 // The sides are squared, and go clockwise from the hypotenuse.
-fn for_right_triangle(hypotenuse: Size, b: Size, c: Size, scale: Scale) -> Blank {
+fn for_right_triangle(
+  hypotenuse: Size,
+  b: Size,
+  c: Size,
+  scale: Scale,
+  usable: UsableWidth,
+) -> Blank {
   proof one_side_is_short(b, c, 1, scale.grid)
   (for_b, for_c) = scale.for_halves(b, c)
   legs = TrueSize.legs(scale.length(max(b, c)), scale.length(min(b, c)))
@@ -146,10 +153,10 @@ fn for_right_triangle(hypotenuse: Size, b: Size, c: Size, scale: Scale) -> Blank
   }
 
   // A hypotenuse that's a whole number of grid squares nearly always runs along the grid, so it's
-  // put on the grain. But one that goes 6 across and 8 down can be longer than a bolt is wide.
+  // put on the grain. But its square may be wider than the fabric.
   side = scale.for_quarters(hypotenuse)
   is_whole = hypotenuse.isqrt() * hypotenuse.isqrt() == hypotenuse
-  if is_whole and side <= usual_width {
+  if is_whole and side <= usable {
     long_side = TrueSize.long_side(scale.length(hypotenuse))
     lying_down(
       side,

@@ -4,7 +4,7 @@ import ./geometry { Point, Polygon, box, polygon }
 
 // On a grid of one-inch squares.
 fn cut(outline: Polygon) -> (Text, Method) {
-  found = Blank.for_shape(Shape.of(outline), Scale { block_size: 12 * 8, grid: 12 })
+  found = Blank.for_shape(Shape.of(outline), Scale { block_size: 12 * 8, grid: 12 }, 40 * 8)
   (inches.dimensions(found.long, found.short), found.method)
 }
 
@@ -22,6 +22,19 @@ test "half rectangles are cut on the diagonal that they have in the block" {
   expect cut(polygon([(0, 0), (6, 0), (0, 3)])) == (`7⅜" × 3¾"`, :rising_diagonal)
 }
 
+test "a triangle is a quarter of a square just if that square fits across its fabric" {
+  scale = Scale { block_size: 35 * 8, grid: 7 }
+  on_grain = Shape.of(polygon([(0, 0), (4, 0), (2, 2)]))
+  expect Blank.for_shape(on_grain, scale, 22 * 8) is Blank { long: 170, method: :quartered, .. }
+  expect Blank.for_shape(on_grain, scale, 21 * 8) is Blank { long: 120, method: :halved, .. }
+
+  // Its long side is 45".
+  tilted = Shape.of(polygon([(0, 0), (7, 1), (6, 8)]))
+  largest = Scale { block_size: 36 * 8, grid: 8 }
+  expect Blank.for_shape(tilted, largest, 47 * 8).method is :quartered
+  expect Blank.for_shape(tilted, largest, 46 * 8).method is :halved
+}
+
 test "a template leans the way that its patch does" {
   expect cut(polygon([(0, 2), (1, 0), (6, 2)])).1 is :template(_, _, peak) and peak.round() == 8.0
 }
@@ -29,10 +42,11 @@ test "a template leans the way that its patch does" {
 test "a size that's on a mark isn't rounded up by an error in the arithmetic" {
   // A 10" block on a grid of 30 has squares of a third of an inch.
   squares = each(1..=10)
-  expect Blank.for_shape(shape.rectangle(9 * squares * squares, 9), Scale {
-    block_size: 80,
-    grid: 30,
-  }).long == 8 * squares + 4
+  expect Blank.for_shape(
+    shape.rectangle(9 * squares * squares, 9),
+    Scale { block_size: 80, grid: 30 },
+    40 * 8,
+  ).long == 8 * squares + 4
 }
 
 // Returns the sides, clockwise from the longest, of what shows of a right triangle once a quarter
@@ -59,8 +73,8 @@ fn finishes_at(found: Blank) -> List<F64> {
   }
 }
 
-fn expect_room_for_seams(outline: Polygon, scale: Scale) {
-  found = Blank.for_shape(Shape.of(outline), scale)
+fn expect_room_for_seams(outline: Polygon, scale: Scale, usable: UsableWidth = 40 * 8) {
+  found = Blank.for_shape(Shape.of(outline), scale, usable)
   unit = F64(scale.block_size) / F64(scale.grid)
   wanted = outline.edges().map(edge => F64(edge.length_squared()).sqrt() * unit)
   sewn = finishes_at(found)
@@ -68,8 +82,8 @@ fn expect_room_for_seams(outline: Polygon, scale: Scale) {
     every i in 0..wanted.size { sewn[i] >= wanted[(start + i) % wanted.size] - 1e-6 }
   }
 
-  // The blank fits across 40" of fabric.
-  expect found.short <= 40 * 8
+  // The blank fits across its fabric, or else across 40".
+  expect found.short <= max(usable, 40 * 8)
 }
 
 test "every piece has room for its seams" (
@@ -77,12 +91,13 @@ test "every piece has room for its seams" (
   grid: Grid,
   points: [Point; 3],
   is_right: Bool,
+  usable: UsableWidth,
 ) {
   var corners = points.map(point => Point { x: point.x % (grid + 1), y: point.y % (grid + 1) })
   if is_right { corners[2] = Point { x: corners[0].x, y: corners[1].y } }
   scale = Scale { block_size: size, grid }
-  if Polygon.around(corners) is some(triangle) { expect_room_for_seams(triangle, scale) }
-  expect_room_for_seams(box(0, 0, max(corners[0].x, 1), max(corners[0].y, 1)), scale)
+  if Polygon.around(corners) is some(triangle) { expect_room_for_seams(triangle, scale, usable) }
+  expect_room_for_seams(box(0, 0, max(corners[0].x, 1), max(corners[0].y, 1)), scale, usable)
 }
 
 test "so have the largest and the thinnest" {

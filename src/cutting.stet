@@ -199,7 +199,7 @@ fn Cut.of(
   claim result.shape == finished and result.pieces == pieces
   claim result.is_enough(scale, usable, has_patch)
 
-  blank = Blank.for_shape(finished, scale)
+  blank = Blank.for_shape(finished, scale, usable)
   blanks = pieces.ceil_div(blank.pieces_each())
 
   // A patch is never pieced, so a long one lies along the bolt, with any sashing of its size.

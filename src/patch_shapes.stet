@@ -3,6 +3,7 @@ import ./allowance { Scale }
 import ./blank { Blank }
 import ./block { Block, Grid }
 import ./design { BlockSize }
+import ./fabric { UsableWidth }
 import ./geometry { Edge, Point }
 import ./shape { Shape }
 import ./stamp { Stamp }
@@ -39,18 +40,24 @@ pub proof fn a_stamp_keeps_lengths_and_only_mirroring_changes_hands(
   claim moved.side(stamp.move(c, grid)) == if stamp.is_mirrored { -turn } else { turn }
 }
 
-// The blank for any patch, or for its mirror image, fits across 40" of fabric.
+// The blank for any patch, or for its mirror image, fits across its fabric or else across 40".
 pub proof fn every_patch_can_be_cut_from_the_bolt(
   drafted: Block,
   index: Size,
   block_size: BlockSize,
+  usable: UsableWidth,
 ) {
   require index < drafted.patches.size
 
   spec finished = Shape.of(drafted.patches[index].outline)
   spec scale = Scale { block_size, grid: drafted.grid }
-  claim if Blank.for_shape(finished, scale) returns found { found.short <= 40 * 8 }
-  claim if Blank.for_shape(finished.mirrored(), scale) returns found { found.short <= 40 * 8 }
+  claim if Blank.for_shape(finished, scale, usable) returns found {
+    found.short <= max(usable, 40 * 8)
+  }
+
+  claim if Blank.for_shape(finished.mirrored(), scale, usable) returns found {
+    found.short <= max(usable, 40 * 8)
+  }
 
   corners = drafted.patches[index].outline.corners
   a_triangle_is_at_most_half_a_block(corners[0], corners[1], corners[2], drafted.grid)

@@ -3,6 +3,7 @@ import ./allowance { Scale }
 import ./blank { Blank }
 import ./block { FabricId, Patch }
 import ./design { Design }
+import ./fabric { UsableWidth }
 import ./inches { Eighths }
 import ./setting { Piece }
 import ./shape { Shape }
@@ -110,11 +111,11 @@ pub spec fn for_finishing(planned: Design, pieces: [Piece], kind: Kind) -> Int {
 }
 
 // Sashing, a cornerstone or a border is cut just ½" larger than its place in the top, both ways.
-pub proof fn a_piece_is_cut_to_fit_its_place(piece: Piece, planned: Design) {
+pub proof fn a_piece_is_cut_to_fit_its_place(piece: Piece, planned: Design, usable: UsableWidth) {
   spec long = max(piece.width, piece.height)
   spec short = min(piece.width, piece.height)
   claim if Kind.of_piece(piece, planned) returns kind
-      and Blank.for_shape(kind.shape, planned.scale()) returns cut {
+      and Blank.for_shape(kind.shape, planned.scale(), usable) returns cut {
     cut.long == long + 4 and cut.short == short + 4
   }
 
