@@ -22,7 +22,8 @@ pub data Cut {
   strips: Strips,
 }
 
-// `to_buy` is in eighths of a yard.
+// `usable` is the width that the cuts and the yardage go by. It's the fabric's own, unless that's
+// too narrow for a patch. `to_buy` is in eighths of a yard.
 pub data FabricCuts {
   fabric: FabricId,
   usable: UsableWidth,
@@ -60,8 +61,10 @@ spec fn FabricCuts.has_each_shape_once(self) -> Bool {
   every wanted: Shape { @cuts.count(cut => cut.shape == wanted) <= 1 }
 }
 
+// It's listed wider than her fabric only for a blank that wouldn't fit in an inch less.
 spec fn FabricCuts.has_its_width(self, planned: Design) -> Bool {
-  @usable == planned.fabrics[@fabric].usable
+  hers = planned.fabrics[@fabric].usable
+  @usable == hers or (@usable > hers and any cut in @cuts { cut.blank.short > @usable - 8 })
 }
 
 spec fn FabricCuts.has_its_binding(self, planned: Design) -> Bool {
@@ -101,6 +104,7 @@ spec fn Cut.is_enough(self, scale: Scale, usable: Int, has_patch: Bool) -> Bool 
   }
 
   strips_hold_them
+    and @blank.short <= usable
     and (@blanks - 1) * from_each < @pieces <= @blanks * from_each
     and @blank.has_room_for(@shape, scale)
     and (@blank.rounded_from is none) == @blank.cuts_true(@shape, scale)
@@ -141,6 +145,20 @@ fn binding_in(fabric: FabricId, usable: UsableWidth, planned: Design) -> Binding
   Binding.around(planned.width(), planned.length(), usable)
 }
 
+// No length of a fabric is enough for a blank that's wider both ways. So this is the least width,
+// from the fabric's own up, that every blank fits across. Any patch fits across 40".
+fn width_to_cut(fabric: FabricId, planned: Design, counts: Map<Kind, Int>) -> UsableWidth {
+  var usable = planned.fabrics[fabric].usable
+  while counts.any(
+    (kind, _) => kind.fabric == fabric
+      and Blank.for_shape(kind.shape, planned.scale(), usable).short > usable
+  ) {
+    usable += inches.per_inch
+  }
+
+  usable
+}
+
 fn FabricCuts.of(
   fabric: FabricId,
   planned: Design,
@@ -161,7 +179,7 @@ fn FabricCuts.of(
     }
   }
 
-  (scale, usable) = (planned.scale(), planned.fabrics[fabric].usable)
+  (scale, usable) = (planned.scale(), width_to_cut(fabric, planned, counts))
   var cuts = List<Cut>()
   for kind, pieces in counts {
     invariant every cut in cuts {
@@ -263,6 +281,14 @@ pub const trim_note = `Trim each piece that's rounded up to its true size, with 
 
 pub fn needs_trimming(list: [FabricCuts]) -> Bool {
   list.any(entry => entry.cuts.any(cut => cut.blank.rounded_from is not none))
+}
+
+pub fn FabricCuts.narrow_warning(self, planned: Design) -> Text? {
+  claim (result is none) == (@usable == planned.fabrics[@fabric].usable)
+
+  hers = planned.fabrics[@fabric].usable
+  if @usable == hers { return none }
+  "{planned.fabric_name(@fabric)} is too narrow: it has {inches.text(hers)} usable, and a patch needs {inches.text(@usable)}. It's listed as if it were that wide."
 }
 
 fn FabricCuts.is_marked(self) -> Bool { @usable != usual_width }

@@ -16,7 +16,10 @@ pub fn show(state: App) {
       ui.text(line, style: muted_style)
     }
 
-    for line in state.pattern.value.cautions() { ui.text(line, style: warning_style) }
+    for line in state.pattern.value.cautions(state.design.value) {
+      ui.text(line, style: warning_style)
+    }
+
     for entry in state.pattern.cutting_list { show_fabric(entry, state) }
     if state.pattern.backing is some(back) { show_backing(back) }
   })

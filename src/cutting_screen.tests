@@ -2,6 +2,7 @@ import ./helpers { bordered, desk_for, desk_with, unfinished, open_cutting, with
 import ./printout
 import ./reading
 import ./samples { Sample }
+import ./design
 
 test "the list follows the design" {
   var desk = desk_with(:blank)
@@ -40,4 +41,10 @@ test "the screen says all that the printed list does, in the same order" {
   }
 
   expect screen.contains(list.words().list().join(" "))
+}
+
+test "a fabric that's too narrow for a patch is warned of without scrolling" {
+  var desk = desk_for(with_width(design.Design { ..unfinished(6, 8), block_size: 36 * 8 }, 1, 34))
+  expect desk.press(open_cutting)
+    .contains(`Indigo (fabric 2) is too narrow: it has 34" usable, and a patch needs 37".`)
 }

@@ -1,4 +1,5 @@
 // Everything that the quilter decides.
+import printf
 import ./allowance { Scale }
 import ./block { Block, FabricId, fabric_count }
 import ./fabric { Color, Fabric }
@@ -10,8 +11,8 @@ import ./top { Bed, Span, Top }
 
 pub type Fabrics = List<Fabric> where it.size == fabric_count
 
-// The side of a finished block, in eighths of an inch. At 36", every patch still fits across a
-// bolt.
+// The side of a finished block, in eighths of an inch. At 36", every patch still fits across
+// 40".
 pub type BlockSize = Int where 2 * 8 <= it <= 36 * 8
 
 pub data Design {
@@ -33,6 +34,12 @@ pub fn Design.starter() -> Design {
 }
 
 pub fn Design.color(self, id: FabricId) -> Color { @fabrics[id].color }
+
+// Two fabrics may have one name. A file that came from someone else could have escape codes in a
+// name.
+pub fn Design.fabric_name(self, id: FabricId) -> Text {
+  "{printf.replace_control_chars(@fabrics[id].name)} (fabric {id + 1})"
+}
 
 pub fn Design.scale(self) -> Scale { Scale { block_size: @block_size, grid: @block.grid } }
 

@@ -58,9 +58,10 @@ pub fn Pattern.verdict(self) -> Str {
 }
 
 // What she has to know before she cuts any fabric.
-pub fn Pattern.cautions(self) -> List<Text> {
+pub fn Pattern.cautions(self, planned: Design) -> List<Text> {
   var lines = List<Text>()
   if @misfit is some(misfit) { lines.push(misfit.warning()) }
+  lines.append(@cutting_list.filter_map(entry => entry.narrow_warning(planned)))
   if cutting.needs_trimming(@cutting_list) { lines.push(cutting.trim_note) }
   lines
 }

@@ -1,7 +1,6 @@
 // The whole pattern as plain text, to take to the cutting table.
-import printf
 import extra/tui { Frame }
-import ./block { FabricId, patch_name }
+import ./block { patch_name }
 import ./block_picture
 import ./cutting
 import ./design { Design }
@@ -53,7 +52,7 @@ fn block_section(planned: Design, worked_out: Pattern) -> List<Text> {
   )
   for index, patch in planned.block.patches {
     corners = patch.outline.corners.map(corner => "({corner.x}, {corner.y})").join(" ")
-    lines.push("  {patch_name(index).pad_end(3)} {fabric_name(planned, patch.fabric)}: {corners}")
+    lines.push("  {patch_name(index).pad_end(3)} {planned.fabric_name(patch.fabric)}: {corners}")
   }
 
   lines
@@ -75,7 +74,7 @@ fn top_section(planned: Design) -> List<Text> {
 fn map_key(planned: Design) -> List<Text> {
   var lines = List<Text>()
   if planned.top.plain_count() > 0 {
-    lines.push("Plain squares: {fabric_name(planned, planned.top.plain_fabric)}")
+    lines.push("Plain squares: {planned.fabric_name(planned.top.plain_fabric)}")
   }
 
   (pieces, chosen) = (setting.pieces(planned), planned.finishing)
@@ -87,7 +86,7 @@ fn map_key(planned: Design) -> List<Text> {
       "{inches.text(piece.width)} square"
     }
 
-    lines.push("{part.title}: {size}, {fabric_name(planned, piece.fabric(chosen))}")
+    lines.push("{part.title}: {size}, {planned.fabric_name(piece.fabric(chosen))}")
   }
 
   lines
@@ -103,9 +102,9 @@ fn cutting_section(planned: Design, worked_out: Pattern) -> List<Text> {
 
   var lines: List<Text> = ["CUTTING LIST"]
   lines.append(cutting.legend(planned.finishing, worked_out.cutting_list))
-  lines.append(worked_out.cautions())
+  lines.append(worked_out.cautions(planned))
   for entry in worked_out.cutting_list {
-    lines.push("\n{fabric_name(planned, entry.fabric)}: {entry.amount()}")
+    lines.push("\n{planned.fabric_name(entry.fabric)}: {entry.amount()}")
     for (heading, directions) in entry.in_words() {
       lines.push("  {heading}")
       for direction in directions { lines.push("    {direction}") }
@@ -134,10 +133,4 @@ fn numbered(summaries: [Summary], first: Size) -> List<Text> {
   }
 
   if lines.is_empty() { ["  There's nothing to sew."] } else { lines }
-}
-
-// Two fabrics may have one name. A file that came from someone else could have escape codes in a
-// name.
-fn fabric_name(planned: Design, id: FabricId) -> Text {
-  "{printf.replace_control_chars(planned.fabrics[id].name)} (fabric {id + 1})"
 }

@@ -149,6 +149,25 @@ test "binding goes by its fabric's width, and backing doesn't" {
   ]
 }
 
+test "a fabric that's too narrow for a patch is warned of, and listed at the least that will do" {
+  var planned = Design { ..Design.starter(), block: Sample.blank.drafted(), block_size: 20 * 8 }
+  planned.finishing.binding = finishing.Accent { is_on: true, fabric: 0 }
+  (inches, wide_enough) = (each(18, 20), text(with_width(planned, 0, 21)))
+  expect Sheet.read(wide_enough).cautions.is_empty()
+  expect wide_enough.contains(`Cream (fabric 1): 31 yd, with 21" usable`)
+
+  warning = "Cream (fabric 1) is too narrow: it has {inches}\" usable, and a patch needs 21\". It's listed as if it were that wide."
+  expect text(with_width(planned, 0, inches))
+    == wide_enough.replace("of patch A.\n", "of patch A.\n{warning}\n")
+}
+
+test "a patch that's cut just as wide as its fabric fits" {
+  planned = Design { ..Design.starter(), block: Sample.blank.drafted(), block_size: 17 * 8 + 4 }
+  printed = text(with_width(planned, 0, 18))
+  expect printed.contains(`Cut 48 at 18" × 18", from 48 strips 18" wide.`)
+  expect not printed.contains("too narrow")
+}
+
 test "a fabric's name can't send codes to the terminal" {
   var planned = Design.starter()
   planned.fabrics[0].name = "\x1b[2J"
