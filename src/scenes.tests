@@ -2,7 +2,7 @@
 import extra/tui
 import server/scenarios { HostProcess, becomes_true, power_loss, read_file, start_command }
 import ./design { Design }
-import ./helpers { down, open_finishing, sashed }
+import ./helpers { down, open_cutting, open_fabrics, open_finishing, sashed, with_width }
 import ./main as program
 import ./saved
 
@@ -45,6 +45,19 @@ test "sashing and cornerstones that she brings back by undo are there when she o
     again.type_text(open_finishing)
     expect becomes_true(1s, () => screen(again).contains("[x] Cornerstones"))
     expect screen(again).contains(`82" × 110"`)
+  })
+}
+
+test "a width that she brings back by undo is there when she opens it again" with scenarios {
+  scenarios.run(program.main, autostart: false, () => {
+    quilt = open_star("Patch A")
+    quilt.type_text(open_fabrics + down + "w51\rw52\ruq")
+    expect quilt.wait_for_exit(5s) == 0
+    expect read_file("star.json") == saved.encode(with_width(Design.starter(), 1, 51))
+
+    again = open_star("Patch A")
+    again.type_text(open_cutting)
+    expect becomes_true(1s, () => screen(again).contains(`Indigo: 3⅛ yd, with 51" usable`))
   })
 }
 

@@ -30,8 +30,8 @@ test "a size that doesn't suit is warned of in three places, until it's changed"
   }
 }
 
-const special_keys = [back_tab, up, down, left, right, escape, "\x1b[F", "c\r", "j\r"]
-const plain_keys = "\t\t\r\rcjngG+-<>[]28 rmxlbz#uU"
+const special_keys = [back_tab, up, down, left, right, escape, "\x1b[F", "c\r", "j\r", "w20\r"]
+const plain_keys = "\t\t\r\rcjngG+-<>[]28 rmxlbz#wuU"
 
 fn key_for(choice: Size) -> Text {
   index = choice % (special_keys.size + plain_keys.size)

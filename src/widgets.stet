@@ -13,12 +13,12 @@ pub const heading_style = Style { bold: true }
 pub const muted_style = Style { dim: true }
 pub const warning_style = Style { color: :red, bold: true }
 
-const sidebar_width = 36
+pub const sidebar_width = 36
 
-pub fn picture_with_sidebar(draw: fn(edit Frame), sidebar: fn()) {
+pub fn picture_with_sidebar(draw: fn(edit Frame), sidebar: fn(), width: Size = sidebar_width) {
   ui.row(height: :fill, gap: 1, () => {
     ui.canvas(draw: draw)
-    ui.column(width: :fixed(sidebar_width), height: :fill, children: sidebar)
+    ui.column(width: :fixed(width), height: :fill, children: sidebar)
   })
 }
 
