@@ -3,7 +3,7 @@ import ./block { Block, FabricId, Grid, Patch }
 import ./design { BlockSize, Design }
 import ./finishing { Finishing }
 import ./geometry { Coordinate, Polygon, polygon }
-import ./helpers { Few }
+import ./helpers { Few, Widths, with_widths }
 import ./printout
 import ./random_blocks { Moves, drafted_by, edited_by }
 import ./reading { ListedCut, ListedFabric, Sheet, after, between, measure, number }
@@ -172,34 +172,53 @@ fn places(sheet: Sheet) -> List<Place> {
 data Pile { fabric: Int, count: Int, sewn: Sides, cut: ListedCut }
 
 // Returns how much of the bolt it takes.
-fn bind(binding: ListedCut, sheet: Sheet) -> F64 {
+fn bind(binding: ListedCut, usable: F64, sheet: Sheet) -> F64 {
   length = measure(between(binding.heading, "Binding, ", `" long`))
   count = F64(number(between(binding.directions[0], "Cut ", " strip")))
   expect length == 2.0 * (sheet.top_size.0 + sheet.top_size.1) + 10.0
-  expect (count - 1.0) * 37.5 < length <= count * 37.5
+  expect (count - 1.0) * (usable - 2.5) < length <= count * (usable - 2.5)
   expect binding.directions[0].contains("join") == (count > 1.0)
   count * 2.5
 }
 
 fn expect_enough_fabric(bought: ListedFabric, sheet: Sheet) {
-  var used = if bought.binding is some(binding) { bind(binding, sheet) } else { 0.0 }
+  usable = bought.usable
+  var used = if bought.binding is some(binding) { bind(binding, usable, sheet) } else { 0.0 }
   for cut in bought.cuts {
     (long, short) = blank_size(cut)
     strips = after(cut.directions[0], ", from ")
     (count, width) = (number(strips.cut(' ').0), measure(strips.words().list()[2].trim_suffix(`"`)))
+    is_for_a_patch = after(cut.heading, " for ")
+      .split_text(", ")
+      .any(name => not name.starts_with("the ") or name == "the plain squares")
     if cut.directions.any(line => line.starts_with("Join the strips")) {
-      spare = 40.0 * F64(count) - 0.5 * F64(count - 1) - long * F64(blank_count(cut))
-      expect width == short and long > 40.0 and 0.0 <= spare < 39.5
+      spare = usable * F64(count) - 0.5 * F64(count - 1) - long * F64(blank_count(cut))
+      expect width == short and long > usable and 0.0 <= spare < usable - 0.5
+      expect not is_for_a_patch
     } else {
       expect width == long or width == short
-      expect F64(count) * (40.0 / (long + short - width)).floor() >= F64(blank_count(cut))
-      expect long <= 40.0 or not cut.heading.contains(" the ")
+      expect F64(count) * (usable / (long + short - width)).floor() >= F64(blank_count(cut))
+      expect long <= usable or is_for_a_patch
     }
 
     used += F64(count) * width
   }
 
   expect used <= 36.0 * bought.yards
+}
+
+// A fabric is listed at her width, unless she's told that it's too narrow, and a piece shows why.
+fn expect_her_width(bought: ListedFabric, sheet: Sheet, planned: Design) {
+  hers = F64(planned.fabrics[bought.number - 1].usable) / 8.0
+  is_warned = sheet.cautions.any(line => line.contains("(fabric {bought.number}) is too narrow"))
+  if is_warned {
+    expect hers < bought.usable < 40.0
+    expect bought.cuts.any(
+      cut => blank_size(cut).1 > bought.usable - 1.0 and not cut.heading.contains("quarter-square")
+    )
+  } else {
+    expect bought.usable == hers
+  }
 }
 
 fn expect_the_pieces_make_the_top(planned: Design) {
@@ -211,6 +230,7 @@ fn expect_the_pieces_make_the_top(planned: Design) {
 
   var piles = List<Pile>(), pile_for = Map<Text, Size>()
   for bought in sheet.fabrics {
+    expect_her_width(bought, sheet, planned)
     expect_enough_fabric(bought, sheet)
     for cut in bought.cuts {
       (from_each, sewn) = follow(cut)
@@ -308,6 +328,37 @@ test "and of any top, with all of its parts in the fabric of a patch" (
   }
 
   expect_the_pieces_make_the_top(planned)
+}
+
+test "and from fabrics of any widths" (
+  start: Sample,
+  moves: Moves,
+  block_size: BlockSize,
+  layout: Layout,
+  chosen: Finishing,
+  widths: Widths,
+) {
+  planned = Design {
+    ..Design.starter(),
+    block: drafted_by(start, moves),
+    block_size,
+    top: Top.laid_out(layout, 3, 2, 0),
+    finishing: chosen,
+  }
+
+  expect_the_pieces_make_the_top(with_widths(planned, widths))
+}
+
+test "and from large samples on narrow fabrics, with sashing the size of a Log Cabin's strip" {
+  block_size = 8 * each(18, 24, 36)
+  var planned = Design { ..helpers.sashed(2, 2), block: each(Sample.all).drafted(), block_size }
+  planned.finishing.sashing = finishing.Band {
+    is_on: true,
+    fabric: each(0, 1),
+    width: block_size / 6,
+  }
+
+  expect_the_pieces_make_the_top(with_widths(planned, [8 * each(18, 25, 34); 8]))
 }
 
 test "and on any grid" (grid: Grid, moves: Moves, block_size: BlockSize, layout: Layout) {

@@ -3,7 +3,7 @@ import extra/term_ui as ui
 import extra/tui { Frame }
 import ./block { FabricId }
 import ./design { Design }
-import ./fabric { Color }
+import ./fabric { Color, UsableWidth }
 import ./finishing { Accent, Band }
 import ./picture
 import ./samples { Sample }
@@ -49,6 +49,14 @@ pub fn unfinished(columns: Span, rows: Span) -> Design {
 pub fn with_width(take planned: Design, id: FabricId, inches: Int) -> Design {
   var changed = planned
   changed.fabrics[id].usable = inches * 8
+  changed
+}
+
+pub type Widths = [UsableWidth; 8]
+
+pub fn with_widths(take planned: Design, widths: Widths) -> Design {
+  var changed = planned
+  for id, usable in widths { changed.fabrics[id].usable = usable }
   changed
 }
 

@@ -1,8 +1,11 @@
-import ./block { Block, Patch }
+import ./block { Block, FabricId, Patch }
 import ./design { BlockSize }
 import ./drafting
+import ./fabric { UsableWidth }
+import ./finishing { Finishing }
 import ./geometry { box, polygon }
-import ./helpers { bordered, sashed, unfinished, with_width }
+import ./helpers { Widths, bordered, sashed, unfinished, with_width, with_widths }
+import ./random_blocks { Moves, drafted_by }
 import ./reading { Sheet }
 import ./samples { Sample }
 import ./top { Top }
@@ -133,6 +136,37 @@ test "a fabric that isn't 40\" says so, and so does the list's opening" {
 test "the width of a fabric that isn't on the list changes nothing" {
   expect text(with_width(Design.starter(), 6, 54)) == text(Design.starter())
   expect text(Design.starter()).contains("from fabric with 40\" usable.\n")
+}
+
+test "one fabric's width changes nothing but its own cutting" (
+  start: Sample,
+  moves: Moves,
+  block_size: BlockSize,
+  chosen: Finishing,
+  widths: Widths,
+  id: FabricId,
+  usable: UsableWidth,
+) {
+  planned = Design {
+    ..unfinished(3, 2),
+    block: drafted_by(start, moves),
+    block_size,
+    finishing: chosen,
+  }
+
+  before = with_widths(planned, widths)
+  expect apart_from_cutting(id, text(with_width(before, id, usable / 8)))
+    == apart_from_cutting(id, text(before))
+}
+
+// Leaves out one fabric's part of the cutting list, and the list's opening, which speaks for all.
+fn apart_from_cutting(id: FabricId, printed: Str) -> List<Text> {
+  heading = "{Design.starter().fabrics[id].name} (fabric {id + 1}): "
+  printed.split_text("\n\n")
+    .filter(
+      paragraph => not paragraph.starts_with(heading) and not paragraph.starts_with("CUTTING LIST")
+    )
+    .map(paragraph => copy paragraph)
 }
 
 test "binding goes by its fabric's width, and backing doesn't" {

@@ -8,7 +8,14 @@ pub data DrawnPatch { name: Text, fabric: Int, corners: List<(Coordinate, Coordi
 pub data Square { arrow: Text, is_mirrored: Bool }
 
 pub data ListedCut { heading: Text, directions: List<Text> }
-pub data ListedFabric { number: Int, yards: F64, cuts: List<ListedCut>, binding: ListedCut? }
+
+pub data ListedFabric {
+  number: Int,
+  yards: F64,
+  usable: F64,
+  cuts: List<ListedCut>,
+  binding: ListedCut?,
+}
 
 pub data Sheet {
   block_size: F64,
@@ -71,6 +78,11 @@ fn read_fabric(lines: [Str]) -> ListedFabric {
   ListedFabric {
     number: number(between(lines[0], "(fabric ", ")")),
     yards: measure(between(lines[0], "): ", " yd")),
+    usable: if lines[0].ends_with(" yd") {
+      40.0
+    } else {
+      measure(between(lines[0], " yd, with ", `" usable`))
+    },
     cuts,
     binding,
   }
