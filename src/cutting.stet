@@ -148,11 +148,30 @@ fn binding_in(fabric: FabricId, usable: UsableWidth, planned: Design) -> Binding
 // No length of a fabric is enough for a blank that's wider both ways. So this is the least width,
 // from the fabric's own up, that every blank fits across. Any patch fits across 40".
 fn width_to_cut(fabric: FabricId, planned: Design, counts: Map<Kind, Int>) -> UsableWidth {
-  var usable = planned.fabrics[fabric].usable
+  spec hers = planned.fabrics[fabric].usable
+  claim every kind, _ in counts {
+    if kind.fabric == fabric {
+      Blank.for_shape(kind.shape, planned.scale(), result).short <= result
+    }
+  }
+
+  claim result == hers
+    or (result > hers and any kind, _ in counts {
+      kind.fabric == fabric
+        and Blank.for_shape(kind.shape, planned.scale(), result).short > result - 8
+    })
+
+  var usable: UsableWidth = planned.fabrics[fabric].usable
   while counts.any(
     (kind, _) => kind.fabric == fabric
       and Blank.for_shape(kind.shape, planned.scale(), usable).short > usable
   ) {
+    invariant usable == hers
+      or (usable > hers and any kind, _ in counts {
+        kind.fabric == fabric
+          and Blank.for_shape(kind.shape, planned.scale(), usable).short > usable - 8
+      })
+
     usable += inches.per_inch
   }
 
@@ -192,6 +211,14 @@ fn FabricCuts.of(
         and cuts.count(cut => cut.shape == wanted) <= if _rest.has(key) { 0 } else { 1 }
     }
 
+    invariant every done, _ in counts {
+      if done.fabric == fabric
+          and not _rest.has(done)
+          and Blank.for_shape(done.shape, scale, usable).short > usable - 8 {
+        any cut in cuts { cut.blank.short > usable - 8 }
+      }
+    }
+
     if kind.fabric != fabric { continue }
     names = purposes.get(kind) else panic("a piece is for something")
     has_patch = (patch_counts.get(kind) else 0) > 0
@@ -214,6 +241,8 @@ fn Cut.of(
   usable: UsableWidth,
   has_patch: Bool,
 ) -> Cut {
+  proved require Blank.for_shape(finished, scale, usable).short <= usable
+  claim result.blank.short == Blank.for_shape(finished, scale, usable).short
   claim result.shape == finished and result.pieces == pieces
   claim result.is_enough(scale, usable, has_patch)
 
