@@ -1,5 +1,6 @@
 import ./printout
 import ./random_blocks { Moves, drafted_by }
+import ./reading
 import ./samples { Sample }
 
 test "a design reads back as it was" (
@@ -73,6 +74,34 @@ fn older_design() -> Design {
 
 test "a design from before there were widths opens with every fabric at 40\"" {
   expect older_design().fabrics.all(cloth => cloth.usable == 40 * 8)
+}
+
+test "and has the cutting list that it had then" {
+  opened = decode(encode(Design.starter()).replace(`,"usable_eighths":320`, ""))
+  expect reading.between(printout.text(opened), "CUTTING LIST\n", "\n\nSEWING") == """
+    Sizes include ¼" seam allowances. Yardage is for the top alone, from fabric with 40" usable.
+    Cut with the right side up. A′ is the mirror image of patch A.
+
+    Cream (fabric 1): 2⅝ yd
+      288 half-square triangles for A, C, F, G, I, J
+        Cut 144 at 4⅞" × 4⅞", from 18 strips 4⅞" wide.
+        Cut each in half diagonally.
+
+    Indigo (fabric 2): 3⅛ yd
+      48 half-square triangles for E
+        Cut 24 at 12⅞" × 12⅞", from 8 strips 12⅞" wide.
+        Cut each in half diagonally.
+
+    Turkey red (fabric 3): ⅞ yd
+      96 half-square triangles for D, H
+        Cut 48 at 4⅞" × 4⅞", from 6 strips 4⅞" wide.
+        Cut each in half diagonally.
+
+    Cheddar (fabric 4): ½ yd
+      48 half-square triangles for B
+        Cut 24 at 4⅞" × 4⅞", from 3 strips 4⅞" wide.
+        Cut each in half diagonally.
+    """
 }
 
 test "a design from before there was finishing opens with every part off, at 2\" in fabric 2" {

@@ -35,7 +35,7 @@ def inset_sizes(text):
     return [len(parts.split(", ")) for parts in re.findall(r"Inset seams: set in (.*)", text)]
 
 
-def printout(name, outlines, block_eighths=36 * 8, finishing=None, extra_pieces=0):
+def printout(name, outlines, block_eighths=36 * 8, finishing=None, extra_pieces=0, usable=None):
     stamps = [{"turns": column % 4, "is_mirrored": column % 3 == 0} for column in range(SPAN)]
     design = {
         "block_eighths": block_eighths,
@@ -45,6 +45,8 @@ def printout(name, outlines, block_eighths=36 * 8, finishing=None, extra_pieces=
         "plain_fabric": 0,
         "rows": [stamps] * SPAN,
     }
+    for fabric in design["fabrics"] if usable else []:
+        fabric["usable_eighths"] = usable * 8
     if finishing:
         design["finishing"] = finishing
     with open(name, "w") as file:
@@ -78,6 +80,16 @@ around_squares = (2 * SPAN - 1) ** 2 - SPAN * SPAN + 8
 text = printout("finished.json", fill(0, GRID), finishing=everything, extra_pieces=around_squares)
 assert '2916" × 2916". Arrows' in text and 'Backing and batting are 2924" × 2924".' in text
 assert text.endswith(f' {2 * GRID * GRID - 1 + 14168}. Sew on the bottom outer border (2916")\n')
+
+# On the narrowest fabric its sashing is joined too, and its binding takes 11,674 / 15½ strips.
+text = printout("narrow.json", fill(0, GRID), finishing=everything, extra_pieces=around_squares, usable=18)
+assert text.count(' yd, with 18" usable\n') == 8 and "too narrow" not in text
+assert 'Cut 7080 at 36½" × 12½", from 14,767 strips 12½" wide.\n    Join the strips' in text
+assert 'Cut 754 strips 2½" wide' in text
+
+# The largest patch is twice as wide as that fabric.
+text = printout("too_narrow.json", [box(0, 0, GRID, GRID)], usable=18)
+assert 'is too narrow: it has 18" usable, and a patch needs 37".' in text
 
 # Half an inch smaller, none of those is true.
 text = printout("rounded.json", fill(0, GRID), block_eighths=35 * 8 + 4)
