@@ -232,9 +232,6 @@ proof fn equal_legs_gain_seven_eighths(
   claim if x == y and x == leg * eighth { reach.ceil_div(y * eighth) == leg + 7 }
 
   if x == y and x == leg * eighth {
-    squares_keep_order(slope, x)
-    squares_keep_order(29 * x, 20 * (slope - 1))
-
     // That much is known of √2, and it's enough.
     prove x < slope and 2 * slope <= 3 * x
   }
@@ -244,9 +241,6 @@ proof fn equal_legs_gain_seven_eighths(
 proof fn long_side_gains_ten_eighths(side: Int, length: Int, tips: Int, eighth: Int) {
   require eighth > 0, tips > 0, (tips - 1) * (tips - 1) < 32 * eighth * eighth <= tips * tips
   claim if length == side * eighth { (length + 4 * eighth + tips).ceil_div(eighth) == side + 10 }
-
-  squares_keep_order(tips, 5 * eighth)
-  squares_keep_order(6 * eighth, tips - 1)
 
   // So the tips take more than ⅝", and no more than ¾".
   prove 5 * eighth < tips <= 6 * eighth

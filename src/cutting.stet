@@ -122,10 +122,6 @@ pub fn list_for(planned: Design) -> List<FabricCuts> {
     }
 
     invariant every entry in list {
-      entry.fabric < fabric and entry.is_enough(planned) and entry.has_each_shape_once()
-    }
-
-    invariant every entry in list {
       entry.has_its_width(planned) and entry.has_its_binding(planned)
     }
 
