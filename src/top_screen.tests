@@ -47,3 +47,45 @@ test "the cursor is in view on a top that's larger than the screen" {
   _ = desk.press("\t" + ">".repeat(30) + "+".repeat(30) + each("", "z"))
   expect desk.press(right.repeat(35) + down.repeat(37)).contains("█")
 }
+
+const dropped = "That dropped blocks from your layout. Undo brings them back."
+const replaced = "That replaced your own layout. Undo brings it back."
+
+fn message_on(screen: Str) -> Text? {
+  screen.lines().first_where(line => line.contains("Undo brings")).map(line => copy line.trim())
+}
+
+test "b goes round the beds and back to her own layout, and says which of them drop blocks" {
+  var desk = desk_with(:birds)
+  _ = desk.press("\tr")
+  hers = copy desk.view.app.design.top
+  for (columns, rows, plain) in [(7, 8, 8), (8, 8, 16), (9, 8, 24), (3, 4, 0), (5, 6, 0)] {
+    expect message_on(desk.press("b")) == if plain == 0 { dropped } else { none }
+    top = desk.view.app.design.top
+    expect (top.columns, top.rows, top.plain_count()) == (columns, rows, plain)
+  }
+
+  expect message_on(desk.press("b")) is none and desk.view.app.design.top == hers
+}
+
+test "l says that it replaced her own layout, and undo brings that back" {
+  var desk = desk_with(:birds)
+  _ = desk.press("\tr")
+  hers = copy desk.view.app.design.top
+  screen = desk.press("l")
+  expect screen.contains("Straight set") and message_on(screen) == replaced
+  expect message_on(desk.press("u")) is none and desk.view.app.design.top == hers
+}
+
+test "< and - say that they dropped her blocks, until her next key" {
+  var desk = desk_with(:birds)
+  expect message_on(desk.press("\tr" + each("<", "-"))) == dropped
+  desk.session.advance(1m)
+  expect message_on(desk.press("")) == dropped
+  expect message_on(desk.press(right)) is none
+}
+
+test "nothing is said of plain squares, or of a ready-made layout" {
+  var desk = desk_with(:birds)
+  expect message_on(desk.press("\t" + each("r><", "r+-", "l", "b", "bbbb", "<", "-"))) is none
+}
