@@ -22,10 +22,16 @@ pub type App {
   pub readonly selected_square: (Size, Size) = (0, 0),
   pub readonly stamp_in_hand: Stamp = Stamp {},
   // Says why the last key did nothing.
-  pub notice: Text = "",
+  pub readonly notice: Text = "",
 }
   // The screens show this pattern, and no change, undo or redo leaves it behind the design.
   claim @pattern.value.is_for(@design.value)
+  // Unless she stamps over it, no new change takes a block out of her own layout without a word.
+  claim every pub method except [stamp_square, undo, redo] {
+    if (old @design.top).layout() is none and not @design.top.has_blocks_of(old @design.top) {
+      not @notice.is_empty()
+    }
+  }
 
 pub fn App.new(take opened: Design) -> App {
   App { pattern: Frozen.of(Pattern.of(opened)), design: Frozen.of(opened) }
@@ -66,7 +72,9 @@ pub fn App.redo(edit self) {
   @put_on_table(later)
 }
 
-fn App.refuse(edit self, reason: Str) { @notice = reason }
+pub fn App.refuse(edit self, reason: Str) { @notice = reason }
+
+pub fn App.clear_notice(edit self) { @notice.clear() }
 
 pub fn App.select_neighbor(edit self, toward: Direction) {
   if direction.neighbor(@design.block, @selected_patch, toward) is some(next) {

@@ -73,11 +73,11 @@ fn FabricScreen.edit_field(edit self, edit state: App, field: Field) {
       state.set_fabric(@selected, cloth)
       @editing = none
     } else {
-      state.notice = match field {
+      state.refuse(match field {
         :name_field => "A fabric needs a name."
         :color_field => "A color is # and six hexadecimal digits."
         :width_field => "A width is a whole number of inches, from 18 to 60."
-      }
+      })
     }
   }
 

@@ -105,6 +105,17 @@ pub fn Top.blocks_to_make(self) -> Text {
   if mirrored == 0 { blocks } else { "{blocks} and {mirrored} mirrored" }
 }
 
+// Whether each stamped block of the other top is in this one too, in its place and turned its way.
+pub spec fn Top.has_blocks_of(self, other: Top) -> Bool {
+  every row in 0..other.rows {
+    every column in 0..other.columns {
+      if other.at(column, row) is not none {
+        column < @columns and row < @rows and @at(column, row) == other.at(column, row)
+      }
+    }
+  }
+}
+
 // A ready-made layout is laid out afresh. Her own keeps its stamps, and grows by plain squares.
 pub fn Top.resized(self, columns: Span, rows: Span) -> Top {
   if @layout() is some(layout) { return Top.laid_out(layout, columns, rows, @plain_fabric) }

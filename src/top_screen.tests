@@ -1,4 +1,5 @@
 import ./helpers { bordered, desk_for, desk_with, down, right }
+import ./top { Top }
 
 test "a square is turned and mirrored, and that stamp can be used again" {
   var desk = desk_with(:birds)
@@ -88,4 +89,75 @@ test "< and - say that they dropped her blocks, until her next key" {
 test "nothing is said of plain squares, or of a ready-made layout" {
   var desk = desk_with(:birds)
   expect message_on(desk.press("\t" + each("r><", "r+-", "l", "b", "bbbb", "<", "-"))) is none
+}
+
+table Action | keys: Str {
+  turn       | "r"
+  make_plain | "x"
+  go_right   | "\x1b[C"
+  go_down    | "\x1b[B"
+  look_round | "\t\t\t\t\t\t"
+  bed        | "b"
+  layout     | "l"
+  narrow     | "<"
+  widen      | ">"
+  shorten    | "-"
+  lengthen   | "+"
+  undo       | "u"
+  redo       | "U"
+}
+
+type Repeats = Int where 1 <= it <= 7
+type Actions = List<(Action, Repeats)> where it.size <= 6
+
+fn blocks(top: Top) -> List<(Int, Int, Stamp)> {
+  var found = List<(Int, Int, Stamp)>()
+  for index, cell in top.cells {
+    if cell is some(stamp) {
+      found.push((index % top.columns, index / top.columns, stamp))
+    }
+  }
+
+  found
+}
+
+fn has_all(top: Top, hers: Top) -> Bool { Set.of(blocks(top)).has_all(Set.of(blocks(hers))) }
+
+test "whatever she presses, she's told just when her own layout loses blocks, and one undo mends it" (
+  cells: [Stamp?; 12],
+  actions: Actions,
+) {
+  // In 24" blocks, the beds go from 2 × 2 to 5 × 4.
+  var opened = helpers.unfinished(3, 4)
+  opened.block_size = 24 * 8
+  opened.top = Top.filled(3, 4, 0, (column, row) => cells[3 * row + column])
+  var desk = desk_for(opened), hers = opened.top, last: Action? = none
+
+  // That leaves little room for the picture, which is slow to draw.
+  desk.session.resize((62, 4))
+  _ = desk.press("\t")
+  for action in actions.flat_map(((repeated, count)) => List.filled(count, repeated)) {
+    if not (action is :bed and last == :bed) { hers = desk.view.app.design.top }
+    last = action
+    message = message_on(desk.press(action.keys))
+    top = copy desk.view.app.design.top
+    is_her_own = hers.layout() is none
+    is_resized = action is :bed or (top.columns, top.rows) != (hers.columns, hers.rows)
+    if is_her_own and is_resized {
+      expect blocks(top)
+        == blocks(hers).filter(((column, row, _)) => column < top.columns and row < top.rows)
+      expect message == if has_all(top, hers) { none } else { dropped }
+    } else if action is not :redo {
+      expect message == if is_her_own and action is :layout { replaced } else { none }
+    }
+
+    if message is some(told) {
+      var trial = copy desk.view.app
+      trial.undo()
+      expect has_all(trial.design.top, hers)
+      trial.clear_notice()
+      trial.redo()
+      expect trial.design.top == top and trial.notice == told
+    }
+  }
 }

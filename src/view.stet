@@ -38,7 +38,7 @@ pub fn View.new(take opened: Design) -> View { View { app: App.new(opened) } }
 pub fn View.show(edit self) {
   // Tab is taken here, since it would otherwise move the focus.
   ui.intercept_keys(event => {
-    @app.notice.clear()
+    @app.clear_notice()
     :key(:tab, mods) = event else return false
     if not @is_busy() {
       @turn_page(if mods == :shift { -1 } else { 1 })
