@@ -17,6 +17,7 @@
 11. After their joins, the strips and panels are enough for every long piece, the binding and the backing.
 12. One fabric's width never changes my block, my top, my sewing order or another fabric's cutting.
 13. With every fabric at 40", my pattern is just as it was before fabrics had widths.
+14. No change of the top's size or layout drops a block from my own layout without my being told.
 
 ## Other rules
 - Corners lie on the block's grid, which has 1 to 32 squares a side. A block is 2" to 36", so that every patch fits across 40". A top has 1 to 60 blocks a side, which is enough for a king bed in 2" blocks. There are eight fabrics.
@@ -47,6 +48,9 @@
 - The list says that its yardage is "for the top alone" unless binding or backing is on, and then names what it's for, as in "for the top and backing".
 - The printout gives one line to the steps of each row, and one to those that join the rows. The screen shows every step.
 - Resizing a top lays a ready-made layout out again. A layout of her own keeps its stamps, and grows by plain squares.
+- Presses of `b` in a row each resize the layout that she had before the first of them. Any other key ends the row.
+- When `b`, `<` or `-` leaves out a stamped block of her own layout, she's told `That dropped blocks from your layout. Undo brings them back.` When `l` replaces it, she's told `That replaced your own layout. Undo brings it back.` Each stays until her next key, and redoing the change says it again. Ready-made layouts get neither.
+- One undo always brings those blocks back. So undo skips a bed that dropped blocks, if she went straight on from it with `b`.
 - A design doesn't remember which layout or fabric names she chose, and goes by how they look. So a zigzag that's narrowed to one column widens again as furrows, and a fabric that she names after a swatch, such as "White", is renamed when she tries other colors.
 - Changing the block's size changes the top's size, and not its number of blocks.
 - Undo goes back to when the program started.

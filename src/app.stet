@@ -12,23 +12,35 @@ import ./samples { Sample }
 import ./stamp { Stamp }
 import ./top { Bed, Layout, Span, Top }
 
+// What a change can cost her own layout.
+table Loss | message: Str {
+  dropped  | "That dropped blocks from your layout. Undo brings them back."
+  replaced | "That replaced your own layout. Undo brings it back."
+}
+
+// A change to undo or redo, with the design that doing so leads to.
+type Change { design: Frozen<Design>, loss: Loss? }
+
 pub type App {
   pub readonly design: Frozen<Design>,
   pub readonly pattern: Frozen<Pattern>,
-  past: List<Frozen<Design>> = [],
-  future: List<Frozen<Design>> = [],
+  past: List<Change> = [],
+  future: List<Change> = [],
+  // While she goes from bed to bed, this is the top that she had before the first.
+  top_before_beds: Top? = none,
   pub readonly selected_patch: Size = 0,
   // A column and a row of the top.
   pub readonly selected_square: (Size, Size) = (0, 0),
   pub readonly stamp_in_hand: Stamp = Stamp {},
-  // Says why the last key did nothing.
+  // Says why the last key did nothing, or what it cost her.
   pub readonly notice: Text = "",
 }
   // The screens show this pattern, and no change, undo or redo leaves it behind the design.
   claim @pattern.value.is_for(@design.value)
+  claim if @top_before_beds is some(hers) { @design.top.is_resized_from(hers) }
   // Unless she stamps over it, no new change takes a block out of her own layout without a word.
   claim every pub method except [stamp_square, undo, redo] {
-    if (old @design.top).layout() is none and not @design.top.has_blocks_of(old @design.top) {
+    if (old @design.top).is_her_own() and not @design.top.has_blocks_of(old @design.top) {
       not @notice.is_empty()
     }
   }
@@ -38,38 +50,43 @@ pub fn App.new(take opened: Design) -> App {
 }
 
 // Every change to the design comes through here, so every change can be undone.
-fn App.change(edit self, take changed: Design) {
+fn App.change(edit self, take changed: Design, loss: Loss? = none) {
   if changed == @design.value { return }
-  @past.push(@design)
+  @past.push(Change { design: @design, loss })
   @future.clear()
-  @put_on_table(Frozen.of(changed))
+  @put_on_table(Frozen.of(changed), loss)
 }
 
 fn App.change_block(edit self, take changed: Block) {
   @change(Design { ..@design.value, block: changed })
 }
 
-fn App.change_top(edit self, take changed: Top) {
-  @change(Design { ..@design.value, top: changed })
+fn App.change_top(edit self, take changed: Top, loss: Loss? = none) {
+  claim @design.top == changed
+  claim if loss is not none and changed != old @design.top { not @notice.is_empty() }
+
+  @change(Design { ..@design.value, top: changed }, loss)
 }
 
-fn App.put_on_table(edit self, take next: Frozen<Design>) {
+fn App.put_on_table(edit self, take next: Frozen<Design>, loss: Loss? = none) {
   @design = next
   @pattern = Frozen.of(Pattern.of(@design.value))
+  @top_before_beds = none
+  if loss is some(lost) { @notice = lost.message }
   if @selected_patch >= @design.block.patches.size { @selected_patch = 0 }
   @select_square(@selected_square.0, @selected_square.1)
 }
 
 pub fn App.undo(edit self) {
-  earlier = @past.pop() else return @refuse("There's nothing to undo.")
-  @future.push(@design)
-  @put_on_table(earlier)
+  undone = @past.pop() else return @refuse("There's nothing to undo.")
+  @future.push(Change { design: @design, loss: undone.loss })
+  @put_on_table(undone.design)
 }
 
 pub fn App.redo(edit self) {
-  later = @future.pop() else return @refuse("There's nothing to redo.")
-  @past.push(@design)
-  @put_on_table(later)
+  redone = @future.pop() else return @refuse("There's nothing to redo.")
+  @past.push(Change { design: @design, loss: redone.loss })
+  @put_on_table(redone.design, redone.loss)
 }
 
 pub fn App.refuse(edit self, reason: Str) { @notice = reason }
@@ -181,7 +198,7 @@ pub fn App.next_layout(edit self) {
   // On a small top, two layouts can be the same, and `layout()` only knows the earlier one.
   next =
     later.first_where(layout => current.with_layout(layout).layout() == layout) else Layout.all[0]
-  @change_top(current.with_layout(next))
+  @change_top(current.with_layout(next), if current.is_her_own() { :replaced } else { none })
 }
 
 // Goes to the next larger bed if the top is just the size for one, and otherwise to the smallest.
@@ -189,15 +206,34 @@ pub fn App.next_bed(edit self) {
   sizes = Bed.all.map(bed => @design.value.blocks_for(bed))
   current = sizes.find_last_where(size => size == (@design.top.columns, @design.top.rows))
   (columns, rows) = sizes[if current is some(position) { (position + 1) % sizes.size } else { 0 }]
-  @change_top(@design.top.resized(columns, rows))
+  hers = copy (@top_before_beds else @design.top)
+  had_dropped = hers.drops_blocks_at(@design.top.columns, @design.top.rows)
+  @resize_top(hers, columns, rows)
+  @top_before_beds = hers
+
+  // Undo skips a bed on the way that dropped blocks, so that one undo always brings them back.
+  if had_dropped { _ = @past.pop() }
 }
+
+// The next bed will start from the top as it is now.
+pub fn App.stop_trying_beds(edit self) { @top_before_beds = none }
 
 pub fn App.grow_top(edit self, more_columns: Int, more_rows: Int) {
   (some(columns), some(rows)) = (
     Span.of(@design.top.columns + more_columns),
     Span.of(@design.top.rows + more_rows),
   ) else return @refuse("Each side of a top has from 1 to {top.max_span} blocks.")
-  @change_top(@design.top.resized(columns, rows))
+  @resize_top(copy @design.top, columns, rows)
+}
+
+fn App.resize_top(edit self, from: Top, columns: Span, rows: Span) {
+  claim @design.top.is_resized_from(from)
+  claim if from.is_her_own() and @notice.is_empty() and @design.top != old @design.top {
+    @design.top.has_blocks_of(from)
+  }
+
+  loss: Loss? = if from.drops_blocks_at(columns, rows) { :dropped } else { none }
+  @change_top(from.resized(columns, rows), loss)
 }
 
 pub fn App.toggle_part(edit self, part: Part) {

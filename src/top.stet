@@ -59,6 +59,11 @@ pub fn Top.filled(
   plain_fabric: FabricId,
   cell: fn(Size, Size) -> Stamp?,
 ) -> Top {
+  claim result.columns == columns and result.rows == rows and result.plain_fabric == plain_fabric
+  claim every row in 0..rows {
+    every column in 0..columns { result.at(column, row) == cell(column, row) }
+  }
+
   cells = List.filled_by(columns * rows, index => cell(index % columns, index / columns))
   Top { columns, rows, cells, plain_fabric }
 }
@@ -80,6 +85,8 @@ pub fn Top.with_layout(self, layout: Layout) -> Top {
 pub fn Top.layout(self) -> Layout? {
   Layout.all.first_where(layout => @with_layout(layout) == self)
 }
+
+pub fn Top.is_her_own(self) -> Bool { @layout() is none }
 
 pub fn Top.at(self, column: Size, row: Size) -> Stamp? {
   require column < @columns, row < @rows
@@ -117,11 +124,34 @@ pub spec fn Top.has_blocks_of(self, other: Top) -> Bool {
 }
 
 // A ready-made layout is laid out afresh. Her own keeps its stamps, and grows by plain squares.
+pub spec fn Top.is_resized_from(self, earlier: Top) -> Bool {
+  if not earlier.is_her_own() { return not @is_her_own() }
+  every row in 0..@rows {
+    every column in 0..@columns {
+      was_there = column < earlier.columns and row < earlier.rows
+      @at(column, row) == if was_there { earlier.at(column, row) } else { none }
+    }
+  }
+}
+
 pub fn Top.resized(self, columns: Span, rows: Span) -> Top {
+  claim result.columns == columns and result.rows == rows and result.is_resized_from(self)
+  claim @drops_blocks_at(columns, rows) == (@is_her_own() and not result.has_blocks_of(self))
+
   if @layout() is some(layout) { return Top.laid_out(layout, columns, rows, @plain_fabric) }
   Top.filled(columns, rows, @plain_fabric, (column, row) => {
     if column < @columns and row < @rows { @at(column, row) } else { none }
   })
+}
+
+// Whether that size has no place for some stamped block of her own layout.
+pub fn Top.drops_blocks_at(self, columns: Span, rows: Span) -> Bool {
+  if not @is_her_own() { return false }
+  not every row in 0..@rows {
+    every column in 0..@columns {
+      @at(column, row) is none or (column < columns and row < rows)
+    }
+  }
 }
 
 // Usual sizes for a finished quilt, in inches.

@@ -69,6 +69,18 @@ test "b goes round the beds and back to her own layout, and says which of them d
   expect message_on(desk.press("b")) is none and desk.view.app.design.top == hers
 }
 
+test "one undo brings back what two beds in a row dropped" {
+  var desk = desk_with(:birds)
+  expect desk.press("\trbbbbbu").contains("king size")
+  expect desk.view.app.design.top.plain_count() == 24
+}
+
+test "after any other key, b resizes what's left" {
+  var desk = desk_with(:birds)
+  expect message_on(desk.press("\trbbbb" + each(right, "z", "uU", "?") + "b")) is none
+  expect desk.view.app.design.top.plain_count() == 5 * 6 - 3 * 4
+}
+
 test "l says that it replaced her own layout, and undo brings that back" {
   var desk = desk_with(:birds)
   _ = desk.press("\tr")
@@ -144,8 +156,8 @@ test "whatever she presses, she's told just when her own layout loses blocks, an
     is_her_own = hers.layout() is none
     is_resized = action is :bed or (top.columns, top.rows) != (hers.columns, hers.rows)
     if is_her_own and is_resized {
-      expect blocks(top)
-        == blocks(hers).filter(((column, row, _)) => column < top.columns and row < top.rows)
+      fitting = blocks(hers).filter(((column, row, _)) => column < top.columns and row < top.rows)
+      if action is not :undo { expect blocks(top) == fitting }
       expect message == if has_all(top, hers) { none } else { dropped }
     } else if action is not :redo {
       expect message == if is_her_own and action is :layout { replaced } else { none }
