@@ -202,6 +202,85 @@ test "a patch that's cut just as wide as its fabric fits" {
   expect not printed.contains("too narrow")
 }
 
+// A new design whose blank block is cut once, with Cream at this width. Both sizes are in inches.
+fn cut_into(title: Str, size: Int, usable: Int) -> Design {
+  plain = Sample.blank.drafted()
+  choice = drafting.cuts(plain, 0).first_where(cut => cut.title.starts_with(title))
+    else panic("a square has no such cut")
+  drafted = plain.replaced([0], choice.edits[0].added)
+  with_width(Design { ..Design.starter(), block: drafted, block_size: size * 8 }, 0, usable)
+}
+
+// The fabric's yardage, and then the lines below it.
+fn listed_under(name: Str, planned: Design) -> List<Text> {
+  paragraph = copy reading.between(text(planned), "\n\n{name}", "\n\n")
+  reading.after(paragraph, "): ").lines().map(line => copy line.trim())
+}
+
+fn cautions(planned: Design) -> List<Text> { Sheet.read(text(planned)).cautions }
+
+test "a right triangle whose square doesn't fit gets a template, on its long side" {
+  planned = cut_into("Four triangles", 30, usable: 20)
+  expect cautions(planned) == []
+  expect listed_under("Cream", planned) == [
+    `170⅞ yd, with 20" usable`,
+    "192 template triangles for A, B, C, D",
+    `Cut 192 at 30½" × 15½", from 192 strips 30½" wide.`,
+    `Template: base 30.00", height 15.00", peak 15.00" from the left.`,
+    `Add ¼" all around, and blunt the tips.`,
+    "Its legs will be on the bias.",
+  ]
+}
+
+test "and is half of a square wherever that fits" {
+  (size, usable, yards, side) = each((30, 23, 62, `22⅛"`), (20, 21, 42, `15"`))
+  lines = listed_under("Cream", cut_into("Four triangles", size, usable))
+  expect lines[0] == "{yards} yd, with {usable}\" usable"
+  expect lines[2].starts_with("Cut 96 at {side} × {side},")
+  expect not lines.any(line => line.contains("bias"))
+}
+
+test "a fabric is too narrow for a triangle only if even its template doesn't fit" {
+  birds = Design { ..Design.starter(), block_size: 36 * 8 }
+  expect cautions(with_width(birds, 1, 34)) == []
+  expect cautions(with_width(birds, 1, 25)) == [
+    `Indigo (fabric 2) is too narrow: it has 25" usable, and a patch needs 26". It's listed as if it were that wide.`,
+  ]
+  for (hers, listed) in [(34, 34), (25, 26)] {
+    expect listed_under("Indigo", with_width(birds, 1, hers))[..4] == [
+      "72⅛ yd, with {listed}\" usable",
+      "48 template triangles for E",
+      `Cut 48 at 51½" × 26", from 48 strips 51½" wide.`,
+      `Template: base 50.91", height 25.46", peak 25.46" from the left.`,
+    ]
+  }
+
+  expect listed_under("Indigo", with_width(birds, 1, 37))[..3] == [
+    `25⅞ yd, with 37" usable`,
+    "48 half-square triangles for E",
+    `Cut 24 at 36⅞" × 36⅞", from 24 strips 36⅞" wide.`,
+  ]
+}
+
+test "a template that doesn't fit on its odd side stands on its longest" {
+  planned = cut_into("Peak", 20, usable: 19)
+  lines = listed_under("Cream", planned)
+  expect cautions(planned) == [trim_note] and lines[0] == `62 yd, with 19" usable`
+  expect lines[2..5] == [
+    `Cut 48 at 22⅞" × 18½", from 48 strips 22⅞" wide.`,
+    `Template: base 22.36", height 17.89", peak 13.42" from the left.`,
+    `Add ¼" all around, and blunt the tips.`,
+  ]
+  expect lines[5..] == listed_under("Cream", with_width(planned, 0, 21))[5..]
+}
+
+test "a square that's wider than its fabric is never pieced" {
+  blank = Design { ..Design.starter(), block: Sample.blank.drafted(), block_size: 20 * 8 }
+  planned = with_width(blank, 0, 18)
+  expect cautions(planned) is [warning] and warning.contains(`a patch needs 21"`)
+  expect listed_under("Cream", planned)[0] == `28¾ yd, with 21" usable`
+}
+
 test "a fabric's name can't send codes to the terminal" {
   var planned = Design.starter()
   planned.fabrics[0].name = "\x1b[2J"
