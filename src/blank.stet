@@ -90,6 +90,16 @@ pub spec fn heron(a: Int, b: Int, c: Int) -> Int {
   2 * (a * b + b * c + c * a) - a * a - b * b - c * c
 }
 
+// Whether the shape at its narrowest, with ½" added, is no wider than this. A triangle is narrowest
+// from its longest side to its peak.
+pub spec fn fits_across(finished: Shape, scale: Scale, width: Int) -> Bool {
+  match finished {
+    :rectangle(a, b) => scale.has_room_across(width, min(a, b), 1)
+    :off_grid(a, b) => width >= min(a, b) + 4
+    :triangle(a, b, c) => scale.has_room_across(width, heron(a, b, c), 4 * a)
+  }
+}
+
 // A rectangle has no more area than the block, and a triangle no more than half.
 pub spec fn fits_in_a_block(finished: Shape, grid: Int) -> Bool {
   area = grid * grid
@@ -107,10 +117,12 @@ proof fn one_side_is_short(across: Int, down: Int, divisor: Int, grid: Int) {
 }
 
 pub fn Blank.for_shape(finished: Shape, scale: Scale, usable: UsableWidth) -> Blank {
+  require finished.has_longest_first()
   claim result.has_room_for(finished, scale) and result.short <= result.long
   claim (result.rounded_from is none) == result.cuts_true(finished, scale)
 
-  // It can be cut from this fabric, or else from one of 40".
+  // It can be cut from this fabric exactly if the shape fits that, and otherwise from one of 40".
+  claim (result.short <= usable) == fits_across(finished, scale, usable)
   claim if fits_in_a_block(finished, scale.grid) { result.short <= max(usable, 40 * 8) }
   claim if result.method is :quartered { result.short <= usable }
 

@@ -1,7 +1,7 @@
 // The cutting list: for each fabric, what to cut and how much to buy.
 import ./allowance { Scale }
 import ./binding { Binding }
-import ./blank { Blank, TrueSize }
+import ./blank { Blank, TrueSize, fits_across }
 import ./block { FabricId, fabric_count, patch_name }
 import ./design { Design }
 import ./fabric { UsableWidth, usual_width }
@@ -61,10 +61,12 @@ spec fn FabricCuts.has_each_shape_once(self) -> Bool {
   every wanted: Shape { @cuts.count(cut => cut.shape == wanted) <= 1 }
 }
 
-// It's listed wider than her fabric only for a blank that wouldn't fit in an inch less.
+// It's listed at the narrowest whole inch, from her own width up, that every shape fits across.
 spec fn FabricCuts.has_its_width(self, planned: Design) -> Bool {
-  hers = planned.fabrics[@fabric].usable
-  @usable == hers or (@usable > hers and any cut in @cuts { cut.blank.short > @usable - 8 })
+  (hers, scale) = (planned.fabrics[@fabric].usable, planned.scale())
+  needs_it = any cut in @cuts { not fits_across(cut.shape, scale, @usable - 8) }
+  every cut in @cuts { fits_across(cut.shape, scale, @usable) }
+    and (@usable == hers or (@usable > hers and needs_it))
 }
 
 spec fn FabricCuts.has_its_binding(self, planned: Design) -> Bool {

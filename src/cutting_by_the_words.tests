@@ -5,7 +5,7 @@ import ./finishing { Finishing }
 import ./geometry { Coordinate, Polygon, polygon }
 import ./helpers { Few, Widths, with_widths }
 import ./printout
-import ./random_blocks { Moves, drafted_by, edited_by }
+import ./random_blocks { Move, Moves, drafted_by, edited_by }
 import ./reading { ListedCut, ListedFabric, Sheet, after, between, measure, number }
 import ./samples { Sample }
 import ./stamp { Stamp }
@@ -221,6 +221,26 @@ fn expect_her_width(bought: ListedFabric, sheet: Sheet, planned: Design) {
   }
 }
 
+// A triangle is narrowest from its longest side to its peak.
+fn narrowest(sides: Sides) -> F64 {
+  ordered = sides.sorted_by(side => side)
+  [a, b, c] = ordered else return ordered[0]
+  half = (a + b + c) / 2.0
+  2.0 * (half * (half - a) * (half - b) * (half - c)).sqrt() / c
+}
+
+// This goes by the patches as they're drawn, and not by how she's told to cut them.
+fn expect_the_narrowest_that_will_do(bought: ListedFabric, wanted: [Place], planned: Design) {
+  var least = F64(planned.fabrics[bought.number - 1].usable) / 8.0
+  for place in wanted {
+    if place.fabric == bought.number {
+      least = max(least, (narrowest(place.sides) + 0.5 - 1e-9).ceil())
+    }
+  }
+
+  expect bought.usable == least
+}
+
 fn expect_the_pieces_make_the_top(planned: Design) {
   sheet = Sheet.read(printout.text(planned))
   expect sheet.fabric_of("plain squares")
@@ -228,9 +248,11 @@ fn expect_the_pieces_make_the_top(planned: Design) {
   expect sheet.fabrics.filter(bought => bought.binding is not none).map(bought => bought.number)
     == List.filled(Int(planned.finishing.binding.is_on), planned.finishing.binding.fabric + 1)
 
+  wanted = places(sheet)
   var piles = List<Pile>(), pile_for = Map<Text, Size>()
   for bought in sheet.fabrics {
     expect_her_width(bought, sheet, planned)
+    expect_the_narrowest_that_will_do(bought, wanted, planned)
     expect_enough_fabric(bought, sheet)
     for cut in bought.cuts {
       (from_each, sewn) = follow(cut)
@@ -256,7 +278,7 @@ fn expect_the_pieces_make_the_top(planned: Design) {
   }
 
   var unused_names = Set.of(pile_for.keys())
-  for place in places(sheet) {
+  for place in wanted {
     name = place.names.first_where(name => pile_for.has(name)) else panic("no cut for {place}")
     edit pile = piles[pile_for[name]]
     expect pile.fabric == place.fabric and can_be(pile.sewn, place.sides)
@@ -359,6 +381,27 @@ test "and from large samples on narrow fabrics, with sashing the size of a Log C
   }
 
   expect_the_pieces_make_the_top(with_widths(planned, [8 * each(18, 25, 34); 8]))
+}
+
+type FewMoves = List<Move> where it.size <= 3
+type LargeSize = Int where 18 * 8 <= it <= 36 * 8
+
+test "and from large patches of any shape, on each fabric that may be too narrow" (
+  grid: Grid,
+  moves: FewMoves,
+  block_size: LargeSize,
+) {
+  cuts = moves.map(move => Move { ..move, is_join: false })
+  planned = Design {
+    ..Design.starter(),
+    block: edited_by(Block.plain(grid, 0), cuts),
+    block_size,
+    top: Top.laid_out(:kaleidoscope, 2, 1, 0),
+  }
+
+  for usable in 18..=37 {
+    expect_the_pieces_make_the_top(with_widths(planned, [8 * usable; 8]))
+  }
 }
 
 test "and on any grid" (grid: Grid, moves: Moves, block_size: BlockSize, layout: Layout) {

@@ -23,9 +23,16 @@ pub fn rectangle(a: Int, b: Int) -> Shape { :rectangle(max(a, b), min(a, b)) }
 
 // Whichever side is given first, the result starts from the same one, which is a longest.
 pub fn triangle(a: Int, b: Int, c: Int) -> Shape {
+  claim result.has_longest_first()
+
   if a >= b and a > c { return :triangle(a, b, c) }
   if b >= c and b > a { return :triangle(b, c, a) }
   :triangle(c, a, b)
+}
+
+pub fn Shape.has_longest_first(self) -> Bool {
+  :triangle(a, b, c) = self else return true
+  a >= max(b, c)
 }
 
 pub fn Shape.mirrored(self) -> Shape {
