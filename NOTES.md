@@ -1,8 +1,5 @@
 # Notes
 
-## Open questions about the spec
-- What if a patch is wider both ways than its fabric, as a 20½" square is on 18"? No length of that fabric is enough (rule 6), and a patch is never pieced. So her width is kept, but the list warns that the fabric is too narrow, and gives all of its cutting and yardage for the narrowest whole inch that will do. Would she rather piece such a patch?
-
 ## Rules that must always hold
 1. My block is all rectangles and triangles, which cover it with no gaps or overlaps.
 2. Every sewing step joins two finished sections along one straight edge of equal length, and by the last step everything is sewn in, once. The edges are equal as drawn, and as cut once I've trimmed as the list says. The trade's usual ⅞" and 1¼" for true triangles need no trimming.
@@ -18,12 +15,14 @@
 12. One fabric's width never changes my block, my top, my sewing order or another fabric's cutting.
 13. With every fabric at 40", my pattern is just as it was before fabrics had widths.
 14. No change of the top's size or layout drops a block from my own layout without my being told.
+15. I'm warned that a fabric is too narrow exactly when some patch, with ½" added, is wider than it even at its narrowest.
+16. A design whose usual squares and rectangles all fit their fabrics prints just as it did before a triangle could be cut another way to fit.
 
 ## Other rules
 - Corners lie on the block's grid, which has 1 to 32 squares a side. A block is 2" to 36", so that every patch fits across 40". A top has 1 to 60 blocks a side, which is enough for a king bed in 2" blocks. There are eight fabrics.
 - A fabric's usable width is a whole number of inches from 18 to 60, typed as digits alone. It starts at 40", also in older designs, and stays when she renames the fabric or tries other colors.
 - A fabric's width decides how many pieces its strips give, and which way they lie. One that isn't listed at 40" says so after its yardage, and the list's opening then ends "unless marked". A fabric that isn't on the list changes nothing there.
-- The warning of a fabric that's too narrow for a patch is in the cutting list, after any of a size that doesn't suit and ahead of the word on trimming.
+- A fabric that's too narrow for a patch keeps her width, but all of its cutting and yardage are listed for the narrowest whole inch that will do. Its warning is in the cutting list, after any of a size that doesn't suit and ahead of the word on trimming.
 - A top has one kind of block, and plain squares wherever that isn't stamped.
 - Patches are lettered in reading order, so a cut or a join can change their letters.
 - A joined patch takes the fabric of the one that was selected.
@@ -35,7 +34,8 @@
 - If any piece on the list is rounded up, the list says to trim, before its first fabric. A piece with a template is cut to that template, so it never counts as rounded up.
 - A size suits a block when every level or upright side of every patch is a whole number of eighths of an inch, whatever the grid or the top. So a size that suits can still have pieces to trim, such as a square on point.
 - The warning of a size that doesn't suit is on the Block screen, except while a menu takes its place, and in the cutting list, ahead of the word on trimming. It offers the nearest smaller and larger sizes that suit, among the whole half inches from 2" to 36", or the only one.
-- A right triangle is cut from a square or a rectangle. One with equal legs is a quarter of a square if its long side is a whole number of grid squares and that square fits across its fabric, and otherwise a half. Any other gets a template, and a rectangle of fabric to itself.
+- A right triangle is cut from a square or a rectangle. One with equal legs is a quarter of a square if its long side is a whole number of grid squares and that square fits across its fabric, and otherwise a half. Any other triangle gets a template, and a rectangle of fabric to itself. Its base is its odd side if it has two equal ones, and otherwise its longest.
+- Where that half's or template's square or rectangle fits the fabric neither way, the triangle gets a template with its longest side as the base. A right triangle's entry then ends `Its legs will be on the bias.`
 - Each cut has its own strips, and leftovers aren't reused. Yardage is rounded up to ⅛ yard, and leaves out batting. Prints are taken to have no direction.
 - Sashing goes between neighboring squares, and not around the outside. Between rows it's one strip, or block-long strips with a cornerstone at each crossing. Borders go around that, inner first, and each is sewn left, right, top, bottom. Their finished widths are ½" to 12", by ¼". Every part starts off, at 2" in fabric 2.
 - A part keeps its width and fabric while it's off, and choosing those doesn't turn it on. Cornerstones can be on without sashing, but then there are none.

@@ -108,6 +108,12 @@ pub fn Scale.across(self, squared: Size, divisor: Size = 1) -> Eighths {
   require divisor > 0
   claim @has_room_across(result, squared, divisor)
   claim not @has_room_across(result - 1, squared, divisor)
+  claim every cut: Int {
+    if @has_room_across(cut, squared, divisor) { cut >= result }
+  } by {
+    a_wider_cut_has_room(self, cut, result - 1, squared, divisor)
+  }
+
   claim if squared <= @grid * @grid * divisor { result <= @block_size + 4 }
   claim if divisor == 1 and @is_on_a_mark(squared) { @measures(result - 4, squared) }
 
@@ -203,6 +209,17 @@ pub proof fn scaling_keeps_order(factor: Int, a: Int, b: Int) {
   claim if factor >= 0 and a <= b { factor * a <= factor * b }
 }
 
+proof fn a_wider_cut_has_room(scale: Scale, cut: Int, wider: Int, squared: Int, divisor: Int) {
+  require divisor > 0
+  claim if cut <= wider and scale.has_room_across(cut, squared, divisor) {
+    scale.has_room_across(wider, squared, divisor)
+  }
+
+  (less, more) = ((cut - 4) * scale.grid, (wider - 4) * scale.grid)
+  squares_keep_order(less, more)
+  scaling_keeps_order(divisor, less * less, more * more)
+}
+
 pub proof fn a_side_on_a_mark_gains_half_an_inch(scale: Scale, mark: Int) {
   claim every squared: Int {
     every cut: Int {
@@ -210,6 +227,68 @@ pub proof fn a_side_on_a_mark_gains_half_an_inch(scale: Scale, mark: Int) {
         scale.has_room_across(cut, squared, 1) == (cut >= mark + 4)
       }
     }
+  }
+}
+
+pub proof fn a_half_has_room_across(
+  scale: Scale,
+  first_cut: Int,
+  second_cut: Int,
+  first: Int,
+  second: Int,
+) {
+  claim if scale.has_room_in_half(first_cut, second_cut, first, second) {
+    scale.has_room_across(first_cut, first, 1) and scale.has_room_across(second_cut, second, 1)
+  }
+
+  eighth = scale.grid * fineness
+  (across, down, quarter) = (first_cut * eighth, second_cut * eighth, 2 * eighth)
+  prove every x: Int {
+    if x >= 0 and clears_diagonal(across, down, quarter + x, quarter, quarter) {
+      x <= across - 2 * quarter
+    }
+  } by {
+    clears_the_far_side(across, down, quarter + x, quarter, quarter)
+  }
+
+  prove every y: Int {
+    if y >= 0 and clears_diagonal(across, down, quarter, quarter + y, quarter) {
+      y <= down - 2 * quarter
+    }
+  } by {
+    clears_the_far_side(down, across, quarter + y, quarter, quarter)
+  }
+
+  ticks_leave_room(scale, first_cut, first)
+  ticks_leave_room(scale, second_cut, second)
+}
+
+pub proof fn a_quarter_has_room_across(scale: Scale, cut: Int, hypotenuse: Int) {
+  claim if scale.has_room_in_quarter(cut, hypotenuse) { scale.has_room_across(cut, hypotenuse, 1) }
+
+  ticks_leave_room(scale, cut, hypotenuse)
+}
+
+proof fn clears_the_far_side(across: Int, down: Int, x: Int, y: Int, distance: Int) {
+  require y >= 0, distance >= 0
+  claim if clears_diagonal(across, down, x, y, distance) { x + distance <= across }
+
+  if clears_diagonal(across, down, x, y, distance) {
+    inside = across * down - down * x - across * y
+    prove (distance * down) * (distance * down) <= inside * inside
+    squares_keep_order(inside + 1, distance * down)
+    prove distance * down <= inside
+  }
+}
+
+proof fn ticks_leave_room(scale: Scale, cut: Int, squared: Int) {
+  spec room = (cut - 4) * scale.grid * fineness
+  claim every ticks: Int {
+    if scale.is_at_least(ticks, squared) and ticks <= room {
+      scale.has_room_across(cut, squared, 1)
+    }
+  } by {
+    squares_keep_order(ticks, room)
   }
 }
 

@@ -126,6 +126,17 @@ pub fn Blank.for_shape(finished: Shape, scale: Scale, usable: UsableWidth) -> Bl
   claim if fits_in_a_block(finished, scale.grid) { result.short <= max(usable, 40 * 8) }
   claim if result.method is :quartered { result.short <= usable }
 
+  usual = usual_blank(finished, scale, usable)
+  proof a_shape_fits_where_its_blank_does(usual, finished, scale, usable)
+  if usual.short > usable and finished is :triangle(longest, b, c) {
+    return for_template(longest, b, c, scale)
+  }
+
+  usual
+}
+
+// Returns the blank that a quilter would choose, which may be too wide for the fabric.
+fn usual_blank(finished: Shape, scale: Scale, usable: UsableWidth) -> Blank {
   proof if finished is :rectangle(long, short) { one_side_is_short(long, short, 1, scale.grid) }
   match finished {
     :rectangle(long, short) => {
@@ -197,4 +208,55 @@ fn for_template(base: Size, left: Size, right: Size, scale: Scale) -> Blank {
 
 fn lying_down(a: Eighths, b: Eighths, method: Method, rounded_from: TrueSize?) -> Blank {
   Blank { long: max(a, b), short: min(a, b), method, rounded_from }
+}
+
+proof fn a_shape_fits_where_its_blank_does(cut: Blank, finished: Shape, scale: Scale, width: Int) {
+  require finished.has_longest_first(), cut.has_room_for(finished, scale)
+  require if finished is :triangle(longest, _, _) { longest >= 0 }
+  claim if cut.short <= width { fits_across(finished, scale, width) }
+
+  if cut.short <= width {
+    allowance.squares_keep_order((cut.short - 4) * scale.grid, (width - 4) * scale.grid)
+    if finished is :triangle(a, b, c) {
+      allowance.a_half_has_room_across(scale, cut.long, cut.short, b, c)
+      allowance.a_half_has_room_across(scale, cut.short, cut.long, b, c)
+      allowance.a_quarter_has_room_across(scale, cut.short, a)
+      a_triangle_is_narrowest_on_its_longest_side(a, b, c, scale, cut.short)
+    }
+  }
+}
+
+// Where there's room for any side or any height, there's room for the height on the longest side.
+proof fn a_triangle_is_narrowest_on_its_longest_side(
+  a: Int,
+  b: Int,
+  c: Int,
+  scale: Scale,
+  width: Int,
+) {
+  require a >= max(b, c), a >= 0
+  claim every side in [a, b, c] {
+    if scale.has_room_across(width, side, 1)
+        or scale.has_room_across(width, heron(a, b, c), 4 * side) {
+      scale.has_room_across(width, heron(a, b, c), 4 * a)
+    }
+  }
+
+  room = ((width - 4) * scale.grid) * ((width - 4) * scale.grid)
+  unit = scale.block_size * scale.block_size
+  least = min(b, c)
+  no_height_is_more_than_a_side(a, b, c)
+  no_height_is_more_than_a_side(a, c, b)
+  allowance.scaling_keeps_order(unit, heron(a, b, c), 4 * a * least)
+  allowance.scaling_keeps_order(4 * a, least * unit, room)
+  allowance.scaling_keeps_order(room, 4 * b, 4 * a)
+  allowance.scaling_keeps_order(room, 4 * c, 4 * a)
+}
+
+proof fn no_height_is_more_than_a_side(base: Int, side: Int, other: Int) {
+  claim heron(base, side, other) <= 4 * base * side
+
+  along = base + side - other
+  prove heron(base, side, other) == 4 * base * side - along * along
+  allowance.squares_keep_order(0, along.abs())
 }

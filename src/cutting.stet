@@ -143,7 +143,7 @@ fn binding_in(fabric: FabricId, usable: UsableWidth, planned: Design) -> Binding
   Binding.around(planned.width(), planned.length(), usable)
 }
 
-// No length of a fabric is enough for a blank that's wider both ways. So this is the least width,
+// No length of a fabric is enough for a patch that's wider every way. So this is the least width,
 // from the fabric's own up, that every blank fits across. Any patch fits across 40".
 fn width_to_cut(fabric: FabricId, planned: Design, counts: Map<Kind, Int>) -> UsableWidth {
   spec hers = planned.fabrics[fabric].usable
@@ -155,8 +155,7 @@ fn width_to_cut(fabric: FabricId, planned: Design, counts: Map<Kind, Int>) -> Us
 
   claim result == hers
     or (result > hers and any kind, _ in counts {
-      kind.fabric == fabric
-        and Blank.for_shape(kind.shape, planned.scale(), result).short > result - 8
+      kind.fabric == fabric and not fits_across(kind.shape, planned.scale(), result - 8)
     })
 
   var usable: UsableWidth = planned.fabrics[fabric].usable
@@ -166,8 +165,7 @@ fn width_to_cut(fabric: FabricId, planned: Design, counts: Map<Kind, Int>) -> Us
   ) {
     invariant usable == hers
       or (usable > hers and any kind, _ in counts {
-        kind.fabric == fabric
-          and Blank.for_shape(kind.shape, planned.scale(), usable).short > usable - 8
+        kind.fabric == fabric and not fits_across(kind.shape, planned.scale(), usable - 8)
       })
 
     usable += inches.per_inch
@@ -201,6 +199,7 @@ fn FabricCuts.of(
   for kind, pieces in counts {
     invariant every cut in cuts {
       cut.is_enough(scale, usable, is_a_patch(cut.shape, fabric, planned))
+        and fits_across(cut.shape, scale, usable)
     }
 
     invariant every wanted: Shape {
@@ -212,8 +211,8 @@ fn FabricCuts.of(
     invariant every done, _ in counts {
       if done.fabric == fabric
           and not _rest.has(done)
-          and Blank.for_shape(done.shape, scale, usable).short > usable - 8 {
-        any cut in cuts { cut.blank.short > usable - 8 }
+          and not fits_across(done.shape, scale, usable - 8) {
+        any cut in cuts { not fits_across(cut.shape, scale, usable - 8) }
       }
     }
 
@@ -374,6 +373,10 @@ fn Cut.directions(self) -> List<Text> {
       "Template: base {inches.decimal(base)}, height {inches.decimal(height)}, peak {inches.decimal(peak)} from the left.",
       `Add ¼" all around, and blunt the tips.`,
     ]
+  }
+
+  if @blank.method is :template(_, _, _) and @shape is :triangle(a, b, c) and a == b + c {
+    lines.push("Its legs will be on the bias.")
   }
 
   if @blank.rounded_from is some(true_size) { lines.push(rounding_note(true_size)) }

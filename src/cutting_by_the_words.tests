@@ -17,6 +17,8 @@ type Sides = List<F64>
 // A template's lengths are printed to a hundredth of an inch.
 const leeway = 0.01
 
+const bias_note = "Its legs will be on the bias."
+
 fn blank_size(cut: ListedCut) -> (F64, F64) {
   (measure(between(cut.directions[0], " at ", `"`)), measure(between(cut.directions[0], "× ", `"`)))
 }
@@ -53,7 +55,8 @@ fn follow(cut: ListedCut) -> (Int, Sides) {
 }
 
 fn follow_template(words: Str, long: F64, short: F64) -> Sides {
-  expect words.ends_with(`" from the left. Add ¼" all around, and blunt the tips.`)
+  expect words.trim_suffix(" {bias_note}")
+    .ends_with(`" from the left. Add ¼" all around, and blunt the tips.`)
   base = measure(between(words, "Template: base ", `"`))
   height = measure(between(words, "height ", `"`))
   peak = measure(between(words, "peak ", `"`))
@@ -67,6 +70,10 @@ fn can_be(sewn: Sides, wanted: Sides) -> Bool {
   sewn.size == wanted.size and any start in 0..wanted.size {
     every i in 0..wanted.size { sewn[i] >= wanted[(start + i) % wanted.size] - 2.0 * leeway }
   }
+}
+
+fn is_right_triangle(sides: Sides) -> Bool {
+  sides.sorted_by(side => side) is [a, b, c] and (a.hypot(b) - c).abs() < 1e-9
 }
 
 fn rounding_note(cut: ListedCut) -> Str? {
@@ -283,6 +290,8 @@ fn expect_the_pieces_make_the_top(planned: Design) {
     edit pile = piles[pile_for[name]]
     expect pile.fabric == place.fabric and can_be(pile.sewn, place.sides)
     expect_a_true_size(pile.cut, place.sides)
+    expect (pile.cut.directions.last() == bias_note)
+      == (pile.cut.heading.contains("template") and is_right_triangle(place.sides))
     pile.count -= 1
     _ = unused_names.swap_remove(name)
   }

@@ -44,7 +44,7 @@ test "the screen says all that the printed list does, in the same order" {
 }
 
 test "a fabric that's too narrow for a patch is warned of without scrolling" {
-  var desk = desk_for(with_width(design.Design { ..unfinished(6, 8), block_size: 36 * 8 }, 1, 34))
+  var desk = desk_for(with_width(design.Design { ..unfinished(6, 8), block_size: 36 * 8 }, 1, 25))
   expect desk.press(open_cutting)
-    .contains(`Indigo (fabric 2) is too narrow: it has 34" usable, and a patch needs 37".`)
+    .contains(`Indigo (fabric 2) is too narrow: it has 25" usable, and a patch needs 26".`)
 }
