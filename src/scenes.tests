@@ -97,6 +97,24 @@ test "she's told on quitting if her file was overwritten after her last change" 
   })
 }
 
+const not_saved = "Not saved: something else has changed star.json"
+
+test "she's told within 5 seconds that her file was overwritten, without pressing a key"
+    with scenarios {
+  scenarios.run(program.main, autostart: false, () => {
+    quilt = open_star("Patch A")
+    quilt.type_text("5")
+    scenarios.wait(1s)
+    scenarios.write_file("star.json", read_file("star.json") else panic("it wasn't saved"))
+    scenarios.wait(6s)
+    expect not quilt.terminal_output().contains("Not saved")
+
+    scenarios.write_file("star.json", "hello")
+    scenarios.wait(5s)
+    expect screen(quilt).contains(not_saved) and read_file("star.json") == "hello"
+  })
+}
+
 type Happening = paint_teal | paint_plum | pause | overwrite | empty | remove
 type Happenings = List<Happening> where it.size <= 8
 
