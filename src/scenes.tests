@@ -158,6 +158,55 @@ test "whatever happens to the file, her design ends up in it or is handed to her
   })
 }
 
+type Contents = hers | older_design | cut_short | empty | missing
+type Rewrites = List<Contents> where it.size <= 4
+
+// She types `first` once, and then `repeated` four times a second. None of it changes her design.
+table Pastime         | first: Str | repeated: Str {
+  waiting             | ""         | ""
+  choosing_a_cut      | "c"        | ""
+  naming_a_fabric     | "\x1b[Zn"  | ""
+  turning_pages       | ""         | "\t"
+  undoing_and_redoing | ""         | "uU"
+}
+
+test "whatever she's doing, the screen says within 5 seconds whether the file has her design" (
+  pastime: Pastime,
+  rewrites: Rewrites,
+) with scenarios {
+  scenarios.run(program.main, autostart: false, () => {
+    older = saved.encode(Design.starter())
+    scenarios.write_file("star.json", older)
+    quilt = open_star("Patch A")
+    quilt.type_text("5" + pastime.first)
+    scenarios.wait(1s)
+    hers = read_file("star.json") else panic("it wasn't saved")
+    for contents in rewrites {
+      written: Str? = match contents {
+        :hers => hers
+        :older_design => older
+        :cut_short => hers.first_bytes(100)
+        :empty => ""
+        :missing => none
+      }
+
+      if written is some(text) {
+        scenarios.write_file("star.json", text)
+      } else {
+        scenarios.remove_file("star.json")
+      }
+
+      for _ in 0..20 {
+        quilt.type_text(pastime.repeated)
+        scenarios.wait(250ms)
+      }
+
+      expect read_file("star.json") == (written else hers)
+      expect screen(quilt).contains(not_saved) == (read_file("star.json") != hers)
+    }
+  })
+}
+
 test "a file that she only looks at isn't written, even if it's laid out afresh meanwhile"
     with scenarios {
   scenarios.run(program.main, autostart: false, () => {
