@@ -55,4 +55,5 @@
 - Changing the block's size changes the top's size, and not its number of blocks.
 - Undo goes back to when the program started.
 - If something else changes the file while it's open, the program doesn't save over it. Whenever it can't save, it says so on the screen, and on quitting it prints the design as JSON and exits with 1.
+- Within 5 seconds of the file holding something other than her design, the `Not saved:` line shows, with no key pressed. It goes once her design is back. A file that's removed is saved again in that time, with no warning.
 - On quitting, the program looks at the file again, even if she has changed nothing. If it's gone, the design is saved again, and if it no longer holds her design, that's printed as above.

@@ -34,8 +34,15 @@ pub fn DesignFile.recheck(edit self, path: Path) {
   // What a failed save wrote may be readable, and still not outlive a power cut.
   claim @kept is none or @kept == old @kept
 
-  found = (DesignFile.open(path).kept) catch _ { none }
-  if found != @kept { @kept = none }
+  kept = @kept else return
+  is_kept = @recognizes(io.read(path), kept.value) catch _ { false }
+  if not is_kept { @kept = none }
+}
+
+// Whether these contents are our own, or else are just this design, however it's laid out.
+fn DesignFile.recognizes(self, found: [u8], current: Design) -> Bool {
+  if @ours.any(own => own.value == found) { return true }
+  (saved.decode(found) == current) catch _ { false }
 }
 
 pub fn DesignFile.save(edit self, path: Path, current: Frozen<Design>) {
@@ -46,7 +53,7 @@ pub fn DesignFile.save(edit self, path: Path, current: Frozen<Design>) {
   bytes = Frozen.of(saved.encode(current.value).into_bytes())
   @kept = none
   io.update(path, wait: patience, had => {
-    if had is some(found) and found != bytes.value and not @ours.any(own => own.value == found) {
+    if had is some(found) and not @recognizes(found, current.value) {
       fail FileError { message: "something else has changed {path.display()}" }
     }
 

@@ -27,12 +27,16 @@ claim never uses files except [files.read, DesignFile.save]
 const time_to_stop = 5s
 const save_interval = 500ms
 
+// With a save that then fails, this tells her within 5 seconds that her file was changed.
+const recheck_interval = 2s
+
 type State { view: View, file: DesignFile }
 
 fn State.is_saved(self) -> Bool { @file.holds(@view.app.design) }
 
 // After a failure she can go on working, and the save is tried again.
 fn State.autosave(edit self, path: Path) {
+  if ui.every("recheck", recheck_interval) { @file.recheck(path) }
   if not @is_saved() and ui.every("save", save_interval) {
     @view.save_problem.clear()
     @file.save(path, @view.app.design) catch e { @view.save_problem = "Not saved: {e.message}" }

@@ -115,6 +115,20 @@ test "she's told within 5 seconds that her file was overwritten, without pressin
   })
 }
 
+test "the warning goes once her design is back in the file, even if it's laid out afresh"
+    with scenarios {
+  scenarios.run(program.main, autostart: false, () => {
+    quilt = open_star("Patch A")
+    scenarios.wait(1s)
+    scenarios.write_file("star.json", "")
+    expect becomes_true(5s, () => screen(quilt).contains(not_saved))
+    scenarios.write_file("star.json", " {saved.encode(Design.starter())}")
+    expect becomes_true(5s, () => not screen(quilt).contains(not_saved))
+    quilt.type_text("q")
+    expect quilt.wait_for_exit(5s) == 0
+  })
+}
+
 type Happening = paint_teal | paint_plum | pause | overwrite | empty | remove
 type Happenings = List<Happening> where it.size <= 8
 
