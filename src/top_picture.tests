@@ -2,6 +2,8 @@ import ./block { Block, Patch }
 import ./finishing
 import ./geometry { Point, box }
 import ./helpers { bordered, desk_for, open_finishing, pixels_of }
+import ./random_blocks { Moves, drafted_by }
+import ./samples { Sample }
 import ./sewing
 import ./top { Top }
 
@@ -21,6 +23,48 @@ test "the screen turns and mirrors a block as the printed map says to" {
   drawing = draw(shown, Frame.new((33, 9)), Viewpoint { column: 0, row: 0 }, [], _ => true)
   middle = stamp.move(Point { x: 6, y: 2 }, 16)
   expect drawing.mean_color(16 + middle.x - 1, middle.y - 1, 2) == shown.color(1)
+}
+
+// The plain way to find a tile's pixel: look up the patch at 16 points of it, and blend those.
+fn plain_pixel(shown: Design, placed: [Patch], side: Size, column: Size, row: Size) -> Color {
+  scale = F64(8 * side) / F64(shown.block.grid)
+  var colors = List<Color>()
+  for y in [1, 3, 5, 7] {
+    for x in [1, 3, 5, 7] {
+      point = Point { x: 8 * column + x, y: 8 * row + y }
+      found = placed.last_where(patch => patch.outline.edges().all(edge => {
+        Edge { from: enlarged(edge.from, scale), to: enlarged(edge.to, scale) }.side(point) >= 0
+      }))
+
+      if found is some(patch) { colors.push(shown.color(patch.fabric)) }
+    }
+  }
+
+  Color {
+    red: u8(colors.sum(color => Int(color.red)) / colors.size),
+    green: u8(colors.sum(color => Int(color.green)) / colors.size),
+    blue: u8(colors.sum(color => Int(color.blue)) / colors.size),
+  }
+}
+
+fn enlarged(point: Point, scale: F64) -> Point {
+  Point { x: inches.nearest(F64(point.x) * scale), y: inches.nearest(F64(point.y) * scale) }
+}
+
+type TileSide = Int where 3 <= it <= 40
+
+test "each pixel of a tile is tinted by every patch in it" (
+  start: Sample,
+  moves: Moves,
+  stamp: Stamp,
+  side: TileSide,
+  line: u8,
+) {
+  shown = Design { ..Design.starter(), block: drafted_by(start, moves) }
+  placed = shown.block.patches.map(patch => stamp.place(patch, shown.block.grid))
+  row = Int(line) % side
+  expect tile(shown, stamp, side)[row * side..(row + 1) * side]
+    == List.filled_by(side, column => plain_pixel(shown, placed, side, column, row))
 }
 
 // Blocks of 36" with parts of ½" would have less than a pixel for those, to scale.

@@ -10,7 +10,7 @@ import subprocess
 import termios
 import time
 
-RIGHT, DOWN = "\x1b[C", "\x1b[B"
+DOWN, RIGHT, END = "\x1b[B", "\x1b[C", "\x1b[F"
 TRIANGLES = "n\rc" + DOWN * 2 + "\r" + "c\r]" * 150
 
 
@@ -27,8 +27,12 @@ def read_for(terminal, seconds, until=None):
     return output
 
 
-def hold(title, setup, key):
+def hold(title, setup, key, design=None):
     """Sends 30 of the key in a second and then q, and returns the design that's saved."""
+    if design:
+        with open("quilt.json", "w") as file:
+            json.dump(design, file)
+
     terminal, theirs = pty.openpty()
     fcntl.ioctl(theirs, termios.TIOCSWINSZ, struct.pack("HHHH", 65, 240, 0, 0))
     colors = {**os.environ, "TERM": "xterm-256color", "COLORTERM": "truecolor"}
@@ -73,3 +77,32 @@ for name, drafting in [("Birds in the Air", ""), ("75 triangles", TRIANGLES)]:
         assert len(moved["patches"]) == (75 if drafting else 10) and len(moved["rows"]) == span
         assert moved["rows"][0][0]["turns"] == turns
         assert hold(title, setup, "r")["rows"][0][0]["turns"] == (turns + 2) % 4
+
+# A picture's work grows with the patches' number, their heights or the boxes around them.
+GRID = 32
+FAN = [[[0, 0], [GRID, i], [GRID, i + 1]] for i in range(GRID)]
+FAN += [[[y, x] for x, y in ray] for ray in FAN]
+SLIVERS = [[[x, 0], [x + 1, y], [x + 1, y + 1]] for x in range(GRID) for y in range(GRID)]
+SLIVERS += [[[GRID - x, GRID - y] for x, y in sliver] for sliver in SLIVERS]
+
+# Every screen that has a picture, with a key that changes it.
+VIEWS = [
+    ("Block", "", "]"),
+    ("Quilt top", "\t", "r"),
+    ("Quilt top, zoomed", "\tz", "r"),
+    ("Finishing", "\t\t", " "),
+    ("Sewing order", "\t\t\t\t" + END, DOWN),
+    ("Fabrics", "\t\t\t\t\t", RIGHT),
+]
+
+starter = hold("a new design", "", RIGHT)
+for name, outlines, span in [("a fan", FAN, 1), ("slivers", SLIVERS, 3)]:
+    stamps = [{"turns": i % 4, "is_mirrored": i % 8 >= 4} for i in range(span * span)]
+    design = {
+        **starter,
+        "grid": GRID,
+        "patches": [{"fabric": i % 8, "corners": corners} for i, corners in enumerate(outlines)],
+        "rows": [stamps[row * span : (row + 1) * span] for row in range(span)],
+    }
+    for screen, setup, key in VIEWS:
+        hold(f"{span} × {span} of {name}, on {screen}", setup, key, design)
