@@ -41,6 +41,7 @@
 - A part keeps its width and fabric while it's off, and choosing those doesn't turn it on. Cornerstones can be on without sashing, but then there are none.
 - The top's size and its bed include sashing and borders, and `b` chooses the fewest blocks that cover the bed with them, which is at least one. Changing them never changes the blocks.
 - A picture gives sashing and borders at least a pixel, even if that's out of scale, and no cursor or seam hides them. Binding and backing aren't pictured. If the top is too large for the Finishing screen, that shows its top left corner.
+- A picture of the top catches up within 2 seconds of her letting go of a held key, zoomed or not. Every key counts, and the picture keeps its detail.
 - The printout's map names only the parts that the top has pieces of, so a single block's names no sashing.
 - Pieces of one fabric and finished size share an entry, whatever they're for. Sashing and borders that are cut longer than their fabric is wide come from the fewest strips that will do, joined into one length for each entry, with ½" lost at each join. A patch is never pieced: one that's longer than its fabric is wide lies along the bolt, and so does any sashing or border that shares its entry.
 - Binding is the top's perimeter plus 10", from 2½" strips that each give their fabric's width less 2½". It comes last under its fabric, and counts in that yardage.

@@ -69,8 +69,8 @@ fn App.change_top(edit self, take changed: Top, loss: Loss? = none) {
 }
 
 fn App.put_on_table(edit self, take next: Frozen<Design>, loss: Loss? = none) {
+  @pattern = Frozen.of(@pattern.value.after_change(@design.value, next.value))
   @design = next
-  @pattern = Frozen.of(Pattern.of(@design.value))
   @top_before_beds = none
   if loss is some(lost) { @notice = lost.message }
   if @selected_patch >= @design.block.patches.size { @selected_patch = 0 }

@@ -34,7 +34,27 @@ pub spec fn Pattern.is_for(self, planned: Design) -> Bool {
 pub fn Pattern.of(planned: Design) -> Pattern {
   claim result.is_for(planned)
 
-  (block_work, top_work) = (sewing.plan_block(planned.block), sewing.plan_top(planned))
+  Pattern.around(sewing.plan_block(planned.block), planned)
+}
+
+// An intricate block is too slow to plan for each press of a held key, so its plan is used again.
+pub fn Pattern.after_change(self, earlier: Design, planned: Design) -> Pattern {
+  proved require @is_for(earlier)
+  claim result.is_for(planned)
+
+  if planned.block == earlier.block {
+    Pattern.around(copy @block_work, planned)
+  } else {
+    Pattern.of(planned)
+  }
+}
+
+fn Pattern.around(take block_work: Assembly, planned: Design) -> Pattern {
+  proved require block_work.starts_from(planned.block.patches.map(patch => patch.outline))
+  proved require block_work.is_finished()
+  claim result.is_for(planned)
+
+  top_work = sewing.plan_top(planned)
   Pattern {
     inset_seams: stuck.inset_seams(block_work),
     inset_corners: stuck.inset_corners(block_work),

@@ -3,7 +3,7 @@ import extra/tui { Frame, Style }
 import ./fabric { Color }
 import ./geometry { Edge, Point, Polygon }
 
-type Pixel = blank | cloth(Color) | thread(Color)
+pub type Pixel = blank | cloth(Color) | thread(Color)
 type Label { column: Int, row: Int, text: Text, style: Style }
 
 // `scale` is the number of pixels to a grid square.
@@ -24,31 +24,19 @@ fn Picture.set(edit self, x: Int, y: Int, pixel: Pixel) {
   if 0 <= x < @width and 0 <= y < @height { @pixels[y * @width + x] = pixel }
 }
 
-fn Picture.at(self, x: Int, y: Int) -> Pixel {
+pub fn Picture.at(self, x: Int, y: Int) -> Pixel {
   if 0 <= x < @width and 0 <= y < @height { @pixels[y * @width + x] } else { :blank }
 }
 
-fn nearest(position: F64) -> Int { position.round().to_int() else panic("a position is finite") }
+pub fn nearest(position: F64) -> Int {
+  position.round().to_int() else panic("a position is finite")
+}
 
 fn Picture.locate(self, point: Point) -> (Int, Int) {
   (nearest(F64(point.x) * @scale), nearest(F64(point.y) * @scale))
 }
 
 pub fn Picture.dye(edit self, x: Int, y: Int, color: Color) { @set(x, y, :cloth(color)) }
-
-// Blends the cloth in a square of pixels. Every second pixel is enough, and misses its edges.
-pub fn Picture.mean_color(self, left: Int, top: Int, side: Int) -> Color {
-  var red = 0, green = 0, blue = 0, count = 0
-  for y in top + 1..top + side by 2 {
-    for x in left + 1..left + side by 2 {
-      :cloth(color) = @at(x, y) else continue
-      (red, green, blue) = (red + Int(color.red), green + Int(color.green), blue + Int(color.blue))
-      count += 1
-    }
-  }
-
-  Color { red: u8(red / count), green: u8(green / count), blue: u8(blue / count) }
-}
 
 pub fn Picture.fill(edit self, outline: Polygon, color: Color) {
   corners = outline.corners.map(corner => @locate(corner))

@@ -7,15 +7,13 @@ import ./inches { Eighths }
 import ./picture { Picture }
 import ./setting { Spacing }
 import ./stamp { Stamp }
+import ./tile
 import ./top { Span }
 import ./widgets { highlight }
 
 // The fewest pixels along a block's side, below which a pattern can't be made out.
 const smallest_tile = 3
 const smallest_zoomed_tile = 12
-
-// A tile is drawn this many times too large and then shrunk, so that small patches still tint it.
-const oversampling = 8
 
 pub data Viewpoint { column: Size, row: Size, is_zoomed: Bool = false }
 
@@ -52,7 +50,7 @@ pub fn draw(
     is_dimmed = not is_lit(position)
     if piece.place is :square(column, row) {
       cell = shown.top.at(column, row)
-      for index, color in tiles.get_or_insert_by(cell, () => tile(shown, cell, side)) {
+      for index, color in tiles.get_or_insert_by(cell, () => square_colors(shown, cell, side)) {
         drawing.dye(left + index % side, upper + index / side, shaded(color, is_dimmed))
       }
     } else {
@@ -135,15 +133,7 @@ fn window(whole: Size, room: Size, focus: Size) -> (Size, Size) {
 }
 
 // Returns the colors of one square of the top, row by row.
-fn tile(shown: Design, cell: Stamp?, side: Size) -> List<Color> {
+fn square_colors(shown: Design, cell: Stamp?, side: Size) -> List<Color> {
   stamp = cell else return List.filled(side * side, shown.color(shown.top.plain_fabric))
-  large_side = side * oversampling
-  var large = Picture.new(large_side, large_side, F64(large_side) / F64(shown.block.grid))
-  for patch in shown.block.patches {
-    large.fill(stamp.place(patch, shown.block.grid).outline, shown.color(patch.fabric))
-  }
-
-  List.filled_by(side * side, index => {
-    large.mean_color(index % side * oversampling, index / side * oversampling, oversampling)
-  })
+  tile.colors(shown, stamp, side)
 }

@@ -22,7 +22,7 @@ test "the screen turns and mirrors a block as the printed map says to" {
   // A block is 16 pixels across, and the flag's middle is at (6, 2).
   drawing = draw(shown, Frame.new((33, 9)), Viewpoint { column: 0, row: 0 }, [], _ => true)
   middle = stamp.move(Point { x: 6, y: 2 }, 16)
-  expect drawing.mean_color(16 + middle.x - 1, middle.y - 1, 2) == shown.color(1)
+  expect drawing.at(16 + middle.x, middle.y) == :cloth(shown.color(1))
 }
 
 // The plain way to find a tile's pixel: look up the patch at 16 points of it, and blend those.
@@ -63,7 +63,7 @@ test "each pixel of a tile is tinted by every patch in it" (
   shown = Design { ..Design.starter(), block: drafted_by(start, moves) }
   placed = shown.block.patches.map(patch => stamp.place(patch, shown.block.grid))
   row = Int(line) % side
-  expect tile(shown, stamp, side)[row * side..(row + 1) * side]
+  expect square_colors(shown, stamp, side)[row * side..(row + 1) * side]
     == List.filled_by(side, column => plain_pixel(shown, placed, side, column, row))
 }
 
