@@ -1,5 +1,6 @@
+import ./design { Design }
 import ./geometry { Polygon, box }
-import ./helpers { Desk, desk_with, down, escape, right }
+import ./helpers { Desk, desk_for, desk_with, down, escape, right }
 
 test "a patch is chosen with the arrows or by letter, and colored with a digit" {
   var desk = desk_with(:bright_hopes)
@@ -48,6 +49,19 @@ test "the size goes by half inches, within its limits" {
   expect desk.press("+").contains(`12½" block`)
   smallest = desk.press("-".repeat(22))
   expect smallest.contains(` 2" block`) and smallest.contains(`A block is from 2" to 36" square.`)
+}
+
+test "from between half inches, the size goes to the next whole one" {
+  (block_size, key, size) = each(
+    (82, "+", `10½"`),
+    (82, "-", `10"`),
+    (287, "+", `36"`),
+    (17, "-", `2"`),
+    (96, "+", `12½"`),
+    (96, "-", `11½"`),
+  )
+  var desk = desk_for(Design { ..Design.starter(), block_size })
+  expect desk.press(key).contains(" {size} block")
 }
 
 test "the grid skips to the next one that fits the patches" {
