@@ -51,6 +51,8 @@ pub fn App.new(take opened: Design) -> App {
 
 // Every change to the design comes through here, so every change can be undone.
 fn App.change(edit self, take changed: Design, loss: Loss? = none) {
+  claim @design.value == changed
+
   if changed == @design.value { return }
   @past.push(Change { design: @design, loss })
   @future.clear()
@@ -141,6 +143,20 @@ pub fn App.start_from(edit self, sample: Sample) {
 
 // Makes the finished block half an inch larger or smaller.
 pub fn App.resize_block(edit self, step: Int) {
+  // It gets nearer to each half inch that lies that way, and passes none. So she can reach any size
+  // that she's offered.
+  claim every size: BlockSize {
+    if size % 4 == 0 and step > 0 and old @design.block_size < size {
+      old @design.block_size < @design.block_size <= size
+    }
+  }
+
+  claim every size: BlockSize {
+    if size % 4 == 0 and step < 0 and size < old @design.block_size {
+      size <= @design.block_size < old @design.block_size
+    }
+  }
+
   block_size = BlockSize.of(@design.block_size + step * inches.per_inch / 2)
     else return @refuse("A block is from 2\" to 36\" square.")
   @change(Design { ..@design.value, block_size })
