@@ -53,6 +53,7 @@
 - When `b`, `<` or `-` leaves out a stamped block of her own layout, she's told `That dropped blocks from your layout. Undo brings them back.` When `l` replaces it, she's told `That replaced your own layout. Undo brings it back.` Each stays until her next key, and redoing the change says it again. Ready-made layouts get neither.
 - One undo always brings those blocks back. So undo skips a bed that dropped blocks, if she went straight on from it with `b`.
 - A design doesn't remember which layout or fabric names she chose, and goes by how they look. So a zigzag that's narrowed to one column widens again as furrows, and a fabric that she names after a swatch, such as "White", is renamed when she tries other colors.
+- `+` and `-` take the block's size to the next whole half inch above or below, also from a saved size that's between two.
 - Changing the block's size changes the top's size, and not its number of blocks.
 - Undo goes back to when the program started.
 - If something else changes the file while it's open, the program doesn't save over it. Whenever it can't save, it says so on the screen, and on quitting it prints the design as JSON and exits with 1.

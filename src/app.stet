@@ -141,7 +141,7 @@ pub fn App.start_from(edit self, sample: Sample) {
   @selected_patch = 0
 }
 
-// Makes the finished block half an inch larger or smaller.
+// Takes the finished block's size to the next whole half inch above or below.
 pub fn App.resize_block(edit self, step: Int) {
   // It gets nearer to each half inch that lies that way, and passes none. So she can reach any size
   // that she's offered.
@@ -157,8 +157,15 @@ pub fn App.resize_block(edit self, step: Int) {
     }
   }
 
-  block_size = BlockSize.of(@design.block_size + step * inches.per_inch / 2)
-    else return @refuse("A block is from 2\" to 36\" square.")
+  half_inch = inches.per_inch / 2
+  halves = if step > 0 {
+    @design.block_size / half_inch + 1
+  } else {
+    (@design.block_size - 1) / half_inch
+  }
+
+  block_size =
+    BlockSize.of(halves * half_inch) else return @refuse("A block is from 2\" to 36\" square.")
   @change(Design { ..@design.value, block_size })
 }
 
