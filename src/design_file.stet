@@ -35,7 +35,12 @@ pub fn DesignFile.recheck(edit self, path: Path) {
   claim @kept is none or @kept == old @kept
 
   kept = @kept else return
-  is_kept = @recognizes(io.read(path), kept.value) catch _ { false }
+
+  // Reading a named pipe would wait for a writer, and freeze the screen.
+  is_kept = (io.stat(path)?.kind == :file and @recognizes(io.read(path), kept.value)) catch _ {
+    false
+  }
+
   if not is_kept { @kept = none }
 }
 
