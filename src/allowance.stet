@@ -217,7 +217,6 @@ proof fn a_wider_cut_has_room(scale: Scale, cut: Int, wider: Int, squared: Int, 
 
   (less, more) = ((cut - 4) * scale.grid, (wider - 4) * scale.grid)
   squares_keep_order(less, more)
-  scaling_keeps_order(divisor, less * less, more * more)
 }
 
 pub proof fn a_side_on_a_mark_gains_half_an_inch(scale: Scale, mark: Int) {
@@ -259,14 +258,13 @@ pub proof fn a_half_has_room_across(
     clears_the_far_side(down, across, quarter + y, quarter, quarter)
   }
 
+  // So each leg, in ticks, is at least ½" less than its cut.
   ticks_leave_room(scale, first_cut, first)
   ticks_leave_room(scale, second_cut, second)
 }
 
 pub proof fn a_quarter_has_room_across(scale: Scale, cut: Int, hypotenuse: Int) {
   claim if scale.has_room_in_quarter(cut, hypotenuse) { scale.has_room_across(cut, hypotenuse, 1) }
-
-  ticks_leave_room(scale, cut, hypotenuse)
 }
 
 proof fn clears_the_far_side(across: Int, down: Int, x: Int, y: Int, distance: Int) {
@@ -275,9 +273,7 @@ proof fn clears_the_far_side(across: Int, down: Int, x: Int, y: Int, distance: I
 
   if clears_diagonal(across, down, x, y, distance) {
     inside = across * down - down * x - across * y
-    prove (distance * down) * (distance * down) <= inside * inside
     squares_keep_order(inside + 1, distance * down)
-    prove distance * down <= inside
   }
 }
 
@@ -287,8 +283,6 @@ proof fn ticks_leave_room(scale: Scale, cut: Int, squared: Int) {
     if scale.is_at_least(ticks, squared) and ticks <= room {
       scale.has_room_across(cut, squared, 1)
     }
-  } by {
-    squares_keep_order(ticks, room)
   }
 }
 

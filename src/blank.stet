@@ -168,7 +168,6 @@ fn for_right_triangle(
   scale: Scale,
   usable: UsableWidth,
 ) -> Blank {
-  proof one_side_is_short(b, c, 1, scale.grid)
   (for_b, for_c) = scale.for_halves(b, c)
   legs = TrueSize.legs(scale.length(max(b, c)), scale.length(min(b, c)))
   if b != c {
@@ -215,14 +214,11 @@ proof fn a_shape_fits_where_its_blank_does(cut: Blank, finished: Shape, scale: S
   require if finished is :triangle(longest, _, _) { longest >= 0 }
   claim if cut.short <= width { fits_across(finished, scale, width) }
 
-  if cut.short <= width {
-    allowance.squares_keep_order((cut.short - 4) * scale.grid, (width - 4) * scale.grid)
-    if finished is :triangle(a, b, c) {
-      allowance.a_half_has_room_across(scale, cut.long, cut.short, b, c)
-      allowance.a_half_has_room_across(scale, cut.short, cut.long, b, c)
-      allowance.a_quarter_has_room_across(scale, cut.short, a)
-      a_triangle_is_narrowest_on_its_longest_side(a, b, c, scale, cut.short)
-    }
+  if cut.short <= width and finished is :triangle(a, b, c) {
+    allowance.a_half_has_room_across(scale, cut.long, cut.short, b, c)
+    allowance.a_half_has_room_across(scale, cut.short, cut.long, b, c)
+    allowance.a_quarter_has_room_across(scale, cut.short, a)
+    a_triangle_is_narrowest_on_its_longest_side(a, b, c, scale, cut.short)
   }
 }
 
@@ -246,11 +242,12 @@ proof fn a_triangle_is_narrowest_on_its_longest_side(
   unit = scale.block_size * scale.block_size
   least = min(b, c)
   no_height_is_more_than_a_side(a, b, c)
+
+  // The same goes for the third side.
   no_height_is_more_than_a_side(a, c, b)
   allowance.scaling_keeps_order(unit, heron(a, b, c), 4 * a * least)
   allowance.scaling_keeps_order(4 * a, least * unit, room)
   allowance.scaling_keeps_order(room, 4 * b, 4 * a)
-  allowance.scaling_keeps_order(room, 4 * c, 4 * a)
 }
 
 proof fn no_height_is_more_than_a_side(base: Int, side: Int, other: Int) {
