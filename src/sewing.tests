@@ -126,12 +126,17 @@ test "a top is sewn into rows, and then the rows are joined" {
 // others along a side that they share, and sees if the whole block is among them.
 fn can_be_sewn_straight(drafted: Block) -> Bool {
   var made = drafted.patches.map(patch => patch.outline), done = 0
+  var seen = Set.of(made.map(outline => outline.corners))
+  var with_side = Map<geometry.Edge, List<Size>>()
   while done < made.size {
-    for earlier in 0..done {
-      (a, b) = (copy made[earlier], copy made[done])
-      if a.edges().any(edge => b.edges().has(edge.reversed()))
-          and geometry.union([a, b]) is some(both) {
-        made.push_unique(both)
+    for side in made[done].edges() {
+      with_side.get_or_insert(side, []).push(done)
+      neighbors = with_side.get(side.reversed()) else continue
+      for earlier in neighbors {
+        both = geometry.union([copy made[earlier], copy made[done]]) else continue
+        if seen.has(both.corners) { continue }
+        seen.add(both.corners)
+        made.push(both)
       }
     }
 
