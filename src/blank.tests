@@ -35,6 +35,23 @@ test "a triangle is a quarter of a square just if that square fits across its fa
   expect Blank.for_shape(tilted, largest, 46 * 8).method is :halved
 }
 
+test "a narrower fabric changes how a triangle is cut only if its blank no longer fits" (
+  scale: Scale,
+  points: [Point; 3],
+  is_right: Bool,
+) {
+  var corners =
+    points.map(point => Point { x: point.x % (scale.grid + 1), y: point.y % (scale.grid + 1) })
+  if is_right { corners[2] = Point { x: corners[0].x, y: corners[1].y } }
+  triangle = Polygon.around(corners) else return
+  for usable in 18..60 {
+    wider = Blank.for_shape(Shape.of(triangle), scale, (usable + 1) * 8)
+    if wider.short <= usable * 8 {
+      expect Blank.for_shape(Shape.of(triangle), scale, usable * 8) == wider
+    }
+  }
+}
+
 test "a template leans the way that its patch does" {
   expect cut(polygon([(0, 2), (1, 0), (6, 2)])).1 is :template(_, _, peak) and peak.round() == 8.0
 }
