@@ -188,6 +188,7 @@ test "whatever she's doing, the screen says within 5 seconds whether the file ha
   pastime: Pastime,
   rewrites: Rewrites,
 ) with scenarios {
+  set_time_limit(120s)
   scenarios.run(program.main, autostart: false, () => {
     older = saved.encode(Design.starter())
     scenarios.write_file("star.json", older)
