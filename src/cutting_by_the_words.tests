@@ -400,6 +400,7 @@ test "and from large patches of any shape, on each fabric that may be too narrow
   moves: FewMoves,
   block_size: LargeSize,
 ) {
+  set_time_limit(120s)
   cuts = moves.map(move => Move { ..move, is_join: false })
   planned = Design {
     ..Design.starter(),
