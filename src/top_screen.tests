@@ -75,6 +75,30 @@ test "one undo brings back what two beds in a row dropped" {
   expect desk.view.app.design.top.plain_count() == 24
 }
 
+test "going round the beds to the very same design leaves no step to undo" {
+  var desk = desk_with(:birds)
+  _ = desk.press("\tbbbr")
+  hers = copy desk.view.app.design
+  expect desk.press("bbbbbb").contains("king size") and desk.view.app.design == hers
+
+  undone = desk.press("u")
+  expect undone.contains("Barn raising") and undone.contains("9 × 8 blocks")
+  expect message_on(desk.press("U")) is none and desk.view.app.design == hers
+  expect desk.press("U").contains("There's nothing to redo.")
+}
+
+test "going on from there to a bed that drops blocks is one step" {
+  var desk = desk_with(:birds)
+  _ = desk.press("\tbbbr")
+  hers = copy desk.view.app.design
+  crib = desk.press("bbbbbbb")
+  expect crib.contains("crib size") and message_on(crib) == dropped
+  expect desk.press("u").contains("Your own layout") and desk.view.app.design == hers
+
+  undone = desk.press("u")
+  expect undone.contains("Barn raising") and undone.contains("9 × 8 blocks")
+}
+
 test "after any other key, b resizes what's left" {
   var desk = desk_with(:birds)
   expect message_on(desk.press("\trbbbb" + each(right, "z", "uU", "?") + "b")) is none
