@@ -21,6 +21,14 @@ table Loss | message: Str {
 // A change to undo or redo, with the design that doing so leads to.
 type Change { design: Frozen<Design>, loss: Loss? }
 
+// Whether each of these, taken from the last, leads to a different design than she then has.
+spec fn each_changes_design(changes: [Change], current: Design) -> Bool {
+  every at in 0..changes.size {
+    changes[at].design.value
+      != if at + 1 < changes.size { changes[at + 1].design.value } else { current }
+  }
+}
+
 pub type App {
   pub readonly design: Frozen<Design>,
   pub readonly pattern: Frozen<Pattern>,
@@ -44,8 +52,18 @@ pub type App {
       not @notice.is_empty()
     }
   }
+  // There's never a step that does nothing, to undo or to redo.
+  claim every pub method {
+    if (old self).has_no_empty_step() { @has_no_empty_step() }
+  }
+
+spec fn App.has_no_empty_step(self) -> Bool {
+  each_changes_design(@past, @design.value) and each_changes_design(@future, @design.value)
+}
 
 pub fn App.new(take opened: Design) -> App {
+  claim result.has_no_empty_step()
+
   App { pattern: Frozen.of(Pattern.of(opened)), design: Frozen.of(opened) }
 }
 
@@ -80,12 +98,28 @@ fn App.put_on_table(edit self, take next: Frozen<Design>, loss: Loss? = none) {
 }
 
 pub fn App.undo(edit self) {
+  claim if (old self).has_no_empty_step() {
+    if (old @past).is_empty() {
+      @notice == "There's nothing to undo."
+    } else {
+      @design.value != old @design.value
+    }
+  }
+
   undone = @past.pop() else return @refuse("There's nothing to undo.")
   @future.push(Change { design: @design, loss: undone.loss })
   @put_on_table(undone.design)
 }
 
 pub fn App.redo(edit self) {
+  claim if (old self).has_no_empty_step() {
+    if (old @future).is_empty() {
+      @notice == "There's nothing to redo."
+    } else {
+      @design.value != old @design.value
+    }
+  }
+
   redone = @future.pop() else return @refuse("There's nothing to redo.")
   @past.push(Change { design: @design, loss: redone.loss })
   @put_on_table(redone.design, redone.loss)
