@@ -125,6 +125,12 @@ pub fn App.redo(edit self) {
   @put_on_table(redone.design, redone.loss)
 }
 
+// Makes one step of them, or none if they led back to the design that she had.
+fn App.join_last_two_changes(edit self) {
+  _ = @past.pop()
+  if @past.last() is some(earlier) and earlier.design == @design { _ = @past.pop() }
+}
+
 pub fn App.refuse(edit self, reason: Str) { @notice = reason }
 
 pub fn App.clear_notice(edit self) { @notice.clear() }
@@ -269,7 +275,7 @@ pub fn App.next_bed(edit self) {
   @top_before_beds = hers
 
   // Undo skips a bed on the way that dropped blocks, so that one undo always brings them back.
-  if had_dropped { _ = @past.pop() }
+  if had_dropped { @join_last_two_changes() }
 }
 
 // The next bed will start from the top as it is now.
