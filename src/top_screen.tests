@@ -75,6 +75,39 @@ test "one undo brings back what two beds in a row dropped" {
   expect desk.view.app.design.top.plain_count() == 24
 }
 
+test "redo says nothing of a bed that dropped no blocks, though the one before it did" {
+  var desk = desk_with(:birds)
+  expect desk.press("\t<<----r").contains("4 × 4 blocks")
+  hers = copy desk.view.app.design
+  crib = desk.press("b")
+  expect crib.contains("3 × 4 blocks") and message_on(crib) == dropped
+  throw = desk.press("b")
+  expect throw.contains("5 × 6 blocks") and message_on(throw) is none
+  expect desk.view.app.design.top.plain_count() == 14
+
+  expect message_on(desk.press("u")) is none and desk.view.app.design == hers
+  redone = desk.press("U")
+  expect message_on(redone) is none and redone == throw
+}
+
+test "redo says nothing of going round the beds and back to twin" {
+  var desk = desk_with(:birds)
+  _ = desk.press("\tr")
+  hers = copy desk.view.app.design
+  expect desk.press("bbbbbbu").contains("king size")
+  expect desk.view.app.design.top.plain_count() == 24
+  expect message_on(desk.press("U")) is none and desk.view.app.design == hers
+}
+
+test "redo says again that a change dropped or replaced her blocks, and undo still mends it" {
+  var desk = desk_with(:birds)
+  (keys, told) = each(("bbbbb", dropped), ("<", dropped), ("l", replaced))
+  made = desk.press("\tr" + keys)
+  undone = desk.press("u")
+  expect message_on(made) == told and message_on(undone) is none
+  expect desk.press("U") == made and desk.press("u") == undone
+}
+
 test "going round the beds to the very same design leaves no step to undo" {
   var desk = desk_with(:birds)
   _ = desk.press("\tbbbr")
