@@ -1,4 +1,5 @@
-import ./helpers { bordered, desk_for, desk_with, down, right }
+import ./design { Design }
+import ./helpers { Desk, bordered, desk_for, desk_with, down, right }
 import ./top { Top }
 
 test "a square is turned and mirrored, and that stamp can be used again" {
@@ -229,4 +230,62 @@ test "whatever she presses, she's told just when her own layout loses blocks, an
       expect trial.design.top == top and trial.notice == told
     }
   }
+}
+
+// The designs that she can undo and redo to, each with the message that she got on making it.
+type Diary { entries: List<(Design, Text?)>, current: Size = 0, is_on_dropping_bed: Bool = false }
+
+// Presses the key, and holds undo and redo to the diary.
+fn Diary.follow(edit self, edit desk: Desk, action: Action) {
+  screen = desk.press(action.keys)
+  (design, message) = (copy desk.view.app.design.value, message_on(screen))
+  match action {
+    :undo => {
+      expect screen.contains("There's nothing to undo.") == (@current == 0)
+      if @current > 0 { @current -= 1 }
+      expect design == @entries[@current].0 and message is none
+    }
+    :redo => if @current + 1 < @entries.size {
+      @current += 1
+      expect (design, message) == @entries[@current]
+    } else {
+      expect screen.contains("There's nothing to redo.") and design == @entries[@current].0
+    }
+    else => if design != @entries[@current].0 {
+      if action is :bed and @is_on_dropping_bed { @current -= 1 }
+      @entries.truncate(@current + 1)
+      if design != @entries[@current].0 {
+        @entries.push((design, message))
+        @current += 1
+      }
+    }
+  }
+
+  @is_on_dropping_bed = action is :bed and message == dropped
+}
+
+type Side = Int where 2 <= it <= 6
+type Beds = Int where 0 <= it <= 7
+
+// She presses a key once or twice, and then b some number of times.
+type Rounds = List<(Action, Bool, Beds)> where it.size <= 4
+
+test "whatever she presses, redo gives each design with just the message that it first had" (
+  columns: Side,
+  rows: Side,
+  rounds: Rounds,
+) {
+  // In 24" blocks, the beds go from 2 × 2 to 5 × 4.
+  opened = Design { ..helpers.unfinished(columns, rows), block_size: 24 * 8 }
+  var desk = desk_for(opened), diary = Diary { entries: [(opened, none)] }
+  desk.session.resize((62, 4))
+  _ = desk.press("\t")
+  diary.follow(edit desk, :turn)
+  for (action, is_twice, beds) in rounds {
+    for _ in 0..if is_twice { 2 } else { 1 } { diary.follow(edit desk, action) }
+    for _ in 0..beds { diary.follow(edit desk, :bed) }
+  }
+
+  for _ in 0..=diary.current { diary.follow(edit desk, :undo) }
+  for _ in 0..diary.entries.size { diary.follow(edit desk, :redo) }
 }
