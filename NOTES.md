@@ -18,6 +18,8 @@
 15. I'm warned that a fabric is too narrow exactly when some patch, with ½" added, is wider than it even at its narrowest.
 16. A design whose usual squares and rectangles all fit their fabrics prints just as it did before a triangle could be cut another way to fit.
 17. Every undo or redo changes my design, or says that there's nothing to undo or redo.
+18. Redo gives just the message that I got when I first made that top, and none if I got none.
+19. Whenever I'm told that blocks were dropped or replaced, one undo brings them back.
 
 ## Other rules
 - Corners lie on the block's grid, which has 1 to 32 squares a side. A block is 2" to 36", so that every patch fits across 40". A top has 1 to 60 blocks a side, which is enough for a king bed in 2" blocks. There are eight fabrics.
@@ -51,9 +53,10 @@
 - The printout gives one line to the steps of each row, and one to those that join the rows. The screen shows every step.
 - Resizing a top lays a ready-made layout out again. A layout of her own keeps its stamps, and grows by plain squares.
 - Presses of `b` in a row each resize the layout that she had before the first of them. Any other key ends the row.
-- When `b`, `<` or `-` leaves out a stamped block of her own layout, she's told `That dropped blocks from your layout. Undo brings them back.` When `l` replaces it, she's told `That replaced your own layout. Undo brings it back.` Each stays until her next key, and redoing the change says it again. Ready-made layouts get neither.
-- One undo always brings those blocks back. So undo skips a bed that dropped blocks, if she went straight on from it with `b`. It stops at each bed that dropped none.
-- Where a row of `b` leaves her with the very design that undo would go back to, there's no step between them, and `u` takes back the change before that. The row still drops whatever she had to redo.
+- When `b`, `<` or `-` leaves out a stamped block of her own layout, she's told `That dropped blocks from your layout. Undo brings them back.` When `l` replaces it, she's told `That replaced your own layout. Undo brings it back.` Each stays until her next key. Ready-made layouts get neither.
+- Undo skips a bed that dropped blocks, if she went straight on from it with `b`. It stops at each bed that dropped none.
+- Where a row of `b` leaves her with the very design that undo would go back to, there's no step between them, and `u` takes back the change before that. Redoing that change gives its own message. The row still drops whatever she had to redo.
+- If she makes the same top twice, by separate steps, redoing each gives the message that it gave.
 - A design doesn't remember which layout or fabric names she chose, and goes by how they look. So a zigzag that's narrowed to one column widens again as furrows, and a fabric that she names after a swatch, such as "White", is renamed when she tries other colors.
 - `+` and `-` take the block's size to the next whole half inch above or below, also from a saved size that's between two.
 - Changing the block's size changes the top's size, and not its number of blocks.

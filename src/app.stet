@@ -125,10 +125,14 @@ pub fn App.redo(edit self) {
   @put_on_table(redone.design, redone.loss)
 }
 
-// Makes one step of them, or none if they led back to the design that she had.
+// Makes one step of them, with the later one's message, or none if they led back to where she was.
 fn App.join_last_two_changes(edit self) {
-  _ = @past.pop()
-  if @past.last() is some(earlier) and earlier.design == @design { _ = @past.pop() }
+  claim if (old self).has_no_empty_step() { @has_no_empty_step() }
+
+  (some(later), some(earlier)) = (@past.pop(), @past.pop()) else panic("she made two changes")
+  if earlier.design != @design {
+    @past.push(Change { design: earlier.design, loss: later.loss })
+  }
 }
 
 pub fn App.refuse(edit self, reason: Str) { @notice = reason }

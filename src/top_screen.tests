@@ -121,7 +121,15 @@ test "going round the beds to the very same design leaves no step to undo" {
   expect desk.press("U").contains("There's nothing to redo.")
 }
 
-test "going on from there to a bed that drops blocks is one step" {
+test "going round the beds to the very same design keeps the message that it first had" {
+  var desk = desk_with(:birds)
+  made = desk.press("\tbbb>r<")
+  expect made.contains("king size") and message_on(made) == dropped
+  expect message_on(desk.press("bbbbbb")) is none
+  expect desk.press("u").contains("10 × 8 blocks") and desk.press("U") == made
+}
+
+test "going round the beds and on to one that drops blocks is one step" {
   var desk = desk_with(:birds)
   _ = desk.press("\tbbbr")
   hers = copy desk.view.app.design
