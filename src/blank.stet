@@ -241,6 +241,8 @@ proof fn a_triangle_is_narrowest_on_its_longest_side(
   room = ((width - 4) * scale.grid) * ((width - 4) * scale.grid)
   unit = scale.block_size * scale.block_size
   least = min(b, c)
+
+  // The height on the longest side is no more than the second side.
   no_height_is_more_than_a_side(a, b, c)
 
   // The same goes for the third side.
