@@ -70,3 +70,12 @@ test "the grid skips to the next one that fits the patches" {
   expect desk.press("GGG").contains("4 × 4")
   expect desk.press("G").contains("No coarser grid")
 }
+
+test "a triangle can't be cut on a grid of 1, and no grid is finer than 32" {
+  var desk = desk_with(:birds)
+  coarsest = desk.press("n\rc" + down + down + "\r" + "G".repeat(11))
+  expect coarsest.contains("2 patches") and coarsest.contains("grid of 1 × 1")
+  expect desk.press("c").contains("This patch is too small to cut on this grid.")
+  expect desk.press("g".repeat(31)).contains("grid of 32 × 32")
+  expect desk.press("g").contains("No finer grid, from 1 to 32, fits these patches.")
+}

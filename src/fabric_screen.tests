@@ -2,6 +2,11 @@ import ./design { Design }
 import ./helpers { desk_with, down, escape, left, open_fabrics, right }
 import ./reading
 
+test "a digit chooses a fabric" {
+  var desk = desk_with(:birds)
+  expect desk.press(open_fabrics + "5").contains("> 5    Teal")
+}
+
 test "a name may hold letters that are keys elsewhere" {
   var desk = desk_with(:birds)
   expect desk.press(open_fabrics + down + "nquilt U 8\t\r").contains("> 2    quilt U 8 #2f4b8a")

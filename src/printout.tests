@@ -4,7 +4,10 @@ import ./drafting
 import ./fabric { UsableWidth }
 import ./finishing { Finishing }
 import ./geometry { box, polygon }
-import ./helpers { Widths, bordered, sashed, unfinished, with_width, with_widths }
+import ./helpers {
+  Widths, bordered, desk_with, down, open_fabrics, right, sashed, unfinished, with_width,
+  with_widths,
+}
 import ./random_blocks { Moves, drafted_by }
 import ./reading { Sheet }
 import ./samples { Sample }
@@ -238,6 +241,22 @@ test "and is half of a square wherever that fits" {
   expect lines[0] == "{yards} yd, with {usable}\" usable"
   expect lines[2].starts_with("Cut 96 at {side} × {side},")
   expect not lines.any(line => line.contains("bias"))
+}
+
+test "a half-rectangle that fits its fabric neither way gets a template too" {
+  var desk = desk_with(:birds)
+  _ = desk.press("n\r" + "+".repeat(48) + "c" + right + right + "\rc" + down + down + "\r")
+  _ = desk.press(open_fabrics + "w22\r")
+  planned = desk.view.app.design.value
+  expect not cautions(planned).any(line => line.contains("too narrow"))
+  expect listed_under("Cream", planned)[..6] == [
+    `174 yd, with 22" usable`,
+    "96 template triangles for A, B",
+    `Cut 96 at 43⅞" × 20½", from 96 strips 43⅞" wide.`,
+    `Template: base 43.27", height 19.97", peak 13.31" from the left.`,
+    `Add ¼" all around, and blunt the tips.`,
+    "Its legs will be on the bias.",
+  ]
 }
 
 test "a fabric is too narrow for a triangle only if even its template doesn't fit" {

@@ -85,6 +85,19 @@ test "--print writes out a saved design, and makes no file of its own" with scen
   })
 }
 
+test "an unknown option or a second file is refused on standard error, and no file is written"
+    with scenarios {
+  scenarios.run(program.main, autostart: false, () => {
+    (arguments, complaint) =
+      each(("--nope", "unknown option --nope"), ("star.json moon.json", "too many arguments"))
+    refused = scenarios.run_command(arguments)
+    expect refused.exit_code == 2 and refused.stderr.contains(complaint) and refused.stdout == ""
+    for name in ["quilt.json", "--nope", "star.json", "moon.json"] {
+      expect read_file(name) is none
+    }
+  })
+}
+
 test "she's told on quitting if her file was overwritten after her last change" with scenarios {
   scenarios.run(program.main, autostart: false, () => {
     quilt = open_star("Patch A")

@@ -1,5 +1,6 @@
 import ./design { Design }
 import ./helpers { Desk, bordered, desk_for, desk_with, down, right }
+import ./printout
 import ./top { Top }
 
 test "a square is turned and mirrored, and that stamp can be used again" {
@@ -13,6 +14,23 @@ test "a square is turned and mirrored, and that stamp can be used again" {
   expect top.at(0, 1) == Stamp { turns: 3, is_mirrored: true } and top.at(1, 1) is none
 }
 
+test "on a plain square, r turns the stamp in hand and stamps that" {
+  var desk = desk_with(:birds)
+  expect desk.press("\tr" + right + "x").contains("Here:  plain")
+  screen = desk.press("r")
+  expect screen.contains("Here:  turned halfway") and screen.contains("Stamp: turned halfway")
+}
+
+test "a digit chooses the fabric that plain squares are cut from" {
+  var desk = desk_with(:birds)
+  _ = desk.press("\tx7")
+  expect printout.text(desk.view.app.design.value).contains("""
+    Sage (fabric 7): ⅜ yd
+      1 square for the plain squares
+        Cut 1 at 12½" × 12½", from 1 strip 12½" wide.
+    """)
+}
+
 test "l goes through the layouts, and b through the beds" {
   var desk = desk_with(:birds)
   expect desk.press("\tl").contains("Furrows")
@@ -20,6 +38,14 @@ test "l goes through the layouts, and b through the beds" {
   expect desk.press("b").contains(`96" × 96", queen size`)
   expect desk.press("b").contains(`108" × 96", king size`)
   expect desk.press("b").contains(`36" × 48", crib size`)
+}
+
+test "l skips the layouts that look the same on a single block" {
+  var desk = desk_with(:birds)
+  expect desk.press("\t" + "<".repeat(5) + "-".repeat(7)).contains("1 × 1 blocks")
+  for title in ["Pinwheels", "All plain", "Straight set", "Barn raising"] {
+    expect desk.press("l").contains(title)
+  }
 }
 
 test "b counts the sashing and the borders" {

@@ -30,6 +30,13 @@ test "a size that doesn't suit is warned of in three places, until it's changed"
   }
 }
 
+test "= acts as + on each screen that has one" {
+  var desk = desk_with(:birds)
+  expect desk.press("=").contains(`12½" block`)
+  expect desk.press("\t=").contains("6 × 9 blocks")
+  expect desk.press("\t=").contains(`Sashing, 2¼" wide`)
+}
+
 const special_keys = [back_tab, up, down, left, right, escape, "\x1b[F", "c\r", "j\r", "w20\r"]
 const plain_keys = "\t\t\r\rcjngG+-<>[]28 rmxlbz#wuU"
 
