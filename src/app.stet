@@ -1,39 +1,22 @@
-// The design on the table, its history, and what the quilter can do to it. This module knows
-// nothing about keys or the screen.
+// The design on the table, and what the quilter can do to it. This module knows nothing about keys
+// or the screen.
 import ./block { Block, FabricId, Grid }
 import ./design { BlockSize, Design }
 import ./direction { Direction }
 import ./drafting { Choice, Edit }
 import ./fabric { Fabric }
 import ./finishing { Part, Width }
+import ./history { Change, History, Loss }
 import ./inches
 import ./pattern { Pattern }
 import ./samples { Sample }
 import ./stamp { Stamp }
 import ./top { Bed, Layout, Span, Top }
 
-// What a change can cost her own layout.
-table Loss | message: Str {
-  dropped  | "That dropped blocks from your layout. Undo brings them back."
-  replaced | "That replaced your own layout. Undo brings it back."
-}
-
-// A change to undo or redo, with the design that doing so leads to.
-type Change { design: Frozen<Design>, loss: Loss? }
-
-// Whether each of these, taken from the last, leads to a different design than she then has.
-spec fn each_changes_design(changes: [Change], current: Design) -> Bool {
-  every at in 0..changes.size {
-    changes[at].design.value
-      != if at + 1 < changes.size { changes[at + 1].design.value } else { current }
-  }
-}
-
 pub type App {
   pub readonly design: Frozen<Design>,
   pub readonly pattern: Frozen<Pattern>,
-  past: List<Change> = [],
-  future: List<Change> = [],
+  history: History = History.new(),
   // While she goes from bed to bed, this is the top that she had before the first.
   top_before_beds: Top? = none,
   pub readonly selected_patch: Size = 0,
@@ -57,9 +40,7 @@ pub type App {
     if (old self).has_no_empty_step() { @has_no_empty_step() }
   }
 
-spec fn App.has_no_empty_step(self) -> Bool {
-  each_changes_design(@past, @design.value) and each_changes_design(@future, @design.value)
-}
+spec fn App.has_no_empty_step(self) -> Bool { @history.has_no_empty_step(@design.value) }
 
 pub fn App.new(take opened: Design) -> App {
   claim result.has_no_empty_step()
@@ -67,14 +48,14 @@ pub fn App.new(take opened: Design) -> App {
   App { pattern: Frozen.of(Pattern.of(opened)), design: Frozen.of(opened) }
 }
 
-// Every change to the design comes through here, so every change can be undone.
+// Makes a step that she can undo, unless the design is as it was.
 fn App.change(edit self, take changed: Design, loss: Loss? = none) {
   claim @design.value == changed
 
   if changed == @design.value { return }
-  @past.push(Change { design: @design, loss })
-  @future.clear()
-  @put_on_table(Frozen.of(changed), loss)
+  made = Change { before: @design, after: Frozen.of(changed), loss }
+  @history.add(made)
+  @put_on_table(made.after, loss)
 }
 
 fn App.change_block(edit self, take changed: Block) {
@@ -88,10 +69,18 @@ fn App.change_top(edit self, take changed: Top, loss: Loss? = none) {
   @change(Design { ..@design.value, top: changed }, loss)
 }
 
-fn App.put_on_table(edit self, take next: Frozen<Design>, loss: Loss? = none) {
+// This ends any row of beds, unless it's given the top that the row began from.
+fn App.put_on_table(
+  edit self,
+  take next: Frozen<Design>,
+  loss: Loss? = none,
+  take top_before_beds: Top? = none,
+) {
+  proved require if top_before_beds is some(hers) { next.top.is_resized_from(hers) }
+
   @pattern = Frozen.of(@pattern.value.after_change(@design.value, next.value))
   @design = next
-  @top_before_beds = none
+  @top_before_beds = top_before_beds
   if loss is some(lost) { @notice = lost.message }
   if @selected_patch >= @design.block.patches.size { @selected_patch = 0 }
   @select_square(@selected_square.0, @selected_square.1)
@@ -99,40 +88,28 @@ fn App.put_on_table(edit self, take next: Frozen<Design>, loss: Loss? = none) {
 
 pub fn App.undo(edit self) {
   claim if (old self).has_no_empty_step() {
-    if (old @past).is_empty() {
+    if (old @history.done).is_empty() {
       @notice == "There's nothing to undo."
     } else {
       @design.value != old @design.value
     }
   }
 
-  undone = @past.pop() else return @refuse("There's nothing to undo.")
-  @future.push(Change { design: @design, loss: undone.loss })
-  @put_on_table(undone.design)
+  undone = @history.undo() else return @refuse("There's nothing to undo.")
+  @put_on_table(undone.before)
 }
 
 pub fn App.redo(edit self) {
   claim if (old self).has_no_empty_step() {
-    if (old @future).is_empty() {
+    if (old @history.undone).is_empty() {
       @notice == "There's nothing to redo."
     } else {
       @design.value != old @design.value
     }
   }
 
-  redone = @future.pop() else return @refuse("There's nothing to redo.")
-  @past.push(Change { design: @design, loss: redone.loss })
-  @put_on_table(redone.design, redone.loss)
-}
-
-// Makes one step of them, with the later one's message, or none if they led back to where she was.
-fn App.join_last_two_changes(edit self) {
-  claim if (old self).has_no_empty_step() { @has_no_empty_step() }
-
-  (some(later), some(earlier)) = (@past.pop(), @past.pop()) else panic("she made two changes")
-  if earlier.design != @design {
-    @past.push(Change { design: earlier.design, loss: later.loss })
-  }
+  redone = @history.redo() else return @refuse("There's nothing to redo.")
+  @put_on_table(redone.after, redone.loss)
 }
 
 pub fn App.refuse(edit self, reason: Str) { @notice = reason }
@@ -274,12 +251,21 @@ pub fn App.next_bed(edit self) {
   current = sizes.find_last_where(size => size == (@design.top.columns, @design.top.rows))
   (columns, rows) = sizes[if current is some(position) { (position + 1) % sizes.size } else { 0 }]
   hers = copy (@top_before_beds else @design.top)
-  had_dropped = hers.drops_blocks_at(@design.top.columns, @design.top.rows)
-  @resize_top(hers, columns, rows)
-  @top_before_beds = hers
+  (resized, loss) = resize_top(hers, columns, rows)
+  made = Change {
+    before: @design,
+    after: Frozen.of(Design { ..@design.value, top: resized }),
+    loss,
+  }
 
   // Undo skips a bed on the way that dropped blocks, so that one undo always brings them back.
-  if had_dropped { @join_last_two_changes() }
+  if hers.drops_blocks_at(@design.top.columns, @design.top.rows) {
+    @history.extend_last(made)
+  } else {
+    @history.add(made)
+  }
+
+  @put_on_table(made.after, loss, top_before_beds: hers)
 }
 
 // The next bed will start from the top as it is now.
@@ -290,17 +276,16 @@ pub fn App.grow_top(edit self, more_columns: Int, more_rows: Int) {
     Span.of(@design.top.columns + more_columns),
     Span.of(@design.top.rows + more_rows),
   ) else return @refuse("Each side of a top has from 1 to {top.max_span} blocks.")
-  @resize_top(copy @design.top, columns, rows)
+  (resized, loss) = resize_top(@design.top, columns, rows)
+  @change_top(resized, loss)
 }
 
-fn App.resize_top(edit self, from: Top, columns: Span, rows: Span) {
-  claim @design.top.is_resized_from(from)
-  claim if from.is_her_own() and @notice.is_empty() and @design.top != old @design.top {
-    @design.top.has_blocks_of(from)
-  }
+// Returns the top at that size, and what that costs her.
+fn resize_top(from: Top, columns: Span, rows: Span) -> (Top, Loss?) {
+  claim result.0.is_resized_from(from)
+  claim if from.is_her_own() and result.1 is none { result.0.has_blocks_of(from) }
 
-  loss: Loss? = if from.drops_blocks_at(columns, rows) { :dropped } else { none }
-  @change_top(from.resized(columns, rows), loss)
+  (from.resized(columns, rows), if from.drops_blocks_at(columns, rows) { :dropped } else { none })
 }
 
 pub fn App.toggle_part(edit self, part: Part) {
