@@ -1,5 +1,5 @@
-// The design on the table, and what the quilter can do to it. This module knows nothing about keys
-// or the screen.
+// The design on the table, and what the quilter can do to it. This module doesn't know which key
+// does what, or anything about the screen.
 import ./block { Block, FabricId, Grid }
 import ./design { BlockSize, Design }
 import ./direction { Direction }
@@ -11,14 +11,20 @@ import ./inches
 import ./pattern { Pattern }
 import ./samples { Sample }
 import ./stamp { Stamp }
-import ./top { Bed, Layout, Span, Top }
+import ./top { Layout, Span, Top }
+
+// A row of keys that each went to the next bed. `hers` is the top that she had before the first,
+// and `last_key` is the number of the latest.
+type BedRow { hers: Top, last_key: Int }
 
 pub type App {
   pub readonly design: Frozen<Design>,
   pub readonly pattern: Frozen<Pattern>,
   history: History = History.new(),
-  // While she goes from bed to bed, this is the top that she had before the first.
-  top_before_beds: Top? = none,
+  // Her keys are numbered as they come, and this is the one that's being handled.
+  key_number: Int = 0,
+  // The row that led to this design, if one did.
+  bed_row: BedRow? = none,
   pub readonly selected_patch: Size = 0,
   // A column and a row of the top.
   pub readonly selected_square: (Size, Size) = (0, 0),
@@ -28,7 +34,7 @@ pub type App {
 }
   // The screens show this pattern, and no change, undo or redo leaves it behind the design.
   claim @pattern.value.is_for(@design.value)
-  claim if @top_before_beds is some(hers) { @design.top.is_resized_from(hers) }
+  claim if @bed_row is some(row) { @design.top.is_resized_from(row.hers) }
   // Unless she stamps over it, no new change takes a block out of her own layout without a word.
   claim every pub method except [stamp_square, undo, redo] {
     if (old @design.top).is_her_own() and not @design.top.has_blocks_of(old @design.top) {
@@ -69,18 +75,17 @@ fn App.change_top(edit self, take changed: Top, loss: Loss? = none) {
   @change(Design { ..@design.value, top: changed }, loss)
 }
 
-// This ends any row of beds, unless it's given the top that the row began from.
 fn App.put_on_table(
   edit self,
   take next: Frozen<Design>,
   loss: Loss? = none,
-  take top_before_beds: Top? = none,
+  take bed_row: BedRow? = none,
 ) {
-  proved require if top_before_beds is some(hers) { next.top.is_resized_from(hers) }
+  proved require if bed_row is some(row) { next.top.is_resized_from(row.hers) }
 
   @pattern = Frozen.of(@pattern.value.after_change(@design.value, next.value))
   @design = next
-  @top_before_beds = top_before_beds
+  @bed_row = bed_row
   if loss is some(lost) { @notice = lost.message }
   if @selected_patch >= @design.block.patches.size { @selected_patch = 0 }
   @select_square(@selected_square.0, @selected_square.1)
@@ -114,7 +119,11 @@ pub fn App.redo(edit self) {
 
 pub fn App.refuse(edit self, reason: Str) { @notice = reason }
 
-pub fn App.clear_notice(edit self) { @notice.clear() }
+// This comes before every key, even one that does nothing.
+pub fn App.begin_key(edit self) {
+  @key_number += 1
+  @notice.clear()
+}
 
 pub fn App.select_neighbor(edit self, toward: Direction) {
   if direction.neighbor(@design.block, @selected_patch, toward) is some(next) {
@@ -245,12 +254,16 @@ pub fn App.next_layout(edit self) {
   @change_top(current.with_layout(next), if current.is_her_own() { :replaced } else { none })
 }
 
-// Goes to the next larger bed if the top is just the size for one, and otherwise to the smallest.
+// Each bed in a row resizes the top that she had before the first, so a small bed on the way costs
+// her nothing. Any other key ends the row.
 pub fn App.next_bed(edit self) {
-  sizes = Bed.all.map(bed => @design.value.blocks_for(bed))
-  current = sizes.find_last_where(size => size == (@design.top.columns, @design.top.rows))
-  (columns, rows) = sizes[if current is some(position) { (position + 1) % sizes.size } else { 0 }]
-  hers = copy (@top_before_beds else @design.top)
+  (columns, rows) = @design.value.blocks_for_next_bed()
+  hers = if @bed_row is some(row) and row.last_key == @key_number - 1 {
+    row.hers
+  } else {
+    @design.top
+  }
+
   (resized, loss) = resize_top(hers, columns, rows)
   made = Change {
     before: @design,
@@ -265,11 +278,8 @@ pub fn App.next_bed(edit self) {
     @history.add(made)
   }
 
-  @put_on_table(made.after, loss, top_before_beds: hers)
+  @put_on_table(made.after, loss, BedRow { hers, last_key: @key_number })
 }
-
-// The next bed will start from the top as it is now.
-pub fn App.stop_trying_beds(edit self) { @top_before_beds = none }
 
 pub fn App.grow_top(edit self, more_columns: Int, more_rows: Int) {
   (some(columns), some(rows)) = (

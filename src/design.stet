@@ -71,6 +71,13 @@ pub fn Design.blocks_for(self, bed: Bed) -> (Span, Span) {
   )
 }
 
+// That's the next larger bed if the top is just the size for one, and otherwise the smallest.
+pub fn Design.blocks_for_next_bed(self) -> (Span, Span) {
+  sizes = Bed.all.map(bed => @blocks_for(bed))
+  current = sizes.find_last_where(size => size == (@top.columns, @top.rows))
+  sizes[if current is some(position) { (position + 1) % sizes.size } else { 0 }]
+}
+
 pub fn Design.largest_bed(self) -> Bed? {
   Bed.all.last_where(bed => {
     (columns, rows) = @blocks_for(bed)

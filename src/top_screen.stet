@@ -7,8 +7,6 @@ import ./stamp { Stamp }
 import ./top_picture { Viewpoint }
 import ./widgets { heading_style, hints }
 
-pub const bed_key: tui.Key = :char('b')
-
 pub type TopScreen { is_zoomed: Bool = false }
 
 pub fn TopScreen.new() -> TopScreen { TopScreen {} }
@@ -55,7 +53,7 @@ fn handle_keys(edit state: App) {
   if ui.is_pressed(:char('m')) { state.stamp_square(state.stamp_to_alter().flipped()) }
   if ui.is_pressed(:char('x')) { state.stamp_square(none) }
   if ui.is_pressed(:char('l')) { state.next_layout() }
-  if ui.is_pressed(bed_key) { state.next_bed() }
+  if ui.is_pressed(:char('b')) { state.next_bed() }
   if ui.is_pressed(:char('>')) { state.grow_top(1, 0) }
   if ui.is_pressed(:char('<')) { state.grow_top(-1, 0) }
   if ui.is_pressed(:char('+')) or ui.is_pressed(:char('=')) { state.grow_top(0, 1) }

@@ -1,5 +1,5 @@
 import ./design { Design }
-import ./helpers { Desk, bordered, desk_for, desk_with, down, right }
+import ./helpers { Desk, back_tab, bordered, desk_for, desk_with, down, right }
 import ./printout
 import ./top { Top }
 
@@ -169,7 +169,8 @@ test "going round the beds and on to one that drops blocks is one step" {
 
 test "after any other key, b resizes what's left" {
   var desk = desk_with(:birds)
-  expect message_on(desk.press("\trbbbb" + each(right, "z", "uU", "?") + "b")) is none
+  other = each(right, "z", "uU", "?", "\t{back_tab}", "{back_tab}\t")
+  expect message_on(desk.press("\trbbbb" + other + "b")) is none
   expect desk.view.app.design.top.plain_count() == 5 * 6 - 3 * 4
 }
 
@@ -259,7 +260,7 @@ test "whatever she presses, she's told just when her own layout loses blocks, an
       var trial = copy desk.view.app
       trial.undo()
       expect has_all(trial.design.top, hers)
-      trial.clear_notice()
+      trial.begin_key()
       trial.redo()
       expect trial.design.top == top and trial.notice == told
     }

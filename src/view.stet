@@ -38,8 +38,7 @@ pub fn View.new(take opened: Design) -> View { View { app: App.new(opened) } }
 pub fn View.show(edit self) {
   // Tab is taken here, since it would otherwise move the focus.
   ui.intercept_keys(event => {
-    @app.clear_notice()
-    if event != :key(top_screen.bed_key, :plain) { @app.stop_trying_beds() }
+    @app.begin_key()
     :key(:tab, mods) = event else return false
     if not @is_busy() {
       @turn_page(if mods == :shift { -1 } else { 1 })
