@@ -1,4 +1,6 @@
 // The cutting list: for each fabric, what to cut and how much to buy.
+part cutting_spec, cutting_words
+
 import ./allowance { Scale }
 import ./binding { Binding }
 import ./blank { Blank, TrueSize, fits_across }
@@ -30,86 +32,6 @@ pub data FabricCuts {
   cuts: List<Cut>,
   binding: Binding?,
   to_buy: Int,
-}
-
-// What the quilter relies on when she takes the list to the shop and the cutting table.
-pub spec fn is_list_for(list: [FabricCuts], planned: Design) -> Bool {
-  every kind: Kind {
-    listed(list, kind)
-      == tally.needed(planned, planned.block.patches, kind)
-        + tally.for_finishing(planned, setting.pieces(planned), kind)
-  }
-    and every entry in list { entry.is_enough(planned) and entry.has_each_shape_once() }
-    and every entry in list {
-      entry.has_its_width(planned) and entry.has_its_binding(planned)
-    }
-    and list.count(entry => entry.binding is not none) == Int(planned.finishing.binding.is_on)
-    and every j in 0..list.size {
-      every i in 0..j { list[i].fabric < list[j].fabric }
-    }
-}
-
-spec fn listed(list: [FabricCuts], kind: Kind) -> Int {
-  list.sum(entry => if entry.fabric == kind.fabric { pieces_of(entry.cuts, kind.shape) } else { 0 })
-}
-
-spec fn pieces_of(cuts: [Cut], wanted: Shape) -> Int {
-  cuts.sum(cut => if cut.shape == wanted { cut.pieces } else { 0 })
-}
-
-spec fn FabricCuts.has_each_shape_once(self) -> Bool {
-  every wanted: Shape { @cuts.count(cut => cut.shape == wanted) <= 1 }
-}
-
-// It's listed at the narrowest whole inch, from her own width up, that every shape fits across.
-spec fn FabricCuts.has_its_width(self, planned: Design) -> Bool {
-  (hers, scale) = (planned.fabrics[@fabric].usable, planned.scale())
-  needs_it = any cut in @cuts { not fits_across(cut.shape, scale, @usable - 8) }
-  every cut in @cuts { fits_across(cut.shape, scale, @usable) }
-    and (@usable == hers or (@usable > hers and needs_it))
-}
-
-spec fn FabricCuts.has_its_binding(self, planned: Design) -> Bool {
-  if @binding is some(bound) {
-    @fabric == planned.finishing.binding.fabric
-      and bound.is_for(planned.width(), planned.length(), @usable)
-  }
-}
-
-// An eighth of a yard is 36 eighths of an inch. She buys the fewest that leave 5% to spare.
-spec fn FabricCuts.is_enough(self, planned: Design) -> Bool {
-  in_strips = @cuts.sum(cut => cut.strips.count * cut.strips.width)
-    + if @binding is some(bound) { bound.strips.count * bound.strips.width } else { 0 }
-  every cut in @cuts {
-    cut.is_enough(planned.scale(), @usable, is_a_patch(cut.shape, @fabric, planned))
-  } and (@to_buy - 1) * 36 * 100 < in_strips * 105 <= @to_buy * 36 * 100
-}
-
-spec fn is_a_patch(finished: Shape, fabric: FabricId, planned: Design) -> Bool {
-  tally.needed(planned, planned.block.patches, Kind { fabric, shape: finished }) > 0
-}
-
-// The strips hold the blanks, and are joined only if those are longer than the fabric is wide and
-// none is for a patch. The blanks make the pieces, with room for their seams. Any that have more
-// room than usual are marked as rounded up.
-spec fn Cut.is_enough(self, scale: Scale, usable: Int, has_patch: Bool) -> Bool {
-  from_each = match @blank.method {
-    :whole | :template(_, _, _) => 1
-    :halved | :falling_diagonal | :rising_diagonal => 2
-    :quartered => 4
-  }
-
-  strips_hold_them = if not has_patch and @blank.long > usable {
-    @strips.hold_once_joined(@blanks, @blank.long, @blank.short, usable)
-  } else {
-    @strips.hold_whole(@blanks, @blank.long, @blank.short, usable)
-  }
-
-  strips_hold_them
-    and @blank.short <= usable
-    and (@blanks - 1) * from_each < @pieces <= @blanks * from_each
-    and @blank.has_room_for(@shape, scale)
-    and (@blank.rounded_from is none) == @blank.cuts_true(@shape, scale)
 }
 
 pub fn list_for(planned: Design) -> List<FabricCuts> {
@@ -254,141 +176,4 @@ fn Cut.of(
   }
 
   Cut { shape: finished, purposes, pieces, blank, blanks, strips }
-}
-
-fn purposes_by_kind(planned: Design) -> Map<Kind, List<Text>> {
-  (has_upright, has_mirrored) = (
-    planned.top.block_count(is_mirrored: false) > 0,
-    planned.top.block_count(is_mirrored: true) > 0,
-  )
-  var purposes = Map<Kind, List<Text>>()
-  for index, patch in planned.block.patches {
-    kind = Kind.of(patch)
-    is_symmetric = kind.mirrored() == kind
-    if has_upright or (has_mirrored and is_symmetric) {
-      purposes.get_or_insert(kind, []).push(patch_name(index))
-    }
-
-    if has_mirrored and not is_symmetric {
-      purposes.get_or_insert(kind.mirrored(), []).push("{patch_name(index)}′")
-    }
-  }
-
-  if planned.top.plain_count() > 0 {
-    purposes.get_or_insert(tally.plain_square(planned), []).push("the plain squares")
-  }
-
-  for piece in setting.pieces(planned) {
-    part = piece.place.part() else continue
-    purposes.get_or_insert(Kind.of_piece(piece, planned), [])
-      .push_unique("the {part.title.lower_ascii()}")
-  }
-
-  purposes
-}
-
-table bought_for(has_binding: Bool, has_backing: Bool) -> Str {
-  false | false => "the top alone"
-  true  | false => "the top and binding"
-  false | true  => "the top and backing"
-  true  | true  => "the top, binding and backing"
-}
-
-pub fn legend(chosen: Finishing, list: [FabricCuts]) -> List<Text> {
-  covered = bought_for(chosen.binding.is_on, chosen.has_backing)
-  unless = if list.any(entry => entry.is_marked()) { " unless marked" } else { "" }
-  [
-    "Sizes include ¼\" seam allowances. Yardage is for {covered}, from fabric with 40\" usable{unless}.",
-    "Cut with the right side up. A′ is the mirror image of patch A.",
-  ]
-}
-
-pub const trim_note = `Trim each piece that's rounded up to its true size, with ¼" seam allowances, or its edges won't match.`
-
-pub fn needs_trimming(list: [FabricCuts]) -> Bool {
-  list.any(entry => entry.cuts.any(cut => cut.blank.rounded_from is not none))
-}
-
-pub fn FabricCuts.narrow_warning(self, planned: Design) -> Text? {
-  claim (result is none) == (@usable == planned.fabrics[@fabric].usable)
-
-  hers = planned.fabrics[@fabric].usable
-  if @usable == hers { return none }
-  "{planned.fabric_name(@fabric)} is too narrow: it has {inches.text(hers)} usable, and a patch needs {inches.text(@usable)}. It's listed as if it were that wide."
-}
-
-fn FabricCuts.is_marked(self) -> Bool { @usable != usual_width }
-
-// This follows the fabric's name.
-pub fn FabricCuts.amount(self) -> Text {
-  mark = if @is_marked() { ", with {inches.text(@usable)} usable" } else { "" }
-  "{yardage.text(@to_buy)}{mark}"
-}
-
-// The heading and the directions of everything that's listed under the fabric.
-pub fn FabricCuts.in_words(self) -> List<(Text, List<Text>)> {
-  var entries = @cuts.map(cut => (cut.heading(), cut.directions()))
-  if @binding is some(bound) { entries.push((bound.heading(), bound.directions())) }
-  entries
-}
-
-fn Cut.heading(self) -> Text {
-  (one, several) = match @blank.method {
-    :whole => if @shape is :rectangle(long, short) | :off_grid(long, short) and long == short {
-      ("square", "squares")
-    } else {
-      ("rectangle", "rectangles")
-    }
-    :halved => ("half-square triangle", "half-square triangles")
-    :quartered => ("quarter-square triangle", "quarter-square triangles")
-    :falling_diagonal => ("half-rectangle ◣", "half-rectangles ◣")
-    :rising_diagonal => ("half-rectangle ◢", "half-rectangles ◢")
-    :template(_, _, _) => ("template triangle", "template triangles")
-  }
-
-  "{@pieces.with_noun(one, several)} for {@purposes.join(", ")}"
-}
-
-fn Cut.directions(self) -> List<Text> {
-  size = inches.dimensions(@blank.long, @blank.short)
-  first = "Cut {@blanks} at {size}, from {@strips.text()}."
-  var lines: List<Text> = match @blank.method {
-    :whole if @strips.blanks_each is none => [
-      first,
-      `Join the strips end to end first, with ¼" seams.`,
-    ]
-    :whole => [first]
-    :halved => [first, "Cut each in half diagonally."]
-    :quartered => [first, "Cut each on both diagonals."]
-    :falling_diagonal => [
-      first,
-      "With a long side at the top, cut each from top left to bottom right.",
-    ]
-    :rising_diagonal => [
-      first,
-      "With a long side at the top, cut each from bottom left to top right.",
-    ]
-    :template(base, height, peak) => [
-      first,
-      "Template: base {inches.decimal(base)}, height {inches.decimal(height)}, peak {inches.decimal(peak)} from the left.",
-      `Add ¼" all around, and blunt the tips.`,
-    ]
-  }
-
-  if @blank.method is :template(_, _, _) and @shape is :triangle(a, b, c) and a == b + c {
-    lines.push("Its legs will be on the bias.")
-  }
-
-  if @blank.rounded_from is some(true_size) { lines.push(rounding_note(true_size)) }
-  lines
-}
-
-fn rounding_note(size: TrueSize) -> Text {
-  match size {
-    :sides(long, short) =>
-      "That's rounded up from {inches.decimal(long)} × {inches.decimal(short)}."
-    :legs(long, short) =>
-      "That's rounded up. Its finished legs are {inches.decimal(long)} × {inches.decimal(short)}."
-    :long_side(length) => "That's rounded up. Its finished long side is {inches.decimal(length)}."
-  }
 }
