@@ -5,17 +5,18 @@ import ./fabric { UsableWidth }
 import ./inches { Eighths }
 import ./shape { Shape }
 
-// Lengths are in eighths of an inch. Diagonals are named for a blank that lies right side up, with
-// its long side across.
+// Diagonals are named for a blank that lies right side up, with its long side across.
 pub type Method =
   | whole
   | halved
   | quartered
   | falling_diagonal
   | rising_diagonal
-  // The finished triangle, with its base at the bottom. `peak` is measured from the base's left
-  // end.
-  | template(base: F64, height: F64, peak: F64)
+  | template(Template)
+
+// A finished triangle with its base at the bottom, in eighths of an inch. `peak` is measured from
+// the base's left end.
+pub data Template { base: F64, height: F64, peak: F64, has_legs_on_bias: Bool }
 
 // What a piece has to be trimmed to, in eighths of an inch.
 pub type TrueSize =
@@ -31,7 +32,7 @@ pub data Blank { long: Eighths, short: Eighths, method: Method, rounded_from: Tr
 
 pub fn Blank.pieces_each(self) -> Int {
   match @method {
-    :whole | :template(_, _, _) => 1
+    :whole | :template(_) => 1
     :halved | :falling_diagonal | :rising_diagonal => 2
     :quartered => 4
   }
@@ -52,7 +53,7 @@ pub spec fn Blank.has_room_for(self, finished: Shape, scale: Scale) -> Bool {
       :rising_diagonal => a == b + c and scale.has_room_in_half(@short, @long, b, c)
       :quartered =>
         a == b + c and b == c and @long == @short and scale.has_room_in_quarter(@long, a)
-      :template(_, _, _) => @has_room_on_base(a, b, c, scale) or @has_room_on_base(c, a, b, scale)
+      :template(_) => @has_room_on_base(a, b, c, scale) or @has_room_on_base(c, a, b, scale)
     }
   }
 }
@@ -67,7 +68,7 @@ pub spec fn Blank.cuts_true(self, finished: Shape, scale: Scale) -> Bool {
     :triangle(a, b, _) => match @method {
       :halved => scale.measures(@long - 7, b)
       :quartered => scale.measures(@long - 10, a)
-      :template(_, _, _) => true
+      :template(_) => true
       :whole | :falling_diagonal | :rising_diagonal => false
     }
   }
@@ -129,7 +130,8 @@ pub fn Blank.for_shape(finished: Shape, scale: Scale, usable: UsableWidth) -> Bl
   usual = usual_blank(finished, scale, usable)
   proof a_shape_fits_where_its_blank_does(usual, finished, scale, usable)
   if usual.short > usable and finished is :triangle(longest, b, c) {
-    return for_template(longest, b, c, scale)
+    // Only a right triangle has no template as a rule. On its long side, its legs leave the grain.
+    return for_template(longest, b, c, scale, has_legs_on_bias: usual.method is not :template(_))
   }
 
   usual
@@ -193,16 +195,27 @@ fn for_right_triangle(
 
 // The sides are squared. The blank has no room for the tips of the seam allowance, which are
 // blunted.
-fn for_template(base: Size, left: Size, right: Size, scale: Scale) -> Blank {
+fn for_template(
+  base: Size,
+  left: Size,
+  right: Size,
+  scale: Scale,
+  has_legs_on_bias: Bool = false,
+) -> Blank {
   require (left - right).abs() <= base
 
   // Divided by 4 * base, these are the squares of the way along to the peak, and of the height.
   along = (base + left - right) * (base + left - right)
   up = 4 * base * left - along
   divisor = 2.0 * F64(base).sqrt()
-  template: Method =
-    :template(scale.length(base), scale.length(up) / divisor, scale.length(along) / divisor)
-  lying_down(scale.across(base), scale.across(up, divisor: 4 * base), template, none)
+  template = Template {
+    base: scale.length(base),
+    height: scale.length(up) / divisor,
+    peak: scale.length(along) / divisor,
+    has_legs_on_bias,
+  }
+
+  lying_down(scale.across(base), scale.across(up, divisor: 4 * base), :template(template), none)
 }
 
 fn lying_down(a: Eighths, b: Eighths, method: Method, rounded_from: TrueSize?) -> Blank {

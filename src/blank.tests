@@ -13,7 +13,8 @@ test "the sizes are the ones that quilters know: add ½, ⅞ or 1¼" {
   expect cut(polygon([(0, 0), (3, 0), (0, 3)])) == (`3⅞" × 3⅞"`, :halved)
   expect cut(polygon([(0, 0), (4, 0), (2, 2)])) == (`5¼" × 5¼"`, :quartered)
   expect cut(polygon([(3, 0), (6, 3), (3, 6), (0, 3)])).0 == `4¾" × 4¾"`
-  expect cut(polygon([(0, 0), (4, 0), (2, 4)])) == (`4½" × 4½"`, :template(32.0, 32.0, 16.0))
+  peaked = Template { base: 32.0, height: 32.0, peak: 16.0, has_legs_on_bias: false }
+  expect cut(polygon([(0, 0), (4, 0), (2, 4)])) == (`4½" × 4½"`, :template(peaked))
 }
 
 test "half rectangles are cut on the diagonal that they have in the block" {
@@ -53,7 +54,8 @@ test "a narrower fabric changes how a triangle is cut only if its blank no longe
 }
 
 test "a template leans the way that its patch does" {
-  expect cut(polygon([(0, 2), (1, 0), (6, 2)])).1 is :template(_, _, peak) and peak.round() == 8.0
+  expect cut(polygon([(0, 2), (1, 0), (6, 2)])).1 is :template(template)
+    and template.peak.round() == 8.0
 }
 
 test "a size that's on a mark isn't rounded up by an error in the arithmetic" {
@@ -82,7 +84,7 @@ fn finishes_at(found: Blank) -> List<F64> {
     :halved | :falling_diagonal => after_sewing(long, short)
     :rising_diagonal => after_sewing(short, long)
     :quartered => after_sewing(long / F64(2).sqrt(), short / F64(2).sqrt())
-    :template(base, height, peak) => {
+    :template(Template { base, height, peak, .. }) => {
       expect 0.0 < peak < base
       expect max(base, height) + 4.0 <= long + 1e-6 and min(base, height) + 4.0 <= short + 1e-6
       [base, peak.hypot(height), (base - peak).hypot(height)]

@@ -3,7 +3,7 @@ part cutting_spec, cutting_words
 
 import ./allowance { Scale }
 import ./binding { Binding }
-import ./blank { Blank, TrueSize, fits_across }
+import ./blank { Blank, Template, TrueSize, fits_across }
 import ./block { FabricId, fabric_count, patch_name }
 import ./design { Design }
 import ./fabric { UsableWidth, usual_width }

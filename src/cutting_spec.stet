@@ -63,7 +63,7 @@ spec fn is_a_patch(finished: Shape, fabric: FabricId, planned: Design) -> Bool {
 // room than usual are marked as rounded up.
 spec fn Cut.is_enough(self, scale: Scale, usable: Int, has_patch: Bool) -> Bool {
   from_each = match @blank.method {
-    :whole | :template(_, _, _) => 1
+    :whole | :template(_) => 1
     :halved | :falling_diagonal | :rising_diagonal => 2
     :quartered => 4
   }

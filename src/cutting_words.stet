@@ -88,7 +88,7 @@ fn Cut.heading(self) -> Text {
     :quartered => ("quarter-square triangle", "quarter-square triangles")
     :falling_diagonal => ("half-rectangle ◣", "half-rectangles ◣")
     :rising_diagonal => ("half-rectangle ◢", "half-rectangles ◢")
-    :template(_, _, _) => ("template triangle", "template triangles")
+    :template(_) => ("template triangle", "template triangles")
   }
 
   "{@pieces.with_noun(one, several)} for {@purposes.join(", ")}"
@@ -96,35 +96,30 @@ fn Cut.heading(self) -> Text {
 
 fn Cut.directions(self) -> List<Text> {
   size = inches.dimensions(@blank.long, @blank.short)
-  first = "Cut {@blanks} at {size}, from {@strips.text()}."
-  var lines: List<Text> = match @blank.method {
-    :whole if @strips.blanks_each is none => [
-      first,
-      `Join the strips end to end first, with ¼" seams.`,
-    ]
-    :whole => [first]
-    :halved => [first, "Cut each in half diagonally."]
-    :quartered => [first, "Cut each on both diagonals."]
-    :falling_diagonal => [
-      first,
-      "With a long side at the top, cut each from top left to bottom right.",
-    ]
-    :rising_diagonal => [
-      first,
-      "With a long side at the top, cut each from bottom left to top right.",
-    ]
-    :template(base, height, peak) => [
-      first,
-      "Template: base {inches.decimal(base)}, height {inches.decimal(height)}, peak {inches.decimal(peak)} from the left.",
-      `Add ¼" all around, and blunt the tips.`,
-    ]
-  }
-
-  if @blank.method is :template(_, _, _) and @shape is :triangle(a, b, c) and a == b + c {
-    lines.push("Its legs will be on the bias.")
+  var lines: List<Text> = ["Cut {@blanks} at {size}, from {@strips.text()}."]
+  match @blank.method {
+    :whole => if @strips.blanks_each is none {
+      lines.push(`Join the strips end to end first, with ¼" seams.`)
+    }
+    :halved => lines.push("Cut each in half diagonally.")
+    :quartered => lines.push("Cut each on both diagonals.")
+    :falling_diagonal =>
+      lines.push("With a long side at the top, cut each from top left to bottom right.")
+    :rising_diagonal =>
+      lines.push("With a long side at the top, cut each from bottom left to top right.")
+    :template(template) => lines.append(template_directions(template))
   }
 
   if @blank.rounded_from is some(true_size) { lines.push(rounding_note(true_size)) }
+  lines
+}
+
+fn template_directions(template: Template) -> List<Text> {
+  var lines: List<Text> = [
+    "Template: base {inches.decimal(template.base)}, height {inches.decimal(template.height)}, peak {inches.decimal(template.peak)} from the left.",
+    `Add ¼" all around, and blunt the tips.`,
+  ]
+  if template.has_legs_on_bias { lines.push("Its legs will be on the bias.") }
   lines
 }
 
