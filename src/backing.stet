@@ -40,7 +40,7 @@ fn panels_for(side_by_side: Eighths, each: Eighths) -> Strips {
   Strips {
     count: yardage.widths_to_join(side_by_side, usual_width, lost_at_a_seam),
     width: each,
-    blanks_each: none,
+    usage: :joined,
   }
 }
 

@@ -24,7 +24,7 @@ pub fn Binding.around(width: Eighths, length: Eighths, usable: UsableWidth) -> B
 
   // A diagonal join takes as much as a strip is wide.
   count = needed.ceil_div(usable - strip_width)
-  Binding { length: needed, strips: Strips { count, width: strip_width, blanks_each: none } }
+  Binding { length: needed, strips: Strips { count, width: strip_width, usage: :joined } }
 }
 
 pub fn Binding.heading(self) -> Text { "Binding, {inches.text(@length)} long" }

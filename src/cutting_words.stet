@@ -98,7 +98,7 @@ fn Cut.directions(self) -> List<Text> {
   size = inches.dimensions(@blank.long, @blank.short)
   var lines: List<Text> = ["Cut {@blanks} at {size}, from {@strips.text()}."]
   match @blank.method {
-    :whole => if @strips.blanks_each is none {
+    :whole => if @strips.usage is :joined {
       lines.push(`Join the strips end to end first, with ¼" seams.`)
     }
     :halved => lines.push("Cut each in half diagonally.")

@@ -8,9 +8,14 @@ pub const eighth_of_a_yard = 36
 // For shrinking, and for straightening the edge.
 pub const spare_percent = 5
 
-// Each strip is `width` wide, and is cut into up to `blanks_each` blanks. That's none for strips
-// that are joined into one length.
-pub data Strips { count: Int, width: Eighths, blanks_each: Int? }
+// Each strip is cut across the bolt, and is `width` wide.
+pub data Strips { count: Int, width: Eighths, usage: Usage }
+
+pub type Usage =
+  // Each strip is cut into up to this many blanks.
+  | cut_apart(blanks_each: Int)
+  // The strips are sewn into one piece, as for long sashing and borders, binding and backing.
+  | joined
 
 pub fn Strips.length(self) -> Int { @count * @width }
 
@@ -18,14 +23,14 @@ pub fn Strips.text(self) -> Text { "{@count.with_noun("strip")} {inches.text(@wi
 
 // Whether these are the fewest strips that hold the blanks side by side, within the usable width.
 pub spec fn Strips.hold_whole(self, blanks: Int, long: Int, short: Int, usable: Int) -> Bool {
-  each = @blanks_each else return false
+  :cut_apart(each) = @usage else return false
   (@count - 1) * each < blanks <= @count * each
     and ((@width == long and each * short <= usable) or (@width == short and each * long <= usable))
 }
 
 // Whether these are the fewest strips that hold the blanks once each join has taken ½".
 pub spec fn Strips.hold_once_joined(self, blanks: Int, long: Int, short: Int, usable: Int) -> Bool {
-  @blanks_each is none
+  @usage is :joined
     and @width == short
     and (@count - 1) * usable - (@count - 2) * 4
       < blanks * long
@@ -45,7 +50,7 @@ pub fn strips_for(blanks: Size, long: Eighths, short: Eighths, usable: UsableWid
 
 fn strips_of(blanks: Size, usable: UsableWidth, width: Eighths, along: Eighths) -> Strips {
   blanks_each = usable / along
-  Strips { count: blanks.ceil_div(blanks_each), width, blanks_each }
+  Strips { count: blanks.ceil_div(blanks_each), width, usage: :cut_apart(blanks_each) }
 }
 
 // The strips are joined end to end, and all of the blanks are cut from that one length.
@@ -60,7 +65,7 @@ pub fn joined_strips_for(
   Strips {
     count: widths_to_join(blanks * long, usable, lost: 2 * allowance.seam),
     width: short,
-    blanks_each: none,
+    usage: :joined,
   }
 }
 
