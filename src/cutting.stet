@@ -104,7 +104,7 @@ fn FabricCuts.of(
   purposes: Map<Kind, List<Text>>,
 ) -> FabricCuts {
   proved require every kind: Kind {
-    (patch_counts.get(kind) else 0) == tally.needed(planned, planned.block.patches, kind)
+    (patch_counts.get(kind) else 0) == tally.patches_needed(planned, kind)
   }
 
   claim result.fabric == fabric and result.has_its_width(planned)

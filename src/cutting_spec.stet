@@ -5,8 +5,7 @@ part of cutting
 pub spec fn is_list_for(list: [FabricCuts], planned: Design) -> Bool {
   every kind: Kind {
     listed(list, kind)
-      == tally.needed(planned, planned.block.patches, kind)
-        + tally.for_finishing(planned, setting.pieces(planned), kind)
+      == tally.patches_needed(planned, kind) + tally.finishing_needed(planned, kind)
   }
     and every entry in list { entry.is_enough(planned) and entry.has_each_shape_once() }
     and every entry in list {
@@ -55,7 +54,7 @@ spec fn FabricCuts.is_enough(self, planned: Design) -> Bool {
 }
 
 spec fn is_a_patch(finished: Shape, fabric: FabricId, planned: Design) -> Bool {
-  tally.needed(planned, planned.block.patches, Kind { fabric, shape: finished }) > 0
+  tally.patches_needed(planned, Kind { fabric, shape: finished }) > 0
 }
 
 // The strips hold the blanks, and are joined only if those are longer than the fabric is wide and

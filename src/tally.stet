@@ -43,9 +43,7 @@ fn measured(long: Eighths, short: Eighths, scale: Scale) -> Shape {
 
 // A plain square counts as a patch.
 pub fn count_patches(planned: Design) -> Map<Kind, Int> {
-  claim every kind: Kind {
-    (result.get(kind) else 0) == needed(planned, planned.block.patches, kind)
-  }
+  claim every kind: Kind { (result.get(kind) else 0) == patches_needed(planned, kind) }
 
   (upright, mirrored) =
     (planned.top.block_count(is_mirrored: false), planned.top.block_count(is_mirrored: true))
@@ -53,7 +51,7 @@ pub fn count_patches(planned: Design) -> Map<Kind, Int> {
   add(edit counts, plain_square(planned), planned.top.plain_count())
   for done, patch in planned.block.patches {
     invariant every kind: Kind {
-      (counts.get(kind) else 0) == needed(planned, planned.block.patches[..done], kind)
+      (counts.get(kind) else 0) == needed_for_patches(planned, planned.block.patches[..done], kind)
     }
 
     add(edit counts, Kind.of(patch), upright)
@@ -65,9 +63,7 @@ pub fn count_patches(planned: Design) -> Map<Kind, Int> {
 
 pub fn count_pieces(planned: Design) -> Map<Kind, Int> {
   claim every kind: Kind {
-    (result.get(kind) else 0)
-      == needed(planned, planned.block.patches, kind)
-        + for_finishing(planned, setting.pieces(planned), kind)
+    (result.get(kind) else 0) == patches_needed(planned, kind) + finishing_needed(planned, kind)
   }
 
   var counts = count_patches(planned)
@@ -75,8 +71,7 @@ pub fn count_pieces(planned: Design) -> Map<Kind, Int> {
   for done, piece in pieces {
     invariant every kind: Kind {
       (counts.get(kind) else 0)
-        == needed(planned, planned.block.patches, kind)
-          + for_finishing(planned, pieces[..done], kind)
+        == patches_needed(planned, kind) + needed_for_finishing(planned, pieces[..done], kind)
     }
 
     if piece.place is not :square(_, _) { add(edit counts, Kind.of_piece(piece, planned), 1) }
@@ -90,7 +85,17 @@ fn add(edit counts: Map<Kind, Int>, kind: Kind, more: Size) {
 }
 
 // One piece for each patch in each stamped block, and one for each plain square.
-pub spec fn needed(planned: Design, patches: [Patch], kind: Kind) -> Int {
+pub spec fn patches_needed(planned: Design, kind: Kind) -> Int {
+  needed_for_patches(planned, planned.block.patches, kind)
+}
+
+// One for each piece of the top that isn't a square.
+pub spec fn finishing_needed(planned: Design, kind: Kind) -> Int {
+  needed_for_finishing(planned, setting.pieces(planned), kind)
+}
+
+// This takes the patches, so that a loop's invariant can give just those that it has counted.
+spec fn needed_for_patches(planned: Design, patches: [Patch], kind: Kind) -> Int {
   cells = planned.top.cells
   in_upright_blocks = patches.count(
     patch => patch.fabric == kind.fabric and Shape.of(patch.outline) == kind.shape
@@ -105,8 +110,8 @@ pub spec fn needed(planned: Design, patches: [Patch], kind: Kind) -> Int {
     + if is_plain { cells.count(cell => cell is none) } else { 0 }
 }
 
-// One for each piece of the top that isn't a square.
-pub spec fn for_finishing(planned: Design, pieces: [Piece], kind: Kind) -> Int {
+// This takes the pieces, so that a loop's invariant can give just those that it has counted.
+spec fn needed_for_finishing(planned: Design, pieces: [Piece], kind: Kind) -> Int {
   pieces.count(piece => piece.place is not :square(_, _) and Kind.of_piece(piece, planned) == kind)
 }
 
