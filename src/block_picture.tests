@@ -5,7 +5,7 @@ test "seams and letters can be read without color" {
   drafted = Block.of(2, outlines.map(outline => Patch { outline, fabric: 0 }))
   var frame = Frame.new((17, 9))
   var drawing = draw(drafted, frame, (_, _) => rgb(0xffffff))
-  add_letters(edit drawing, drafted)
+  drawing.add_letters(drafted)
   drawing.show(edit frame)
   expect frame.text().lines() == [
     "█▀▀▀▀▀▀▀██▀▀▀▀▀▀█",

@@ -3,10 +3,9 @@ import extra/term_ui as ui
 import extra/tui { Frame, Style }
 import ./app { App }
 import ./block { Block, patch_name }
-import ./block_picture
+import ./block_picture { BlockPicture }
 import ./drafting { Choice, Edit }
 import ./inches
-import ./picture { Picture }
 import ./samples { Sample }
 import ./widgets { heading_style, highlight, hints, warning_style }
 
@@ -35,7 +34,7 @@ pub fn BlockScreen.show(edit self, edit state: App) {
   @handle_keys(edit state)
 }
 
-fn draw_plain(drafted: Block, frame: Frame, state: App) -> Picture {
+fn draw_plain(drafted: Block, frame: Frame, state: App) -> BlockPicture {
   block_picture.draw(drafted, frame, (_, patch) => state.design.value.color(patch.fabric))
 }
 
@@ -47,7 +46,7 @@ fn draw_preview(edit frame: Frame, state: App, pending: Edit) {
   }
 
   for patch in pending.added { drawing.stitch_around(patch.outline, highlight) }
-  block_picture.add_letters(edit drawing, drafted)
+  drawing.add_letters(drafted)
   drawing.show(edit frame)
 }
 
@@ -56,8 +55,8 @@ fn draw(edit frame: Frame, state: App) {
   var drawing = draw_plain(drafted, frame, state)
   selected = drafted.patches[state.selected_patch].outline
   drawing.stitch_around(selected, highlight)
-  block_picture.mark_insets(edit drawing, state.pattern.value)
-  block_picture.add_letters(edit drawing, drafted)
+  drawing.mark_insets(state.pattern.value)
+  drawing.add_letters(drafted)
   drawing.flag(selected.center(), patch_name(state.selected_patch), highlight)
   drawing.show(edit frame)
 }

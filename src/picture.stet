@@ -1,22 +1,20 @@
 // Pictures for the terminal. Each cell shows two pixels, one above the other, so they're square.
+// All positions here are in pixels.
 import extra/tui { Frame, Style }
 import ./fabric { Color }
-import ./geometry { Edge, Point, Polygon }
 
 pub type Pixel = blank | cloth(Color) | thread(Color)
 type Label { column: Int, row: Int, text: Text, style: Style }
 
-// `scale` is the number of pixels to a grid square.
 pub type Picture {
   pub readonly width: Size,
   pub readonly height: Size,
-  scale: F64,
   pixels: List<Pixel>,
   labels: List<Label> = [],
 }
 
-pub fn Picture.new(width: Size, height: Size, scale: F64) -> Picture {
-  Picture { width, height, scale, pixels: List.filled(width * height, Pixel.blank) }
+pub fn Picture.new(width: Size, height: Size) -> Picture {
+  Picture { width, height, pixels: List.filled(width * height, Pixel.blank) }
 }
 
 // Anything outside the picture is clipped.
@@ -32,41 +30,9 @@ pub fn nearest(position: F64) -> Int {
   position.round().to_int() else panic("a position is finite")
 }
 
-fn Picture.locate(self, point: Point) -> (Int, Int) {
-  (nearest(F64(point.x) * @scale), nearest(F64(point.y) * @scale))
-}
-
 pub fn Picture.dye(edit self, x: Int, y: Int, color: Color) { @set(x, y, :cloth(color)) }
 
-pub fn Picture.fill(edit self, outline: Polygon, color: Color) {
-  corners = outline.corners.map(corner => @locate(corner))
-  var (left, top) = corners[0]
-  var (right, bottom) = corners[0]
-  for (x, y) in corners {
-    (left, top, right, bottom) = (min(left, x), min(top, y), max(right, x), max(bottom, y))
-  }
-
-  for y in top..=bottom {
-    for x in left..=right {
-      if is_enclosed(corners, x, y) { @dye(x, y, color) }
-    }
-  }
-}
-
-fn is_enclosed(corners: [(Int, Int)], x: Int, y: Int) -> Bool {
-  for i, (from_x, from_y) in corners {
-    (to_x, to_y) = corners[(i + 1) % corners.size]
-    if (to_x - from_x) * (y - from_y) < (to_y - from_y) * (x - from_x) { return false }
-  }
-
-  true
-}
-
-pub fn Picture.stitch(edit self, edge: Edge, color: Color) {
-  @stitch_pixels(@locate(edge.from), @locate(edge.to), color)
-}
-
-pub fn Picture.stitch_pixels(edit self, a: (Int, Int), b: (Int, Int), color: Color) {
+pub fn Picture.stitch(edit self, a: (Int, Int), b: (Int, Int), color: Color) {
   // A seam is drawn for the patches on both sides, and has to get the same pixels each time.
   ((from_x, from_y), (to_x, to_y)) = if a < b { (a, b) } else { (b, a) }
   steps = max(max(to_x - from_x, (to_y - from_y).abs()), 1)
@@ -78,11 +44,7 @@ pub fn Picture.stitch_pixels(edit self, a: (Int, Int), b: (Int, Int), color: Col
   }
 }
 
-pub fn Picture.stitch_around(edit self, outline: Polygon, color: Color) {
-  for edge in outline.edges() { @stitch(edge, color) }
-}
-
-// Writes on the cloth at this position, in grid squares, unless that would hide a seam.
+// Writes on the cloth at this position, unless that would hide a seam.
 pub fn Picture.label(edit self, position: (F64, F64), text: Str) {
   (column, row) = @cell_for(position, text)
   :cloth(color) = @at(column, 2 * row) else return
@@ -103,7 +65,7 @@ pub fn Picture.flag(edit self, position: (F64, F64), text: Str, color: Color) {
 }
 
 fn Picture.cell_for(self, position: (F64, F64), text: Str) -> (Int, Int) {
-  (x, y) = (position.0 * @scale, position.1 * @scale)
+  (x, y) = position
   (nearest(x) - text.char_count() / 2, nearest((y - 0.5) / 2.0))
 }
 

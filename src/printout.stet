@@ -35,8 +35,8 @@ pub fn text(planned: Design) -> Text {
 fn block_section(planned: Design, worked_out: Pattern) -> List<Text> {
   var frame = Frame.new(diagram_size)
   var drawing = block_picture.draw(planned.block, frame, (_, _) => fabric.rgb(0xffffff))
-  block_picture.add_letters(edit drawing, planned.block)
-  block_picture.mark_insets(edit drawing, worked_out)
+  drawing.add_letters(planned.block)
+  drawing.mark_insets(worked_out)
   drawing.show(edit frame)
 
   var lines: List<Text> = [

@@ -53,9 +53,9 @@ fn draw_block_step(section: Size, frame: Frame, state: App) -> Picture {
     drawing.stitch(seam, highlight)
   }
 
-  block_picture.mark_insets(edit drawing, state.pattern.value)
-  block_picture.add_letters(edit drawing, state.design.block)
-  drawing
+  drawing.mark_insets(state.pattern.value)
+  drawing.add_letters(state.design.block)
+  drawing.picture
 }
 
 fn draw_top_step(section: Size, frame: Frame, state: App) -> Picture {

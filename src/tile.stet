@@ -3,7 +3,6 @@
 import ./block { Grid, Patch, fabric_count }
 import ./design { Design }
 import ./fabric { Color }
-import ./picture { nearest }
 import ./stamp { Stamp }
 
 // A pixel blends this many samples each way, so that small patches still tint it.

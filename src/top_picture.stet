@@ -40,7 +40,7 @@ pub fn draw(
   across = Axis.of(shown.spacing(), side, shown.top.columns, room_across, viewpoint.column)
   down = Axis.of(shown.spacing(), side, shown.top.rows, room_down, viewpoint.row)
 
-  var drawing = Picture.new(across.size, down.size, 1.0)
+  var drawing = Picture.new(across.size, down.size)
   var tiles = Map<Stamp?, List<Color>>()
   for position, piece in setting.pieces(shown) {
     (upper, lower) = (down.pixel(piece.top), down.pixel(piece.top + piece.height))
@@ -62,7 +62,7 @@ pub fn draw(
   }
 
   for edge in marked {
-    drawing.stitch_pixels(
+    drawing.stitch(
       (across.for_thread(edge.from.x), down.for_thread(edge.from.y)),
       (across.for_thread(edge.to.x), down.for_thread(edge.to.y)),
       highlight,
