@@ -38,12 +38,8 @@ fn BlockPicture.locate(self, point: Point) -> (Int, Int) {
 
 pub fn BlockPicture.fill(edit self, outline: Polygon, color: Color) {
   corners = outline.corners.map(corner => @locate(corner))
-  var (left, top) = corners[0]
-  var (right, bottom) = corners[0]
-  for (x, y) in corners {
-    (left, top, right, bottom) = (min(left, x), min(top, y), max(right, x), max(bottom, y))
-  }
-
+  (low, high) = outline.bounding_box()
+  ((left, top), (right, bottom)) = (@locate(low), @locate(high))
   for y in top..=bottom {
     for x in left..=right {
       if is_enclosed(corners, x, y) { @picture.dye(x, y, color) }

@@ -157,6 +157,17 @@ pub fn Polygon.center(self) -> (F64, F64) {
   (F64(@corners.sum(corner => corner.x)) / count, F64(@corners.sum(corner => corner.y)) / count)
 }
 
+// Returns the top left and bottom right corners of the smallest upright box that holds it.
+pub fn Polygon.bounding_box(self) -> (Point, Point) {
+  var low = @corners[0], high = @corners[0]
+  for corner in @corners {
+    low = Point { x: min(low.x, corner.x), y: min(low.y, corner.y) }
+    high = Point { x: max(high.x, corner.x), y: max(high.y, corner.y) }
+  }
+
+  (low, high)
+}
+
 pub fn Polygon.is_triangle(self) -> Bool {
   [a, b, c] = @corners else return false
   Edge { from: a, to: b }.side(c) > 0

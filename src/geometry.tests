@@ -28,6 +28,11 @@ test "a square on point is a rectangle, and a diamond isn't" {
   expect not polygon([(0, 0), (2, 0), (2, 1), (0, 2)]).is_rectangle()
 }
 
+test "a bounding box touches a polygon on all four sides" {
+  expect polygon([(3, 1), (7, 2), (2, 5)]).bounding_box()
+    == (Point { x: 2, y: 1 }, Point { x: 7, y: 5 })
+}
+
 test "polygons that touch are apart, and ones that cross aren't" {
   expect box(0, 0, 2, 2).is_apart_from(box(2, 0, 4, 2))
   expect polygon([(0, 0), (2, 0), (0, 2)]).is_apart_from(box(1, 1, 3, 3))

@@ -3,6 +3,7 @@
 import ./block { Grid, Patch, fabric_count }
 import ./design { Design }
 import ./fabric { Color }
+import ./geometry { Point }
 import ./stamp { Stamp }
 
 // A pixel blends this many samples each way, so that small patches still tint it.
@@ -27,12 +28,9 @@ type Samples { side: Size, fabrics: List<u8> }
 
 // A sample that's on a seam goes to the patch that's filled last.
 fn Samples.fill(edit self, patch: Patch, grid: Grid) {
-  corners = patch.outline.corners.map(corner => (@locate(corner.x, grid), @locate(corner.y, grid)))
-  var (left, top) = corners[0]
-  var (right, bottom) = corners[0]
-  for (x, y) in corners {
-    (left, top, right, bottom) = (min(left, x), min(top, y), max(right, x), max(bottom, y))
-  }
+  corners = patch.outline.corners.map(corner => @locate(corner, grid))
+  (low, high) = patch.outline.bounding_box()
+  ((left, top), (right, bottom)) = (@locate(low, grid), @locate(high, grid))
 
   // Each row starts out as wide as the patch, and each edge then moves one of its ends in.
   (first_row, end_row) = @between(top, bottom)
@@ -41,11 +39,15 @@ fn Samples.fill(edit self, patch: Patch, grid: Grid) {
   for i, (from_x, from_y) in corners {
     (to_x, to_y) = corners[(i + 1) % corners.size]
     if to_y == from_y { continue }
-    edit ends = if to_y > from_y { rights } else { lefts }
+
+    // Corners run clockwise, so an edge that goes down is on the patch's right.
+    is_on_right = to_y > from_y
+    edit ends = if is_on_right { rights } else { lefts }
     var below = F64(first_row) - from_y
     for edit end in ends {
       crossing = from_x + (to_x - from_x) * below / (to_y - from_y)
-      if (crossing < end) == (to_y > from_y) { end = crossing }
+      is_further_in = if is_on_right { crossing < end } else { crossing > end }
+      if is_further_in { end = crossing }
       below += 1.0
     }
   }
@@ -56,8 +58,12 @@ fn Samples.fill(edit self, patch: Patch, grid: Grid) {
   }
 }
 
+fn Samples.locate(self, point: Point, grid: Grid) -> (F64, F64) {
+  (@locate_line(point.x, grid), @locate_line(point.y, grid))
+}
+
 // Samples are at whole numbers, so the block begins at -½. A grid line goes to the nearest half.
-fn Samples.locate(self, line: Int, grid: Grid) -> F64 {
+fn Samples.locate_line(self, line: Int, grid: Grid) -> F64 {
   ((F64(line) * (F64(2 * @side) / F64(grid))).round() - 1.0) / 2.0
 }
 
