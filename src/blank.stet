@@ -1,5 +1,7 @@
 // What to cut for a shape. A blank is the rectangle that's cut from the fabric, and then cut again
 // if the pieces are triangles.
+part blank_spec, blank_lemmas
+
 import ./allowance { Scale }
 import ./fabric { UsableWidth }
 import ./inches { Eighths }
@@ -38,85 +40,6 @@ pub fn Blank.pieces_each(self) -> Int {
   }
 }
 
-// Whether each piece of the blank holds the shape, right side up, with ¼" to spare all around it.
-pub spec fn Blank.has_room_for(self, finished: Shape, scale: Scale) -> Bool {
-  match finished {
-    :rectangle(a, b) => @method is :whole and @has_room_for_box(a, b, 1, scale)
-    :off_grid(a, b) => @method is :whole and @long >= max(a, b) + 4 and @short >= min(a, b) + 4
-
-    // The sides go clockwise from the longest, so the leg that follows it tells the two hands
-    // apart.
-    :triangle(a, b, c) => match @method {
-      :whole => false
-      :halved => a == b + c and @long == @short and scale.has_room_in_half(@long, @short, b, c)
-      :falling_diagonal => a == b + c and scale.has_room_in_half(@long, @short, b, c)
-      :rising_diagonal => a == b + c and scale.has_room_in_half(@short, @long, b, c)
-      :quartered =>
-        a == b + c and b == c and @long == @short and scale.has_room_in_quarter(@long, a)
-      :template(_) => @has_room_on_base(a, b, c, scale) or @has_room_on_base(c, a, b, scale)
-    }
-  }
-}
-
-// Whether the blank is its finished size and just the trade's usual ½", ⅞" or 1¼", or has a
-// template. A half-rectangle has no usual allowance.
-pub spec fn Blank.cuts_true(self, finished: Shape, scale: Scale) -> Bool {
-  match finished {
-    :rectangle(a, b) => (scale.measures(@long - 4, a) and scale.measures(@short - 4, b))
-      or (scale.measures(@short - 4, a) and scale.measures(@long - 4, b))
-    :off_grid(a, b) => @long == max(a, b) + 4 and @short == min(a, b) + 4
-    :triangle(a, b, _) => match @method {
-      :halved => scale.measures(@long - 7, b)
-      :quartered => scale.measures(@long - 10, a)
-      :template(_) => true
-      :whole | :falling_diagonal | :rising_diagonal => false
-    }
-  }
-}
-
-// The squares of the box's sides are `across` and `down / divisor`.
-spec fn Blank.has_room_for_box(self, across: Int, down: Int, divisor: Int, scale: Scale) -> Bool {
-  (scale.has_room_across(@long, across, 1) and scale.has_room_across(@short, down, divisor))
-    or (scale.has_room_across(@short, across, 1) and scale.has_room_across(@long, down, divisor))
-}
-
-// The peak has to be above the base. The height comes from the area.
-spec fn Blank.has_room_on_base(self, base: Int, left: Int, right: Int, scale: Scale) -> Bool {
-  -base <= left - right <= base
-    and @has_room_for_box(base, heron(base, left, right), 4 * base, scale)
-}
-
-// Heron's formula gives 16 times the square of a triangle's area, from the squares of its sides.
-pub spec fn heron(a: Int, b: Int, c: Int) -> Int {
-  2 * (a * b + b * c + c * a) - a * a - b * b - c * c
-}
-
-// Whether the shape at its narrowest, with ½" added, is no wider than this. A triangle is narrowest
-// from its longest side to its peak.
-pub spec fn fits_across(finished: Shape, scale: Scale, width: Int) -> Bool {
-  match finished {
-    :rectangle(a, b) => scale.has_room_across(width, min(a, b), 1)
-    :off_grid(a, b) => width >= min(a, b) + 4
-    :triangle(a, b, c) => scale.has_room_across(width, heron(a, b, c), 4 * a)
-  }
-}
-
-// A rectangle has no more area than the block, and a triangle no more than half.
-pub spec fn fits_in_a_block(finished: Shape, grid: Int) -> Bool {
-  area = grid * grid
-  match finished {
-    :rectangle(a, b) => a * b <= area * area
-    :triangle(a, b, c) => heron(a, b, c) <= 4 * area * area
-    :off_grid(_, _) => false
-  }
-}
-
-proof fn one_side_is_short(across: Int, down: Int, divisor: Int, grid: Int) {
-  claim if divisor > 0 and across * down <= grid * grid * grid * grid * divisor {
-    across <= grid * grid or down <= grid * grid * divisor
-  }
-}
-
 pub fn Blank.for_shape(finished: Shape, scale: Scale, usable: UsableWidth) -> Blank {
   require finished.has_longest_first()
   claim result.has_room_for(finished, scale) and result.short <= result.long
@@ -130,7 +53,8 @@ pub fn Blank.for_shape(finished: Shape, scale: Scale, usable: UsableWidth) -> Bl
   usual = usual_blank(finished, scale, usable)
   proof a_shape_fits_where_its_blank_does(usual, finished, scale, usable)
   if usual.short > usable and finished is :triangle(longest, b, c) {
-    // Only a right triangle has no template as a rule. On its long side, its legs leave the grain.
+    // If it wouldn't usually have a template, it's a right triangle, whose legs now leave the
+    // grain.
     return for_template(longest, b, c, scale, has_legs_on_bias: usual.method is not :template(_))
   }
 
@@ -220,55 +144,4 @@ fn for_template(
 
 fn lying_down(a: Eighths, b: Eighths, method: Method, rounded_from: TrueSize?) -> Blank {
   Blank { long: max(a, b), short: min(a, b), method, rounded_from }
-}
-
-proof fn a_shape_fits_where_its_blank_does(cut: Blank, finished: Shape, scale: Scale, width: Int) {
-  require finished.has_longest_first(), cut.has_room_for(finished, scale)
-  require if finished is :triangle(longest, _, _) { longest >= 0 }
-  claim if cut.short <= width { fits_across(finished, scale, width) }
-
-  if cut.short <= width and finished is :triangle(a, b, c) {
-    allowance.a_half_has_room_across(scale, cut.long, cut.short, b, c)
-    allowance.a_half_has_room_across(scale, cut.short, cut.long, b, c)
-    allowance.a_quarter_has_room_across(scale, cut.short, a)
-    a_triangle_is_narrowest_on_its_longest_side(a, b, c, scale, cut.short)
-  }
-}
-
-// Where there's room for any side or any height, there's room for the height on the longest side.
-proof fn a_triangle_is_narrowest_on_its_longest_side(
-  a: Int,
-  b: Int,
-  c: Int,
-  scale: Scale,
-  width: Int,
-) {
-  require a >= max(b, c), a >= 0
-  claim every side in [a, b, c] {
-    if scale.has_room_across(width, side, 1)
-        or scale.has_room_across(width, heron(a, b, c), 4 * side) {
-      scale.has_room_across(width, heron(a, b, c), 4 * a)
-    }
-  }
-
-  room = ((width - 4) * scale.grid) * ((width - 4) * scale.grid)
-  unit = scale.block_size * scale.block_size
-  least = min(b, c)
-
-  // The height on the longest side is no more than the second side.
-  no_height_is_more_than_a_side(a, b, c)
-
-  // The same goes for the third side.
-  no_height_is_more_than_a_side(a, c, b)
-  allowance.scaling_keeps_order(unit, heron(a, b, c), 4 * a * least)
-  allowance.scaling_keeps_order(4 * a, least * unit, room)
-  allowance.scaling_keeps_order(room, 4 * b, 4 * a)
-}
-
-proof fn no_height_is_more_than_a_side(base: Int, side: Int, other: Int) {
-  claim heron(base, side, other) <= 4 * base * side
-
-  along = base + side - other
-  prove heron(base, side, other) == 4 * base * side - along * along
-  allowance.squares_keep_order(0, along.abs())
 }
