@@ -1,13 +1,13 @@
-import ./random_blocks { Moves, drafted_by }
 import ./block { Block, Patch }
 import ./design { BlockSize }
 import ./finishing { Accent, Band, Width }
 import ./geometry { box, polygon }
-import ./helpers { bordered, sashed, unfinished, with_width }
+import ./helpers { bordered, patches_of, sashed, unfinished, with_width }
+import ./random_blocks { Moves, drafted_by }
 import ./samples { Sample }
 import ./top { Layout, Span, Top }
 
-fn design_of(sample: Sample, layout: Layout) -> Design {
+fn three_by_two(sample: Sample, layout: Layout) -> Design {
   Design { ..Design.starter(), block: sample.drafted(), top: Top.laid_out(layout, 3, 2, 0) }
 }
 
@@ -18,7 +18,7 @@ fn lines(planned: Design, fabric: FabricId) -> List<Text> {
 }
 
 test "three Ohio Stars between plain squares, as worked out by hand" {
-  stars = design_of(:ohio_star, :alternating)
+  stars = three_by_two(:ohio_star, :alternating)
   expect lines(stars, 0) == [
     "3 squares for the plain squares",
     `Cut 3 at 12½" × 12½", from 1 strip 12½" wide.`,
@@ -33,18 +33,18 @@ test "three Ohio Stars between plain squares, as worked out by hand" {
 }
 
 test "mirror images get a line each" {
-  expect lines(design_of(:windmill, :kaleidoscope), 1).filter(line => line.contains("half-rect"))
+  expect lines(three_by_two(:windmill, :kaleidoscope), 1).filter(line => line.contains("half-rect"))
     == ["12 half-rectangles ◢ for B, F, M, O", "12 half-rectangles ◣ for B′, F′, M′, O′"]
 }
 
 test "a half-rectangle's picture has the diagonal that she's told to cut" {
-  listed = lines(design_of(:windmill, :kaleidoscope), 1)
+  listed = lines(three_by_two(:windmill, :kaleidoscope), 1)
   expect listed[0].contains("◢") and listed[2].ends_with("from bottom left to top right.")
   expect listed[4].contains("◣") and listed[6].ends_with("from top left to bottom right.")
 }
 
 test "a size that isn't on the ruler says so" {
-  cabin = Design { ..design_of(:log_cabin, :straight), block_size: 10 * 8 }
+  cabin = Design { ..three_by_two(:log_cabin, :straight), block_size: 10 * 8 }
   expect lines(cabin, 2)[1..3]
     == [`Cut 6 at 3⅞" × 3⅞", from 1 strip 3⅞" wide.`, `That's rounded up from 3.83" × 3.83".`]
 }
@@ -57,10 +57,10 @@ test "a triangle is cut from half of a square, if one to quarter would be wider 
     polygon([(8, 0), (8, 8), (7, 1)]),
     polygon([(7, 1), (8, 8), (6, 8)]),
   ]
-  var patches = outlines.map(outline => Patch { outline, fabric: 0 })
+  var patches = patches_of(outlines)
   patches[0].fabric = 1
   tilted = Design {
-    ..design_of(:blank, :straight),
+    ..three_by_two(:blank, :straight),
     block: Block.of(8, patches),
     block_size: 36 * 8,
   }
@@ -75,7 +75,7 @@ test "the list has every piece, and the fabric has room for them" (
   layout: Layout,
   block_size: BlockSize,
 ) {
-  planned = Design { ..design_of(start, layout), block: drafted_by(start, moves), block_size }
+  planned = Design { ..three_by_two(start, layout), block: drafted_by(start, moves), block_size }
   list = list_for(planned)
   per_square =
     planned.top.cells.map(cell => if cell is none { 1 } else { planned.block.patches.size })

@@ -1,9 +1,9 @@
 // Follows the printed cutting list to the letter, and sees if the pieces make the printed top.
-import ./block { Block, FabricId, Grid, Patch }
+import ./block { Block, FabricId, Grid }
 import ./design { BlockSize, Design }
 import ./finishing { Finishing }
 import ./geometry { Coordinate, Polygon, polygon }
-import ./helpers { Few, Widths, with_widths }
+import ./helpers { Few, Widths, block_of, with_widths }
 import ./printout
 import ./random_blocks { Move, Moves, drafted_by, edited_by }
 import ./reading { ListedCut, ListedFabric, Sheet, after, between, measure, number }
@@ -229,7 +229,7 @@ fn expect_her_width(bought: ListedFabric, sheet: Sheet, planned: Design) {
 }
 
 // A triangle is narrowest from its longest side to its peak.
-fn narrowest(sides: Sides) -> F64 {
+fn least_width(sides: Sides) -> F64 {
   ordered = sides.sorted_by(side => side)
   [a, b, c] = ordered else return ordered[0]
   half = (a + b + c) / 2.0
@@ -241,7 +241,7 @@ fn expect_the_narrowest_that_will_do(bought: ListedFabric, wanted: [Place], plan
   var least = F64(planned.fabrics[bought.number - 1].usable) / 8.0
   for place in wanted {
     if place.fabric == bought.number {
-      least = max(least, (narrowest(place.sides) + 0.5 - 1e-9).ceil())
+      least = max(least, (least_width(place.sides) + 0.5 - 1e-9).ceil())
     }
   }
 
@@ -317,7 +317,7 @@ test "so do templates that lean, in upright blocks, mirrored ones or both" {
     polygon([(6, 6), (0, 6), (1, 2)]),
     polygon([(0, 6), (0, 0), (1, 2)]),
   ]
-  leaning = Block.of(6, outlines.map(outline => Patch { outline, fabric: 2 }))
+  leaning = block_of(6, outlines, fabric: 2)
   is_mirrored = each([false, false], [true, true], [false, true])
   stamped = Top.filled(2, 1, 0, (column, _) => Stamp { is_mirrored: is_mirrored[column] })
   expect_the_pieces_make_the_top(Design { ..Design.starter(), block: leaning, top: stamped })
@@ -446,7 +446,7 @@ test "and at every size, where sides that slant are a whole number of grid squar
   outlines = frame + middles[each(0..3)]
   expect_the_pieces_make_the_top(Design {
     ..Design.starter(),
-    block: Block.of(14, outlines.map(outline => Patch { outline, fabric: 0 })),
+    block: block_of(14, outlines),
     block_size: 4 * each(4..=72),
     top: Top.laid_out(:straight, 1, 1, 0),
   })

@@ -1,13 +1,10 @@
 import ./geometry { box, polygon }
+import ./helpers { block_of }
 import ./random_blocks { Moves, drafted_by }
 import ./samples { Sample }
 
 fn menu(choices: [Choice]) -> List<Text> {
   choices.map(choice => "{choice.title}: {choice.edits.size}")
-}
-
-fn block_of(grid: block.Grid, outlines: [Polygon]) -> Block {
-  Block.of(grid, outlines.map(outline => Patch { outline, fabric: 0 }))
 }
 
 test "a square can be cut wherever the grid has a point" {

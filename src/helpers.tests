@@ -1,10 +1,12 @@
 // Runs the whole view with no terminal.
 import extra/term_ui as ui
 import extra/tui { Frame }
-import ./block { FabricId }
+import ./block { Block, FabricId, Grid, Patch }
 import ./design { Design }
+import ./drafting
 import ./fabric { Color, UsableWidth }
 import ./finishing { Accent, Band }
+import ./geometry { Polygon }
 import ./picture
 import ./samples { Sample }
 import ./top { Span }
@@ -25,6 +27,21 @@ pub const open_fabrics = back_tab
 
 // The blocks along a side of a generated top.
 pub type Few = Int where 1 <= it <= 4
+
+pub fn patches_of(outlines: [Polygon], fabric: FabricId = 0) -> List<Patch> {
+  outlines.map(outline => Patch { outline, fabric })
+}
+
+pub fn block_of(grid: Grid, outlines: [Polygon], fabric: FabricId = 0) -> Block {
+  Block.of(grid, patches_of(outlines, fabric))
+}
+
+// Returns the block after that cut from the patch's menu, at each place that the cut can slide to.
+pub fn cut_by_title(drafted: Block, patch: Size, title: Str) -> List<Block> {
+  choice = drafting.cuts(drafted, patch).first_where(cut => cut.title == title)
+    else panic("the patch has no cut called {title}")
+  choice.edits.map(made => drafted.replaced(made.removed, made.added))
+}
 
 // A new design with 2" Teal sashing and Chambray cornerstones.
 pub fn sashed(columns: Span, rows: Span) -> Design {

@@ -1,12 +1,11 @@
-import ./block { Block, FabricId, Patch }
+import ./block { Block, FabricId }
 import ./design { BlockSize }
-import ./drafting
 import ./fabric { UsableWidth }
 import ./finishing { Finishing }
-import ./geometry { box, polygon }
+import ./geometry { Polygon, box, polygon }
 import ./helpers {
-  Widths, bordered, desk_with, down, open_fabrics, right, sashed, unfinished, with_width,
-  with_widths,
+  Widths, block_of, bordered, cut_by_title, desk_with, down, open_fabrics, right, sashed,
+  unfinished, with_width, with_widths,
 }
 import ./random_blocks { Moves, drafted_by }
 import ./reading { Sheet }
@@ -207,10 +206,7 @@ test "a patch that's cut just as wide as its fabric fits" {
 
 // A new design whose blank block is cut once, with Cream at this width. Both sizes are in inches.
 fn cut_into(title: Str, size: Int, usable: Int) -> Design {
-  plain = Sample.blank.drafted()
-  choice = drafting.cuts(plain, 0).first_where(cut => cut.title.starts_with(title))
-    else panic("a square has no such cut")
-  drafted = plain.replaced([0], choice.edits[0].added)
+  drafted = cut_by_title(Sample.blank.drafted(), 0, title)[0]
   with_width(Design { ..Design.starter(), block: drafted, block_size: size * 8 }, 0, usable)
 }
 
@@ -282,7 +278,7 @@ test "a fabric is too narrow for a triangle only if even its template doesn't fi
 }
 
 test "a template that doesn't fit on its odd side stands on its longest" {
-  planned = cut_into("Peak", 20, usable: 19)
+  planned = cut_into("Peak (flying geese)", 20, usable: 19)
   lines = listed_under("Cream", planned)
   expect cautions(planned) == [trim_note] and lines[0] == `62 yd, with 19" usable`
   expect lines[2..5] == [
@@ -348,27 +344,23 @@ test "a half-rectangle is always rounded up, and gives its longer leg first" {
 }
 
 test "a square on point is rounded up, though the triangles around it aren't" {
-  plain = Sample.blank.drafted()
-  choice = drafting.cuts(plain, 0).first_where(cut => cut.title == "Square in a square")
-    else panic("a square can be framed")
-  framed = sheet_for(plain.replaced([0], choice.edits[0].added), 12 * 8)
+  framed = sheet_for(cut_by_title(Sample.blank.drafted(), 0, "Square in a square")[0], 12 * 8)
   expect endings(framed, `9" × 9"`) == [`That's rounded up from 8.99" × 8.99".`]
   expect endings(framed, `6⅞" × 6⅞"`) == ["Cut each in half diagonally."]
   expect framed.cautions == [trim_note]
 }
 
 test "triangles can be true when a grid square isn't a whole number of eighths" {
-  var patches = List<Patch>()
+  var outlines = List<Polygon>()
   for x in 0..8 by 2 {
     for y in 0..8 by 2 {
       for side in box(x, y, x + 2, y + 2).edges() {
-        outline = polygon([(side.from.x, side.from.y), (side.to.x, side.to.y), (x + 1, y + 1)])
-        patches.push(Patch { outline, fabric: 0 })
+        outlines.push(polygon([(side.from.x, side.from.y), (side.to.x, side.to.y), (x + 1, y + 1)]))
       }
     }
   }
 
-  hourglasses = sheet_for(Block.of(8, patches), 10 * 8 + 4)
+  hourglasses = sheet_for(block_of(8, outlines), 10 * 8 + 4)
   expect endings(hourglasses, `3⅞" × 3⅞"`) == ["Cut each on both diagonals."]
   expect hourglasses.cautions.is_empty()
 }
@@ -380,6 +372,6 @@ test "a template needs no trimming, even if its rectangle is a little large" {
     polygon([(3, 3), (0, 3), (1, 1)]),
     polygon([(0, 3), (0, 0), (1, 1)]),
   ]
-  leaning = sheet_for(Block.of(3, outlines.map(outline => Patch { outline, fabric: 0 })), 10 * 8)
+  leaning = sheet_for(block_of(3, outlines), 10 * 8)
   expect endings(leaning, `10½" × 3⅞"`).size == 2 and leaning.cautions.is_empty()
 }

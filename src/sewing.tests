@@ -1,16 +1,12 @@
 import random
-import ./block { Patch }
 import ./drafting
 import ./geometry { Coordinate, Point, Polygon, box, polygon }
+import ./helpers { block_of, cut_by_title }
 import ./printout
 import ./random_blocks { Move, Moves, drafted_by }
 import ./reading
 import ./samples { Sample }
 import ./top { Top }
-
-fn block_of(grid: block.Grid, outlines: [Polygon]) -> Block {
-  Block.of(grid, outlines.map(outline => Patch { outline, fabric: 0 }))
-}
 
 fn inset_sizes(work: Assembly) -> List<Size> {
   work.sections.filter_map(section => if section.origin is :inset(parts) {
@@ -47,9 +43,8 @@ test "the highlighted seams are the ones around the center of Bright Hopes" {
 test "pieced parts of an inset are sewn first, and aren't highlighted" {
   var hopes = Sample.bright_hopes.drafted()
   title = each("Checkerboard", "Square in a square", "Four triangles")
-  center = drafting.cuts(hopes, 3).first_where(cut => cut.title == title) else panic("it's offered")
-  for pieced in center.edits {
-    work = plan_block(hopes.replaced(pieced.removed, pieced.added))
+  for pieced in cut_by_title(hopes, 3, title) {
+    work = plan_block(pieced)
     expect inset_sizes(work) == [5]
     expect Set.of(stuck.inset_seams(work)) == Set.of(stuck.inset_seams(plan_block(hopes)))
   }

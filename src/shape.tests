@@ -3,10 +3,12 @@ import ./geometry { Point, polygon }
 // Whether some turn lays one triangle on the other. A turn keeps the lengths of the sides at a
 // corner, and the angle between them, with its sign.
 fn can_be_turned_to_match(first: Polygon, second: Polygon) -> Bool {
-  any start in 0..3 { measure(first, 0) == measure(second, start) }
+  any start in 0..3 {
+    sides_and_angle_at(first, 0) == sides_and_angle_at(second, start)
+  }
 }
 
-fn measure(outline: Polygon, start: Size) -> (Int, Int, Int) {
+fn sides_and_angle_at(outline: Polygon, start: Size) -> (Int, Int, Int) {
   (a, b, c) =
     (outline.corners[start], outline.corners[(start + 1) % 3], outline.corners[(start + 2) % 3])
   (ux, uy, vx, vy) = (b.x - a.x, b.y - a.y, c.x - a.x, c.y - a.y)

@@ -1,5 +1,5 @@
-import ./block { Patch }
 import ./geometry { box }
+import ./helpers { block_of }
 import ./samples { Sample }
 
 fn warning(drafted: Block, block_size: BlockSize) -> Text? {
@@ -22,8 +22,7 @@ test "the patches decide, and not the grid" {
 }
 
 test "even the most awkward block is offered a size" {
-  strips = [box(0, 0, 1, 31), box(1, 0, 31, 31)].map(outline => Patch { outline, fabric: 0 })
-  sliver = Block.of(31, strips)
+  sliver = block_of(31, [box(0, 0, 1, 31), box(1, 0, 31, 31)])
   expect warning(sliver, 2 * 8) == `2" doesn't suit this block. Try 15½".`
   expect warning(sliver, 36 * 8) == `36" doesn't suit this block. Try 31".`
 }

@@ -37,16 +37,16 @@ fn expect_the_right_warning(planned: Design) -> Text {
   warning
 }
 
-fn design_of(drafted: Block, block_size: BlockSize) -> Design {
+fn single_block(drafted: Block, block_size: BlockSize) -> Design {
   Design { ..Design.starter(), block: drafted, block_size, top: Top.laid_out(:straight, 1, 1, 0) }
 }
 
 test "the printout warns of each size that doesn't suit a sample, and offers the nearest that do" {
-  _ = expect_the_right_warning(design_of(each(Sample.all).drafted(), 4 * each(4..=72)))
+  _ = expect_the_right_warning(single_block(each(Sample.all).drafted(), 4 * each(4..=72)))
 }
 
 test "so it does for any block, on any grid" (grid: Grid, moves: Moves, block_size: BlockSize) {
-  _ = expect_the_right_warning(design_of(edited_by(Block.plain(grid, 0), moves), block_size))
+  _ = expect_the_right_warning(single_block(edited_by(Block.plain(grid, 0), moves), block_size))
 }
 
 fn unwrapped(lines: [Str]) -> Text { lines.join(" ").words().list().join(" ") }
@@ -88,7 +88,7 @@ test "the screens say the same in full at 80 × 24, after every change, undo and
   block_size: BlockSize,
   changes: Changes,
 ) {
-  var desk = desk_for(design_of(start.drafted(), block_size))
+  var desk = desk_for(single_block(start.drafted(), block_size))
   expect_the_screens_to_agree(edit desk)
   for change in changes {
     _ = desk.press(change.keys)
@@ -97,7 +97,7 @@ test "the screens say the same in full at 80 × 24, after every change, undo and
 }
 
 test "there's room for the longest warning, with an inset and a save that failed" {
-  var desk = desk_for(design_of(Sample.bright_hopes.drafted(), 35 * 8 + 1))
+  var desk = desk_for(single_block(Sample.bright_hopes.drafted(), 35 * 8 + 1))
   desk.view.save_problem = "Not saved: the disk is full"
   expect desk.press("").contains("doesn't suit")
   expect_the_screens_to_agree(edit desk)

@@ -68,7 +68,7 @@ test "each pixel of a tile is tinted by every patch in it" (
 }
 
 // Blocks of 36" with parts of ½" would have less than a pixel for those, to scale.
-fn narrowest(columns: Span, rows: Span) -> Design {
+fn with_thinnest_parts(columns: Span, rows: Span) -> Design {
   var shown = Design { ..bordered(columns, rows), block_size: 36 * 8 }
   shown.finishing.sashing.width = 4
   shown.finishing.inner_border.width = 4
@@ -77,7 +77,7 @@ fn narrowest(columns: Span, rows: Span) -> Design {
 }
 
 test "every screen's picture of the top shows the narrowest parts in their fabrics" {
-  shown = narrowest(each(2, 6, 60), each(2, 8))
+  shown = with_thinnest_parts(each(2, 6, 60), each(2, 8))
   var desk = desk_for(shown)
   _ = desk.press(each("\t", "\tz", open_finishing, helpers.open_sewing + "\x1b[F"))
   frame = desk.render()
@@ -85,7 +85,7 @@ test "every screen's picture of the top shows the narrowest parts in their fabri
 }
 
 test "no seam or cursor hides a piece, however narrow" {
-  var shown = narrowest(2, 2)
+  var shown = with_thinnest_parts(2, 2)
   shown.top = shown.top.with_layout(:empty)
   shown.finishing.toggle(each(finishing.Part.all))
   laid = setting.pieces(shown)
