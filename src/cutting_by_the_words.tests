@@ -3,7 +3,7 @@ import ./block { Block, FabricId, Grid }
 import ./design { BlockSize, Design }
 import ./finishing { Finishing }
 import ./geometry { Coordinate, Polygon, polygon }
-import ./helpers { Few, Widths, block_of, with_widths }
+import ./helpers { Few, Widths, block_of, sashed, with_widths }
 import ./printout
 import ./random_blocks { Move, Moves, drafted_by, edited_by }
 import ./reading { ListedCut, ListedFabric, Sheet, after, between, measure, number }
@@ -382,7 +382,7 @@ test "and from fabrics of any widths" (
 
 test "and from large samples on narrow fabrics, with sashing the size of a Log Cabin's strip" {
   block_size = 8 * each(18, 24, 36)
-  var planned = Design { ..helpers.sashed(2, 2), block: each(Sample.all).drafted(), block_size }
+  var planned = Design { ..sashed(2, 2), block: each(Sample.all).drafted(), block_size }
   planned.finishing.sashing = finishing.Band {
     is_on: true,
     fabric: each(0, 1),

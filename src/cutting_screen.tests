@@ -1,8 +1,11 @@
-import ./helpers { bordered, desk_for, desk_with, unfinished, open_cutting, with_width }
+import ./design
+import ./helpers {
+  back_tab, bordered, desk_for, desk_with, open_cutting, open_top, page_down, right, tab,
+  unfinished, with_width,
+}
 import ./printout
 import ./reading
 import ./samples { Sample }
-import ./design
 
 test "the list follows the design" {
   var desk = desk_with(:blank)
@@ -12,14 +15,14 @@ test "the list follows the design" {
   expect screen.contains("Cream: 5⅞ yd") and screen.contains("48 squares for A")
   expect screen.contains(`Cut 48 at 12½" × 12½", from 16 strips 12½" wide.`)
 
-  recolored = desk.press(helpers.back_tab.repeat(open_cutting.size) + "2" + open_cutting)
+  recolored = desk.press(back_tab.repeat(open_cutting.size) + "2" + open_cutting)
   expect recolored.contains("Indigo: 5⅞ yd") and not recolored.contains("Cream")
 }
 
 test "a long list scrolls" {
   var desk = desk_with(:log_cabin)
   expect not desk.press(open_cutting).contains("Teal")
-  expect desk.press("\x1b[6~\x1b[6~").contains("Teal")
+  expect desk.press(page_down.repeat(2)).contains("Teal")
 }
 
 test "the screen says all that the printed list does, in the same order" {
@@ -33,7 +36,7 @@ test "the screen says all that the printed list does, in the same order" {
   desk.session.resize((200, 100))
 
   // The top gets a mirrored block and a plain square.
-  screen = desk.press("\tm" + helpers.right + "x\t\t").words().list().join(" ")
+  screen = desk.press(open_top + "m" + right + "x" + tab.repeat(2)).words().list().join(" ")
   printed = printout.text(desk.view.app.design.value)
   var list = copy reading.between(printed, "CUTTING LIST\n", "SEWING THE BLOCK")
   for id, cloth in desk.view.app.design.fabrics {

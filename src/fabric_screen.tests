@@ -1,5 +1,5 @@
 import ./design { Design }
-import ./helpers { desk_with, down, escape, left, open_fabrics, right }
+import ./helpers { desk_with, down, escape, left, open_fabrics, right, tab, with_width }
 import ./reading
 
 test "a digit chooses a fabric" {
@@ -9,7 +9,7 @@ test "a digit chooses a fabric" {
 
 test "a name may hold letters that are keys elsewhere" {
   var desk = desk_with(:birds)
-  expect desk.press(open_fabrics + down + "nquilt U 8\t\r").contains("> 2    quilt U 8 #2f4b8a")
+  expect desk.press(open_fabrics + down + "nquilt U 8{tab}\r").contains("> 2    quilt U 8 #2f4b8a")
   expect not desk.session.has_quit()
   expect desk.press("u").contains("> 2    Indigo")
 }
@@ -45,7 +45,7 @@ test "a width from 18 to 60 is taken, for the chosen fabric alone" {
   inches = each(18, 34, 60)
   screen = desk.press(open_fabrics + down + "w{inches}\r")
   expect chosen_line(screen) == "2 Indigo #2f4b8a {inches}\"" and screen.count(` 40"`) == 7
-  expect desk.view.app.design.value == helpers.with_width(Design.starter(), 1, inches)
+  expect desk.view.app.design.value == with_width(Design.starter(), 1, inches)
 }
 
 test "any other width is refused, and Esc cancels" {

@@ -12,14 +12,20 @@ import ./samples { Sample }
 import ./top { Span }
 import ./view { View }
 
+// Enter has no name, since it nearly always ends some typing, as in "w34\r".
 pub const up = "\x1b[A"
 pub const down = "\x1b[B"
 pub const right = "\x1b[C"
 pub const left = "\x1b[D"
+pub const page_down = "\x1b[6~"
+pub const end_key = "\x1b[F"
+pub const tab = "\t"
 pub const back_tab = "\x1b[Z"
 pub const escape = "\x1b"
+pub const ctrl_c = "\x03"
 
 // These start from the first screen.
+pub const open_top = "\t"
 pub const open_finishing = "\t\t"
 pub const open_cutting = "\t\t\t"
 pub const open_sewing = "\t\t\t\t"

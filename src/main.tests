@@ -2,6 +2,7 @@
 import sockets { FakeSignals }
 import system { FakeDisk, FakeEnv, FakeLog, FakeStdin, FakeStdout }
 import unix { FakeTerminal }
+import ./helpers { ctrl_c }
 
 with Env = FakeEnv.new(),
   Fs, Disk, FileInfo, FileControl = FakeDisk.new(),
@@ -23,7 +24,7 @@ test "q quits, and the terminal is put back" {
 
 test "Ctrl-C isn't a success, but the work is saved" {
   run_as_written()
-  Stdin.after(1s, "5\x03")
+  Stdin.after(1s, "5" + ctrl_c)
   expect main() == 130 and first_fabric(Fs.files["quilt.json"]) == 4
 }
 

@@ -2,7 +2,9 @@
 import extra/tui
 import server/scenarios { HostProcess, becomes_true, power_loss, read_file, start_command }
 import ./design { Design }
-import ./helpers { down, open_cutting, open_fabrics, open_finishing, sashed, with_width }
+import ./helpers {
+  ctrl_c, down, open_cutting, open_fabrics, open_finishing, sashed, tab, with_width,
+}
 import ./main as program
 import ./saved
 
@@ -173,7 +175,7 @@ test "whatever happens to the file, her design ends up in it or is handed to her
       }
     }
 
-    quilt.type_text(if is_interrupted { "\x03" } else { "q" })
+    quilt.type_text(if is_interrupted { ctrl_c } else { "q" })
     exit_code = quilt.wait_for_exit(5s)
     if theirs is some(contents) {
       expect exit_code == 1 and read_file("star.json") == contents
@@ -189,12 +191,12 @@ type Contents = hers | older_design | cut_short | empty | missing
 type Rewrites = List<Contents> where it.size <= 4
 
 // She types `first` once, and then `repeated` four times a second. None of it changes her design.
-table Pastime         | first: Str | repeated: Str {
-  waiting             | ""         | ""
-  choosing_a_cut      | "c"        | ""
-  naming_a_fabric     | "\x1b[Zn"  | ""
-  turning_pages       | ""         | "\t"
-  undoing_and_redoing | ""         | "uU"
+table Pastime         | first: Str         | repeated: Str {
+  waiting             | ""                 | ""
+  choosing_a_cut      | "c"                | ""
+  naming_a_fabric     | open_fabrics + "n" | ""
+  turning_pages       | ""                 | tab
+  undoing_and_redoing | ""                 | "uU"
 }
 
 test "whatever she's doing, the screen says within 5 seconds whether the file has her design" (

@@ -1,6 +1,4 @@
-import ./helpers { bordered, desk_for, desk_with, down, left, open_sewing, pixels_of }
-
-const end_key = "\x1b[F"
+import ./helpers { bordered, desk_for, desk_with, down, end_key, left, open_sewing, pixels_of, tab }
 
 test "the steps go from the block's first seam to the top's last" {
   var desk = desk_with(:log_cabin)
@@ -24,8 +22,8 @@ test "the warning goes when a cut lets a seam run across, and comes back with un
 
 test "a top of one plain block has nothing to sew" {
   var desk = desk_with(:blank)
-  _ = desk.press(open_sewing + end_key + "\t\t\t" + "<".repeat(5) + "-".repeat(7))
-  expect desk.press("\t\t\t").contains("There's nothing to sew.")
+  _ = desk.press(open_sewing + end_key + tab.repeat(3) + "<".repeat(5) + "-".repeat(7))
+  expect desk.press(tab.repeat(3)).contains("There's nothing to sew.")
 }
 
 test "each step of the top lights what it joins, and marks its seam" {

@@ -2,7 +2,7 @@
 // suit it.
 import ./block { Block, Grid }
 import ./design { BlockSize, Design }
-import ./helpers { Desk, back_tab, desk_for, open_cutting }
+import ./helpers { Desk, back_tab, desk_for, open_cutting, right }
 import ./printout
 import ./random_blocks { Moves, edited_by }
 import ./reading { Sheet, between, measure }
@@ -73,7 +73,7 @@ fn expect_the_screens_to_agree(edit desk: Desk) {
 table Change | keys: Str {
   grow       | "+"
   shrink     | "-"
-  cut        | "c\x1b[C\r"
+  cut        | "c" + right + "\r"
   join       | "j\r"
   regrid     | "g"
   restart    | "n\r"

@@ -1,7 +1,7 @@
 import ./block { Block, Patch }
 import ./finishing
 import ./geometry { Point, box }
-import ./helpers { bordered, desk_for, open_finishing, pixels_of }
+import ./helpers { bordered, desk_for, end_key, open_finishing, open_sewing, open_top, pixels_of }
 import ./random_blocks { Moves, drafted_by }
 import ./samples { Sample }
 import ./sewing
@@ -79,7 +79,7 @@ fn with_thinnest_parts(columns: Span, rows: Span) -> Design {
 test "every screen's picture of the top shows the narrowest parts in their fabrics" {
   shown = with_thinnest_parts(each(2, 6, 60), each(2, 8))
   var desk = desk_for(shown)
-  _ = desk.press(each("\t", "\tz", open_finishing, helpers.open_sewing + "\x1b[F"))
+  _ = desk.press(each(open_top, open_top + "z", open_finishing, open_sewing + end_key))
   frame = desk.render()
   for id in 4..8 { expect pixels_of(shown.color(id), frame) > 0 }
 }

@@ -1,11 +1,13 @@
 import ./design { Design }
-import ./helpers { Desk, back_tab, bordered, desk_for, desk_with, down, right }
+import ./helpers {
+  Desk, back_tab, bordered, desk_for, desk_with, down, open_top, right, tab, unfinished,
+}
 import ./printout
 import ./top { Top }
 
 test "a square is turned and mirrored, and that stamp can be used again" {
   var desk = desk_with(:birds)
-  expect desk.press("\t").contains("Barn raising")
+  expect desk.press(open_top).contains("Barn raising")
   expect desk.press("r").contains("Here:  turned right")
   expect desk.press("m").contains("Here:  mirrored, turned left")
   expect desk.press(down + " " + right + "x").contains("Your own layout")
@@ -16,14 +18,14 @@ test "a square is turned and mirrored, and that stamp can be used again" {
 
 test "on a plain square, r turns the stamp in hand and stamps that" {
   var desk = desk_with(:birds)
-  expect desk.press("\tr" + right + "x").contains("Here:  plain")
+  expect desk.press(open_top + "r" + right + "x").contains("Here:  plain")
   screen = desk.press("r")
   expect screen.contains("Here:  turned halfway") and screen.contains("Stamp: turned halfway")
 }
 
 test "a digit chooses the fabric that plain squares are cut from" {
   var desk = desk_with(:birds)
-  _ = desk.press("\tx7")
+  _ = desk.press(open_top + "x7")
   expect printout.text(desk.view.app.design.value).contains("""
     Sage (fabric 7): ⅜ yd
       1 square for the plain squares
@@ -33,7 +35,7 @@ test "a digit chooses the fabric that plain squares are cut from" {
 
 test "l goes through the layouts, and b through the beds" {
   var desk = desk_with(:birds)
-  expect desk.press("\tl").contains("Furrows")
+  expect desk.press(open_top + "l").contains("Furrows")
   expect desk.press("b").contains(`84" × 96", full size`)
   expect desk.press("b").contains(`96" × 96", queen size`)
   expect desk.press("b").contains(`108" × 96", king size`)
@@ -42,7 +44,7 @@ test "l goes through the layouts, and b through the beds" {
 
 test "l skips the layouts that look the same on a single block" {
   var desk = desk_with(:birds)
-  expect desk.press("\t" + "<".repeat(5) + "-".repeat(7)).contains("1 × 1 blocks")
+  expect desk.press(open_top + "<".repeat(5) + "-".repeat(7)).contains("1 × 1 blocks")
   for title in ["Pinwheels", "All plain", "Straight set", "Barn raising"] {
     expect desk.press("l").contains(title)
   }
@@ -50,7 +52,7 @@ test "l skips the layouts that look the same on a single block" {
 
 test "b counts the sashing and the borders" {
   var desk = desk_for(bordered(6, 8))
-  expect desk.press("\t").contains(`96" × 124", queen size`)
+  expect desk.press(open_top).contains(`96" × 124", queen size`)
   expect desk.press("b").contains(`40" × 54", crib size`)
   queen = desk.press("bbbb")
   expect queen.contains(`96" × 96", queen size`) and queen.contains("6 × 6 blocks")
@@ -60,19 +62,19 @@ test "a top keeps one block, even if its borders alone would cover the bed" {
   var wide = bordered(6, 8)
   (wide.finishing.inner_border.width, wide.finishing.outer_border.width) = (12 * 8, 12 * 8)
   var desk = desk_for(wide)
-  expect desk.press("\tb").contains("1 × 1 blocks")
+  expect desk.press(open_top + "b").contains("1 × 1 blocks")
 }
 
 test "the cursor stays on the top as that shrinks" {
   var desk = desk_with(:birds)
-  expect desk.press("\t" + right.repeat(9) + down.repeat(9)).contains("Row 8, square 6")
+  expect desk.press(open_top + right.repeat(9) + down.repeat(9)).contains("Row 8, square 6")
   expect desk.press("<--").contains("Row 6, square 5")
   expect desk.press("<<<<<").contains("from 1 to 60 blocks")
 }
 
 test "the cursor is in view on a top that's larger than the screen" {
   var desk = desk_with(:blank)
-  _ = desk.press("\t" + ">".repeat(30) + "+".repeat(30) + each("", "z"))
+  _ = desk.press(open_top + ">".repeat(30) + "+".repeat(30) + each("", "z"))
   expect desk.press(right.repeat(35) + down.repeat(37)).contains("█")
 }
 
@@ -85,7 +87,7 @@ fn message_on(screen: Str) -> Text? {
 
 test "b goes round the beds and back to her own layout, and says which of them drop blocks" {
   var desk = desk_with(:birds)
-  _ = desk.press("\tr")
+  _ = desk.press(open_top + "r")
   hers = copy desk.view.app.design.top
   for (columns, rows, plain) in [(7, 8, 8), (8, 8, 16), (9, 8, 24), (3, 4, 0), (5, 6, 0)] {
     expect message_on(desk.press("b")) == if plain == 0 { dropped } else { none }
@@ -98,13 +100,13 @@ test "b goes round the beds and back to her own layout, and says which of them d
 
 test "one undo brings back what two beds in a row dropped" {
   var desk = desk_with(:birds)
-  expect desk.press("\trbbbbbu").contains("king size")
+  expect desk.press(open_top + "rbbbbbu").contains("king size")
   expect desk.view.app.design.top.plain_count() == 24
 }
 
 test "redo says nothing of a bed that dropped no blocks, though the one before it did" {
   var desk = desk_with(:birds)
-  expect desk.press("\t<<----r").contains("4 × 4 blocks")
+  expect desk.press(open_top + "<<----r").contains("4 × 4 blocks")
   hers = copy desk.view.app.design
   crib = desk.press("b")
   expect crib.contains("3 × 4 blocks") and message_on(crib) == dropped
@@ -119,7 +121,7 @@ test "redo says nothing of a bed that dropped no blocks, though the one before i
 
 test "redo says nothing of going round the beds and back to twin" {
   var desk = desk_with(:birds)
-  _ = desk.press("\tr")
+  _ = desk.press(open_top + "r")
   hers = copy desk.view.app.design
   expect desk.press("bbbbbbu").contains("king size")
   expect desk.view.app.design.top.plain_count() == 24
@@ -129,7 +131,7 @@ test "redo says nothing of going round the beds and back to twin" {
 test "redo says again that a change dropped or replaced her blocks, and undo still mends it" {
   var desk = desk_with(:birds)
   (keys, told) = each(("bbbbb", dropped), ("<", dropped), ("l", replaced))
-  made = desk.press("\tr" + keys)
+  made = desk.press(open_top + "r" + keys)
   undone = desk.press("u")
   expect message_on(made) == told and message_on(undone) is none
   expect desk.press("U") == made and desk.press("u") == undone
@@ -137,7 +139,7 @@ test "redo says again that a change dropped or replaced her blocks, and undo sti
 
 test "going round the beds to the very same design leaves no step to undo" {
   var desk = desk_with(:birds)
-  _ = desk.press("\tbbbr")
+  _ = desk.press(open_top + "bbbr")
   hers = copy desk.view.app.design
   expect desk.press("bbbbbb").contains("king size") and desk.view.app.design == hers
 
@@ -149,7 +151,7 @@ test "going round the beds to the very same design leaves no step to undo" {
 
 test "going round the beds to the very same design keeps the message that it first had" {
   var desk = desk_with(:birds)
-  made = desk.press("\tbbb>r<")
+  made = desk.press(open_top + "bbb>r<")
   expect made.contains("king size") and message_on(made) == dropped
   expect message_on(desk.press("bbbbbb")) is none
   expect desk.press("u").contains("10 × 8 blocks") and desk.press("U") == made
@@ -157,7 +159,7 @@ test "going round the beds to the very same design keeps the message that it fir
 
 test "going round the beds and on to one that drops blocks is one step" {
   var desk = desk_with(:birds)
-  _ = desk.press("\tbbbr")
+  _ = desk.press(open_top + "bbbr")
   hers = copy desk.view.app.design
   crib = desk.press("bbbbbbb")
   expect crib.contains("crib size") and message_on(crib) == dropped
@@ -169,14 +171,14 @@ test "going round the beds and on to one that drops blocks is one step" {
 
 test "after any other key, b resizes what's left" {
   var desk = desk_with(:birds)
-  other = each(right, "z", "uU", "?", "\t{back_tab}", "{back_tab}\t")
-  expect message_on(desk.press("\trbbbb" + other + "b")) is none
+  other = each(right, "z", "uU", "?", tab + back_tab, back_tab + tab)
+  expect message_on(desk.press(open_top + "rbbbb" + other + "b")) is none
   expect desk.view.app.design.top.plain_count() == 5 * 6 - 3 * 4
 }
 
 test "l says that it replaced her own layout, and undo brings that back" {
   var desk = desk_with(:birds)
-  _ = desk.press("\tr")
+  _ = desk.press(open_top + "r")
   hers = copy desk.view.app.design.top
   screen = desk.press("l")
   expect screen.contains("Straight set") and message_on(screen) == replaced
@@ -185,7 +187,7 @@ test "l says that it replaced her own layout, and undo brings that back" {
 
 test "< and - say that they dropped her blocks, until her next key" {
   var desk = desk_with(:birds)
-  expect message_on(desk.press("\tr" + each("<", "-"))) == dropped
+  expect message_on(desk.press(open_top + "r" + each("<", "-"))) == dropped
   desk.session.advance(1m)
   expect message_on(desk.press("")) == dropped
   expect message_on(desk.press(right)) is none
@@ -193,15 +195,15 @@ test "< and - say that they dropped her blocks, until her next key" {
 
 test "nothing is said of plain squares, or of a ready-made layout" {
   var desk = desk_with(:birds)
-  expect message_on(desk.press("\t" + each("r><", "r+-", "l", "b", "bbbb", "<", "-"))) is none
+  expect message_on(desk.press(open_top + each("r><", "r+-", "l", "b", "bbbb", "<", "-"))) is none
 }
 
 table Action | keys: Str {
   turn       | "r"
   make_plain | "x"
-  go_right   | "\x1b[C"
-  go_down    | "\x1b[B"
-  look_round | "\t\t\t\t\t\t"
+  go_right   | right
+  go_down    | down
+  look_round | tab.repeat(6)
   bed        | "b"
   layout     | "l"
   narrow     | "<"
@@ -233,14 +235,14 @@ test "whatever she presses, she's told just when her own layout loses blocks, an
   actions: Actions,
 ) {
   // In 24" blocks, the beds go from 2 × 2 to 5 × 4.
-  var opened = helpers.unfinished(3, 4)
+  var opened = unfinished(3, 4)
   opened.block_size = 24 * 8
   opened.top = Top.filled(3, 4, 0, (column, row) => cells[3 * row + column])
   var desk = desk_for(opened), hers = opened.top, last: Action? = none
 
   // That leaves little room for the picture, which is slow to draw.
   desk.session.resize((62, 4))
-  _ = desk.press("\t")
+  _ = desk.press(open_top)
   for action in actions.flat_map(((repeated, count)) => List.filled(count, repeated)) {
     if not (action is :bed and last == :bed) { hers = desk.view.app.design.top }
     last = action
@@ -311,10 +313,10 @@ test "whatever she presses, redo gives each design with just the message that it
   rounds: Rounds,
 ) {
   // In 24" blocks, the beds go from 2 × 2 to 5 × 4.
-  opened = Design { ..helpers.unfinished(columns, rows), block_size: 24 * 8 }
+  opened = Design { ..unfinished(columns, rows), block_size: 24 * 8 }
   var desk = desk_for(opened), diary = Diary { entries: [(opened, none)] }
   desk.session.resize((62, 4))
-  _ = desk.press("\t")
+  _ = desk.press(open_top)
   diary.follow(edit desk, :turn)
   for (action, is_twice, beds) in rounds {
     for _ in 0..if is_twice { 2 } else { 1 } { diary.follow(edit desk, action) }

@@ -1,5 +1,7 @@
 import ./finishing { Finishing }
-import ./helpers { back_tab, desk_for, desk_with, down, escape, left, open_cutting, right, up }
+import ./helpers {
+  back_tab, desk_for, desk_with, down, end_key, escape, left, open_cutting, right, tab, up,
+}
 import ./pattern { Pattern }
 import ./printout
 import ./samples { Sample }
@@ -33,12 +35,26 @@ test "a size that doesn't suit is warned of in three places, until it's changed"
 test "= acts as + on each screen that has one" {
   var desk = desk_with(:birds)
   expect desk.press("=").contains(`12½" block`)
-  expect desk.press("\t=").contains("6 × 9 blocks")
-  expect desk.press("\t=").contains(`Sashing, 2¼" wide`)
+  expect desk.press(tab + "=").contains("6 × 9 blocks")
+  expect desk.press(tab + "=").contains(`Sashing, 2¼" wide`)
 }
 
-const special_keys = [back_tab, up, down, left, right, escape, "\x1b[F", "c\r", "j\r", "w20\r"]
-const plain_keys = "\t\t\r\rcjngG+-<>[]28 rmxlbz#wuU"
+const special_keys = [
+  tab,
+  tab,
+  back_tab,
+  up,
+  down,
+  left,
+  right,
+  escape,
+  end_key,
+  "c\r",
+  "j\r",
+  "w20\r",
+]
+
+const plain_keys = "\r\rcjngG+-<>[]28 rmxlbz#wuU"
 
 fn key_for(choice: Size) -> Text {
   index = choice % (special_keys.size + plain_keys.size)
