@@ -2,7 +2,7 @@ import ./block { Block, Patch }
 import ./design { BlockSize }
 import ./finishing { Accent, Band, Width }
 import ./geometry { box, polygon }
-import ./helpers { bordered, patches_of, sashed, unfinished, with_width }
+import ./helpers { bordered, listed_under, patches_of, sashed, unfinished, with_width }
 import ./random_blocks { Moves, drafted_by }
 import ./samples { Sample }
 import ./top { Layout, Span, Top }
@@ -11,15 +11,10 @@ fn three_by_two(sample: Sample, layout: Layout) -> Design {
   Design { ..Design.starter(), block: sample.drafted(), top: Top.laid_out(layout, 3, 2, 0) }
 }
 
-fn lines(planned: Design, fabric: FabricId) -> List<Text> {
-  found = list_for(planned).first_where(each => each.fabric == fabric) else return []
-  found.in_words().flat_map(((heading, directions)) => [copy heading] + directions)
-    + [found.amount()]
-}
-
 test "three Ohio Stars between plain squares, as worked out by hand" {
   stars = three_by_two(:ohio_star, :alternating)
-  expect lines(stars, 0) == [
+  expect listed_under(stars, 0) == [
+    "⅞ yd",
     "3 squares for the plain squares",
     `Cut 3 at 12½" × 12½", from 1 strip 12½" wide.`,
     "12 quarter-square triangles for C, G, M, U",
@@ -27,25 +22,25 @@ test "three Ohio Stars between plain squares, as worked out by hand" {
     "Cut each on both diagonals.",
     "12 squares for A, E, P, T",
     `Cut 12 at 4½" × 4½", from 2 strips 4½" wide.`,
-    "⅞ yd",
   ]
-  expect lines(stars, 7) == []
+  expect listed_under(stars, 7) == []
 }
 
 test "mirror images get a line each" {
-  expect lines(three_by_two(:windmill, :kaleidoscope), 1).filter(line => line.contains("half-rect"))
+  expect listed_under(three_by_two(:windmill, :kaleidoscope), 1)
+      .filter(line => line.contains("half-rect"))
     == ["12 half-rectangles ◢ for B, F, M, O", "12 half-rectangles ◣ for B′, F′, M′, O′"]
 }
 
 test "a half-rectangle's picture has the diagonal that she's told to cut" {
-  listed = lines(three_by_two(:windmill, :kaleidoscope), 1)
-  expect listed[0].contains("◢") and listed[2].ends_with("from bottom left to top right.")
-  expect listed[4].contains("◣") and listed[6].ends_with("from top left to bottom right.")
+  listed = listed_under(three_by_two(:windmill, :kaleidoscope), 1)
+  expect listed[1].contains("◢") and listed[3].ends_with("from bottom left to top right.")
+  expect listed[5].contains("◣") and listed[7].ends_with("from top left to bottom right.")
 }
 
 test "a size that isn't on the ruler says so" {
   cabin = Design { ..three_by_two(:log_cabin, :straight), block_size: 10 * 8 }
-  expect lines(cabin, 2)[1..3]
+  expect listed_under(cabin, 2)[2..4]
     == [`Cut 6 at 3⅞" × 3⅞", from 1 strip 3⅞" wide.`, `That's rounded up from 3.83" × 3.83".`]
 }
 
@@ -65,7 +60,7 @@ test "a triangle is cut from half of a square, if one to quarter would be wider 
     block_size: 36 * 8,
   }
 
-  expect lines(tilted, 1)[..2]
+  expect listed_under(tilted, 1)[1..3]
     == ["6 half-square triangles for B", `Cut 3 at 32¾" × 32¾", from 3 strips 32¾" wide.`]
 }
 
@@ -105,61 +100,61 @@ const join_note = `Join the strips end to end first, with ¼" seams.`
 
 test "sashing and cornerstones are listed under their fabrics, and the rest is as it was" {
   planned = sashed(6, 8)
-  expect lines(planned, 4)
-    == ["82 rectangles for the sashing", `Cut 82 at 12½" × 2½", from 28 strips 2½" wide.`, "2⅛ yd"]
-  expect lines(planned, 5)
-    == ["35 squares for the cornerstones", `Cut 35 at 2½" × 2½", from 3 strips 2½" wide.`, "¼ yd"]
+  expect listed_under(planned, 4)
+    == ["2⅛ yd", "82 rectangles for the sashing", `Cut 82 at 12½" × 2½", from 28 strips 2½" wide.`]
+  expect listed_under(planned, 5)
+    == ["¼ yd", "35 squares for the cornerstones", `Cut 35 at 2½" × 2½", from 3 strips 2½" wide.`]
   expect list_for(planned)[..4] == list_for(Design.starter())
 }
 
 test "without cornerstones, the sashing between rows is cut from joined strips" {
   var planned = sashed(6, 8)
   planned.finishing.toggle(:cornerstones)
-  expect lines(planned, 4) == [
+  expect listed_under(planned, 4) == [
+    "2⅛ yd",
     "7 rectangles for the sashing",
     `Cut 7 at 82½" × 2½", from 15 strips 2½" wide.`,
     join_note,
     "40 rectangles for the sashing",
     `Cut 40 at 12½" × 2½", from 14 strips 2½" wide.`,
-    "2⅛ yd",
   ]
-  expect lines(planned, 5) == []
+  expect listed_under(planned, 5) == []
 }
 
 test "each pair of borders has its own joined strips" {
-  expect lines(bordered(6, 6), 6) == [
+  expect listed_under(bordered(6, 6), 6) == [
+    "⅝ yd",
     "2 rectangles for the inner border",
     `Cut 2 at 85½" × 2", from 5 strips 2" wide.`,
     join_note,
     "2 rectangles for the inner border",
     `Cut 2 at 82½" × 2", from 5 strips 2" wide.`,
     join_note,
-    "⅝ yd",
   ]
-  expect lines(bordered(6, 6), 7) == [
+  expect listed_under(bordered(6, 6), 7) == [
+    "1¾ yd",
     "2 rectangles for the outer border",
     `Cut 2 at 96½" × 6", from 5 strips 6" wide.`,
     join_note,
     "2 rectangles for the outer border",
     `Cut 2 at 85½" × 6", from 5 strips 6" wide.`,
     join_note,
-    "1¾ yd",
   ]
 }
 
 fn outer_border_alone(span: Span, width: Width) -> List<Text> {
   var planned = unfinished(span, span)
   planned.finishing.outer_border = Band { is_on: true, fabric: 7, width }
-  lines(planned, 7)
+  listed_under(planned, 7)
 }
 
 test "strips are joined only past 40\", and each join takes ½\"" {
   just_fits = outer_border_alone(3, 14)
-  expect just_fits[1] == `Cut 2 at 40" × 2¼", from 2 strips 2¼" wide.`
+  expect just_fits[2] == `Cut 2 at 40" × 2¼", from 2 strips 2¼" wide.`
     and not just_fits.has(join_note)
-  expect outer_border_alone(3, 16)[1..3]
+  expect outer_border_alone(3, 16)[2..4]
     == [`Cut 2 at 40½" × 2½", from 3 strips 2½" wide.`, join_note]
-  expect outer_border_alone(6, 30)[1..3]
+  expect outer_border_alone(6, 30)[2..4]
     == [`Cut 2 at 80" × 4¼", from 5 strips 4¼" wide.`, join_note]
 }
 
@@ -167,15 +162,15 @@ test "cornerstones share an entry with a patch of their fabric and finished size
   var cabin = Design { ..sashed(6, 8), block: Sample.log_cabin.drafted() }
   cabin.finishing.sashing = Band { is_on: true, fabric: 7, width: 4 * 8 }
   cabin.finishing.cornerstones.fabric = 2
-  expect lines(cabin, 2) == [
+  expect listed_under(cabin, 2) == [
+    "1½ yd",
     "83 squares for G, the cornerstones",
     `Cut 83 at 4½" × 4½", from 11 strips 4½" wide.`,
-    "1½ yd",
   ]
 
   // This patch is rounded up to the same 4½", but has to be trimmed.
   cabin.block_size = 12 * 8 - 1
-  expect lines(cabin, 2).filter(line => line.contains(" for "))
+  expect listed_under(cabin, 2).filter(line => line.contains(" for "))
     == ["48 squares for G", "35 squares for the cornerstones"]
 }
 
@@ -183,13 +178,13 @@ test "long sashing shares an entry with a border of its size" {
   var planned = unfinished(6, 6)
   planned.finishing.sashing = Band { is_on: true, fabric: 4 }
   planned.finishing.inner_border = planned.finishing.sashing
-  expect lines(planned, 4).has("7 rectangles for the sashing, the inner border")
+  expect listed_under(planned, 4).has("7 rectangles for the sashing, the inner border")
 }
 
 test "one column has no cornerstones, and one block has no sashing" {
-  expect lines(sashed(1, 3), 4)[..2]
+  expect listed_under(sashed(1, 3), 4)[1..3]
     == ["2 rectangles for the sashing", `Cut 2 at 12½" × 2½", from 1 strip 2½" wide.`]
-  expect lines(sashed(1, 3), 5) == []
+  expect listed_under(sashed(1, 3), 5) == []
   expect list_for(sashed(1, 1)) == list_for(unfinished(1, 1))
 }
 
@@ -203,58 +198,60 @@ test "a patch that's longer than 40\" is still cut in one piece" {
 test "binding comes last under its fabric, and counts in its yardage" {
   var planned = bordered(6, 6)
   planned.finishing.binding = Accent { is_on: true, fabric: 7 }
-  expect lines(planned, 7)[6..]
-    == [`Binding, 394" long`, `Cut 11 strips 2½" wide, and join them on the diagonal.`, "2⅝ yd"]
+  listed = listed_under(planned, 7)
+  expect listed[0] == "2⅝ yd"
+  expect listed[7..]
+    == [`Binding, 394" long`, `Cut 11 strips 2½" wide, and join them on the diagonal.`]
 }
 
 test "a fabric is listed even if it's only for the binding" {
   var planned = Design.starter()
   planned.finishing.binding = Accent { is_on: true, fabric: 7 }
-  expect lines(planned, 7)
-    == [`Binding, 346" long`, `Cut 10 strips 2½" wide, and join them on the diagonal.`, "¾ yd"]
+  expect listed_under(planned, 7)
+    == ["¾ yd", `Binding, 346" long`, `Cut 10 strips 2½" wide, and join them on the diagonal.`]
 }
 
 test "a wider fabric gives more to a strip, once another one fits" {
-  at_51 = lines(with_width(Design.starter(), 1, 51), 1)
-  expect at_51[1] == `Cut 24 at 12⅞" × 12⅞", from 8 strips 12⅞" wide.`
-  expect at_51.last() == `3⅛ yd, with 51" usable`
+  at_51 = listed_under(with_width(Design.starter(), 1, 51), 1)
+  expect at_51[2] == `Cut 24 at 12⅞" × 12⅞", from 8 strips 12⅞" wide.`
+  expect at_51[0] == `3⅛ yd, with 51" usable`
 
-  at_52 = lines(with_width(Design.starter(), 1, 52), 1)
-  expect at_52[1] == `Cut 24 at 12⅞" × 12⅞", from 6 strips 12⅞" wide.`
-  expect at_52.last() == `2⅜ yd, with 52" usable`
+  at_52 = listed_under(with_width(Design.starter(), 1, 52), 1)
+  expect at_52[2] == `Cut 24 at 12⅞" × 12⅞", from 6 strips 12⅞" wide.`
+  expect at_52[0] == `2⅜ yd, with 52" usable`
 }
 
 test "on a narrower fabric, sashing lies the other way, or takes more joined strips" {
   var planned = with_width(sashed(6, 8), 4, 36)
   planned.finishing.toggle(:cornerstones)
-  expect lines(planned, 4) == [
+  expect listed_under(planned, 4) == [
+    `2⅜ yd, with 36" usable`,
     "7 rectangles for the sashing",
     `Cut 7 at 82½" × 2½", from 17 strips 2½" wide.`,
     join_note,
     "40 rectangles for the sashing",
     `Cut 40 at 12½" × 2½", from 3 strips 12½" wide.`,
-    `2⅜ yd, with 36" usable`,
   ]
 }
 
 test "borders are joined just if they're longer than their own fabric is wide" {
   var planned = unfinished(3, 3)
   planned.finishing.outer_border = Band { is_on: true, fabric: 7 }
-  expect lines(with_width(planned, 7, 41), 7) == [
+  expect listed_under(with_width(planned, 7, 41), 7) == [
+    `⅜ yd, with 41" usable`,
     "2 rectangles for the outer border",
     `Cut 2 at 40½" × 2½", from 2 strips 2½" wide.`,
     "2 rectangles for the outer border",
     `Cut 2 at 36½" × 2½", from 2 strips 2½" wide.`,
-    `⅜ yd, with 41" usable`,
   ]
-  expect lines(with_width(planned, 7, 36), 7) == [
+  expect listed_under(with_width(planned, 7, 36), 7) == [
+    `½ yd, with 36" usable`,
     "2 rectangles for the outer border",
     `Cut 2 at 40½" × 2½", from 3 strips 2½" wide.`,
     join_note,
     "2 rectangles for the outer border",
     `Cut 2 at 36½" × 2½", from 3 strips 2½" wide.`,
     join_note,
-    `½ yd, with 36" usable`,
   ]
 }
 
@@ -269,10 +266,10 @@ test "long sashing is cut whole if it shares an entry with a patch, and is joine
     block_size: 24 * 8,
   }
 
-  expect lines(planned, 4)[..3] == [
+  expect listed_under(planned, 4)[..3] == [
+    `1½ yd, with 18" usable`,
     "8 rectangles for A, the sashing",
     `Cut 8 at 24½" × 2½", from 2 strips 24½" wide.`,
-    `1½ yd, with 18" usable`,
   ]
 
   // The block still has that patch, but the top has none of it, or has it in another fabric.
@@ -282,6 +279,6 @@ test "long sashing is cut whole if it shares an entry with a patch, and is joine
     planned.block = planned.block.painted(0, 1)
   }
 
-  expect lines(planned, 4)[..3]
+  expect listed_under(planned, 4)[1..4]
     == ["4 rectangles for the sashing", `Cut 4 at 24½" × 2½", from 6 strips 2½" wide.`, join_note]
 }

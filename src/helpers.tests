@@ -8,6 +8,8 @@ import ./fabric { Color, UsableWidth }
 import ./finishing { Accent, Band }
 import ./geometry { Polygon }
 import ./picture
+import ./printout
+import ./reading
 import ./samples { Sample }
 import ./top { Span }
 import ./view { View }
@@ -81,6 +83,14 @@ pub fn with_widths(take planned: Design, widths: Widths) -> Design {
   var changed = planned
   for id, usable in widths { changed.fabrics[id].usable = usable }
   changed
+}
+
+// Returns the fabric's yardage in the printed list and then the lines below it, or nothing if it
+// isn't listed.
+pub fn listed_under(planned: Design, id: FabricId) -> List<Text> {
+  list = copy reading.between(printout.text(planned), "CUTTING LIST\n", "\n\nSEWING THE BLOCK")
+  (_, some(rest)) = list.cut_text("(fabric {id + 1}): ") else return []
+  rest.cut_text("\n\n").0.lines().map(line => copy line.trim())
 }
 
 pub type Desk { pub view: View, pub session: ui.Session }

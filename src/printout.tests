@@ -4,8 +4,8 @@ import ./fabric { UsableWidth }
 import ./finishing { Finishing }
 import ./geometry { Polygon, box, polygon }
 import ./helpers {
-  Widths, block_of, bordered, cut_by_title, desk_with, down, open_fabrics, right, sashed,
-  unfinished, with_width, with_widths,
+  Widths, block_of, bordered, cut_by_title, desk_with, down, listed_under, open_fabrics, right,
+  sashed, unfinished, with_width, with_widths,
 }
 import ./random_blocks { Moves, drafted_by }
 import ./reading { Sheet }
@@ -210,18 +210,12 @@ fn cut_into(title: Str, size: Int, usable: Int) -> Design {
   with_width(Design { ..Design.starter(), block: drafted, block_size: size * 8 }, 0, usable)
 }
 
-// The fabric's yardage, and then the lines below it.
-fn listed_under(name: Str, planned: Design) -> List<Text> {
-  paragraph = copy reading.between(text(planned), "\n\n{name}", "\n\n")
-  reading.after(paragraph, "): ").lines().map(line => copy line.trim())
-}
-
 fn cautions(planned: Design) -> List<Text> { Sheet.read(text(planned)).cautions }
 
 test "a right triangle whose square doesn't fit gets a template, on its long side" {
   planned = cut_into("Four triangles", 30, usable: 20)
   expect cautions(planned) == []
-  expect listed_under("Cream", planned) == [
+  expect listed_under(planned, 0) == [
     `170⅞ yd, with 20" usable`,
     "192 template triangles for A, B, C, D",
     `Cut 192 at 30½" × 15½", from 192 strips 30½" wide.`,
@@ -233,7 +227,7 @@ test "a right triangle whose square doesn't fit gets a template, on its long sid
 
 test "and is half of a square wherever that fits" {
   (size, usable, yards, side) = each((30, 23, 62, `22⅛"`), (20, 21, 42, `15"`))
-  lines = listed_under("Cream", cut_into("Four triangles", size, usable))
+  lines = listed_under(cut_into("Four triangles", size, usable), 0)
   expect lines[0] == "{yards} yd, with {usable}\" usable"
   expect lines[2].starts_with("Cut 96 at {side} × {side},")
   expect not lines.any(line => line.contains("bias"))
@@ -245,7 +239,7 @@ test "a half-rectangle that fits its fabric neither way gets a template too" {
   _ = desk.press(open_fabrics + "w22\r")
   planned = desk.view.app.design.value
   expect not cautions(planned).any(line => line.contains("too narrow"))
-  expect listed_under("Cream", planned)[..6] == [
+  expect listed_under(planned, 0)[..6] == [
     `174 yd, with 22" usable`,
     "96 template triangles for A, B",
     `Cut 96 at 43⅞" × 20½", from 96 strips 43⅞" wide.`,
@@ -262,7 +256,7 @@ test "a fabric is too narrow for a triangle only if even its template doesn't fi
     `Indigo (fabric 2) is too narrow: it has 25" usable, and a patch needs 26". It's listed as if it were that wide.`,
   ]
   for (hers, listed) in [(34, 34), (25, 26)] {
-    expect listed_under("Indigo", with_width(birds, 1, hers))[..4] == [
+    expect listed_under(with_width(birds, 1, hers), 1)[..4] == [
       "72⅛ yd, with {listed}\" usable",
       "48 template triangles for E",
       `Cut 48 at 51½" × 26", from 48 strips 51½" wide.`,
@@ -270,7 +264,7 @@ test "a fabric is too narrow for a triangle only if even its template doesn't fi
     ]
   }
 
-  expect listed_under("Indigo", with_width(birds, 1, 37))[..3] == [
+  expect listed_under(with_width(birds, 1, 37), 1)[..3] == [
     `25⅞ yd, with 37" usable`,
     "48 half-square triangles for E",
     `Cut 24 at 36⅞" × 36⅞", from 24 strips 36⅞" wide.`,
@@ -279,21 +273,21 @@ test "a fabric is too narrow for a triangle only if even its template doesn't fi
 
 test "a template that doesn't fit on its odd side stands on its longest" {
   planned = cut_into("Peak (flying geese)", 20, usable: 19)
-  lines = listed_under("Cream", planned)
+  lines = listed_under(planned, 0)
   expect cautions(planned) == [trim_note] and lines[0] == `62 yd, with 19" usable`
   expect lines[2..5] == [
     `Cut 48 at 22⅞" × 18½", from 48 strips 22⅞" wide.`,
     `Template: base 22.36", height 17.89", peak 13.42" from the left.`,
     `Add ¼" all around, and blunt the tips.`,
   ]
-  expect lines[5..] == listed_under("Cream", with_width(planned, 0, 21))[5..]
+  expect lines[5..] == listed_under(with_width(planned, 0, 21), 0)[5..]
 }
 
 test "a square that's wider than its fabric is never pieced" {
   blank = Design { ..Design.starter(), block: Sample.blank.drafted(), block_size: 20 * 8 }
   planned = with_width(blank, 0, 18)
   expect cautions(planned) is [warning] and warning.contains(`a patch needs 21"`)
-  expect listed_under("Cream", planned)[0] == `28¾ yd, with 21" usable`
+  expect listed_under(planned, 0)[0] == `28¾ yd, with 21" usable`
 }
 
 test "a fabric's name can't send codes to the terminal" {
