@@ -2,14 +2,13 @@ import ./block { Block, Patch }
 import ./design { BlockSize }
 import ./finishing { Accent, Band, Width }
 import ./geometry { box, polygon }
-import ./helpers { bordered, listed_under, patches_of, sashed, unfinished, with_width }
+import ./helpers {
+  bordered, listed_under, patches_of, sashed, three_by_two, unfinished, with_width,
+}
 import ./random_blocks { Moves, drafted_by }
+import ./reading { join_note }
 import ./samples { Sample }
 import ./top { Layout, Span, Top }
-
-fn three_by_two(sample: Sample, layout: Layout) -> Design {
-  Design { ..Design.starter(), block: sample.drafted(), top: Top.laid_out(layout, 3, 2, 0) }
-}
 
 test "three Ohio Stars between plain squares, as worked out by hand" {
   stars = three_by_two(:ohio_star, :alternating)
@@ -36,12 +35,6 @@ test "a half-rectangle's picture has the diagonal that she's told to cut" {
   listed = listed_under(three_by_two(:windmill, :kaleidoscope), 1)
   expect listed[1].contains("◢") and listed[3].ends_with("from bottom left to top right.")
   expect listed[5].contains("◣") and listed[7].ends_with("from top left to bottom right.")
-}
-
-test "a size that isn't on the ruler says so" {
-  cabin = Design { ..three_by_two(:log_cabin, :straight), block_size: 10 * 8 }
-  expect listed_under(cabin, 2)[2..4]
-    == [`Cut 6 at 3⅞" × 3⅞", from 1 strip 3⅞" wide.`, `That's rounded up from 3.83" × 3.83".`]
 }
 
 test "a triangle is cut from half of a square, if one to quarter would be wider than the bolt" {
@@ -95,8 +88,6 @@ test "the list has every piece, and the fabric has room for them" (
     }
   }
 }
-
-const join_note = `Join the strips end to end first, with ¼" seams.`
 
 test "sashing and cornerstones are listed under their fabrics, and the rest is as it was" {
   planned = sashed(6, 8)

@@ -3,10 +3,10 @@ import ./block { Block, FabricId, Grid }
 import ./design { BlockSize, Design }
 import ./finishing { Finishing }
 import ./geometry { Coordinate, Polygon, polygon }
-import ./helpers { Few, Widths, block_of, sashed, with_widths }
+import ./helpers { Few, Widths, block_of, sashed, three_by_two, with_widths }
 import ./printout
 import ./random_blocks { Move, Moves, drafted_by, edited_by }
-import ./reading { ListedCut, ListedFabric, Sheet, after, between, measure, number }
+import ./reading { ListedCut, ListedFabric, Sheet, after, between, bias_note, measure, number }
 import ./samples { Sample }
 import ./stamp { Stamp }
 import ./top { Layout, Top }
@@ -16,8 +16,6 @@ type Sides = List<F64>
 
 // A template's lengths are printed to a hundredth of an inch.
 const leeway = 0.01
-
-const bias_note = "Its legs will be on the bias."
 
 fn blank_size(cut: ListedCut) -> (F64, F64) {
   (measure(between(cut.directions[0], " at ", `"`)), measure(between(cut.directions[0], "× ", `"`)))
@@ -302,12 +300,7 @@ fn expect_the_pieces_make_the_top(planned: Design) {
 }
 
 test "the pieces of each sample make its top, in every layout" {
-  (drafted, layout) = (each(Sample.all).drafted(), each(Layout.all))
-  expect_the_pieces_make_the_top(Design {
-    ..Design.starter(),
-    block: drafted,
-    top: Top.laid_out(layout, 3, 2, 0),
-  })
+  expect_the_pieces_make_the_top(three_by_two(each(Sample.all), each(Layout.all)))
 }
 
 test "so do templates that lean, in upright blocks, mirrored ones or both" {

@@ -11,7 +11,7 @@ import ./picture
 import ./printout
 import ./reading
 import ./samples { Sample }
-import ./top { Span }
+import ./top { Layout, Span, Top }
 import ./view { View }
 
 // Enter has no name, since it nearly always ends some typing, as in "w34\r".
@@ -69,6 +69,10 @@ pub fn bordered(columns: Span, rows: Span) -> Design {
 
 pub fn unfinished(columns: Span, rows: Span) -> Design {
   Design { ..Design.starter(), top: Design.starter().top.resized(columns, rows) }
+}
+
+pub fn three_by_two(sample: Sample, layout: Layout) -> Design {
+  Design { ..Design.starter(), block: sample.drafted(), top: Top.laid_out(layout, 3, 2, 0) }
 }
 
 pub fn with_width(take planned: Design, id: FabricId, inches: Int) -> Design {

@@ -2,6 +2,10 @@
 // them. Lengths are in inches.
 import ./geometry { Coordinate }
 
+pub const trim_note = `Trim each piece that's rounded up to its true size, with ¼" seam allowances, or its edges won't match.`
+pub const join_note = `Join the strips end to end first, with ¼" seams.`
+pub const bias_note = "Its legs will be on the bias."
+
 pub data DrawnPatch { name: Text, fabric: Int, corners: List<(Coordinate, Coordinate)> }
 
 // `arrow` is "·" for a plain square.
