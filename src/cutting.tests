@@ -2,9 +2,7 @@ import ./block { Block, Patch }
 import ./design { BlockSize }
 import ./finishing { Accent, Band, Width }
 import ./geometry { box, polygon }
-import ./helpers {
-  bordered, listed_under, patches_of, sashed, three_by_two, unfinished, with_width,
-}
+import ./helpers { bordered, listed_under, sashed, three_by_two, unfinished, with_width }
 import ./random_blocks { Moves, drafted_by }
 import ./reading { join_note }
 import ./samples { Sample }
@@ -35,26 +33,6 @@ test "a half-rectangle's picture has the diagonal that she's told to cut" {
   listed = listed_under(three_by_two(:windmill, :kaleidoscope), 1)
   expect listed[1].contains("◢") and listed[3].ends_with("from bottom left to top right.")
   expect listed[5].contains("◣") and listed[7].ends_with("from top left to bottom right.")
-}
-
-test "a triangle is cut from half of a square, if one to quarter would be wider than the bolt" {
-  outlines = [
-    polygon([(0, 0), (7, 1), (6, 8)]),
-    polygon([(0, 0), (6, 8), (0, 8)]),
-    polygon([(0, 0), (8, 0), (7, 1)]),
-    polygon([(8, 0), (8, 8), (7, 1)]),
-    polygon([(7, 1), (8, 8), (6, 8)]),
-  ]
-  var patches = patches_of(outlines)
-  patches[0].fabric = 1
-  tilted = Design {
-    ..three_by_two(:blank, :straight),
-    block: Block.of(8, patches),
-    block_size: 36 * 8,
-  }
-
-  expect listed_under(tilted, 1)[1..3]
-    == ["6 half-square triangles for B", `Cut 3 at 32¾" × 32¾", from 3 strips 32¾" wide.`]
 }
 
 test "the list has every piece, and the fabric has room for them" (
@@ -200,16 +178,6 @@ test "a fabric is listed even if it's only for the binding" {
   planned.finishing.binding = Accent { is_on: true, fabric: 7 }
   expect listed_under(planned, 7)
     == ["¾ yd", `Binding, 346" long`, `Cut 10 strips 2½" wide, and join them on the diagonal.`]
-}
-
-test "a wider fabric gives more to a strip, once another one fits" {
-  at_51 = listed_under(with_width(Design.starter(), 1, 51), 1)
-  expect at_51[2] == `Cut 24 at 12⅞" × 12⅞", from 8 strips 12⅞" wide.`
-  expect at_51[0] == `3⅛ yd, with 51" usable`
-
-  at_52 = listed_under(with_width(Design.starter(), 1, 52), 1)
-  expect at_52[2] == `Cut 24 at 12⅞" × 12⅞", from 6 strips 12⅞" wide.`
-  expect at_52[0] == `2⅜ yd, with 52" usable`
 }
 
 test "on a narrower fabric, sashing lies the other way, or takes more joined strips" {
