@@ -1,3 +1,8 @@
+import ./design { Design }
+import ./helpers { bordered, unfinished }
+import ./printout
+import ./reading
+
 // For a top of this many inches.
 fn lines(width: Size, length: Size) -> List<Text> {
   back = Backing.behind(8 * width, 8 * length)
@@ -24,4 +29,21 @@ test "on a tie they run lengthwise" {
 test "one panel needs no joining" {
   expect lines(12, 12)
     == ["Backing: ⅝ yd", `Cut 1 panel 20" long.`, `Backing and batting are 20" × 20".`]
+}
+
+test "backing ends the list" {
+  var planned = Design.starter()
+  planned.finishing.toggle(:backing)
+  expect reading.between(printout.text(planned), "\n\nBacking", "\n\nSEWING THE BLOCK").lines() == [
+    ": 7 yd",
+    `  Cut 3 panels 80" long, and join them with ½" seams.`,
+    `  Backing and batting are 80" × 104".`,
+  ]
+}
+
+test "backing reaches past the borders" {
+  var planned = unfinished(5, 7)
+  planned.finishing.outer_border = bordered(5, 7).finishing.outer_border
+  planned.finishing.toggle(:backing)
+  expect printout.text(planned).contains("Backing: 6⅛ yd\n  Cut 2 panels 103\" long")
 }

@@ -32,9 +32,3 @@ pub fn Binding.heading(self) -> Text { "Binding, {inches.text(@length)} long" }
 pub fn Binding.directions(self) -> List<Text> {
   ["Cut {@strips.text()}{if @strips.count > 1 { ", and join them on the diagonal" } else { "" }}."]
 }
-
-test "one strip needs no joining" {
-  expect Binding.around(55, 55, 40 * 8).directions() == [`Cut 1 strip 2½" wide.`]
-  expect Binding.around(55, 56, 40 * 8).directions()
-    == [`Cut 2 strips 2½" wide, and join them on the diagonal.`]
-}

@@ -3,7 +3,7 @@
 import ./block { Block, FabricId }
 import ./design { BlockSize, Design }
 import ./fabric { UsableWidth }
-import ./finishing { Finishing }
+import ./finishing { Accent, Finishing }
 import ./geometry { polygon }
 import ./helpers {
   Widths, cut_by_title, desk_with, down, listed_under, open_fabrics, patches_of, right,
@@ -160,7 +160,7 @@ test "a patch that's cut just as wide as its fabric fits" {
 
 test "a fabric that's too narrow for a patch is warned of, and listed at the least that will do" {
   var planned = Design { ..Design.starter(), block: Sample.blank.drafted(), block_size: 20 * 8 }
-  planned.finishing.binding = finishing.Accent { is_on: true, fabric: 0 }
+  planned.finishing.binding = Accent { is_on: true, fabric: 0 }
   (inches, wide_enough) = (each(18, 20), printout.text(with_width(planned, 0, 21)))
   expect Sheet.read(wide_enough).cautions.is_empty()
   expect wide_enough.contains(`Cream (fabric 1): 31 yd, with 21" usable`)

@@ -1,5 +1,4 @@
-import ./finishing
-import ./helpers { bordered, sashed, unfinished, with_width }
+import ./helpers { bordered, sashed, unfinished }
 import ./reading { Sheet }
 import ./samples { Sample }
 import ./top { Top }
@@ -26,6 +25,24 @@ test "the printout has the block, the top, the cuts and the steps" {
       `  4. Join 2 rows, top to bottom (24")`,
     )
   )
+}
+
+test "the map names each part's width and fabric" {
+  var planned = bordered(6, 6)
+  planned.top.put(0, 0, none)
+  expect Sheet.read(text(planned)).key == [
+    "Plain squares: Cream (fabric 1)",
+    `Sashing: 2" wide, Teal (fabric 5)`,
+    `Cornerstones: 2" square, Chambray (fabric 6)`,
+    `Inner border: 1½" wide, Sage (fabric 7)`,
+    `Outer border: 5½" wide, Plum (fabric 8)`,
+  ]
+}
+
+test "a fabric's name can't send codes to the terminal" {
+  var planned = Design.starter()
+  planned.fabrics[0].name = "\x1b[2J"
+  expect not text(planned).contains("\x1b")
 }
 
 fn top_steps(planned: Design) -> List<Text> {
@@ -67,41 +84,12 @@ test "the borders go on last, inner first" {
   ]
 }
 
-test "the map names each part's width and fabric" {
-  var planned = bordered(6, 6)
-  planned.top.put(0, 0, none)
-  expect Sheet.read(text(planned)).key == [
-    "Plain squares: Cream (fabric 1)",
-    `Sashing: 2" wide, Teal (fabric 5)`,
-    `Cornerstones: 2" square, Chambray (fabric 6)`,
-    `Inner border: 1½" wide, Sage (fabric 7)`,
-    `Outer border: 5½" wide, Plum (fabric 8)`,
-  ]
-}
-
 test "a part that has no pieces changes nothing" {
   var planned = Design.starter()
   planned.finishing.toggle(:cornerstones)
   expect text(planned) == text(Design.starter())
   expect text(sashed(1, 1)) == text(unfinished(1, 1))
   expect top_steps(sashed(1, 1)) == ["  There's nothing to sew."]
-}
-
-test "backing ends the list" {
-  var planned = Design.starter()
-  planned.finishing.toggle(:backing)
-  expect reading.between(text(planned), "\n\nBacking", "\n\nSEWING THE BLOCK").lines() == [
-    ": 7 yd",
-    `  Cut 3 panels 80" long, and join them with ½" seams.`,
-    `  Backing and batting are 80" × 104".`,
-  ]
-}
-
-test "backing reaches past the borders" {
-  var planned = unfinished(5, 7)
-  planned.finishing.outer_border = bordered(5, 7).finishing.outer_border
-  planned.finishing.toggle(:backing)
-  expect text(planned).contains("Backing: 6⅛ yd\n  Cut 2 panels 103\" long")
 }
 
 test "binding and backing add no size or steps, but the list is no longer for the top alone" {
@@ -111,24 +99,4 @@ test "binding and backing add no size or steps, but the list is no longer for th
   expect text(planned).contains("for the top alone") == not (has_binding or has_backing)
   expect Sheet.read(text(planned)).top_size == (96.0, 96.0)
   expect top_steps(planned) == top_steps(bordered(6, 6))
-}
-
-test "binding goes by its fabric's width, and backing doesn't" {
-  (inches, strips, yards) = each((54, 7, "⅝"), (18, 23, "1¾"))
-  var planned = with_width(Design.starter(), 7, inches)
-  planned.finishing.binding = finishing.Accent { is_on: true, fabric: 7 }
-  planned.finishing.toggle(:backing)
-  expect reading.after(text(planned), "\n\nPlum").lines()[..5] == [
-    " (fabric 8): {yards} yd, with {inches}\" usable",
-    `  Binding, 346" long`,
-    "    Cut {strips} strips 2½\" wide, and join them on the diagonal.",
-    "",
-    "Backing: 7 yd",
-  ]
-}
-
-test "a fabric's name can't send codes to the terminal" {
-  var planned = Design.starter()
-  planned.fabrics[0].name = "\x1b[2J"
-  expect not text(planned).contains("\x1b")
 }
