@@ -4,6 +4,7 @@ import ./helpers {
 }
 import ./printout
 import ./top { Top }
+import ./top_keys { Action, desk_for_many_keys, dropped, message_on, replaced }
 
 test "a square is turned and mirrored, and that stamp can be used again" {
   var desk = desk_with(:birds)
@@ -76,13 +77,6 @@ test "the cursor is in view on a top that's larger than the screen" {
   var desk = desk_with(:blank)
   _ = desk.press(open_top + ">".repeat(30) + "+".repeat(30) + each("", "z"))
   expect desk.press(right.repeat(35) + down.repeat(37)).contains("█")
-}
-
-const dropped = "That dropped blocks from your layout. Undo brings them back."
-const replaced = "That replaced your own layout. Undo brings it back."
-
-fn message_on(screen: Str) -> Text? {
-  screen.lines().first_where(line => line.contains("Undo brings")).map(line => copy line.trim())
 }
 
 test "b goes round the beds and back to her own layout, and says which of them drop blocks" {
@@ -198,22 +192,6 @@ test "nothing is said of plain squares, or of a ready-made layout" {
   expect message_on(desk.press(open_top + each("r><", "r+-", "l", "b", "bbbb", "<", "-"))) is none
 }
 
-table Action | keys: Str {
-  turn       | "r"
-  make_plain | "x"
-  go_right   | right
-  go_down    | down
-  look_round | tab.repeat(6)
-  bed        | "b"
-  layout     | "l"
-  narrow     | "<"
-  widen      | ">"
-  shorten    | "-"
-  lengthen   | "+"
-  undo       | "u"
-  redo       | "U"
-}
-
 type Repeats = Int where 1 <= it <= 7
 type Actions = List<(Action, Repeats)> where it.size <= 6
 
@@ -234,15 +212,8 @@ test "whatever she presses, she's told just when her own layout loses blocks, an
   cells: [Stamp?; 12],
   actions: Actions,
 ) {
-  // In 24" blocks, the beds go from 2 × 2 to 5 × 4.
-  var opened = unfinished(3, 4)
-  opened.block_size = 24 * 8
-  opened.top = Top.filled(3, 4, 0, (column, row) => cells[3 * row + column])
-  var desk = desk_for(opened), hers = opened.top, last: Action? = none
-
-  // That leaves little room for the picture, which is slow to draw.
-  desk.session.resize((62, 4))
-  _ = desk.press(open_top)
+  var hers = Top.filled(3, 4, 0, (column, row) => cells[3 * row + column])
+  var desk = desk_for_many_keys(hers), last: Action? = none
   for action in actions.flat_map(((repeated, count)) => List.filled(count, repeated)) {
     if not (action is :bed and last == :bed) { hers = desk.view.app.design.top }
     last = action
@@ -312,11 +283,8 @@ test "whatever she presses, redo gives each design with just the message that it
   rows: Side,
   rounds: Rounds,
 ) {
-  // In 24" blocks, the beds go from 2 × 2 to 5 × 4.
-  opened = Design { ..unfinished(columns, rows), block_size: 24 * 8 }
-  var desk = desk_for(opened), diary = Diary { entries: [(opened, none)] }
-  desk.session.resize((62, 4))
-  _ = desk.press(open_top)
+  var desk = desk_for_many_keys(unfinished(columns, rows).top)
+  var diary = Diary { entries: [(desk.view.app.design.value, none)] }
   diary.follow(edit desk, :turn)
   for (action, is_twice, beds) in rounds {
     for _ in 0..if is_twice { 2 } else { 1 } { diary.follow(edit desk, action) }
