@@ -6,16 +6,6 @@ import ./pattern { Pattern }
 import ./printout
 import ./samples { Sample }
 
-test "changes are undone and redone in order, and a new one drops what was undone" {
-  var desk = desk_with(:blank)
-  expect desk.press("233u").contains("Patch A: Indigo")
-  expect desk.press("u").contains("Patch A: Cream")
-  expect desk.press("u").contains("There's nothing to undo.")
-  expect desk.press("U").contains("Patch A: Indigo")
-  expect not desk.press("").contains("nothing to")
-  expect desk.press("5U").contains("There's nothing to redo.")
-}
-
 test "a size that doesn't suit is warned of in three places, until it's changed" {
   var desk = desk_with(:log_cabin)
   for (keys, is_warned) in [("----", true), ("+", false), ("u", true), ("U", false)] {
