@@ -20,7 +20,7 @@ test "a triangle's sizes are rounded up to the next eighth" (scale: Scale, a: u8
   expect_the_next_marks(scale, x * x, y * y)
 }
 
-test "and no further, even if they're on a mark or a hair under one" {
+test "a triangle's size that's on a mark, or a hair under one, isn't rounded up past it" {
   expect_the_next_marks(Scale { block_size: 80, grid: 30 }, 12 * 12, 5 * 5)
   expect_the_next_marks(Scale { block_size: 277, grid: 26 }, 245, 125)
   expect_the_next_marks(Scale { block_size: 194, grid: 29 }, 545, 545)

@@ -119,7 +119,7 @@ test "every piece has room for its seams" (
   expect_room_for_seams(box(0, 0, max(corners[0].x, 1), max(corners[0].y, 1)), scale, usable)
 }
 
-test "so have the largest and the thinnest" {
+test "the largest and the thinnest pieces have room for their seams" {
   outline = each(
     box(0, 0, 32, 32),
     polygon([(0, 0), (32, 0), (0, 32)]),
@@ -132,7 +132,7 @@ test "so have the largest and the thinnest" {
   expect_room_for_seams(outline, Scale { block_size: each(2, 36) * 8, grid: 32 })
 }
 
-test "so has every triangle on a small grid, in the largest block" {
+test "every triangle on a small grid has room for its seams, in the largest block" {
   grid = each(1..=10)
   points =
     List.filled_by((grid + 1) * (grid + 1), i => Point { x: i % (grid + 1), y: i / (grid + 1) })

@@ -303,7 +303,7 @@ test "the pieces of each sample make its top, in every layout" {
   expect_the_pieces_make_the_top(three_by_two(each(Sample.all), each(Layout.all)))
 }
 
-test "so do templates that lean, in upright blocks, mirrored ones or both" {
+test "templates that lean make their top, in upright blocks, mirrored ones or both" {
   outlines = [
     polygon([(0, 0), (6, 0), (1, 2)]),
     polygon([(6, 0), (6, 6), (1, 2)]),
@@ -316,7 +316,7 @@ test "so do templates that lean, in upright blocks, mirrored ones or both" {
   expect_the_pieces_make_the_top(Design { ..Design.starter(), block: leaning, top: stamped })
 }
 
-test "so do the pieces of any design" (
+test "the pieces of any design make its top" (
   start: Sample,
   moves: Moves,
   block_size: BlockSize,
@@ -333,7 +333,7 @@ test "so do the pieces of any design" (
   })
 }
 
-test "and of any top, with all of its parts in the fabric of a patch" (
+test "the pieces make any top that has all of its parts in the fabric of a patch" (
   start: Sample,
   layout: Layout,
   columns: Few,
@@ -354,7 +354,7 @@ test "and of any top, with all of its parts in the fabric of a patch" (
   expect_the_pieces_make_the_top(planned)
 }
 
-test "and from fabrics of any widths" (
+test "pieces from fabrics of any widths make the top" (
   start: Sample,
   moves: Moves,
   block_size: BlockSize,
@@ -373,7 +373,7 @@ test "and from fabrics of any widths" (
   expect_the_pieces_make_the_top(with_widths(planned, widths))
 }
 
-test "and from large samples on narrow fabrics, with sashing the size of a Log Cabin's strip" {
+test "large samples on narrow fabrics make their tops, with sashing the size of a cabin's log" {
   block_size = 8 * each(18, 24, 36)
   var planned = Design { ..sashed(2, 2), block: each(Sample.all).drafted(), block_size }
   planned.finishing.sashing = finishing.Band {
@@ -388,7 +388,7 @@ test "and from large samples on narrow fabrics, with sashing the size of a Log C
 type FewMoves = List<Move> where it.size <= 3
 type LargeSize = Int where 18 * 8 <= it <= 36 * 8
 
-test "and from large patches of any shape, on each fabric that may be too narrow" (
+test "large patches of any shape make the top, on each fabric that may be too narrow" (
   grid: Grid,
   moves: FewMoves,
   block_size: LargeSize,
@@ -407,7 +407,12 @@ test "and from large patches of any shape, on each fabric that may be too narrow
   }
 }
 
-test "and on any grid" (grid: Grid, moves: Moves, block_size: BlockSize, layout: Layout) {
+test "the pieces of a block on any grid make its top" (
+  grid: Grid,
+  moves: Moves,
+  block_size: BlockSize,
+  layout: Layout,
+) {
   expect_the_pieces_make_the_top(Design {
     ..Design.starter(),
     block: edited_by(Block.plain(grid, 0), moves),
@@ -416,7 +421,7 @@ test "and on any grid" (grid: Grid, moves: Moves, block_size: BlockSize, layout:
   })
 }
 
-test "and at every size, where sides that slant are a whole number of grid squares" {
+test "pieces whose slanted sides are a whole number of grid squares make the top, at every size" {
   // The square's sides go 8 one way and 6 the other. It's left whole, halved or quartered.
   frame = [
     polygon([(0, 0), (6, 0), (0, 8)]),

@@ -20,7 +20,7 @@ test "a square can be cut wherever the grid has a point" {
   expect menu(cuts(Block.plain(1, 0), 0)) == ["Corner to corner: 2"]
 }
 
-test "so can a triangle" {
+test "a triangle can be cut wherever the grid has a point" {
   halves = block_of(4, [polygon([(0, 0), (4, 0), (0, 4)]), polygon([(4, 0), (4, 4), (0, 4)])])
   expect menu(cuts(halves, 0)) == [
     "From the first corner: 3",

@@ -102,7 +102,7 @@ test "a triangle is cut from half of a square, if one to quarter would be wider 
     == ["6 half-square triangles for B", `Cut 3 at 32¾" × 32¾", from 3 strips 32¾" wide.`]
 }
 
-test "and is half of a square wherever that fits" {
+test "a right triangle gets no template wherever a square to halve fits" {
   (size, usable, yards, side) = each((30, 23, 62, `22⅛"`), (20, 21, 42, `15"`))
   lines = listed_under(cut_into("Four triangles", size, usable), 0)
   expect lines[0] == "{yards} yd, with {usable}\" usable"

@@ -76,7 +76,7 @@ test "a design from before there were widths opens with every fabric at 40\"" {
   expect older_design().fabrics.all(cloth => cloth.usable == 40 * 8)
 }
 
-test "and has the cutting list that it had then" {
+test "a design from before there were widths has the cutting list that it had then" {
   opened = decode(encode(Design.starter()).replace(`,"usable_eighths":320`, ""))
   expect reading.between(printout.text(opened), "CUTTING LIST\n", "\n\nSEWING") == """
     Sizes include ¼" seam allowances. Yardage is for the top alone, from fabric with 40" usable.

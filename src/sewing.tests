@@ -149,7 +149,7 @@ test "an inset is reported only if no order of straight seams exists" (
   expect inset_sizes(plan_block(drafted)).is_empty() == can_be_sewn_straight(drafted)
 }
 
-test "the same holds for blocks that are joined at random, which often get stuck" {
+test "blocks that are joined at random get an inset just if no order of straight seams exists" {
   var rng = random.new(1), stuck_count = 0
   for _ in 0..200 {
     var drafted = block_of(5, List.filled_by(25, i => box(i % 5, i / 5, i % 5 + 1, i / 5 + 1)))

@@ -91,7 +91,7 @@ test "each sample's steps make its block" {
   expect_the_steps_make_the_block(Design { ..Design.starter(), block: each(Sample.all).drafted() })
 }
 
-test "so do the steps of any block" (start: Sample, moves: Moves, block_size: BlockSize) {
+test "any block's steps make that block" (start: Sample, moves: Moves, block_size: BlockSize) {
   expect_the_steps_make_the_block(Design {
     ..Design.starter(),
     block: drafted_by(start, moves),

@@ -45,7 +45,11 @@ test "the printout warns of each size that doesn't suit a sample, and offers the
   _ = expect_the_right_warning(single_block(each(Sample.all).drafted(), 4 * each(4..=72)))
 }
 
-test "so it does for any block, on any grid" (grid: Grid, moves: Moves, block_size: BlockSize) {
+test "for any block on any grid, the printout warns just if its size doesn't suit" (
+  grid: Grid,
+  moves: Moves,
+  block_size: BlockSize,
+) {
   _ = expect_the_right_warning(single_block(edited_by(Block.plain(grid, 0), moves), block_size))
 }
 
@@ -83,7 +87,7 @@ table Change | keys: Str {
 
 type Changes = List<Change> where it.size <= 8
 
-test "the screens say the same in full at 80 × 24, after every change, undo and redo" (
+test "the screens give the printed warning in full at 80 × 24, after every change, undo and redo" (
   start: Sample,
   block_size: BlockSize,
   changes: Changes,
