@@ -1,4 +1,5 @@
-// Runs the whole view with no terminal.
+// What many tests share: the keys' names, ways to make blocks and designs, and a Desk, which runs
+// the whole view with no terminal.
 import extra/term_ui as ui
 import extra/tui { Frame }
 import ./block { Block, FabricId, Grid, Patch }
@@ -14,7 +15,7 @@ import ./samples { Sample }
 import ./top { Layout, Span, Top }
 import ./view { View }
 
-// Enter has no name, since it nearly always ends some typing, as in "w34\r".
+// Every key that has a code is here but Enter, which nearly always ends some typing, as in "w34\r".
 pub const up = "\x1b[A"
 pub const down = "\x1b[B"
 pub const right = "\x1b[C"
