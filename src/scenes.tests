@@ -3,7 +3,7 @@ import extra/tui
 import server/scenarios { HostProcess, becomes_true, power_loss, read_file, start_command }
 import ./design { Design }
 import ./helpers {
-  ctrl_c, down, open_cutting, open_fabrics, open_finishing, sashed, tab, with_width,
+  ctrl_c, down, open_cutting, open_fabrics, open_finishing, open_top, sashed, tab, up, with_width,
 }
 import ./main as program
 import ./saved
@@ -84,6 +84,29 @@ test "--print writes out a saved design, and makes no file of its own" with scen
     expect scenarios.run_command("star.json", input: "5q", has_terminal: true).exit_code == 0
     printed = scenarios.run_command("star.json --print")
     expect printed.exit_code == 0 and printed.stdout.contains("48 half-square triangles for A\n")
+  })
+}
+
+test "the README's example prints what it shows" with scenarios {
+  scenarios.run(program.main, autostart: false, () => {
+    keys = "n\rc" + up + "\r]2" + open_top + "bbbbq"
+    expect scenarios.run_command("baby.json", input: keys, has_terminal: true).exit_code == 0
+    expect scenarios.run_command("baby.json --print").stdout.contains("""
+      Cream (fabric 1): 1⅛ yd
+        48 half-square triangles for A, C, D, E
+          Cut 24 at 6⅞" × 6⅞", from 5 strips 6⅞" wide.
+          Cut each in half diagonally.
+
+      Indigo (fabric 2): ⅞ yd
+        12 squares for B
+          Cut 12 at 9" × 9", from 3 strips 9" wide.
+          That's rounded up from 8.99" × 8.99".
+
+      SEWING THE BLOCK
+      Make 12 blocks. [3] is what step 3 made.
+        1. Sew B to D (8½")
+        2. Sew [1] to E (8½")
+      """)
   })
 }
 
