@@ -53,8 +53,8 @@ pub fn Blank.for_shape(finished: Shape, scale: Scale, usable: UsableWidth) -> Bl
   usual = usual_blank(finished, scale, usable)
   proof a_shape_fits_where_its_blank_does(usual, finished, scale, usable)
   if usual.short > usable and finished is :triangle(longest, b, c) {
-    // If it wouldn't usually have a template, it's a right triangle, whose legs now leave the
-    // grain.
+    // A triangle is narrowest on its longest side. If it wouldn't usually have a template, it's a
+    // right triangle, and that puts its legs on the bias.
     return for_template(longest, b, c, scale, has_legs_on_bias: usual.method is not :template(_))
   }
 
